@@ -1,0 +1,14 @@
+# Notes
+
+## Open questions
+- **What does "when the rules allow" cover?** It's read in both senses. Only declared symmetries are used, and a symmetry can name piece kinds that switch it off, as a pawn does for turning a chess board. There's no other kind of condition.
+- **Where do castling rights, en passant and pieces in hand go?** SPEC.md gives a position only pieces and a turn. So a right is a piece kind of its own, such as "rook that may castle". Counters and pieces in hand aren't in the key.
+- **How many players are there?** SPEC.md doesn't say. The turn is stored as one more four-bit code, so there can be 1 to 16.
+
+## Rules that must always hold
+1. Unpacking a key and undoing its transform gives back my exact position, including whose turn it is.
+2. Two positions share a key only when the symmetries that I declared connect them.
+3. Positions that my symmetries connect always share a key, so the book never misses one.
+4. A move that's translated there and back lands on its original squares, with its original piece.
+5. A key that I saved still means the same position on any machine, and in whatever order I list the symmetries.
+6. A description, a position or key bytes that make no sense for the board are refused with a reason, and never crash my engine.
