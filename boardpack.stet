@@ -2,3 +2,10 @@
 // key.
 
 pub module
+
+import ./position
+
+pub type Square = position.Square
+pub type Kind = position.Kind
+pub type Player = position.Player
+pub type Position = position.Position

@@ -1,0 +1,35 @@
+type Edit = put(Square, Kind) | remove(Square)
+
+test "a position agrees with a map from squares to kinds" (edits: List<Edit>, turn: Player) {
+  var position = Position.new(turn), model = Map<Int, Int>()
+  for change in edits {
+    match change {
+      :put(square, kind) => {
+        position.put(square, kind)
+        model[square] = kind
+      }
+      :remove(square) => {
+        position.remove(square)
+        _ = model.swap_remove(square)
+      }
+    }
+  }
+
+  expect position.turn == turn
+  for square in 0..64 {
+    expect position.piece_at(square) == model.get(square)
+    expect ((occupancy(position.cells) >> square) & 1 == 1) == model.has(square)
+  }
+
+  for kind in 0..16 {
+    expect ((kinds_present(position.cells) >> kind) & 1 == 1) == model.values().has(kind)
+  }
+}
+
+test "a removed piece leaves no trace" (square: Square, kind: Kind) {
+  var position = Position.new()
+  position.put(square, kind)
+  expect position != Position.new()
+  position.remove(square)
+  expect position == Position.new()
+}
