@@ -3,9 +3,21 @@
 
 pub module
 
+import ./key
 import ./position
+import ./shape
+
+pub type PlayerCount = shape.PlayerCount
+
+pub type KindCount = shape.KindCount
+
+pub type SquareCount = shape.SquareCount
 
 pub type Square = position.Square
 pub type Kind = position.Kind
 pub type Player = position.Player
 pub type Position = position.Position
+pub type Shape = shape.Shape
+pub type Misfit = shape.Misfit
+pub type Key = key.Key
+pub type BadKey = key.BadKey

@@ -1,0 +1,85 @@
+// The format of a key. Saved keys depend on it, so it must never change.
+//
+// First comes the occupancy mask, in as few bytes as the board needs, with square 0 in the lowest
+// bit of the first. Then come four-bit codes, low half of a byte first: the kind of each piece in
+// the order of their squares, then the player whose turn it is, and then a 0 if a half is left.
+
+import ./nibbles
+import ./position { Position, occupancy }
+import ./shape { Misfit, Shape }
+
+// 8 bytes of mask, 64 pieces and the turn.
+const max_key_size = 41
+
+type KeySize = u8 where it <= max_key_size
+
+// Holds its bytes itself, so making one never allocates. Those past `size` are 0.
+pub type Key { storage: [u8; max_key_size], size: KeySize }
+
+pub Key is Equal
+
+pub fn Key.bytes(self) -> [u8] { @storage[..@size] }
+
+// Bytes that aren't a key for this board.
+pub type BadKey = too_short | too_long | nonzero_padding | misfit(Misfit)
+
+pub BadKey is Shown {
+  fn text(self) -> Text {
+    match self {
+      :too_short => "the key is cut short"
+      :too_long => "the key has extra bytes at its end"
+      :nonzero_padding => "the key's last four bits are padding, but aren't 0"
+      :misfit(misfit) => "the key doesn't fit: {misfit}"
+    }
+  }
+}
+
+// The position has to fit the shape.
+pub inline fn encode(shape: Shape, position: Position) -> Key {
+  occupied = occupancy(position.cells)
+  pieces = occupied.count_ones()
+  start = mask_size(shape)
+  last = start + pieces / 2
+
+  var storage = [u8(0); max_key_size]
+  storage.store_le64(0, occupied)
+  storage[start..start + 32].copy_from(nibbles.squeeze(position.cells))
+  storage[last] |= u8(position.turn) << (4 * (pieces % 2))
+  Key { storage, size: u8(last + 1) }
+}
+
+// Accepts exactly the bytes that `encode` can return for this shape.
+pub simd fn decode(shape: Shape, bytes: [u8]) -> Position fails BadKey {
+  size = size_of_first(shape, bytes) else fail :too_short
+  if bytes.size > size { fail :too_long }
+
+  occupied = read_mask(shape, bytes)
+  last = bytes[size - 1]
+  is_padded = occupied.count_ones() % 2 == 0
+  if is_padded and last >= 16 { fail :nonzero_padding }
+  turn = if is_padded { last & 15 } else { last >> 4 }
+
+  // The turn may be copied too, but no square is dealt it.
+  code_bytes = bytes[mask_size(shape)..].first_items(32)
+  var codes = [u8(0); 32]
+  codes[..code_bytes.size].copy_from(code_bytes)
+
+  position = Position { cells: nibbles.spread(codes, occupied), turn: Int(turn) }
+  if shape.misfit(position) is some(misfit) { fail :misfit(misfit) }
+  position
+}
+
+// Returns the size of the key that `bytes` starts with, or none if it isn't all there.
+pub inline fn size_of_first(shape: Shape, bytes: [u8]) -> Size? {
+  if bytes.size < mask_size(shape) { return none }
+  size = mask_size(shape) + read_mask(shape, bytes).count_ones() / 2 + 1
+  if size <= bytes.size { size } else { none }
+}
+
+inline fn read_mask(shape: Shape, bytes: [u8]) -> u64 {
+  require mask_size(shape) <= bytes.size
+
+  bytes[..mask_size(shape)].load_le64_padded()
+}
+
+inline fn mask_size(shape: Shape) -> Int { (shape.squares + 7) / 8 }

@@ -1,0 +1,58 @@
+import random
+import ./position { Kind, Player }
+
+const tic_tac_toe = Shape { squares: 9, kinds: 2 }
+
+fn random_position(shape: Shape, pieces: Int, seed: Int) -> Position {
+  var rng = random.new(seed)
+  var position = Position.new(rng.below(shape.players))
+  for square in rng.sample(List.filled_by(shape.squares, n => n), min(pieces, shape.squares)) {
+    position.put(square, rng.below(shape.kinds))
+  }
+
+  position
+}
+
+test "the format of a key" {
+  var position = Position.new(1)
+  expect encode(tic_tac_toe, position).bytes() == [0, 0, 0x01]
+  position.put(8, 1)
+  expect encode(tic_tac_toe, position).bytes() == [0, 1, 0x11]
+  position.put(2, 0)
+  expect encode(tic_tac_toe, position).bytes() == [4, 1, 0x10, 0x01]
+}
+
+test "the longest key" {
+  shape = Shape { squares: 64, kinds: 16, players: 16 }
+  var position = Position.new(15)
+  for square in 0..64 { position.put(square, 15) }
+  bytes = List.filled(40, u8(0xff)) + [0x0f]
+  expect encode(shape, position).bytes() == bytes
+  expect decode(shape, bytes) == position
+}
+
+test "a key reads back, and only at its own size" (shape: Shape, pieces: u8, seed: Int) {
+  position = random_position(shape, pieces % 65, seed)
+  bytes = copy encode(shape, position).bytes()
+  expect decode(shape, bytes) == position
+  expect size_of_first(shape, bytes + bytes) == bytes.size
+  expect decode(shape, bytes + [0]) fails :too_long
+  for size in 0..bytes.size { expect decode(shape, bytes[..size]) fails :too_short }
+}
+
+test "a damaged key is refused, or is another position's" (shape: Shape, pieces: u8, seed: Int) {
+  key = encode(shape, random_position(shape, pieces % 65, seed))
+  for bit in 0..8 * key.bytes().size {
+    var bytes = copy key.bytes()
+    bytes[bit / 8] ^= u8(1) << (bit % 8)
+    position = decode(shape, bytes) catch _ { continue }
+    expect encode(shape, position).bytes() == bytes
+  }
+}
+
+test "each fault in a key has its own reason" {
+  expect decode(tic_tac_toe, [0, 0, 0x10]) fails :nonzero_padding
+  expect decode(tic_tac_toe, [0, 2, 0x00]) fails :misfit(:no_such_square(9))
+  expect decode(tic_tac_toe, [1, 0, 0x02]) fails :misfit(:no_such_kind(2))
+  expect decode(tic_tac_toe, [1, 0, 0x20]) fails :misfit(:no_such_player(2))
+}
