@@ -6,6 +6,7 @@ pub module
 import ./key
 import ./position
 import ./shape
+import ./transform
 
 pub type PlayerCount = shape.PlayerCount
 
@@ -21,3 +22,5 @@ pub type Shape = shape.Shape
 pub type Misfit = shape.Misfit
 pub type Key = key.Key
 pub type BadKey = key.BadKey
+pub type Move = transform.Move
+pub type Transform = transform.Transform

@@ -1,0 +1,74 @@
+// Carries positions and moves from the caller's board to the standard one, and back.
+
+import ./permutation { Permutation }
+import ./position { Cells, Kind, Player, Position, Square, piece_bit }
+
+// A piece that's dropped on the board has no `from`. `piece` is for any kind that the move names,
+// such as the one that's dropped or promoted to.
+pub data Move { from: Square? = none, to: Square, piece: Kind? = none }
+
+// Sends each square, piece kind and player to another. Those that the board doesn't have stay as
+// they are.
+pub type Transform {
+  internal squares: Permutation<64>,
+  internal kinds: Permutation<16>,
+  internal players: Permutation<16>,
+}
+
+pub Transform is Equal
+
+// Returns the standard position, given the caller's.
+pub simd fn Transform.apply(self, position: Position) -> Position { @apply_inline(position) }
+
+// Returns the caller's position, given the standard one.
+pub simd fn Transform.undo(self, position: Position) -> Position {
+  cells = recolor(shuffle(position.cells, @squares.forward), @kinds.backward)
+  Position { cells, turn: Int(@players.backward[position.turn]) }
+}
+
+// Translates a move on the caller's board into the one to store.
+pub fn Transform.apply_move(self, move: Move) -> Move {
+  translate(move, @squares.forward, @kinds.forward)
+}
+
+// Translates a stored move back to the caller's board.
+pub fn Transform.undo_move(self, move: Move) -> Move {
+  translate(move, @squares.backward, @kinds.backward)
+}
+
+// These two are for a move with more squares than a Move has, such as a chain of jumps.
+pub fn Transform.apply_square(self, square: Square) -> Square { Int(@squares.forward[square]) }
+pub fn Transform.undo_square(self, square: Square) -> Square { Int(@squares.backward[square]) }
+
+// `apply`, for callers that are vector code themselves.
+internal inline fn Transform.apply_inline(self, position: Position) -> Position {
+  cells = recolor(shuffle(position.cells, @squares.backward), @kinds.forward)
+  Position { cells, turn: @apply_turn(position.turn) }
+}
+
+internal fn Transform.apply_turn(self, turn: Player) -> Player { Int(@players.forward[turn]) }
+
+fn translate(move: Move, squares: [u8; 64], kinds: [u8; 16]) -> Move {
+  Move {
+    from: move.from.map(square => Int(squares[square])),
+    to: Int(squares[move.to]),
+    piece: move.piece.map(kind => Int(kinds[kind])),
+  }
+}
+
+// One instruction with AVX-512, and a few with AVX2. Each source is below 64 already, but the mask
+// is what lets the compiler see a shuffle.
+inline fn shuffle(cells: Cells, sources: [u8; 64]) -> Cells {
+  var moved = [u8(0); 64]
+  for k in 0..64 { moved[k] = cells[sources[k] & 63] }
+  moved
+}
+
+inline fn recolor(cells: Cells, kinds: [u8; 16]) -> Cells {
+  var changed = [u8(0); 64]
+  for k in 0..64 {
+    changed[k] = if cells[k] >= piece_bit { piece_bit | kinds[cells[k] & 15] } else { 0 }
+  }
+
+  changed
+}
