@@ -6,6 +6,7 @@ pub module
 import ./key
 import ./position
 import ./shape
+import ./symmetry
 import ./transform
 
 pub type PlayerCount = shape.PlayerCount
@@ -24,3 +25,5 @@ pub type Key = key.Key
 pub type BadKey = key.BadKey
 pub type Move = transform.Move
 pub type Transform = transform.Transform
+pub type Symmetry = symmetry.Symmetry
+pub type BadSymmetry = symmetry.BadSymmetry

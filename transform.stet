@@ -48,6 +48,27 @@ internal inline fn Transform.apply_inline(self, position: Position) -> Position 
 
 internal fn Transform.apply_turn(self, turn: Player) -> Player { Int(@players.forward[turn]) }
 
+pub fn identity() -> Transform {
+  Transform {
+    squares: Permutation<64>.identity(),
+    kinds: Permutation<16>.identity(),
+    players: Permutation<16>.identity(),
+  }
+}
+
+internal fn Transform.inverse(self) -> Transform {
+  Transform { squares: @squares.inverse(), kinds: @kinds.inverse(), players: @players.inverse() }
+}
+
+// Returns the transform that does this one and then `next`.
+internal fn Transform.then(self, next: Transform) -> Transform {
+  Transform {
+    squares: @squares.then(next.squares),
+    kinds: @kinds.then(next.kinds),
+    players: @players.then(next.players),
+  }
+}
+
 fn translate(move: Move, squares: [u8; 64], kinds: [u8; 16]) -> Move {
   Move {
     from: move.from.map(square => Int(squares[square])),
