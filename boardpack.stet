@@ -3,6 +3,7 @@
 
 pub module
 
+import ./board
 import ./key
 import ./position
 import ./shape
@@ -27,3 +28,5 @@ pub type Move = transform.Move
 pub type Transform = transform.Transform
 pub type Symmetry = symmetry.Symmetry
 pub type BadSymmetry = symmetry.BadSymmetry
+pub type Board = board.Board
+pub type Packed = board.Packed

@@ -1,7 +1,7 @@
 // Carries positions and moves from the caller's board to the standard one, and back.
 
 import ./permutation { Permutation }
-import ./position { Cells, Kind, Player, Position, Square, piece_bit }
+import ./position { Cells, Kind, Player, Position, Square, occupancy, piece_bit }
 
 // A piece that's dropped on the board has no `from`. `piece` is for any kind that the move names,
 // such as the one that's dropped or promoted to.
@@ -44,6 +44,11 @@ pub fn Transform.undo_square(self, square: Square) -> Square { Int(@squares.back
 internal inline fn Transform.apply_inline(self, position: Position) -> Position {
   cells = recolor(shuffle(position.cells, @squares.backward), @kinds.forward)
   Position { cells, turn: @apply_turn(position.turn) }
+}
+
+// Returns the occupancy mask that `apply` would give.
+internal inline fn Transform.moved_occupancy(self, position: Position) -> u64 {
+  occupancy(shuffle(position.cells, @squares.backward))
 }
 
 internal fn Transform.apply_turn(self, turn: Player) -> Player { Int(@players.forward[turn]) }
