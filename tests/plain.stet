@@ -1,0 +1,81 @@
+// A slow and obvious packer, which the real one is compared with. It follows the declared
+// symmetries one step at a time, and must share no code with the package.
+
+import boardpack { Position, Shape, Symmetry }
+
+// Each square holds a kind, or -1.
+data Plain { squares: List<Int>, turn: Int }
+
+pub fn key(shape: Shape, symmetries: [Symmetry], position: Position) -> List<u8> {
+  start = Plain {
+    squares: List.filled_by(shape.squares, square => position.piece_at(square) else -1),
+    turn: position.turn,
+  }
+
+  standard = connected(symmetries, start).min_by(plain => rank(plain)) else panic("start is one")
+  written(standard)
+}
+
+fn connected(symmetries: [Symmetry], start: Plain) -> List<Plain> {
+  var seen = Set<Plain>(), pending: List<Plain> = [start]
+  while pending.pop() is some(here) {
+    if seen.has(here) { continue }
+    seen.add(here)
+    for symmetry in symmetries {
+      if is_allowed(symmetry, here) { pending.push(after(symmetry, here)) }
+      earlier = after(reversed(symmetry), here)
+      if is_allowed(symmetry, earlier) { pending.push(earlier) }
+    }
+  }
+
+  seen.keys()
+}
+
+fn is_allowed(symmetry: Symmetry, plain: Plain) -> Bool {
+  not plain.squares.any(kind => symmetry.unless.has(kind))
+}
+
+fn after(symmetry: Symmetry, plain: Plain) -> Plain {
+  var squares = List.filled(plain.squares.size, -1)
+  for square, kind in plain.squares {
+    if kind >= 0 {
+      squares[image(symmetry.squares, square)] = image(symmetry.kinds, kind)
+    }
+  }
+
+  Plain { squares, turn: image(symmetry.players, plain.turn) }
+}
+
+fn image(images: [Int], n: Int) -> Int {
+  if images.is_empty() { n } else { images[n] }
+}
+
+fn reversed(symmetry: Symmetry) -> Symmetry {
+  Symmetry {
+    squares: sources(symmetry.squares),
+    kinds: sources(symmetry.kinds),
+    players: sources(symmetry.players),
+  }
+}
+
+fn sources(images: [Int]) -> List<Int> {
+  var result = List.filled(images.size, 0)
+  for source, target in images { result[target] = source }
+  result
+}
+
+fn rank(plain: Plain) -> List<Int> {
+  downward = plain.squares.reversed()
+  [plain.turn] + downward.map(kind => Int(kind >= 0)) + downward
+}
+
+fn written(plain: Plain) -> List<u8> {
+  var bytes = List.filled(plain.squares.size.ceil_div(8), u8(0))
+  for square, kind in plain.squares {
+    if kind >= 0 { bytes[square / 8] += u8(2.pow(square % 8)) }
+  }
+
+  codes = plain.squares.filter(kind => kind >= 0) + [plain.turn]
+  for pair in codes.chunks(2) { bytes.push(u8(pair[0] + 16 * (pair.get(1) else 0))) }
+  bytes
+}

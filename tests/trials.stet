@@ -1,0 +1,91 @@
+// Makes up a game, and checks the package's rules on positions of it.
+
+import boardpack { Board, Move, Position, Shape, Symmetry }
+import random { Rng }
+import ./plain
+
+pub type Broken = wrong_key | position_lost | wrong_transform | move_lost | order_matters
+
+// Returns the first rule that's broken, if any is.
+pub fn try_game(shape: Shape, positions: Int, edit rng: Rng) -> Broken? {
+  symmetries = random_symmetries(shape, edit rng)
+  board = Board.new(shape, symmetries)
+  reordered = Board.new(shape, symmetries.reversed())
+  for _ in 0..positions {
+    position = random_position(shape, edit rng)
+    packed = board.pack(position)
+    if packed.key.bytes() != plain.key(shape, symmetries, position) { return :wrong_key }
+
+    standard = board.unpack(packed.key.bytes())
+    if packed.transform.undo(standard) != position { return :position_lost }
+    if board.transforms[packed.transform_id].apply(position) != standard { return :wrong_transform }
+
+    other = reordered.pack(position)
+    if other.key != packed.key or other.transform_id != packed.transform_id {
+      return :order_matters
+    }
+
+    // A translated move has to pick up the same piece, and not just come back.
+    square = rng.below(shape.squares)
+    move = Move { from: square, to: rng.below(shape.squares), piece: position.piece_at(square) }
+    stored = packed.transform.apply_move(move)
+    if packed.transform.undo_move(stored) != move { return :move_lost }
+    if stored.from is not some(from) or standard.piece_at(from) != stored.piece {
+      return :move_lost
+    }
+  }
+
+  none
+}
+
+// Arbitrary permutations would generate far too many transforms. So the squares are dealt into
+// hands of up to four, and a symmetry shuffles every hand alike. Kinds and players go in threes.
+fn random_symmetries(shape: Shape, edit rng: Rng) -> List<Symmetry> {
+  squares = shuffled(shape.squares, edit rng)
+  kinds = shuffled(shape.kinds, edit rng)
+  players = shuffled(shape.players, edit rng)
+  hand = 2 + rng.below(3)
+
+  var symmetries = List<Symmetry>()
+  for _ in 0..rng.below(4) {
+    symmetries.push(Symmetry {
+      squares: shuffle_hands(squares, hand, edit rng),
+      kinds: shuffle_hands(kinds, 3, edit rng),
+      players: shuffle_hands(players, 3, edit rng),
+      unless: rng.sample(kinds, min(rng.below(3), kinds.size)),
+    })
+  }
+
+  symmetries
+}
+
+fn shuffle_hands(deck: [Int], hand_size: Size, edit rng: Rng) -> List<Int> {
+  if rng.chance(0.3) { return [] }
+  size = min(hand_size, deck.size)
+  order = shuffled(size, edit rng)
+  var images = List.filled_by(deck.size, n => n)
+  for hand in deck.chunks(size) {
+    if hand.size < size { break }
+    for at, card in hand { images[card] = hand[order[at]] }
+  }
+
+  images
+}
+
+// Empty and full boards make the masks tie, and using few kinds leaves some symmetries unblocked.
+fn random_position(shape: Shape, edit rng: Rng) -> Position {
+  density = [0.03, 0.1, 0.5, 0.97, 1.0][rng.below(5)]
+  palette = rng.sample(shuffled(shape.kinds, edit rng), 1 + rng.below(shape.kinds))
+  var position = Position.new(rng.below(shape.players))
+  for square in 0..shape.squares {
+    if rng.chance(density) { position.put(square, palette[rng.below(palette.size)]) }
+  }
+
+  position
+}
+
+fn shuffled(count: Size, edit rng: Rng) -> List<Int> {
+  var numbers = List.filled_by(count, n => n)
+  rng.shuffle(edit numbers)
+  numbers
+}
