@@ -1,0 +1,50 @@
+// Describes chess to boardpack. Square 0 is a1, 7 is h1 and 63 is h8.
+
+import boardpack { Board, Move, Position, Shape, Square, Symmetry }
+import boardpack/grid
+
+// A piece's kind is its place here, and White's come first. Rights are kinds of their own: C is a
+// rook that may still castle, and E is a pawn that may be taken en passant.
+const letters = "PNBRQKCEpnbrqkce"
+
+pub const white = 0
+pub const black = 1
+pub const shape = Shape { squares: 64, kinds: 16 }
+
+pub fn board() -> Board { Board.new(shape, symmetries()) }
+
+pub fn symmetries() -> List<Symmetry> {
+  other_color = List.filled_by(16, kind => (kind + 8) % 16)
+  [
+    Symmetry { squares: grid.flip(8, 8), kinds: other_color, players: [black, white] },
+    // Castling tells left from right, and pawns tell up from down.
+    Symmetry { squares: grid.mirror(8, 8), unless: kinds("Cc") },
+    Symmetry { squares: grid.quarter_turn(8), unless: kinds("CcPpEe") },
+  ]
+}
+
+// Reads pieces that the program itself lists, such as "Ke1 Pe2 ke8".
+pub fn position(pieces: Str, turn: Int) -> Position {
+  var result = Position.new(turn)
+  for piece in pieces.words() { result.put(square(piece[1..]), kind_of(piece[0])) }
+  result
+}
+
+// Reads a move such as "e2e4", or "e7e8Q" for a promotion.
+pub fn move(text: Str) -> Move {
+  Move { from: square(text[..2]), to: square(text[2..4]), piece: text.get(4).map(c => kind_of(c)) }
+}
+
+pub fn move_text(played: Move) -> Text {
+  from = played.from else panic("chess has no drops")
+  promotion = if played.piece is some(kind) { letters[kind..kind + 1] } else { "" }
+  "{square_name(from)}{square_name(played.to)}{promotion}"
+}
+
+fn kinds(names: Str) -> List<Int> { names.bytes.map(letter => kind_of(letter)) }
+
+fn kind_of(letter: u8) -> Int { letters.find(letter) else panic("not a piece's letter") }
+
+fn square(name: Str) -> Square { 8 * Int(name[1] - '1') + Int(name[0] - 'a') }
+
+fn square_name(at: Square) -> Text { "{Char('a' + u8(at % 8))}{at / 8 + 1}" }
