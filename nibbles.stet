@@ -1,10 +1,16 @@
 // Squeezes a position's pieces into four-bit codes with no gaps, and spreads them out again. Both
 // are straight-line vector code, so their time doesn't depend on where the pieces are.
 
+import arrays
 import ./position { Cells, occupancy, piece_bit }
 
 // Up to 64 codes. The first is in the low half of byte 0, and any that are left over are 0.
 pub type Codes = [u8; 32]
+
+// Where each square's bit is in a mask. As tables these are loaded, and not worked out lane by
+// lane.
+const own_bytes: [u8; 64] = arrays.filled_by(square => u8(square / 8))
+const own_bits: [u8; 64] = arrays.filled_by(square => u8(1) << (square % 8))
 
 // Returns the kinds of the pieces, in the order of their squares.
 //
@@ -76,17 +82,24 @@ pub inline fn spread(squeezed: Codes, occupied: u64) -> Cells {
   // A square's code is found by counting the pieces before it: those in the earlier bytes of the
   // mask, and those in the lower bits of its own.
   ones_in_nibble: [u8; 16] = [0, 1, 1, 2, 1, 2, 2, 3, 1, 2, 2, 3, 2, 3, 3, 4]
-  mask_bytes = occupied.le_bytes()
-  earlier = ones_in_earlier_bytes(occupied).le_bytes()
+  mask_bytes = repeat_bytes(occupied)
+  earlier = repeat_bytes(ones_in_earlier_bytes(occupied))
   var cells = [u8(0); 64]
   for k in 0..64 {
-    own_bit = u8(1) << (k % 8)
-    lower = mask_bytes[k / 8] & (own_bit - 1)
-    rank = earlier[k / 8] +% ones_in_nibble[lower & 15] +% ones_in_nibble[lower >> 4]
-    cells[k] = if mask_bytes[k / 8] & own_bit != 0 { piece_bit | codes[rank & 63] } else { 0 }
+    lower = mask_bytes[k] & (own_bits[k] -% 1)
+    rank = earlier[k] +% ones_in_nibble[lower & 15] +% ones_in_nibble[lower >> 4]
+    cells[k] = if mask_bytes[k] & own_bits[k] != 0 { piece_bit | codes[rank & 63] } else { 0 }
   }
 
   cells
+}
+
+// Gives each square the byte of `word` that its bit of a mask would be in.
+inline fn repeat_bytes(word: u64) -> [u8; 64] {
+  var bytes = [u8(0); 16], repeated = [u8(0); 64]
+  bytes.store_le64(0, word)
+  for k in 0..64 { repeated[k] = bytes[own_bytes[k] & 15] }
+  repeated
 }
 
 // Byte n of the result is the number of set bits in bytes 0 to n - 1 of `mask`.

@@ -36,9 +36,13 @@ pub inline fn occupancy(cells: Cells) -> u64 { masks.bitmask_x64(k => cells[k] >
 pub inline fn kinds_present(cells: Cells) -> u16 {
   low_bits: [u8; 16] = [1, 2, 4, 8, 16, 32, 64, 128, 0, 0, 0, 0, 0, 0, 0, 0]
   high_bits: [u8; 16] = [0, 0, 0, 0, 0, 0, 0, 0, 1, 2, 4, 8, 16, 32, 64, 128]
-  var low: u8 = 0, high: u8 = 0
+  var lows = [u8(0); 64], low: u8 = 0, high: u8 = 0
   for k in 0..64 {
-    low |= if cells[k] >= piece_bit { low_bits[cells[k] & 15] } else { 0 }
+    lows[k] = if cells[k] >= piece_bit { low_bits[cells[k] & 15] } else { 0 }
+  }
+
+  for k in 0..64 {
+    low |= lows[k]
     high |= high_bits[cells[k] & 15]  // An empty cell reads as kind 0, which has no high bit.
   }
 
