@@ -18,11 +18,11 @@ pub type Board {
   pub readonly shape: Shape,
   // Every transform that `pack` can return. The identity is first.
   pub readonly transforms: List<Transform>,
-  // For each turn, the transforms that could beat the identity, sorted by the turn that they give.
-  rivals: List<List<Rival>>,
+  // For each turn, the transforms that could win, sorted by the turn that they give.
+  candidates: List<List<Candidate>>,
 }
 
-data Rival { id: Size, turn: Player, blockers: KindSet }
+data Candidate { id: Size, turn: Player, blockers: KindSet }
 
 // `transform` takes the caller's position to the one in the key. It's `board.transforms` at
 // `transform_id`, which is the smaller thing to store.
@@ -38,24 +38,28 @@ pub fn Board.new(
   Board {
     shape,
     transforms: implied.map(each => each.transform),
-    rivals: List.filled_by(shape.players, turn => rivals_at(turn, implied)),
+    candidates: List.filled_by(shape.players, turn => candidates_at(turn, implied)),
   }
 }
 
-fn rivals_at(own_turn: Player, implied: [Implied]) -> List<Rival> {
-  var rivals = List<Rival>()
-  for id in 1..implied.size {
-    turn = implied[id].transform.apply_turn(own_turn)
-    if turn > own_turn { continue }
-    for blockers in implied[id].blocker_sets { rivals.push(Rival { id, turn, blockers }) }
+fn candidates_at(own_turn: Player, implied: [Implied]) -> List<Candidate> {
+  var candidates = List<Candidate>(), sure_turn = own_turn
+  for id, each in implied {
+    turn = each.transform.apply_turn(own_turn)
+    for blockers in each.blocker_sets {
+      candidates.push(Candidate { id, turn, blockers })
+      if blockers == 0 { sure_turn = min(sure_turn, turn) }
+    }
   }
 
-  rivals.sort_by(rival => rival.turn)
-  rivals
+  // Sorting by blockers too gives each turn's search much the same branches, so they're predicted.
+  candidates.retain(candidate => candidate.turn <= sure_turn)
+  candidates.sort_by(candidate => (candidate.turn, candidate.blockers))
+  candidates
 }
 
-// Returns the position's standard key, and the transform that leads to it. If several do, it's the
-// one with the lowest id.
+// Returns the position's standard key, and a transform that leads to it. A position that's already
+// standard gets the identity.
 pub simd fn Board.pack(self, position: Position) -> Packed fails Misfit {
   from self
   claim never allocates
@@ -80,26 +84,43 @@ pub fn Board.unpack(self, bytes: [u8]) -> Position fails BadKey {
 // stored end to end, with nothing between them.
 pub fn Board.key_size(self, bytes: [u8]) -> Size? { key.size_of_first(@shape, bytes) }
 
-// The turn and the mask nearly always decide, so most rivals cost one shuffle and no recoloring.
+// The turn and the mask nearly always decide, so a candidate costs one shuffle and no recoloring.
 inline fn Board.standard_id(self, position: Position) -> Size {
   present = kinds_present(position.cells)
-  var best: Size = 0, best_turn = position.turn, best_mask = occupancy(position.cells)
-  for rival in @rivals[position.turn] {
-    if rival.turn > best_turn { break }
-    if rival.blockers & present != 0 { continue }
-
-    mask = @transforms[rival.id].moved_occupancy(position)
-    if (rival.turn == best_turn) & (mask == best_mask) {
-      cells = @transforms[rival.id].apply_inline(position).cells
-      if has_lower_kinds(cells, @transforms[best].apply_inline(position).cells) { best = rival.id }
-      continue
-    }
+  var best: Size = 0, best_turn: Player = 15, best_mask = u64.max_value(), ties: Size = 0
+  for candidate in @candidates[position.turn] {
+    if candidate.turn > best_turn { break }
+    if candidate.blockers & present != 0 { continue }
 
     // Which one wins can't be predicted, so this chooses values and doesn't branch.
-    wins = (rival.turn < best_turn) | (mask < best_mask)
-    best = if wins { rival.id } else { best }
-    best_mask = if wins { mask } else { best_mask }
-    best_turn = rival.turn
+    mask = @transforms[candidate.id].moved_occupancy(position)
+    ties = if mask < best_mask { 1 } else { ties + Int(mask == best_mask) }
+    best = if mask <= best_mask { candidate.id } else { best }
+    best_mask = min(mask, best_mask)
+    best_turn = candidate.turn
+  }
+
+  if ties == 1 { best } else { @break_tie(position, present, best_turn, best_mask) }
+}
+
+// Compares the kinds of the candidates that give this turn and mask. The first of equals wins.
+inline fn Board.break_tie(
+  self,
+  position: Position,
+  present: KindSet,
+  turn: Player,
+  mask: u64,
+) -> Size {
+  var best: Size = 0, best_cells: Cells = [0xff; 64]  // Any real cells are lower.
+  for candidate in @candidates[position.turn] {
+    if candidate.turn > turn { break }
+    if candidate.blockers & present != 0 { continue }
+
+    cells = @transforms[candidate.id].apply_inline(position).cells
+    if occupancy(cells) == mask and has_lower_kinds(cells, best_cells) {
+      best = candidate.id
+      best_cells = cells
+    }
   }
 
   best

@@ -20,6 +20,8 @@ pub fn try_game(shape: Shape, positions: Int, edit rng: Rng) -> Broken? {
     if packed.transform.undo(standard) != position { return :position_lost }
     if board.transforms[packed.transform_id].apply(position) != standard { return :wrong_transform }
 
+    if board.pack(standard).transform_id != 0 { return :wrong_transform }
+
     other = reordered.pack(position)
     if other.key != packed.key or other.transform_id != packed.transform_id {
       return :order_matters
