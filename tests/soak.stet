@@ -1,0 +1,24 @@
+// Runs many made-up games through an optimized build. Stet's tests run vector code a lane at a
+// time, so this is what tries the real instructions.
+
+import boardpack { Shape }
+import random
+import ./trials
+
+const games = 2000
+const positions_each = 25
+
+fn main() -> u8 {
+  for seed in 0..games {
+    var rng = random.new(seed)
+    squares = if seed % 2 == 0 { 64 } else { 1 + rng.below(64) }
+    shape = Shape { squares, kinds: 1 + rng.below(16), players: 1 + rng.below(16) }
+    if trials.try_game(shape, positions_each, edit rng) is some(broken) {
+      Log.line("game {seed}: {broken}")
+      return 1
+    }
+  }
+
+  Console.print("{games * positions_each} positions agree with the plain packer")
+  0
+}
