@@ -29,6 +29,20 @@ pub fn Position.put(edit self, square: Square, kind: Kind) { @cells[square] = pi
 
 pub fn Position.remove(edit self, square: Square) { @cells[square] = 0 }
 
+// Puts a piece on each square whose bit is set, for an engine that keeps a bitboard for each kind.
+pub simd fn Position.put_all(edit self, squares: u64, kind: Kind) {
+  piece = piece_bit | u8(kind)
+  for k in 0..64 {
+    @cells[k] = if (squares >> k) & 1 == 1 { piece } else { @cells[k] }
+  }
+}
+
+// Returns the bitboard of one kind.
+pub simd fn Position.squares_of(self, kind: Kind) -> u64 {
+  piece = piece_bit | u8(kind)
+  masks.bitmask_x64(k => @cells[k] == piece)
+}
+
 // Returns a mask in which bit n is set if square n has a piece.
 pub inline fn occupancy(cells: Cells) -> u64 { masks.bitmask_x64(k => cells[k] >= piece_bit) }
 

@@ -33,3 +33,17 @@ test "a removed piece leaves no trace" (square: Square, kind: Kind) {
   position.remove(square)
   expect position == Position.new()
 }
+
+test "bitboards go in and come out" (first: u64, second: u64, kind: Kind) {
+  other = (kind + 1) % 16
+  var position = Position.new(), one_by_one = Position.new()
+  position.put_all(first, kind)
+  position.put_all(second, other)
+  for square in 0..64 {
+    if (first >> square) & 1 == 1 { one_by_one.put(square, kind) }
+    if (second >> square) & 1 == 1 { one_by_one.put(square, other) }
+  }
+
+  expect position == one_by_one
+  expect position.squares_of(kind) == first & ~second and position.squares_of(other) == second
+}

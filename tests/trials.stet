@@ -16,6 +16,8 @@ pub fn try_game(shape: Shape, positions: Int, edit rng: Rng) -> Broken? {
     packed = board.pack(position)
     if packed.key.bytes() != plain.key(shape, symmetries, position) { return :wrong_key }
 
+    if by_bitboards(position) != position { return :position_lost }
+
     standard = board.unpack(packed.key.bytes())
     if packed.transform.undo(standard) != position { return :position_lost }
     if board.transforms[packed.transform_id].apply(position) != standard { return :wrong_transform }
@@ -38,6 +40,12 @@ pub fn try_game(shape: Shape, positions: Int, edit rng: Rng) -> Broken? {
   }
 
   none
+}
+
+fn by_bitboards(position: Position) -> Position {
+  var rebuilt = Position.new(position.turn)
+  for kind in 0..16 { rebuilt.put_all(position.squares_of(kind), kind) }
+  rebuilt
 }
 
 // Arbitrary permutations would generate far too many transforms. So the squares are dealt into
