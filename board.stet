@@ -76,6 +76,7 @@ pub simd fn Board.pack(self, position: Position) -> Packed fails Misfit {
 // Returns the standard position that a key holds. `Transform.undo` turns it into the caller's.
 pub fn Board.unpack(self, bytes: [u8]) -> Position fails BadKey {
   claim never allocates
+  claim never panics
 
   key.decode(@shape, bytes)
 }

@@ -1,6 +1,6 @@
 // Laws about more than one call. This file is only here for its proofs.
 
-import ./position { Square }
+import ./position { Position, Square }
 import ./transform { Move, Transform }
 
 pub proof fn moves_come_back(transform: Transform, move: Move) {
@@ -11,4 +11,22 @@ pub proof fn moves_come_back(transform: Transform, move: Move) {
 pub proof fn squares_come_back(transform: Transform, square: Square) {
   claim transform.undo_square(transform.apply_square(square)) == square
   claim transform.apply_square(transform.undo_square(square)) == square
+}
+
+pub proof fn positions_come_back(transform: Transform, position: Position, square: Square) {
+  spec restored = transform.undo(transform.apply(position))
+
+  claim restored.piece_at(square) == position.piece_at(square)
+  claim restored.turn == position.turn
+}
+
+// A move would come back even if it were stored unchanged. This says that it follows its piece.
+pub proof fn moves_follow_their_pieces(transform: Transform, position: Position, move: Move) {
+  require move.from is some(from) and move.piece == position.piece_at(from)
+
+  spec stored = transform.apply_move(move)
+  spec standard = transform.apply(position)
+
+  claim stored.from is some(start) and stored.piece == standard.piece_at(start)
+  claim stored.to == transform.apply_square(move.to)
 }

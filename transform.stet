@@ -22,17 +22,23 @@ pub simd fn Transform.apply(self, position: Position) -> Position { @apply_inlin
 
 // Returns the caller's position, given the standard one.
 pub simd fn Transform.undo(self, position: Position) -> Position {
+  claim never panics
+
   cells = recolor(shuffle(position.cells, @squares.forward), @kinds.backward)
   Position { cells, turn: Int(@players.backward[position.turn]) }
 }
 
 // Translates a move on the caller's board into the one to store.
 pub fn Transform.apply_move(self, move: Move) -> Move {
+  claim never panics
+
   translate(move, @squares.forward, @kinds.forward)
 }
 
 // Translates a stored move back to the caller's board.
 pub fn Transform.undo_move(self, move: Move) -> Move {
+  claim never panics
+
   translate(move, @squares.backward, @kinds.backward)
 }
 
@@ -85,12 +91,24 @@ fn translate(move: Move, squares: [u8; 64], kinds: [u8; 16]) -> Move {
 // One instruction with AVX-512, and a few with AVX2. Each source is below 64 already, but the mask
 // is what lets the compiler see a shuffle.
 inline fn shuffle(cells: Cells, sources: [u8; 64]) -> Cells {
+  claim every k in 0..64 {
+    if sources[k] < 64 { result[k] == cells[sources[k]] }
+  }
+
   var moved = [u8(0); 64]
   for k in 0..64 { moved[k] = cells[sources[k] & 63] }
   moved
 }
 
 inline fn recolor(cells: Cells, kinds: [u8; 16]) -> Cells {
+  claim every k in 0..64 {
+    if cells[k] < piece_bit {
+      result[k] == 0
+    } else {
+      result[k] == piece_bit | kinds[cells[k] & 15]
+    }
+  }
+
   var changed = [u8(0); 64]
   for k in 0..64 {
     changed[k] = if cells[k] >= piece_bit { piece_bit | kinds[cells[k] & 15] } else { 0 }
