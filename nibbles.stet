@@ -1,16 +1,21 @@
 // Squeezes a position's pieces into four-bit codes with no gaps, and spreads them out again. Both
 // are straight-line vector code, so their time doesn't depend on where the pieces are.
 
-import arrays
-import ./position { Cells, occupancy, piece_bit }
+import ./position { Cells, Square, occupancy, piece_bit }
 
 // Up to 64 codes. The first is in the low half of byte 0, and any that are left over are 0.
 pub type Codes = [u8; 32]
 
 // Where each square's bit is in a mask. As tables these are loaded, and not worked out lane by
 // lane.
-const own_bytes: [u8; 64] = arrays.filled_by(square => u8(square / 8))
-const own_bits: [u8; 64] = arrays.filled_by(square => u8(1) << (square % 8))
+const own_bytes = for_each_square(square => u8(square / 8))
+const own_bits = for_each_square(square => u8(1) << (square % 8))
+
+fn for_each_square(value: fn(Square) -> u8) -> [u8; 64] {
+  var values = [u8(0); 64]
+  for square in 0..64 { values[square] = value(square) }
+  values
+}
 
 // Returns the kinds of the pieces, in the order of their squares.
 //
