@@ -12,3 +12,8 @@
 4. A move that's translated there and back lands on its original squares, with its original piece.
 5. A key that I saved still means the same position on any machine, and in whatever order I list the symmetries.
 6. A description, a position or key bytes that make no sense for the board are refused with a reason, and never crash my engine.
+
+## Other rules
+- If a position is its own mirror image, a stored move may come back as its equally good twin. For one position and one description, the choice is always the same.
+- `unpack` accepts the key of any position that fits the board, even one that isn't standard.
+- A transform leaves alone any square, kind or player that the board doesn't have, so translating a move never fails.

@@ -1,2 +1,85 @@
 # boardpack
-A Stet package that stores board game positions as short keys, and files mirrored and color-swapped positions together.
+A Stet package that stores board game positions as short keys, for opening books and test suites. Mirrored and color-swapped positions get the same key whenever your game's rules allow it. A board can have up to 64 squares, 16 piece kinds and 16 players, and a chess position takes at most 25 bytes.
+
+Add it with `stet add path/to/boardpack games/boardpack`.
+
+```stet
+import games/boardpack { Board, Move, Position, Shape, Symmetry }
+import games/boardpack/grid
+
+fn main() {
+  // Tic-tac-toe. Kind 0 is X and kind 1 is O. These three symmetries generate all 16.
+  board = Board.new(Shape { squares: 9, kinds: 2 }, [
+    Symmetry { squares: grid.mirror(3, 3) },
+    Symmetry { squares: grid.quarter_turn(3) },
+    Symmetry { kinds: [1, 0], players: [1, 0] },
+  ])
+
+  // X has the top left corner, and O's answer is the opposite one.
+  var seen = Position.new(turn: 1)
+  seen.put(square: 0, kind: 0)
+  filed = board.pack(seen)
+  stored_move = filed.transform.apply_move(Move { to: 8 })
+
+  // In a later game, O has the top right corner.
+  var met = Position.new(turn: 0)
+  met.put(square: 2, kind: 1)
+  found = board.pack(met)
+  Console.print("same key: {found.key == filed.key}")  // true
+  Console.print("play on square {found.transform.undo_move(stored_move).to}")  // 6
+
+  restored = found.transform.undo(board.unpack(found.key.bytes()))
+  Console.print("restored: {restored == met}")  // true
+}
+```
+
+demo/ is a small chess book, and demo/chess.stet describes chess with castling and en passant. Build it with `stet build demo/main.stet -o tmp/demo`, and run `tmp/demo`.
+
+## Describing a game
+Squares, kinds and players are numbered from 0, and each color's pieces are separate kinds. There are two players unless the `Shape` says otherwise. The board can have any outline, and `grid` has the symmetries of rectangles.
+
+A `Symmetry` lists what each square, kind and player becomes. A list that's left out changes nothing. `unless` names kinds that switch the symmetry off while they're on the board, as a pawn does for turning a chess board. Symmetries are combined, and work in both directions. The package trusts you that they preserve play.
+
+Anything else that affects play has to be a kind, such as "rook that may castle".
+
+## Calls
+| Call | What it does |
+|-|-|
+| `Board.new(shape, symmetries)` | Checks the description. It fails if the symmetries combine into more than `max_transforms`, an optional argument that's 65,536 by default. |
+| `Position.new(turn)` | An empty position. It has `put`, `remove` and `piece_at`, and for bitboards `put_all` and `squares_of`. |
+| `board.pack(position)` | Returns the standard `key`, the `transform` that leads to it, and its `transform_id`. It fails on a square, kind or player that the board doesn't have. |
+| `key.bytes()` | The bytes to save. A Key can also be the key of a Map or a Set, and takes 42 bytes in memory. |
+| `board.unpack(bytes)` | Returns the position in a key, or fails if the bytes aren't a position of this board. |
+| `board.key_size(bytes)` | The size of the first key, among keys that are stored end to end. |
+| `transform.apply_move(move)`, `undo_move(move)` | Translates your move into one to store, and a stored one back. A `Move` has `to`, and may have `from` and a `piece` to drop or promote to. |
+| `transform.apply(position)`, `undo(position)` | The same for a position. `apply_square` and `undo_square` do one square. |
+
+`transform` is borrowed from the board. To restore an exact position later, save its key and `transform_id`, and use `board.transforms[id]`. Keys and ids don't record the board that made them, so pack again if you change the shape or the symmetries.
+
+## The key
+First comes the occupancy mask, in as few bytes as the board needs, with square 0 in the lowest bit. Then come four-bit codes, low half of a byte first: each piece's kind in the order of the squares, the turn, and a 0 if half a byte is left.
+
+Of the positions that the symmetries connect, the key holds the one with the lowest turn, then the lowest mask, and then the lowest kind on the highest square where they differ.
+
+## Speed
+Each symmetry is tried with a vector shuffle, so the time grows with the number of transforms. bench/main.stet measured these on one core of an AMD EPYC (Zen 5), with two million random positions of each game.
+
+| Game | Mean key | Pack, AVX-512 | Pack, AVX2 | Unpack and undo, AVX-512 | Unpack and undo, AVX2 |
+|-|-:|-:|-:|-:|-:|
+| Chess, 16 to 32 pieces | 21 bytes | 27 ns | 41 ns | 16 ns | 37 ns |
+| Chess, 3 to 7 pieces and no pawns | 11 bytes | 37 ns | 66 ns | 16 ns | 37 ns |
+| Othello | 25 bytes | 38 ns | 65 ns | 17 ns | 36 ns |
+| Othello, full, where every mask ties | 41 bytes | 80 ns | 135 ns | 14 ns | 36 ns |
+
+## What's proved
+- A move that's translated there and back has its original squares and piece, and a translated move starts on the piece that it started on before.
+- Applying a transform and undoing it restores every square and the turn.
+- No bytes can crash `unpack`, and nothing can crash `undo` or the translation of a move.
+- `pack` and `unpack` don't allocate.
+
+## What's only tested
+- Unpacking a key gives the position that `pack`'s transform leads to. The whole round trip depends on this.
+- Two positions share a key exactly when the declared symmetries connect them, and the order of the symmetries makes no difference.
+- Bad descriptions, positions and keys are refused.
+
+The tests compare keys with a plain packer on made-up games, and with the known counts for tic-tac-toe and for two chess kings. test/optimized.sh repeats that comparison on x86-64's real vector instructions, and restores eight million positions. Other processors haven't been tried. The indexes inside `Board.new` and `pack` are checked at run time.

@@ -1,5 +1,5 @@
 // Stores board game positions as short keys, and gives positions that a symmetry connects the same
-// key.
+// key. Describe the game once with `Board.new`, and then call `Board.pack` and `Board.unpack`.
 
 pub module
 
@@ -10,23 +10,27 @@ import ./shape
 import ./symmetry
 import ./transform
 
-pub type PlayerCount = shape.PlayerCount
-
-pub type KindCount = shape.KindCount
-
+// Describing a game.
+pub type Board = board.Board
+pub type Shape = shape.Shape
 pub type SquareCount = shape.SquareCount
+pub type KindCount = shape.KindCount
+pub type PlayerCount = shape.PlayerCount
+pub type Symmetry = symmetry.Symmetry
 
+// Positions and moves.
+pub type Position = position.Position
 pub type Square = position.Square
 pub type Kind = position.Kind
 pub type Player = position.Player
-pub type Position = position.Position
-pub type Shape = shape.Shape
-pub type Misfit = shape.Misfit
-pub type Key = key.Key
-pub type BadKey = key.BadKey
 pub type Move = transform.Move
-pub type Transform = transform.Transform
-pub type Symmetry = symmetry.Symmetry
-pub type BadSymmetry = symmetry.BadSymmetry
-pub type Board = board.Board
+
+// What packing returns.
 pub type Packed = board.Packed
+pub type Key = key.Key
+pub type Transform = transform.Transform
+
+// Failures.
+pub type BadSymmetry = symmetry.BadSymmetry
+pub type Misfit = shape.Misfit
+pub type BadKey = key.BadKey

@@ -1,6 +1,6 @@
 // Describes chess to boardpack. Square 0 is a1, 7 is h1 and 63 is h8.
 
-import boardpack { Board, Move, Position, Shape, Square, Symmetry }
+import boardpack { Board, Move, Player, Position, Shape, Square, Symmetry }
 import boardpack/grid
 
 // A piece's kind is its place here, and White's come first. Rights are kinds of their own: C is a
@@ -24,7 +24,7 @@ pub fn symmetries() -> List<Symmetry> {
 }
 
 // Reads pieces that the program itself lists, such as "Ke1 Pe2 ke8".
-pub fn position(pieces: Str, turn: Int) -> Position {
+pub fn position(pieces: Str, turn: Player) -> Position {
   var result = Position.new(turn)
   for piece in pieces.words() { result.put(square(piece[1..]), kind_of(piece[0])) }
   result
