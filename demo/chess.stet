@@ -1,6 +1,6 @@
 // Describes chess to boardpack. Square 0 is a1, 7 is h1 and 63 is h8.
 
-import boardpack { Board, Move, Player, Position, Shape, Square, Symmetry }
+import boardpack { Board, Kind, Move, Player, Position, Shape, Square, Symmetry }
 import boardpack/grid
 
 // A piece's kind is its place here, and White's come first. Rights are kinds of their own: C is a
@@ -10,6 +10,8 @@ const letters = "PNBRQKCEpnbrqkce"
 pub const white = 0
 pub const black = 1
 pub const shape = Shape { squares: 64, kinds: 16 }
+
+pub data BadNotation {}
 
 pub fn board() -> Board { Board.new(shape, symmetries()) }
 
@@ -23,16 +25,25 @@ pub fn symmetries() -> List<Symmetry> {
   ]
 }
 
-// Reads pieces that the program itself lists, such as "Ke1 Pe2 ke8".
-pub fn position(pieces: Str, turn: Player) -> Position {
+// Reads a list of pieces, such as "Ke1 Pe2 ke8".
+pub fn position(pieces: Str, turn: Player) -> Position fails BadNotation {
   var result = Position.new(turn)
-  for piece in pieces.words() { result.put(square(piece[1..]), kind_of(piece[0])) }
+  for piece in pieces.words() {
+    [letter, file, rank] = piece.bytes else fail BadNotation {}
+    result.put(square(file, rank), kind_of(letter))
+  }
+
   result
 }
 
 // Reads a move such as "e2e4", or "e7e8Q" for a promotion.
-pub fn move(text: Str) -> Move {
-  Move { from: square(text[..2]), to: square(text[2..4]), piece: text.get(4).map(c => kind_of(c)) }
+pub fn move(text: Str) -> Move fails BadNotation {
+  if text.size is not 4 | 5 { fail BadNotation {} }
+  Move {
+    from: square(text[0], text[1]),
+    to: square(text[2], text[3]),
+    piece: if text.size == 5 { kind_of(text[4]) } else { none },
+  }
 }
 
 pub fn move_text(played: Move) -> Text {
@@ -43,8 +54,11 @@ pub fn move_text(played: Move) -> Text {
 
 fn kinds(names: Str) -> List<Int> { names.bytes.map(letter => kind_of(letter)) }
 
-fn kind_of(letter: u8) -> Int { letters.find(letter) else panic("not a piece's letter") }
+fn kind_of(letter: u8) -> Kind fails BadNotation { letters.find(letter) else fail BadNotation {} }
 
-fn square(name: Str) -> Square { 8 * Int(name[1] - '1') + Int(name[0] - 'a') }
+fn square(file: u8, rank: u8) -> Square fails BadNotation {
+  if file is not 'a'..='h' or rank is not '1'..='8' { fail BadNotation {} }
+  8 * Int(rank - '1') + Int(file - 'a')
+}
 
 fn square_name(at: Square) -> Text { "{Char('a' + u8(at % 8))}{at / 8 + 1}" }

@@ -26,3 +26,8 @@ test "castling rights stop a mirror, but not a swap of colors" {
   expect game.pack(position("ke8 ch8 Ke1", black)).key == key
   expect game.pack(position("Kd1 Ca1 kd8", white)).key != key
 }
+
+test "bad notation is refused" {
+  expect position(each("e", "1", "Ke9", "Ki1", "Xe1", "Ke11"), white) fails BadNotation {}
+  expect move(each("", "e2", "e2e9", "e7e8X", "e7e8QQ")) fails BadNotation {}
+}
