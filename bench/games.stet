@@ -1,0 +1,213 @@
+// Four games as an engine would hold them, in bitboards, with random positions and their twins.
+
+import boardpack { Move, Player, Position, Shape, Symmetry }
+import random { Rng }
+import boardpack/grid
+import ../demo/chess
+
+// There's a bitboard for each of n types of piece, and one for the second player's pieces.
+pub data Bitboards<n> { types: [u64; n], second: u64, turn: u8 }
+
+// `twin` is `original` in a mirror, or with its colors swapped.
+pub data Sample<n> { original: Bitboards<n>, twin: Bitboards<n>, from: u8, to: u8 }
+
+pub data Game<n> { shape: Shape, symmetries: List<Symmetry>, samples: List<Sample<n>> }
+
+// The second player's kinds are the upper half.
+pub inline fn Bitboards.position<n>(self, shape: Shape) -> Position {
+  var position = Position.new(Player(@turn))
+  for kind in 0..n {
+    position.put_all(@types[kind] & ~@second, kind)
+    position.put_all(@types[kind] & @second, kind + shape.kinds / 2)
+  }
+
+  position
+}
+
+pub inline fn Sample.move<n>(self) -> Move { Move { from: Int(@from), to: Int(@to) } }
+
+const color_swap = Symmetry { kinds: [1, 0], players: [1, 0] }
+
+// These are demo/chess.stet's kinds. A type is White's kind.
+const pawn = 0
+const king = 5
+const castling_rook = 6
+
+pub fn chess_game(count: Size) -> Game<7> {
+  var rng = random.new(1)
+  mirror = grid.mirror(8, 8)
+  flip = grid.flip(8, 8)
+  samples = List.filled_by(count, _ => {
+    original = chess_position(edit rng)
+    can_mirror = original.types[castling_rook] == 0
+    twin = if can_mirror and rng.chance(0.5) {
+      original.moved(mirror)
+    } else {
+      original.moved(flip).color_swapped()
+    }
+
+    sample_of(original, twin, 64, edit rng)
+  })
+
+  Game { shape: chess.shape, symmetries: chess.symmetries(), samples }
+}
+
+// One position in five is a pawnless ending, and a third of the rest have castling rights.
+fn chess_position(edit rng: Rng) -> Bitboards<7> {
+  var boards = Bitboards<7> { types: [0; 7], second: 0, turn: u8(rng.below(2)) }
+  is_ending = rng.chance(0.2)
+  pieces = if is_ending { 3 + rng.below(5) } else { 16 + rng.below(17) }
+  if not is_ending and rng.below(3) == 0 {
+    for color in 0..2 {
+      boards.add(4 + 56 * color, king, color)
+      boards.add(7 * rng.below(2) + 56 * color, castling_rook, color)
+    }
+  } else {
+    for color in 0..2 { boards.add(boards.free_square(0, 64, edit rng), king, color) }
+  }
+
+  for _ in boards.occupied().count_ones()..pieces {
+    if is_ending or rng.chance(0.5) {
+      boards.add(boards.free_square(0, 64, edit rng), 1 + rng.below(4), rng.below(2))
+    } else {
+      boards.add(boards.free_square(8, 56, edit rng), pawn, rng.below(2))
+    }
+  }
+
+  boards
+}
+
+pub fn othello(count: Size) -> Game<1> {
+  symmetries: List<Symmetry> = [
+    Symmetry { squares: grid.mirror(8, 8) },
+    Symmetry { squares: grid.quarter_turn(8) },
+    color_swap,
+  ]
+
+  two_colors(64, symmetries, count, (edit rng) => scattered(4 + rng.below(61), edit rng))
+}
+
+pub fn connect_four(count: Size) -> Game<1> {
+  symmetries: List<Symmetry> = [Symmetry { squares: grid.mirror(7, 6) }, color_swap]
+  two_colors(42, symmetries, count, (edit rng) => dropped(1 + rng.below(42), edit rng))
+}
+
+// Tic-tac-toe on a 4 by 4 by 4 board. Its lines survive the cube's 48 symmetries, and two more
+// that reorder the layers along every axis at once.
+pub fn cube(count: Size) -> Game<1> {
+  symmetries: List<Symmetry> = [
+    cube_symmetry((x, y, z) => (3 - x, y, z)),
+    cube_symmetry((x, y, z) => (y, x, z)),
+    cube_symmetry((x, y, z) => (y, z, x)),
+    cube_symmetry((x, y, z) => (x ^ 1, y ^ 1, z ^ 1)),
+    cube_symmetry((x, y, z) => ([0, 2, 1, 3][x], [0, 2, 1, 3][y], [0, 2, 1, 3][z])),
+    color_swap,
+  ]
+
+  two_colors(64, symmetries, count, (edit rng) => scattered(2 + rng.below(23), edit rng))
+}
+
+fn cube_symmetry(image: fn(Int, Int, Int) -> (Int, Int, Int)) -> Symmetry {
+  Symmetry {
+    squares: List.filled_by(64, square => {
+      (x, y, z) = image(square % 4, square / 4 % 4, square / 16)
+      x + 4 * y + 16 * z
+    }),
+  }
+}
+
+// A game with one type of piece, whose first symmetry is its mirror.
+fn two_colors(
+  squares: Size,
+  symmetries: [Symmetry],
+  count: Size,
+  random_squares: fn(edit Rng) -> u64,
+) -> Game<1> {
+  var rng = random.new(2)
+  samples = List.filled_by(count, _ => {
+    occupied = random_squares(edit rng)
+    original = Bitboards {
+      types: [occupied],
+      second: occupied & rng.next(),
+      turn: u8(rng.below(2)),
+    }
+
+    twin = if rng.chance(0.5) {
+      original.moved(symmetries[0].squares)
+    } else {
+      original.color_swapped()
+    }
+
+    sample_of(original, twin, squares, edit rng)
+  })
+
+  Game { shape: Shape { squares, kinds: 2 }, symmetries, samples }
+}
+
+fn scattered(pieces: Int, edit rng: Rng) -> u64 {
+  var occupied: u64 = 0
+  while occupied.count_ones() < pieces { occupied |= bit(rng.below(64)) }
+  occupied
+}
+
+// Each disc falls to the lowest free square of a column.
+fn dropped(pieces: Int, edit rng: Rng) -> u64 {
+  var occupied: u64 = 0, heights = [0; 7]
+  while occupied.count_ones() < pieces {
+    column = rng.below(7)
+    if heights[column] == 6 { continue }
+    occupied |= bit(7 * heights[column] + column)
+    heights[column] += 1
+  }
+
+  occupied
+}
+
+fn sample_of<n>(
+  original: Bitboards<n>,
+  twin: Bitboards<n>,
+  squares: Size,
+  edit rng: Rng,
+) -> Sample<n> {
+  Sample { original, twin, from: u8(rng.below(squares)), to: u8(rng.below(squares)) }
+}
+
+fn Bitboards.occupied<n>(self) -> u64 {
+  var all: u64 = 0
+  for squares in @types { all |= squares }
+  all
+}
+
+fn Bitboards.free_square<n>(self, start: Int, end: Int, edit rng: Rng) -> Int {
+  loop {
+    square = start + rng.below(end - start)
+    if @occupied() & bit(square) == 0 { return square }
+  }
+}
+
+fn Bitboards.add<n>(edit self, square: Int, piece_type: Int, color: Int) {
+  @types[piece_type] |= bit(square)
+  if color == 1 { @second |= bit(square) }
+}
+
+fn Bitboards.color_swapped<n>(self) -> Bitboards<n> {
+  Bitboards { types: @types, second: @occupied() & ~@second, turn: 1 - @turn }
+}
+
+fn Bitboards.moved<n>(self, images: [Int]) -> Bitboards<n> {
+  var types = @types
+  for edit squares in types { squares = moved_bits(squares, images) }
+  Bitboards { types, second: moved_bits(@second, images), turn: @turn }
+}
+
+fn moved_bits(squares: u64, images: [Int]) -> u64 {
+  var left = squares, moved: u64 = 0
+  while left != 0 {
+    moved |= bit(images[left.trailing_zeros()])
+    left &= left - 1
+  }
+
+  moved
+}
+
+fn bit(square: Int) -> u64 { u64(1) << square }
