@@ -5,7 +5,7 @@
 
 import masks
 import ./key { BadKey, Key }
-import ./position { Cells, Player, Position, kinds_present, occupancy }
+import ./position { Cells, Player, Position }
 import ./shape { Misfit, Shape }
 import ./symmetry { BadSymmetry, Implied, KindSet, Symmetry }
 import ./transform { Transform }
@@ -66,8 +66,11 @@ pub simd fn Board.pack(self, position: Position) -> Packed fails Misfit {
 
   if @shape.misfit(position) is some(misfit) { fail misfit }
   id = @standard_id(position)
+  transform = @transforms[id]
+  occupied = transform.moved_occupancy(position.occupied)
+  kinds = transform.moved_kinds(position.kinds())
   Packed {
-    key: key.encode(@shape, @transforms[id].apply_inline(position)),
+    key: key.encode(@shape, occupied, kinds, transform.apply_turn(position.turn)),
     transform: @transforms[id],
     transform_id: id,
   }
@@ -87,14 +90,14 @@ pub fn Board.key_size(self, bytes: [u8]) -> Size? { key.size_of_first(@shape, by
 
 // The turn and the mask nearly always decide, so a candidate costs one shuffle and no recoloring.
 inline fn Board.standard_id(self, position: Position) -> Size {
-  present = kinds_present(position.cells)
+  present = position.kinds_present()
   var best: Size = 0, best_turn: Player = 15, best_mask = u64.max_value(), ties: Size = 0
   for candidate in @candidates[position.turn] {
     if candidate.turn > best_turn { break }
     if candidate.blockers & present != 0 { continue }
 
     // Which one wins can't be predicted, so this chooses values and doesn't branch.
-    mask = @transforms[candidate.id].moved_occupancy(position)
+    mask = @transforms[candidate.id].moved_occupancy(position.occupied)
     ties = if mask < best_mask { 1 } else { ties + Int(mask == best_mask) }
     best = if mask <= best_mask { candidate.id } else { best }
     best_mask = min(mask, best_mask)
@@ -112,15 +115,19 @@ inline fn Board.break_tie(
   turn: Player,
   mask: u64,
 ) -> Size {
-  var best: Size = 0, best_cells: Cells = [0xff; 64]  // Any real cells are lower.
+  var best: Size = 0, best_kinds: Cells = [0xff; 64]  // Any real kinds are lower.
   for candidate in @candidates[position.turn] {
     if candidate.turn > turn { break }
     if candidate.blockers & present != 0 { continue }
 
-    cells = @transforms[candidate.id].apply_inline(position).cells
-    if occupancy(cells) == mask and has_lower_kinds(cells, best_cells) {
+    transform = @transforms[candidate.id]
+    if transform.moved_occupancy(position.occupied) != mask { continue }
+    if mask == 0 { return candidate.id }
+
+    kinds = transform.moved_kinds(position.kinds())
+    if has_lower_kinds(mask, kinds, best_kinds) {
       best = candidate.id
-      best_cells = cells
+      best_kinds = kinds
     }
   }
 
@@ -128,6 +135,6 @@ inline fn Board.break_tie(
 }
 
 // The highest square that differs has the highest bit in either mask, so it decides.
-inline fn has_lower_kinds(a: Cells, b: Cells) -> Bool {
-  masks.bitmask_x64(k => a[k] < b[k]) > masks.bitmask_x64(k => a[k] > b[k])
+inline fn has_lower_kinds(occupied: u64, a: Cells, b: Cells) -> Bool {
+  occupied & masks.bitmask_x64(k => a[k] < b[k]) > occupied & masks.bitmask_x64(k => a[k] > b[k])
 }

@@ -5,7 +5,7 @@
 // the order of their squares, then the player whose turn it is, and then a 0 if a half is left.
 
 import ./nibbles
-import ./position { Position, occupancy }
+import ./position { Cells, Player, Position, position_of }
 import ./shape { Misfit, Shape }
 
 // 8 bytes of mask, 64 pieces and the turn.
@@ -35,16 +35,15 @@ pub BadKey is Shown {
 }
 
 // The position has to fit the shape.
-pub inline fn encode(shape: Shape, position: Position) -> Key {
-  occupied = occupancy(position.cells)
+pub inline fn encode(shape: Shape, occupied: u64, kinds: Cells, turn: Player) -> Key {
   pieces = occupied.count_ones()
   start = mask_size(shape)
   last = start + pieces / 2
 
   var storage = [u8(0); max_key_size]
   storage.store_le64(0, occupied)
-  storage[start..start + 32].copy_from(nibbles.squeeze(position.cells))
-  storage[last] |= u8(position.turn) << (4 * (pieces % 2))
+  storage[start..start + 32].copy_from(nibbles.squeeze(occupied, kinds))
+  storage[last] |= u8(turn) << (4 * (pieces % 2))
   Key { storage, size: u8(last + 1) }
 }
 
@@ -64,7 +63,7 @@ pub simd fn decode(shape: Shape, bytes: [u8]) -> Position fails BadKey {
   var codes = [u8(0); 32]
   codes[..code_bytes.size].copy_from(code_bytes)
 
-  position = Position { cells: nibbles.spread(codes, occupied), turn: Int(turn) }
+  position = position_of(occupied, nibbles.spread(codes, occupied), Int(turn))
   if shape.misfit(position) is some(misfit) { fail :misfit(misfit) }
   position
 }

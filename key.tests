@@ -13,13 +13,17 @@ fn random_position(shape: Shape, pieces: Int, seed: Int) -> Position {
   position
 }
 
+fn encoded(shape: Shape, position: Position) -> Key {
+  encode(shape, position.occupied, position.kinds(), position.turn)
+}
+
 test "the format of a key" {
   var position = Position.new(1)
-  expect encode(tic_tac_toe, position).bytes() == [0, 0, 0x01]
+  expect encoded(tic_tac_toe, position).bytes() == [0, 0, 0x01]
   position.put(8, 1)
-  expect encode(tic_tac_toe, position).bytes() == [0, 1, 0x11]
+  expect encoded(tic_tac_toe, position).bytes() == [0, 1, 0x11]
   position.put(2, 0)
-  expect encode(tic_tac_toe, position).bytes() == [4, 1, 0x10, 0x01]
+  expect encoded(tic_tac_toe, position).bytes() == [4, 1, 0x10, 0x01]
 }
 
 test "the longest key" {
@@ -27,13 +31,13 @@ test "the longest key" {
   var position = Position.new(15)
   for square in 0..64 { position.put(square, 15) }
   bytes = List.filled(40, u8(0xff)) + [0x0f]
-  expect encode(shape, position).bytes() == bytes
+  expect encoded(shape, position).bytes() == bytes
   expect decode(shape, bytes) == position
 }
 
 test "a key reads back, and only at its own size" (shape: Shape, pieces: u8, seed: Int) {
   position = random_position(shape, pieces % 65, seed)
-  bytes = copy encode(shape, position).bytes()
+  bytes = copy encoded(shape, position).bytes()
   expect decode(shape, bytes) == position
   expect size_of_first(shape, bytes + bytes) == bytes.size
   expect decode(shape, bytes + [0]) fails :too_long
@@ -41,12 +45,12 @@ test "a key reads back, and only at its own size" (shape: Shape, pieces: u8, see
 }
 
 test "a damaged key is refused, or is another position's" (shape: Shape, pieces: u8, seed: Int) {
-  key = encode(shape, random_position(shape, pieces % 65, seed))
+  key = encoded(shape, random_position(shape, pieces % 65, seed))
   for bit in 0..8 * key.bytes().size {
     var bytes = copy key.bytes()
     bytes[bit / 8] ^= u8(1) << (bit % 8)
     position = decode(shape, bytes) catch _ { continue }
-    expect encode(shape, position).bytes() == bytes
+    expect encoded(shape, position).bytes() == bytes
   }
 }
 

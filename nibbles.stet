@@ -1,7 +1,7 @@
 // Squeezes a position's pieces into four-bit codes with no gaps, and spreads them out again. Both
 // are straight-line vector code, so their time doesn't depend on where the pieces are.
 
-import ./position { Cells, Square, occupancy, piece_bit }
+import ./position { Cells, Square, has_square }
 
 // Up to 64 codes. The first is in the low half of byte 0, and any that are left over are 0.
 pub type Codes = [u8; 32]
@@ -22,11 +22,11 @@ fn for_each_square(value: fn(Square) -> u8) -> [u8; 64] {
 // Each round joins neighboring runs of codes, by shifting the second past the bits that the first
 // one uses. So runs cover 2 squares, then 4, 8 and 16. The shift counts always fit, and are only
 // masked to keep guards out of the vectors.
-pub inline fn squeeze(cells: Cells) -> Codes {
+pub inline fn squeeze(occupied: u64, kinds: Cells) -> Codes {
   var codes = [u8(0); 64], bits = [u8(0); 64]
   for k in 0..64 {
-    codes[k] = cells[k] & 15
-    bits[k] = if cells[k] >= piece_bit { 4 } else { 0 }
+    codes[k] = if has_square(occupied, k) { kinds[k] } else { 0 }
+    bits[k] = if has_square(occupied, k) { 4 } else { 0 }
   }
 
   var twos = [u8(0); 32], two_bits = [u8(0); 32]
@@ -53,7 +53,6 @@ pub inline fn squeeze(cells: Cells) -> Codes {
     sixteens[k] = u64(eights[2 * k]) | (u64(eights[2 * k + 1]) <<% Int(eight_bits[2 * k] & 63))
   }
 
-  occupied = occupancy(cells)
   var words = [u64(0); 4]
   for run in 0..4 {
     pieces_before = (occupied & ((u64(1) << (16 * run)) - 1)).count_ones()
@@ -93,7 +92,7 @@ pub inline fn spread(squeezed: Codes, occupied: u64) -> Cells {
   for k in 0..64 {
     lower = mask_bytes[k] & (own_bits[k] -% 1)
     rank = earlier[k] +% ones_in_nibble[lower & 15] +% ones_in_nibble[lower >> 4]
-    cells[k] = if mask_bytes[k] & own_bits[k] != 0 { piece_bit | codes[rank & 63] } else { 0 }
+    cells[k] = if mask_bytes[k] & own_bits[k] != 0 { codes[rank & 63] } else { 0 }
   }
 
   cells

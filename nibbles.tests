@@ -1,5 +1,5 @@
 import random
-import ./position { Position }
+import ./position { Position, position_of }
 
 fn plain_squeeze(position: Position) -> Codes {
   var codes = [u8(0); 32], count = 0
@@ -18,9 +18,9 @@ fn check_mask(occupied: u64, seed: Int) {
     if (occupied >> square) & 1 == 1 { position.put(square, rng.below(16)) }
   }
 
-  codes = squeeze(position.cells)
+  codes = squeeze(occupied, position.kinds())
   expect codes == plain_squeeze(position)
-  expect spread(codes, occupied) == position.cells
+  expect position_of(occupied, spread(codes, occupied), 0) == position
 }
 
 test "squeezing agrees with a plain loop, and spreading undoes it" (occupied: u64, seed: Int) {

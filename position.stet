@@ -1,4 +1,5 @@
-// A position, laid out with one byte for each square so that it fits in vector registers.
+// A position, held as five bitboards. An engine's own bitboards go in and out with a few scalar
+// instructions, and vector code spreads them over a byte for each square when it needs that.
 
 import masks
 
@@ -6,58 +7,123 @@ pub type Square = Int where 0 <= it < 64
 pub type Kind = Int where 0 <= it < 16
 pub type Player = Int where 0 <= it < 16
 
-// A cell is 0 if its square is empty, and otherwise `piece_bit | kind`.
-pub type Cells = [u8; 64]
-
-// This is the top bit, since vector instructions can collect those into a mask in one step.
-pub const piece_bit: u8 = 0x80
-
-pub type Position { internal cells: Cells, pub turn: Player }
+// Bit n of each bitboard is about square n. The four after `occupied` have the bits of each piece's
+// kind, and are 0 on empty squares, since `==` compares them whole. They aren't an array, because
+// that's loaded as one vector, which has to wait for the scalar stores that built it.
+pub type Position {
+  internal occupied: u64,
+  ones: u64,
+  twos: u64,
+  fours: u64,
+  eights: u64,
+  pub turn: Player,
+}
 
 pub Position is Equal
 
 // Returns a position with no pieces.
-pub fn Position.new(turn: Player = 0) -> Position { Position { cells: [0; 64], turn } }
+pub fn Position.new(turn: Player = 0) -> Position {
+  Position { occupied: 0, ones: 0, twos: 0, fours: 0, eights: 0, turn }
+}
 
 pub fn Position.piece_at(self, square: Square) -> Kind? {
-  cell = @cells[square]
-  if cell >= piece_bit { Int(cell & 15) } else { none }
+  if not has_square(@occupied, square) { return none }
+  low = Int(has_square(@ones, square)) + 2 * Int(has_square(@twos, square))
+  low + 4 * Int(has_square(@fours, square)) + 8 * Int(has_square(@eights, square))
 }
 
 // Puts a piece on a square, in place of any that was there.
-pub fn Position.put(edit self, square: Square, kind: Kind) { @cells[square] = piece_bit | u8(kind) }
+pub inline fn Position.put(edit self, square: Square, kind: Kind) {
+  @put_all(u64(1) << square, kind)
+}
 
-pub fn Position.remove(edit self, square: Square) { @cells[square] = 0 }
+pub fn Position.remove(edit self, square: Square) {
+  @put(square, 0)
+  @occupied &= ~(u64(1) << square)
+}
 
 // Puts a piece on each square whose bit is set, for an engine that keeps a bitboard for each kind.
-pub simd fn Position.put_all(edit self, squares: u64, kind: Kind) {
-  piece = piece_bit | u8(kind)
-  for k in 0..64 {
-    @cells[k] = if (squares >> k) & 1 == 1 { piece } else { @cells[k] }
-  }
+pub inline fn Position.put_all(edit self, squares: u64, kind: Kind) {
+  @occupied |= squares
+  @ones = with_squares(@ones, squares, kind & 1 != 0)
+  @twos = with_squares(@twos, squares, kind & 2 != 0)
+  @fours = with_squares(@fours, squares, kind & 4 != 0)
+  @eights = with_squares(@eights, squares, kind & 8 != 0)
 }
 
 // Returns the bitboard of one kind.
-pub simd fn Position.squares_of(self, kind: Kind) -> u64 {
-  piece = piece_bit | u8(kind)
-  masks.bitmask_x64(k => @cells[k] == piece)
+pub inline fn Position.squares_of(self, kind: Kind) -> u64 {
+  low = matching(@ones, kind & 1 != 0) & matching(@twos, kind & 2 != 0)
+  @occupied & low & matching(@fours, kind & 4 != 0) & matching(@eights, kind & 8 != 0)
 }
 
-// Returns a mask in which bit n is set if square n has a piece.
-pub inline fn occupancy(cells: Cells) -> u64 { masks.bitmask_x64(k => cells[k] >= piece_bit) }
+inline fn with_squares(bits: u64, squares: u64, is_set: Bool) -> u64 {
+  if is_set { bits | squares } else { bits & ~squares }
+}
 
-// Returns a mask in which bit n is set if some piece is of kind n.
-pub inline fn kinds_present(cells: Cells) -> u16 {
-  low_bits: [u8; 16] = [1, 2, 4, 8, 16, 32, 64, 128, 0, 0, 0, 0, 0, 0, 0, 0]
-  high_bits: [u8; 16] = [0, 0, 0, 0, 0, 0, 0, 0, 1, 2, 4, 8, 16, 32, 64, 128]
-  var lows = [u8(0); 64], low: u8 = 0, high: u8 = 0
+inline fn matching(bits: u64, is_set: Bool) -> u64 {
+  if is_set { bits } else { ~bits }
+}
+
+pub inline fn has_square(squares: u64, square: Square) -> Bool { (squares >> square) & 1 == 1 }
+
+// A byte for each square, as a vector.
+pub type Cells = [u8; 64]
+
+// Returns the kind on each square, with 0 where there's no piece.
+internal inline fn Position.kinds(self) -> Cells {
+  var kinds = [u8(0); 64]
   for k in 0..64 {
-    lows[k] = if cells[k] >= piece_bit { low_bits[cells[k] & 15] } else { 0 }
+    kinds[k] |= if has_square(@ones, k) { 1 } else { 0 }
   }
 
   for k in 0..64 {
-    low |= lows[k]
-    high |= high_bits[cells[k] & 15]  // An empty cell reads as kind 0, which has no high bit.
+    kinds[k] |= if has_square(@twos, k) { 2 } else { 0 }
+  }
+
+  for k in 0..64 {
+    kinds[k] |= if has_square(@fours, k) { 4 } else { 0 }
+  }
+
+  for k in 0..64 {
+    kinds[k] |= if has_square(@eights, k) { 8 } else { 0 }
+  }
+
+  kinds
+}
+
+// It doesn't matter what `kinds` has for an empty square, or in the upper half of a byte.
+pub inline fn position_of(occupied: u64, kinds: Cells, turn: Player) -> Position {
+  Position {
+    occupied,
+    ones: occupied & masks.bitmask_x64(k => kinds[k] & 1 != 0),
+    twos: occupied & masks.bitmask_x64(k => kinds[k] & 2 != 0),
+    fours: occupied & masks.bitmask_x64(k => kinds[k] & 4 != 0),
+    eights: occupied & masks.bitmask_x64(k => kinds[k] & 8 != 0),
+    turn,
+  }
+}
+
+// Lane n of each is all ones if kind n has that bit.
+const full = u64.max_value()
+const has_one: [u64; 8] = [0, full, 0, full, 0, full, 0, full]
+const has_two: [u64; 8] = [0, 0, full, full, 0, 0, full, full]
+const has_four: [u64; 8] = [0, 0, 0, 0, full, full, full, full]
+
+// Returns a mask in which bit n is set if some piece is of kind n.
+internal inline fn Position.kinds_present(self) -> u16 {
+  // Lane n has the squares that can't be of kind n or n + 8.
+  var others = [u64(0); 8], low: u8 = 0, high: u8 = 0
+  for n in 0..8 {
+    others[n] = (@ones ^ has_one[n]) | (@twos ^ has_two[n]) | (@fours ^ has_four[n])
+  }
+
+  for n in 0..8 {
+    low |= if ~others[n] & (@occupied & ~@eights) != 0 { u8(1) << n } else { 0 }
+  }
+
+  for n in 0..8 {
+    high |= if ~others[n] & @eights != 0 { u8(1) << n } else { 0 }
   }
 
   u16(low) | (u16(high) << 8)

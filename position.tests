@@ -18,11 +18,12 @@ test "a position agrees with a map from squares to kinds" (edits: List<Edit>, tu
   expect position.turn == turn
   for square in 0..64 {
     expect position.piece_at(square) == model.get(square)
-    expect ((occupancy(position.cells) >> square) & 1 == 1) == model.has(square)
+    expect has_square(position.occupied, square) == model.has(square)
+    expect position.kinds()[square] == (model.get(square) else 0)
   }
 
   for kind in 0..16 {
-    expect ((kinds_present(position.cells) >> kind) & 1 == 1) == model.values().has(kind)
+    expect ((position.kinds_present() >> kind) & 1 == 1) == model.values().has(kind)
   }
 }
 

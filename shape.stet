@@ -1,6 +1,7 @@
 // The numbers that bound a game's positions.
 
-import ./position { Kind, Player, Position, Square, kinds_present, occupancy }
+import masks
+import ./position { Kind, Player, Position, Square }
 
 pub type SquareCount = Int where 1 <= it <= 64
 pub type KindCount = Int where 1 <= it <= 16
@@ -24,10 +25,15 @@ pub Misfit is Shown {
 
 // Returns what's wrong with a position, or none if it fits.
 internal inline fn Shape.misfit(self, position: Position) -> Misfit? {
-  occupied = occupancy(position.cells)
-  present = kinds_present(position.cells)
-  if occupied.bit_width() > @squares { return :no_such_square(occupied.bit_width() - 1) }
-  if present.bit_width() > @kinds { return :no_such_kind(present.bit_width() - 1) }
+  if position.occupied.bit_width() > @squares {
+    return :no_such_square(position.occupied.bit_width() - 1)
+  }
+
+  kinds = position.kinds()
+  if masks.bitmask_x64(k => kinds[k] >= u8(@kinds)) != 0 {
+    return :no_such_kind(position.kinds_present().bit_width() - 1)
+  }
+
   if position.turn >= @players { return :no_such_player(position.turn) }
   none
 }

@@ -1,7 +1,8 @@
 // Carries positions and moves from the caller's board to the standard one, and back.
 
+import masks
 import ./permutation { Permutation }
-import ./position { Cells, Kind, Player, Position, Square, occupancy, piece_bit }
+import ./position { Cells, Kind, Player, Position, Square, has_square, position_of }
 
 // A piece that's dropped on the board has no `from`. `piece` is for any kind that the move names,
 // such as the one that's dropped or promoted to.
@@ -18,14 +19,15 @@ pub type Transform {
 pub Transform is Equal
 
 // Returns the standard position, given the caller's.
-pub simd fn Transform.apply(self, position: Position) -> Position { @apply_inline(position) }
+pub simd fn Transform.apply(self, position: Position) -> Position {
+  rearrange(position, @squares.backward, @kinds.forward, @players.forward)
+}
 
 // Returns the caller's position, given the standard one.
 pub simd fn Transform.undo(self, position: Position) -> Position {
   claim never panics
 
-  cells = recolor(shuffle(position.cells, @squares.forward), @kinds.backward)
-  Position { cells, turn: Int(@players.backward[position.turn]) }
+  rearrange(position, @squares.forward, @kinds.backward, @players.backward)
 }
 
 // Translates a move on the caller's board into the one to store.
@@ -46,15 +48,20 @@ pub fn Transform.undo_move(self, move: Move) -> Move {
 pub fn Transform.apply_square(self, square: Square) -> Square { Int(@squares.forward[square]) }
 pub fn Transform.undo_square(self, square: Square) -> Square { Int(@squares.backward[square]) }
 
-// `apply`, for callers that are vector code themselves.
-internal inline fn Transform.apply_inline(self, position: Position) -> Position {
-  cells = recolor(shuffle(position.cells, @squares.backward), @kinds.forward)
-  Position { cells, turn: @apply_turn(position.turn) }
+// Returns the kinds that `apply` would give. Those of empty squares mean nothing.
+internal inline fn Transform.moved_kinds(self, kinds: Cells) -> Cells {
+  recolor(shuffle(kinds, @squares.backward), @kinds.forward)
 }
 
 // Returns the occupancy mask that `apply` would give.
-internal inline fn Transform.moved_occupancy(self, position: Position) -> u64 {
-  occupancy(shuffle(position.cells, @squares.backward))
+internal inline fn Transform.moved_occupancy(self, occupied: u64) -> u64 {
+  var cells = [u8(0); 64]
+  for k in 0..64 {
+    cells[k] = if has_square(occupied, k) { piece_bit } else { 0 }
+  }
+
+  moved = shuffle(cells, @squares.backward)
+  masks.bitmask_x64(k => moved[k] >= piece_bit)
 }
 
 internal fn Transform.apply_turn(self, turn: Player) -> Player { Int(@players.forward[turn]) }
@@ -88,6 +95,26 @@ fn translate(move: Move, squares: [u8; 64], kinds: [u8; 16]) -> Move {
   }
 }
 
+// Marks the cells that have pieces, so that one shuffle moves the mask along with the kinds. It's
+// the top bit, since vector instructions can collect those into a mask in one step.
+const piece_bit: u8 = 0x80
+
+inline fn rearrange(
+  position: Position,
+  sources: [u8; 64],
+  kinds: [u8; 16],
+  players: [u8; 16],
+) -> Position {
+  var cells = position.kinds()
+  for k in 0..64 {
+    cells[k] = if has_square(position.occupied, k) { cells[k] | piece_bit } else { cells[k] }
+  }
+
+  moved = shuffle(cells, sources)
+  occupied = masks.bitmask_x64(k => moved[k] >= piece_bit)
+  position_of(occupied, recolor(moved, kinds), Int(players[position.turn]))
+}
+
 // One instruction with AVX-512, and a few with AVX2. Each source is below 64 already, but the mask
 // is what lets the compiler see a shuffle.
 inline fn shuffle(cells: Cells, sources: [u8; 64]) -> Cells {
@@ -101,18 +128,9 @@ inline fn shuffle(cells: Cells, sources: [u8; 64]) -> Cells {
 }
 
 inline fn recolor(cells: Cells, kinds: [u8; 16]) -> Cells {
-  claim every k in 0..64 {
-    if cells[k] < piece_bit {
-      result[k] == 0
-    } else {
-      result[k] == piece_bit | kinds[cells[k] & 15]
-    }
-  }
+  claim every k in 0..64 { result[k] == kinds[cells[k] & 15] }
 
   var changed = [u8(0); 64]
-  for k in 0..64 {
-    changed[k] = if cells[k] >= piece_bit { piece_bit | kinds[cells[k] & 15] } else { 0 }
-  }
-
+  for k in 0..64 { changed[k] = kinds[cells[k] & 15] }
   changed
 }

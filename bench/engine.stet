@@ -20,7 +20,7 @@ fn run_round<n>(game: Game<n>, edit report: Report) {
   board = Board.new(game.shape, game.symmetries)
   var book = Map<Key, Move>(), transform_ids = List<u16>(), filed: u64 = 0
   for sample in game.samples {
-    packed = board.pack(sample.original.position(game.shape))
+    packed = board.pack(sample.original.position())
     book[packed.key] = packed.transform.apply_move(sample.move())
     if book.size > transform_ids.size {
       transform_ids.push(u16(packed.transform_id))
@@ -31,7 +31,7 @@ fn run_round<n>(game: Game<n>, edit report: Report) {
   after_filing = Clock.monotonic()
   var moves: u64 = 0
   for sample in game.samples {
-    packed = board.pack(sample.twin.position(game.shape))
+    packed = board.pack(sample.twin.position())
     move = packed.transform.undo_move(book.get(packed.key) else panic("a twin wasn't found"))
     moves = mixed(moves, u64(move.to), move.from else 64)
   }

@@ -13,12 +13,12 @@ pub data Sample<n> { original: Bitboards<n>, twin: Bitboards<n>, from: u8, to: u
 
 pub data Game<n> { shape: Shape, symmetries: List<Symmetry>, samples: List<Sample<n>> }
 
-// The second player's kinds are the upper half.
-pub inline fn Bitboards.position<n>(self, shape: Shape) -> Position {
+// The second player's kinds start at 1, or in chess at 8.
+pub inline fn Bitboards.position<n>(self) -> Position {
   var position = Position.new(Player(@turn))
   for kind in 0..n {
     position.put_all(@types[kind] & ~@second, kind)
-    position.put_all(@types[kind] & @second, kind + shape.kinds / 2)
+    position.put_all(@types[kind] & @second, kind + (if n == 1 { 1 } else { 8 }))
   }
 
   position
