@@ -92,6 +92,22 @@ internal inline fn Position.kinds(self) -> Cells {
   kinds
 }
 
+// This is the top bit, since vector instructions can collect those into a mask in one step.
+const piece_bit: u8 = 0x80
+
+// Returns `piece_bit | kind` for each square that has a piece, so that one shuffle moves both.
+internal inline fn Position.cells(self) -> Cells {
+  var cells = @kinds()
+  for k in 0..64 {
+    cells[k] |= if has_square(@occupied, k) { piece_bit } else { 0 }
+  }
+
+  cells
+}
+
+// Returns a mask in which bit n is set if cell n has a piece.
+pub inline fn occupancy(cells: Cells) -> u64 { masks.bitmask_x64(k => cells[k] >= piece_bit) }
+
 // It doesn't matter what `kinds` has for an empty square, or in the upper half of a byte.
 pub inline fn position_of(occupied: u64, kinds: Cells, turn: Player) -> Position {
   Position {

@@ -1,8 +1,7 @@
 // Carries positions and moves from the caller's board to the standard one, and back.
 
-import masks
 import ./permutation { Permutation }
-import ./position { Cells, Kind, Player, Position, Square, has_square, position_of }
+import ./position { Cells, Kind, Player, Position, Square, occupancy, position_of }
 
 // A piece that's dropped on the board has no `from`. `piece` is for any kind that the move names,
 // such as the one that's dropped or promoted to.
@@ -53,15 +52,10 @@ internal inline fn Transform.moved_kinds(self, kinds: Cells) -> Cells {
   recolor(shuffle(kinds, @squares.backward), @kinds.forward)
 }
 
-// Returns the occupancy mask that `apply` would give.
-internal inline fn Transform.moved_occupancy(self, occupied: u64) -> u64 {
-  var cells = [u8(0); 64]
-  for k in 0..64 {
-    cells[k] = if has_square(occupied, k) { piece_bit } else { 0 }
-  }
-
+// Returns the mask that `apply` would give, and the kinds.
+internal inline fn Transform.moved(self, cells: Cells) -> (u64, Cells) {
   moved = shuffle(cells, @squares.backward)
-  masks.bitmask_x64(k => moved[k] >= piece_bit)
+  (occupancy(moved), recolor(moved, @kinds.forward))
 }
 
 internal fn Transform.apply_turn(self, turn: Player) -> Player { Int(@players.forward[turn]) }
@@ -95,24 +89,14 @@ fn translate(move: Move, squares: [u8; 64], kinds: [u8; 16]) -> Move {
   }
 }
 
-// Marks the cells that have pieces, so that one shuffle moves the mask along with the kinds. It's
-// the top bit, since vector instructions can collect those into a mask in one step.
-const piece_bit: u8 = 0x80
-
 inline fn rearrange(
   position: Position,
   sources: [u8; 64],
   kinds: [u8; 16],
   players: [u8; 16],
 ) -> Position {
-  var cells = position.kinds()
-  for k in 0..64 {
-    cells[k] = if has_square(position.occupied, k) { cells[k] | piece_bit } else { cells[k] }
-  }
-
-  moved = shuffle(cells, sources)
-  occupied = masks.bitmask_x64(k => moved[k] >= piece_bit)
-  position_of(occupied, recolor(moved, kinds), Int(players[position.turn]))
+  moved = shuffle(position.cells(), sources)
+  position_of(occupancy(moved), recolor(moved, kinds), Int(players[position.turn]))
 }
 
 // One instruction with AVX-512, and a few with AVX2. Each source is below 64 already, but the mask

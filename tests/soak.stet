@@ -7,6 +7,7 @@ import ./trials
 
 const games = 2000
 const positions_each = 25
+const first_fingerprint: u64 = 0x5e41_f83a_5913_a310
 
 fn main() -> u8 {
   for seed in 0..games {
@@ -17,6 +18,11 @@ fn main() -> u8 {
       Log.line("game {seed}: {broken}")
       return 1
     }
+  }
+
+  if trials.fingerprint(5000) != first_fingerprint {
+    Log.line("keys or transform ids differ from those of the package's first version")
+    return 1
   }
 
   Console.print("{games * positions_each} positions agree with the plain packer")

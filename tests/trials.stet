@@ -42,6 +42,28 @@ pub fn try_game(shape: Shape, positions: Int, edit rng: Rng) -> Broken? {
   none
 }
 
+// Returns a checksum of the keys and transform ids in some made-up games. Callers save both.
+pub fn fingerprint(games: Int) -> u64 {
+  var sum: u64 = 0
+  for seed in 0..games {
+    var rng = random.new(seed)
+    shape = random_shape(edit rng)
+    board = Board.new(shape, random_symmetries(shape, edit rng))
+    for _ in 0..25 {
+      packed = board.pack(random_position(shape, edit rng))
+      sum = sum *% 1_000_003 +% u64(packed.transform_id)
+      for byte in packed.key.bytes() { sum = sum *% 1_000_003 +% u64(byte) }
+    }
+  }
+
+  sum
+}
+
+pub fn random_shape(edit rng: Rng) -> Shape {
+  squares = if rng.chance(0.5) { 64 } else { 1 + rng.below(64) }
+  Shape { squares, kinds: 1 + rng.below(16), players: 1 + rng.below(16) }
+}
+
 fn by_bitboards(position: Position) -> Position {
   var rebuilt = Position.new(position.turn)
   for kind in 0..16 { rebuilt.put_all(position.squares_of(kind), kind) }

@@ -10,3 +10,9 @@ test "boards of every size agree with the plain packer" {
     expect try_game(shape, 8, edit rng) is none
   }
 }
+
+// Where transforms tie, the plain packer can't say which one to expect. This sum is from the first
+// version of the package, which tried them one at a time.
+test "saved keys and transform ids keep their meaning" {
+  expect fingerprint(50) == 0x4af1_7604_14a7_9e6c
+}

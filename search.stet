@@ -1,0 +1,320 @@
+// Finds the standard form of a position, among all those that a game's symmetries connect it to.
+//
+// The standard one has the lowest turn, then the lowest occupancy mask, and then the lowest kind on
+// the highest square where they differ. Saved keys depend on that order, so it must never change.
+//
+// The turn is settled first, and then a vector with a lane for each transform rules out nearly all
+// of the rest. Only if several are left are they applied and compared.
+
+import masks
+import ./position { Cells, Player, Position, has_square }
+import ./symmetry { Implied, KindSet }
+import ./transform { Transform }
+
+pub type Search {
+  // For each turn, the transforms that could win, from the lowest turn that they give.
+  tiers: List<List<Tier>>,
+  // Tiers that move the squares alike share these, which leaves more room in the cache.
+  mask_tables: List<MaskTable>,
+  square_tables: List<SquareTable>,
+  has_blockers: Bool,
+}
+
+// A transform that can be used if the position has none of these kinds.
+data Candidate { id: Size, blockers: KindSet }
+
+// The candidates that give one turn. Where several give the standard position, the first is chosen.
+data Tier { turn: Player, candidates: List<Candidate>, lanes: Lanes }
+
+type Lanes = few(Few) | many(List<Block>)
+
+// Lanes that are left over repeat the last candidate. `used` has a bit for each of the others.
+data Few { ids: [Size; 8], blockers: [u64; 8], used: u8, table_at: Size }
+
+// For each four squares, there's a row of eight lanes for each way to fill them. A lane is the mask
+// that its transform makes of those pieces. The rows are flat, so finding one takes two
+// instructions.
+type MaskTable = [[u64; 16 * 8]; 16]
+
+const block_size = 256
+const ruled_out: u8 = 0xff
+
+// `unused` is `ruled_out` in the lanes that are left over, and 0 in the others.
+data Block { unused: [u8; block_size], blockers: [KindSet; block_size], table_at: Size }
+
+// For each square, where each lane's transform takes it.
+type SquareTable = [[u8; block_size]; 64]
+
+// The transform that leads to the standard position, and that position's mask and turn.
+pub data Standard { id: Size, occupied: u64, turn: Player }
+
+pub fn Search.new(players: Size, implied: [Implied]) -> Search {
+  var tiers = List<List<Tier>>()
+  var mask_tables = Map<MaskTable, ()>(), square_tables = Map<SquareTable, ()>()
+  for own_turn in 0..players {
+    var own_tiers = List<Tier>()
+    for turn in 0..players {
+      candidates = candidates_between(own_turn, turn, implied)
+      if candidates.is_empty() { continue }
+
+      lanes: Lanes = if candidates.size <= 8 {
+        :few(
+          few_of(candidates, mask_tables.position_or_insert(mask_table(candidates, implied), ()))
+        )
+      } else {
+        :many(
+          candidates.chunks(block_size).map(
+            members => block_of(
+              members,
+              square_tables.position_or_insert(square_table(members, implied), ()),
+            )
+          )
+        )
+      }
+
+      own_tiers.push(Tier { turn, candidates, lanes })
+      if candidates[0].blockers == 0 { break }  // No higher turn can win.
+    }
+
+    tiers.push(own_tiers)
+  }
+
+  Search {
+    tiers,
+    mask_tables: mask_tables.keys(),
+    square_tables: square_tables.keys(),
+    has_blockers: implied.any(each => each.blocker_sets != [0]),
+  }
+}
+
+// Saved transform ids depend on this order.
+fn candidates_between(own_turn: Player, turn: Player, implied: [Implied]) -> List<Candidate> {
+  var candidates = List<Candidate>()
+  for id, each in implied {
+    if each.transform.apply_turn(own_turn) != turn { continue }
+    for blockers in each.blocker_sets { candidates.push(Candidate { id, blockers }) }
+  }
+
+  candidates.sort_by(candidate => candidate.blockers)
+  candidates
+}
+
+fn few_of(members: [Candidate], table_at: Size) -> Few {
+  var few = Few { ids: [0; 8], blockers: [0; 8], used: u8((1 << members.size) - 1), table_at }
+  for lane in 0..8 {
+    member = members[min(lane, members.size - 1)]
+    few.ids[lane] = member.id
+    few.blockers[lane] = member.blockers
+  }
+
+  few
+}
+
+fn mask_table(members: [Candidate], implied: [Implied]) -> MaskTable {
+  var table: MaskTable = [[0; 16 * 8]; 16]
+  for lane in 0..8 {
+    transform = implied[members[min(lane, members.size - 1)].id].transform
+    for four, edit rows in table {
+      for pieces in 1..16 {
+        first = transform.apply_square(4 * four + pieces.trailing_zeros())
+        others = pieces & (pieces - 1)
+        rows[8 * pieces + lane] = rows[8 * others + lane] | (u64(1) << first)
+      }
+    }
+  }
+
+  table
+}
+
+fn block_of(members: [Candidate], table_at: Size) -> Block {
+  var block = Block { unused: [ruled_out; block_size], blockers: [0; block_size], table_at }
+  for lane, member in members {
+    block.unused[lane] = 0
+    block.blockers[lane] = member.blockers
+  }
+
+  block
+}
+
+fn square_table(members: [Candidate], implied: [Implied]) -> SquareTable {
+  var table: SquareTable = [[0; block_size]; 64]
+  for lane, member in members {
+    for square in 0..64 {
+      table[square][lane] = implied[member.id].transform.squares.forward[square]
+    }
+  }
+
+  table
+}
+
+// The position has to fit the board.
+pub inline fn Search.standard(self, transforms: [Transform], position: Position) -> Standard {
+  present = if @has_blockers { position.kinds_present() } else { 0 }
+  tiers = @tiers[position.turn]
+  tier = tiers[if tiers.size == 1 { 0 } else { first_open(tiers, present) }]
+  match tier.lanes {
+    :few(few) => @among_few(tier, few, transforms, position, present)
+    :many(blocks) => @among_many(tier, blocks, transforms, position, present)
+  }
+}
+
+fn first_open(tiers: [Tier], present: KindSet) -> Size {
+  tiers.find_where(tier => tier.candidates.any(candidate => candidate.blockers & present == 0))
+    else panic("nothing blocks the last tier")
+}
+
+// Works out every candidate's mask. One that's blocked gets all ones, so at best it ties.
+inline fn Search.among_few(
+  self,
+  tier: Tier,
+  few: Few,
+  transforms: [Transform],
+  position: Position,
+  present: KindSet,
+) -> Standard {
+  var moved = moved_masks(@mask_tables[few.table_at], position.occupied), winners: u8 = 0
+  for k in 0..8 {
+    moved[k] = if few.blockers[k] & u64(present) == 0 { moved[k] } else { u64.max_value() }
+  }
+
+  occupied = lowest_of(moved)
+  for k in 0..8 {
+    winners |= if moved[k] == occupied { u8(1) << k } else { 0 }
+  }
+
+  winners &= few.used
+  if winners.count_ones() != 1 {
+    return break_tie(tier, winners, transforms, position, present)
+  }
+
+  Standard { id: few.ids[winners.trailing_zeros()], occupied, turn: tier.turn }
+}
+
+inline fn moved_masks(table: MaskTable, occupied: u64) -> [u64; 8] {
+  var moved = [u64(0); 8]
+  for four in 0..16 {
+    // This is eight times the four squares' bits.
+    row = Int(occupied.rotate_right((4 * four + 61) % 64) & 0x78)
+    for k in 0..8 { moved[k] |= table[four][row + k] }
+  }
+
+  moved
+}
+
+inline fn lowest_of(row: [u64; 8]) -> u64 {
+  var lowest = u64.max_value()
+  for k in 0..8 { lowest = min(lowest, row[k]) }
+  lowest
+}
+
+simd fn break_tie(
+  tier: Tier,
+  lanes: u8,
+  transforms: [Transform],
+  position: Position,
+  present: KindSet,
+) -> Standard {
+  cells = position.cells()
+  var best = Best {}, left = u64(lanes)
+  while left != 0 {
+    candidate = tier.candidates[masks.first_set_bit(left)]
+    if candidate.blockers & present == 0 {
+      best.offer(candidate.id, transforms[candidate.id], cells)
+    }
+
+    left = masks.clear_first_set_bit(left)
+  }
+
+  Standard { id: best.id, occupied: best.occupied, turn: tier.turn }
+}
+
+// The lowest mask has its highest piece on the lowest square, and few transforms do as well.
+simd fn Search.among_many(
+  self,
+  tier: Tier,
+  blocks: [Block],
+  transforms: [Transform],
+  position: Position,
+  present: KindSet,
+) -> Standard {
+  cells = position.cells()
+  var best = Best {}, best_top: u8 = 63
+  for at, block in blocks {
+    tops = @top_squares(block, position.occupied, present)
+    var lowest = [u8(0); 64], top = ruled_out
+    for k in 0..64 {
+      lowest[k] = min(min(tops[0][k], tops[1][k]), min(tops[2][k], tops[3][k]))
+    }
+
+    for k in 0..64 { top = min(top, lowest[k]) }
+    if top > best_top { continue }
+    best_top = top
+
+    // One loop visits all four words, since each loop's end is a branch that can't be predicted.
+    var lanes = [u64(0); 4], words: u64 = 0
+    for word in 0..4 {
+      found = masks.bitmask_x64(k => tops[word][k] == top)
+      lanes[word] = found
+      words |= u64(found != 0) << word
+    }
+
+    while words != 0 {
+      word = masks.first_set_bit(words)
+      id = tier.candidates[at * block_size + 64 * word + masks.first_set_bit(lanes[word])].id
+      best.offer(id, transforms[id], cells)
+      lanes[word] = masks.clear_first_set_bit(lanes[word])
+      words &= words - u64(lanes[word] == 0)
+    }
+  }
+
+  Standard { id: best.id, occupied: best.occupied, turn: tier.turn }
+}
+
+// Returns the highest square that each lane's transform puts a piece on, or `ruled_out`.
+inline fn Search.top_squares(self, block: Block, occupied: u64, present: KindSet) -> [[u8; 64]; 4] {
+  var tops = [[u8(0); 64]; 4]
+  for word in 0..4 {
+    for k in 0..64 { tops[word][k] = block.unused[64 * word + k] }
+  }
+
+  if present != 0 {
+    for word in 0..4 {
+      for k in 0..64 {
+        tops[word][k] |= if block.blockers[64 * word + k] & present != 0 { ruled_out } else { 0 }
+      }
+    }
+  }
+
+  table = @square_tables[block.table_at]
+  var left = occupied
+  while left != 0 {
+    images = table[masks.first_set_bit(left)]
+    for word in 0..4 {
+      for k in 0..64 { tops[word][k] = max(tops[word][k], images[64 * word + k]) }
+    }
+
+    left = masks.clear_first_set_bit(left)
+  }
+
+  tops
+}
+
+// The lowest position so far. Any real one is lower than the defaults.
+data Best { id: Size = 0, occupied: u64 = u64.max_value(), kinds: Cells = [0xff; 64] }
+
+// Which one wins can't be predicted, so this chooses values and doesn't branch.
+inline fn Best.offer(edit self, id: Size, transform: Transform, cells: Cells) {
+  (occupied, kinds) = transform.moved(cells)
+
+  // The highest square that differs has the highest bit in either mask, so it decides.
+  lower = occupied & masks.bitmask_x64(k => kinds[k] < @kinds[k])
+  higher = occupied & masks.bitmask_x64(k => kinds[k] > @kinds[k])
+  wins = (occupied < @occupied) | ((occupied == @occupied) & (lower > higher))
+  everywhere = 0 -% u64(wins)
+  for k in 0..64 {
+    @kinds[k] = if has_square(everywhere, k) { kinds[k] } else { @kinds[k] }
+  }
+
+  @id = if wins { id } else { @id }
+  @occupied = min(@occupied, occupied)
+}
