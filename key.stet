@@ -8,17 +8,18 @@ import ./nibbles
 import ./position { Cells, Player, Position, position_of }
 import ./shape { Misfit, Shape }
 
-// 8 bytes of mask, 64 pieces and the turn.
-const max_key_size = 41
+// The longest key is 41 bytes: 8 of mask, 64 pieces and the turn. This is the last byte of six
+// words.
+const size_at = 47
 
-type KeySize = u8 where it <= max_key_size
-
-// Holds its bytes itself, so making one never allocates. Those past `size` are 0.
-pub type Key { storage: [u8; max_key_size], size: KeySize }
+// Holds its bytes itself, so making one never allocates. Zeros follow them, and then their count.
+// It's written as whole vectors and hashed as whole words, so a Map needn't wait for the stores to
+// finish, and the cache misses of one lookup overlap those of the next.
+pub type Key { storage: [u8; size_at + 1] }
 
 pub Key is Equal
 
-pub fn Key.bytes(self) -> [u8] { @storage[..@size] }
+pub fn Key.bytes(self) -> [u8] { @storage[..@storage[size_at]] }
 
 // Bytes that aren't a key for this board.
 pub type BadKey = too_short | too_long | nonzero_padding | misfit(Misfit)
@@ -37,14 +38,16 @@ pub BadKey is Shown {
 // The position has to fit the shape.
 pub inline fn encode(shape: Shape, occupied: u64, kinds: Cells, turn: Player) -> Key {
   pieces = occupied.count_ones()
-  start = mask_size(shape)
-  last = start + pieces / 2
+  start = 8 * mask_size(shape)
+  size = mask_size(shape) + pieces / 2 + 1
+  var words = nibbles.squeeze(occupied, kinds, start)
+  nibbles.insert_bits(edit words, occupied, 0)
+  nibbles.insert_bits(edit words, u64(turn), u64(start + 4 * pieces))
+  nibbles.insert_bits(edit words, u64(size), 8 * size_at)
 
-  var storage = [u8(0); max_key_size]
-  storage.store_le64(0, occupied)
-  storage[start..start + 32].copy_from(nibbles.squeeze(occupied, kinds))
-  storage[last] |= u8(turn) << (4 * (pieces % 2))
-  Key { storage, size: u8(last + 1) }
+  var storage = [u8(0); size_at + 1]
+  for k in 0..6 { storage.store_le64(8 * k, words[k]) }
+  Key { storage }
 }
 
 // Accepts exactly the bytes that `encode` can return for this shape.

@@ -17,62 +17,89 @@ fn for_each_square(value: fn(Square) -> u8) -> [u8; 64] {
   values
 }
 
-// Returns the kinds of the pieces, in the order of their squares.
+// Up to 512 bits, as a vector. Word 0 has the lowest.
+pub type Words = [u64; 8]
+
+const word_starts: Words = [0, 64, 128, 192, 256, 320, 384, 448]
+
+// Returns the kinds of the pieces in the order of their squares, starting at bit `start`.
 //
-// Each round joins neighboring runs of codes, by shifting the second past the bits that the first
-// one uses. So runs cover 2 squares, then 4, 8 and 16. The shift counts always fit, and are only
-// masked to keep guards out of the vectors.
-pub inline fn squeeze(occupied: u64, kinds: Cells) -> Codes {
-  var codes = [u8(0); 64], bits = [u8(0); 64]
+// Each round joins neighboring runs of codes, by shifting the second down to where the first one
+// ends. So runs cover 2 squares, then 4, 8 and 16. The shift counts always fit, and are only masked
+// to pick them out of their lanes.
+pub inline fn squeeze(occupied: u64, kinds: Cells, start: Size) -> Words {
+  require start <= 64
+
+  var codes = [u8(0); 64], spare_bits = [u8(0); 64]
   for k in 0..64 {
     codes[k] = if has_square(occupied, k) { kinds[k] } else { 0 }
-    bits[k] = if has_square(occupied, k) { 4 } else { 0 }
+    spare_bits[k] = if has_square(occupied, k) { 4 } else { 8 }
   }
 
-  var twos = [u8(0); 32], two_bits = [u8(0); 32]
-  for k in 0..32 {
-    second = codes[2 * k + 1]
-    twos[k] = if bits[2 * k] == 0 { second } else { codes[2 * k] | (second <<% 4) }
-    two_bits[k] = bits[2 * k] +% bits[2 * k + 1]
-  }
-
-  var fours = [u32(0); 16], four_bits = [u32(0); 16]
+  // Only the even bytes of these are used.
+  var both = [u8(0); 64], second = [u8(0); 64], twos = [u8(0); 64]
   for k in 0..16 {
-    fours[k] = u32(twos[2 * k]) | (u32(twos[2 * k + 1]) <<% Int(two_bits[2 * k] & 31))
-    four_bits[k] = u32(two_bits[2 * k]) +% u32(two_bits[2 * k + 1])
+    four = codes.load_le32(4 * k)
+    both.store_le32(4 * k, four | (four >> 4))
+    second.store_le32(4 * k, four >> 8)
   }
 
-  var eights = [u32(0); 8], eight_bits = [u32(0); 8]
+  for k in 0..64 {
+    twos[k] = if has_square(occupied, k) { both[k] } else { second[k] }
+  }
+
+  // Each byte of `spare_sums` adds up the spare bits so far, among its four squares.
+  var fours = [u8(0); 64], spare_sums = [u8(0); 64]
+  for k in 0..16 {
+    pair = twos.load_le32(4 * k)
+    sums = spare_bits.load_le32(4 * k) *% 0x0101_0101
+    fours.store_le32(4 * k, (pair & 0xff) | ((pair & 0xff_0000) >> Int((sums >> 8) & 31)))
+    spare_sums.store_le32(4 * k, sums)
+  }
+
+  var eights = [u64(0); 8], sizes = [u64(0); 8]
   for k in 0..8 {
-    eights[k] = fours[2 * k] | (fours[2 * k + 1] <<% Int(four_bits[2 * k] & 31))
-    eight_bits[k] = four_bits[2 * k] +% four_bits[2 * k + 1]
+    pair = fours.load_le64(8 * k)
+    sums = spare_sums.load_le64(8 * k)
+    spare = (sums >> 24) & 63
+    eights[k] = (pair & 0xffff_ffff) | ((pair & 0xffff_ffff_0000_0000) >> Int(spare))
+    sizes[k] = 64 -% spare -% (sums >> 56)
   }
 
-  var sixteens = [u64(0); 4]
-  for k in 0..4 {
-    sixteens[k] = u64(eights[2 * k]) | (u64(eights[2 * k + 1]) <<% Int(eight_bits[2 * k] & 63))
+  // Only the even lanes are used.
+  var sixteens = [u64(0); 8], words = [u64(0); 8]
+  for k in 0..8 {
+    sixteens[k] = eights[k] | shifted_left(eights[k | 1], sizes[k])
   }
 
-  var words = [u64(0); 4]
   for run in 0..4 {
     pieces_before = (occupied & ((u64(1) << (16 * run)) - 1)).count_ones()
-    insert_bits(edit words, sixteens[run], u64(4 * pieces_before))
+    insert_run(edit words, sixteens[2 * run], u64(start + 4 * pieces_before))
   }
 
-  var squeezed = [u8(0); 32]
-  for k in 0..4 { squeezed.store_le64(8 * k, words[k]) }
-  squeezed
+  words
 }
 
-// Treats `words` as one 256-bit number, and ORs `run << offset` into it.
-inline fn insert_bits(edit words: [u64; 4], run: u64, offset: u64) {
-  for k in 0..4 {
-    // A negative distance wraps to a huge one, which contributes nothing.
-    left = offset -% 64 *% u64(k)
-    right = 0 -% left
-    words[k] |= if left < 64 { run <<% Int(left & 63) } else { 0 }
-    words[k] |= if right < 64 { run >> Int(right & 63) } else { 0 }
+// ORs `run << offset` into the words. A negative distance wraps to a huge one, which adds nothing.
+inline fn insert_run(edit words: Words, run: u64, offset: u64) {
+  for k in 0..8 {
+    words[k] |= shifted_left(run, offset -% word_starts[k])
+    words[k] |= shifted_right(run, word_starts[k] -% offset)
   }
+}
+
+// The same, for bits that don't cross from one word to the next.
+pub inline fn insert_bits(edit words: Words, bits: u64, offset: u64) {
+  for k in 0..8 { words[k] |= shifted_left(bits, offset -% word_starts[k]) }
+}
+
+// These two are the processor's vector shifts, which give 0 if the count is too large.
+inline fn shifted_left(bits: u64, count: u64) -> u64 {
+  if count < 64 { bits <<% Int(count & 63) } else { 0 }
+}
+
+inline fn shifted_right(bits: u64, count: u64) -> u64 {
+  if count < 64 { bits >> Int(count & 63) } else { 0 }
 }
 
 // Deals the codes out to the occupied squares. It undoes `squeeze`.

@@ -18,7 +18,11 @@ fn check_mask(occupied: u64, seed: Int) {
     if (occupied >> square) & 1 == 1 { position.put(square, rng.below(16)) }
   }
 
-  codes = squeeze(occupied, position.kinds())
+  var codes = [u8(0); 32]
+  for k in 0..4 {
+    codes.store_le64(8 * k, squeeze(occupied, position.kinds(), 0)[k])
+  }
+
   expect codes == plain_squeeze(position)
   expect position_of(occupied, spread(codes, occupied), 0) == position
 }

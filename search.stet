@@ -177,9 +177,9 @@ inline fn Search.among_few(
     moved[k] = if few.blockers[k] & u64(present) == 0 { moved[k] } else { u64.max_value() }
   }
 
-  occupied = lowest_of(moved)
+  lowest = lowest_of(moved)
   for k in 0..8 {
-    winners |= if moved[k] == occupied { u8(1) << k } else { 0 }
+    winners |= if moved[k] == lowest[k] { u8(1) << k } else { 0 }
   }
 
   winners &= few.used
@@ -187,7 +187,7 @@ inline fn Search.among_few(
     return break_tie(tier, winners, transforms, position, present)
   }
 
-  Standard { id: few.ids[winners.trailing_zeros()], occupied, turn: tier.turn }
+  Standard { id: few.ids[winners.trailing_zeros()], occupied: lowest[0], turn: tier.turn }
 }
 
 inline fn moved_masks(table: MaskTable, occupied: u64) -> [u64; 8] {
@@ -201,9 +201,12 @@ inline fn moved_masks(table: MaskTable, occupied: u64) -> [u64; 8] {
   moved
 }
 
-inline fn lowest_of(row: [u64; 8]) -> u64 {
-  var lowest = u64.max_value()
-  for k in 0..8 { lowest = min(lowest, row[k]) }
+// Returns the lowest lane in every lane, which saves a trip out of the vector and back.
+inline fn lowest_of(row: [u64; 8]) -> [u64; 8] {
+  var halves = [u64(0); 8], quarters = [u64(0); 8], lowest = [u64(0); 8]
+  for k in 0..8 { halves[k] = min(row[k], row[k ^ 4]) }
+  for k in 0..8 { quarters[k] = min(halves[k], halves[k ^ 2]) }
+  for k in 0..8 { lowest[k] = min(quarters[k], quarters[k ^ 1]) }
   lowest
 }
 
