@@ -42,9 +42,10 @@ pub simd fn Board.pack(self, position: Position) -> Packed fails Misfit {
   from self
   claim never allocates
 
-  if @shape.misfit(position) is some(misfit) { fail misfit }
+  own_kinds = position.kinds()
+  if @shape.misfit(position, own_kinds) is some(misfit) { fail misfit }
   standard = @search.standard(@transforms, position)
-  kinds = @transforms[standard.id].moved_kinds(position.kinds())
+  kinds = @transforms[standard.id].moved_kinds(own_kinds)
   Packed {
     key: key.encode(@shape, standard.occupied, kinds, standard.turn),
     transform: @transforms[standard.id],

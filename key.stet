@@ -4,7 +4,7 @@
 // bit of the first. Then come four-bit codes, low half of a byte first: the kind of each piece in
 // the order of their squares, then the player whose turn it is, and then a 0 if a half is left.
 
-import ./nibbles
+import ./nibbles { Codes }
 import ./position { Cells, Player, Position, position_of }
 import ./shape { Misfit, Shape }
 
@@ -37,13 +37,11 @@ pub BadKey is Shown {
 
 // The position has to fit the shape.
 pub inline fn encode(shape: Shape, occupied: u64, kinds: Cells, turn: Player) -> Key {
-  pieces = occupied.count_ones()
   start = 8 * mask_size(shape)
-  size = mask_size(shape) + pieces / 2 + 1
   var words = nibbles.squeeze(occupied, kinds, start)
   nibbles.insert_bits(edit words, occupied, 0)
-  nibbles.insert_bits(edit words, u64(turn), u64(start + 4 * pieces))
-  nibbles.insert_bits(edit words, u64(size), 8 * size_at)
+  nibbles.insert_bits(edit words, u64(turn), u64(start + 4 * occupied.count_ones()))
+  nibbles.insert_bits(edit words, u64(size_for(shape, occupied)), 8 * size_at)
 
   var storage = [u8(0); size_at + 1]
   for k in 0..6 { storage.store_le64(8 * k, words[k]) }
@@ -52,30 +50,49 @@ pub inline fn encode(shape: Shape, occupied: u64, kinds: Cells, turn: Player) ->
 
 // Accepts exactly the bytes that `encode` can return for this shape.
 pub simd fn decode(shape: Shape, bytes: [u8]) -> Position fails BadKey {
-  size = size_of_first(shape, bytes) else fail :too_short
+  if bytes.size < mask_size(shape) { fail :too_short }
+  occupied = read_mask(shape, bytes)
+  size = size_for(shape, occupied)
+  if bytes.size < size { fail :too_short }
   if bytes.size > size { fail :too_long }
 
-  occupied = read_mask(shape, bytes)
-  last = bytes[size - 1]
-  is_padded = occupied.count_ones() % 2 == 0
-  if is_padded and last >= 16 { fail :nonzero_padding }
-  turn = if is_padded { last & 15 } else { last >> 4 }
+  // After an even number of pieces, the turn has a byte to itself, whose upper half is padding.
+  turn = bytes[size - 1] >> (4 * (occupied.count_ones() % 2))
+  if turn >= 16 { fail :nonzero_padding }
 
-  // The turn may be copied too, but no square is dealt it.
-  code_bytes = bytes[mask_size(shape)..].first_items(32)
-  var codes = [u8(0); 32]
-  codes[..code_bytes.size].copy_from(code_bytes)
-
-  position = position_of(occupied, nibbles.spread(codes, occupied), Int(turn))
-  if shape.misfit(position) is some(misfit) { fail :misfit(misfit) }
+  kinds = nibbles.spread(read_codes(bytes, mask_size(shape)), occupied)
+  position = position_of(occupied, kinds, Int(turn))
+  if shape.misfit(position, kinds) is some(misfit) { fail :misfit(misfit) }
   position
+}
+
+// Returns the bytes from `start` on. What follows the last of them means nothing. A key's size
+// can't be predicted, so this doesn't branch on it, or copy through memory.
+inline fn read_codes(bytes: [u8], start: Size) -> Codes {
+  require start <= bytes.size
+
+  var codes = [u64(0); 4]
+  if bytes.size < 8 { return [bytes[start..].load_le64_padded(), 0, 0, 0] }
+
+  // A word that would run past the end is read from further back, and shifted.
+  for k in 0..4 {
+    at = min(start + 8 * k, bytes.size - 8)
+    codes[k] = bytes.load_le64(at) >> (8 * ((start - at) & 7))
+  }
+
+  codes
 }
 
 // Returns the size of the key that `bytes` starts with, or none if it isn't all there.
 pub inline fn size_of_first(shape: Shape, bytes: [u8]) -> Size? {
   if bytes.size < mask_size(shape) { return none }
-  size = mask_size(shape) + read_mask(shape, bytes).count_ones() / 2 + 1
+  size = size_for(shape, read_mask(shape, bytes))
   if size <= bytes.size { size } else { none }
+}
+
+// Returns the size of a key that has this mask.
+pub inline fn size_for(shape: Shape, occupied: u64) -> Size {
+  mask_size(shape) + occupied.count_ones() / 2 + 1
 }
 
 inline fn read_mask(shape: Shape, bytes: [u8]) -> u64 {

@@ -3,13 +3,16 @@
 
 import ./position { Cells, Square, has_square }
 
-// Up to 64 codes. The first is in the low half of byte 0, and any that are left over are 0.
-pub type Codes = [u8; 32]
+// Up to 64 codes. The first is in the lowest bits of word 0.
+pub type Codes = [u64; 4]
 
-// Where each square's bit is in a mask. As tables these are loaded, and not worked out lane by
-// lane.
-const own_bytes = for_each_square(square => u8(square / 8))
-const own_bits = for_each_square(square => u8(1) << (square % 8))
+// The bits of the lower squares, in each square's byte of a mask.
+const lower_bits = for_each_square(square => (u8(1) << (square % 8)) - 1)
+
+// The bits of the earlier bytes, for each byte of a mask.
+const earlier_bits: Words = [
+  0, 0xff, 0xffff, 0xff_ffff, 0xffff_ffff, 0xff_ffff_ffff, 0xffff_ffff_ffff, 0xff_ffff_ffff_ffff,
+]
 
 fn for_each_square(value: fn(Square) -> u8) -> [u8; 64] {
   var values = [u8(0); 64]
@@ -102,41 +105,34 @@ inline fn shifted_right(bits: u64, count: u64) -> u64 {
   if count < 64 { bits >> Int(count & 63) } else { 0 }
 }
 
-// Deals the codes out to the occupied squares. It undoes `squeeze`.
+// Deals the codes out to the occupied squares, and gives the others 0. It undoes `squeeze`.
 pub inline fn spread(squeezed: Codes, occupied: u64) -> Cells {
-  var codes = [u8(0); 64]
+  var bytes = [u8(0); 32], codes = [u8(0); 64]
+  for k in 0..4 { bytes.store_le64(8 * k, squeezed[k]) }
   for k in 0..32 {
-    codes[2 * k] = squeezed[k] & 15
-    codes[2 * k + 1] = squeezed[k] >> 4
+    codes.store_le16(2 * k, (u16(bytes[k]) | (u16(bytes[k]) << 4)) & 0x0f0f)
   }
 
   // A square's code is found by counting the pieces before it: those in the earlier bytes of the
   // mask, and those in the lower bits of its own.
-  ones_in_nibble: [u8; 16] = [0, 1, 1, 2, 1, 2, 2, 3, 1, 2, 2, 3, 2, 3, 3, 4]
-  mask_bytes = repeat_bytes(occupied)
-  earlier = repeat_bytes(ones_in_earlier_bytes(occupied))
-  var cells = [u8(0); 64]
-  for k in 0..64 {
-    lower = mask_bytes[k] & (own_bits[k] -% 1)
-    rank = earlier[k] +% ones_in_nibble[lower & 15] +% ones_in_nibble[lower >> 4]
-    cells[k] = if mask_bytes[k] & own_bits[k] != 0 { codes[rank & 63] } else { 0 }
+  var counts = [u8(0); 64], mask_copies = [u8(0); 64], kinds = [u8(0); 64]
+  for k in 0..8 {
+    counts.store_le64(8 * k, u64((occupied & earlier_bits[k]).count_ones()))
+    mask_copies.store_le64(8 * k, occupied)
   }
 
-  cells
-}
+  ones_in_nibble: [u8; 16] = [0, 1, 1, 2, 1, 2, 2, 3, 1, 2, 2, 3, 2, 3, 3, 4]
+  var earlier = [u8(0); 64], own = [u8(0); 64]
+  for k in 0..64 {
+    earlier[k] = counts[k & 56]
+    own[k] = mask_copies[(k & 56) + k / 8]
+  }
 
-// Gives each square the byte of `word` that its bit of a mask would be in.
-inline fn repeat_bytes(word: u64) -> [u8; 64] {
-  var bytes = [u8(0); 16], repeated = [u8(0); 64]
-  bytes.store_le64(0, word)
-  for k in 0..64 { repeated[k] = bytes[own_bytes[k] & 15] }
-  repeated
-}
+  for k in 0..64 {
+    lower = own[k] & lower_bits[k]
+    rank = earlier[k] +% ones_in_nibble[lower & 15] +% ones_in_nibble[lower >> 4]
+    kinds[k] = if has_square(occupied, k) { codes[rank & 63] } else { 0 }
+  }
 
-// Byte n of the result is the number of set bits in bytes 0 to n - 1 of `mask`.
-inline fn ones_in_earlier_bytes(mask: u64) -> u64 {
-  pairs = mask -% ((mask >> 1) & 0x5555_5555_5555_5555)
-  nibbles = (pairs & 0x3333_3333_3333_3333) +% ((pairs >> 2) & 0x3333_3333_3333_3333)
-  bytes = (nibbles +% (nibbles >> 4)) & 0x0f0f_0f0f_0f0f_0f0f
-  bytes *% 0x0101_0101_0101_0100
+  kinds
 }

@@ -1,15 +1,15 @@
 import random
-import ./position { Position, position_of }
+import ./position { Position }
 
-fn plain_squeeze(position: Position) -> Codes {
-  var codes = [u8(0); 32], count = 0
+fn plain_squeeze(position: Position, start: Size) -> Words {
+  var words = [u64(0); 8], at = start
   for square in 0..64 {
     kind = position.piece_at(square) else continue
-    codes[count / 2] += u8(if count % 2 == 0 { kind } else { 16 * kind })
-    count += 1
+    words[at / 64] += u64(kind) << (at % 64)
+    at += 4
   }
 
-  codes
+  words
 }
 
 fn check_mask(occupied: u64, seed: Int) {
@@ -18,13 +18,18 @@ fn check_mask(occupied: u64, seed: Int) {
     if (occupied >> square) & 1 == 1 { position.put(square, rng.below(16)) }
   }
 
-  var codes = [u8(0); 32]
-  for k in 0..4 {
-    codes.store_le64(8 * k, squeeze(occupied, position.kinds(), 0)[k])
+  // What an empty square holds mustn't matter.
+  var kinds = position.kinds()
+  for square in 0..64 {
+    if not has_square(occupied, square) { kinds[square] = u8(rng.below(16)) }
   }
 
-  expect codes == plain_squeeze(position)
-  expect position_of(occupied, spread(codes, occupied), 0) == position
+  for start in 0..=64 by 8 {
+    expect squeeze(occupied, kinds, start) == plain_squeeze(position, start)
+  }
+
+  words = squeeze(occupied, kinds, 0)
+  expect spread([words[0], words[1], words[2], words[3]], occupied) == position.kinds()
 }
 
 test "squeezing agrees with a plain loop, and spreading undoes it" (occupied: u64, seed: Int) {

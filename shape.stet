@@ -1,7 +1,7 @@
 // The numbers that bound a game's positions.
 
 import masks
-import ./position { Kind, Player, Position, Square }
+import ./position { Cells, Kind, Player, Position, Square }
 
 pub type SquareCount = Int where 1 <= it <= 64
 pub type KindCount = Int where 1 <= it <= 16
@@ -23,13 +23,13 @@ pub Misfit is Shown {
   }
 }
 
-// Returns what's wrong with a position, or none if it fits.
-internal inline fn Shape.misfit(self, position: Position) -> Misfit? {
+// Returns what's wrong with a position, or none if it fits. `kinds` is `position.kinds()`, which
+// callers have at hand.
+internal inline fn Shape.misfit(self, position: Position, kinds: Cells) -> Misfit? {
   if position.occupied.bit_width() > @squares {
     return :no_such_square(position.occupied.bit_width() - 1)
   }
 
-  kinds = position.kinds()
   if masks.bitmask_x64(k => kinds[k] >= u8(@kinds)) != 0 {
     return :no_such_kind(position.kinds_present().bit_width() - 1)
   }
