@@ -1,8 +1,9 @@
 // A game's description, and the calls that pack and unpack its positions.
 
-import ./key { BadKey, Key }
-import ./position { Position }
-import ./search { Search }
+import ./key { BadKey, Key, KeySize }
+import ./nibbles { Words }
+import ./position { Cells, Position }
+import ./search { Search, Standard }
 import ./shape { Misfit, Shape }
 import ./symmetry { BadSymmetry, Symmetry }
 import ./transform { Transform }
@@ -42,15 +43,27 @@ pub simd fn Board.pack(self, position: Position) -> Packed fails Misfit {
   from self
   claim never allocates
 
-  own_kinds = position.kinds()
-  if @shape.misfit(position, own_kinds) is some(misfit) { fail misfit }
-  standard = @search.standard(@transforms, position)
-  kinds = @transforms[standard.id].moved_kinds(own_kinds)
+  standard = @standard(position)
   Packed {
-    key: key.encode(@shape, standard.occupied, kinds, standard.turn),
+    key: key.key_of(@encode(position.kinds(), standard), @key_size_for(position.occupied)),
     transform: @transforms[standard.id],
     transform_id: standard.id,
   }
+}
+
+// These are the steps of `pack`, for a Book to run on many positions at a time.
+internal inline fn Board.standard(self, position: Position) -> Standard fails Misfit {
+  if @shape.misfit(position, position.kinds()) is some(misfit) { fail misfit }
+  @search.standard(@transforms, position)
+}
+
+internal inline fn Board.encode(self, own_kinds: Cells, standard: Standard) -> Words {
+  kinds = @transforms[standard.id].moved_kinds(own_kinds)
+  key.encode(@shape, standard.occupied, kinds, standard.turn)
+}
+
+internal inline fn Board.key_size_for(self, occupied: u64) -> KeySize {
+  key.size_for(@shape, occupied)
 }
 
 // Returns the standard position that a key holds. `Transform.undo` turns it into the caller's.

@@ -4,6 +4,7 @@
 pub module
 
 import ./board
+import ./book
 import ./key
 import ./position
 import ./shape
@@ -29,6 +30,11 @@ pub type Move = transform.Move
 pub type Packed = board.Packed
 pub type Key = key.Key
 pub type Transform = transform.Transform
+
+// Filing moves under their keys.
+pub type Book = book.Book
+pub type Entries = book.Entries
+pub type Entry = book.Entry
 
 // Failures.
 pub type BadSymmetry = symmetry.BadSymmetry

@@ -4,12 +4,16 @@
 // bit of the first. Then come four-bit codes, low half of a byte first: the kind of each piece in
 // the order of their squares, then the player whose turn it is, and then a 0 if a half is left.
 
-import ./nibbles { Codes }
+import ./nibbles { Codes, Words }
 import ./position { Cells, Player, Position, position_of }
 import ./shape { Misfit, Shape }
 
-// The longest key is 41 bytes: 8 of mask, 64 pieces and the turn. This is the last byte of six
-// words.
+// 8 bytes of mask, 64 pieces and the turn.
+pub const max_key_size = 41
+
+pub type KeySize = Int where 0 <= it <= max_key_size
+
+// The last byte of six words.
 const size_at = 47
 
 // Holds its bytes itself, so making one never allocates. Zeros follow them, and then their count.
@@ -35,16 +39,19 @@ pub BadKey is Shown {
   }
 }
 
-// The position has to fit the shape.
-pub inline fn encode(shape: Shape, occupied: u64, kinds: Cells, turn: Player) -> Key {
+// Returns a key's bytes, and then zeros. The position has to fit the shape.
+pub inline fn encode(shape: Shape, occupied: u64, kinds: Cells, turn: Player) -> Words {
   start = 8 * mask_size(shape)
   var words = nibbles.squeeze(occupied, kinds, start)
   nibbles.insert_bits(edit words, occupied, 0)
   nibbles.insert_bits(edit words, u64(turn), u64(start + 4 * occupied.count_ones()))
-  nibbles.insert_bits(edit words, u64(size_for(shape, occupied)), 8 * size_at)
+  words
+}
 
-  var storage = [u8(0); size_at + 1]
-  for k in 0..6 { storage.store_le64(8 * k, words[k]) }
+pub inline fn key_of(words: Words, size: KeySize) -> Key {
+  var sized = words, storage = [u8(0); size_at + 1]
+  nibbles.insert_bits(edit sized, u64(size), 8 * size_at)
+  for k in 0..6 { storage.store_le64(8 * k, sized[k]) }
   Key { storage }
 }
 
@@ -91,7 +98,7 @@ pub inline fn size_of_first(shape: Shape, bytes: [u8]) -> Size? {
 }
 
 // Returns the size of a key that has this mask.
-pub inline fn size_for(shape: Shape, occupied: u64) -> Size {
+pub inline fn size_for(shape: Shape, occupied: u64) -> KeySize {
   mask_size(shape) + occupied.count_ones() / 2 + 1
 }
 

@@ -14,7 +14,8 @@ fn random_position(shape: Shape, pieces: Int, seed: Int) -> Position {
 }
 
 fn encoded(shape: Shape, position: Position) -> Key {
-  encode(shape, position.occupied, position.kinds(), position.turn)
+  words = encode(shape, position.occupied, position.kinds(), position.turn)
+  key_of(words, size_for(shape, position.occupied))
 }
 
 test "the format of a key" {

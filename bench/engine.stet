@@ -1,77 +1,112 @@
 // Times an engine that builds an opening book and then probes it. Name games to run only those.
+// It hands a Book whole lists, or with --singly one position at a time. With --map it uses a Map.
 
-import boardpack { Board, Key, Move, Position }
+import boardpack { Board, Book, Key, Move, Position }
 import unix
 import ./games { Game }
 
 const rounds = 5
 
-// The least time that each part took in any round, and a checksum of the moves that were found.
-data Report {
-  file: Duration = 1h,
-  probe: Duration = 1h,
-  restore: Duration = 1h,
-  keys: Int = 0,
-  moves: u64 = 0,
+// What each part of a round took, and checksums of the moves and positions that came back.
+data Round { file: Duration, probe: Duration, restore: Duration, keys: Int, sum: u64 }
+
+fn round_with_book<n>(game: Game<n>) -> Round {
+  start = Clock.monotonic()
+  var book = Book.new(Board.new(game.shape, game.symmetries)), sum: u64 = 0
+  if Env.args().has("--singly") {
+    for line in game.lines { book.put(line.boards.position(), line.move()) }
+  } else {
+    book.put_all(game.lines, line => line.boards.position(), line => line.move())
+  }
+
+  filed = Clock.monotonic()
+  if Env.args().has("--singly") {
+    for twin in game.twins { sum = with_move(sum, book.get(twin.position())) }
+  } else {
+    book.get_all(game.twins, twin => twin.position(), (_, found) => { sum = with_move(sum, found) })
+  }
+
+  probed = Clock.monotonic()
+  for entry in book.entries() {
+    transform = book.board.transforms[entry.transform_id]
+    sum = with_position(sum, transform.undo(book.board.unpack(entry.key)))
+  }
+
+  restore = Clock.monotonic() - probed
+  Round { file: filed - start, probe: probed - filed, restore, keys: book.size(), sum }
 }
 
-fn run_round<n>(game: Game<n>, edit report: Report) {
+data Filed { move: Move, transform_id: Int }
+
+fn round_with_map<n>(game: Game<n>) -> Round {
   start = Clock.monotonic()
   board = Board.new(game.shape, game.symmetries)
-  var book = Map<Key, Move>(), transform_ids = List<u16>(), filed: u64 = 0
-  for sample in game.samples {
-    packed = board.pack(sample.original.position())
-    book[packed.key] = packed.transform.apply_move(sample.move())
-    if book.size > transform_ids.size {
-      transform_ids.push(u16(packed.transform_id))
-      filed = mixed(filed, sample.original.types[0] & ~sample.original.second, sample.original.turn)
-    }
+  var book = Map<Key, Filed>(), sum: u64 = 0
+  for line in game.lines {
+    packed = board.pack(line.boards.position())
+    move = packed.transform.apply_move(line.move())
+    book[packed.key] = Filed { move, transform_id: packed.transform_id }
   }
 
-  after_filing = Clock.monotonic()
-  var moves: u64 = 0
-  for sample in game.samples {
-    packed = board.pack(sample.twin.position())
-    move = packed.transform.undo_move(book.get(packed.key) else panic("a twin wasn't found"))
-    moves = mixed(moves, u64(move.to), move.from else 64)
+  filed = Clock.monotonic()
+  for twin in game.twins {
+    packed = board.pack(twin.position())
+    found = book.get(packed.key) else panic("a twin wasn't found")
+    sum = with_move(sum, packed.transform.undo_move(found.move))
   }
 
-  after_probing = Clock.monotonic()
-  var restored: u64 = 0, at = 0
-  for key, _ in book {
-    position = board.transforms[transform_ids[at]].undo(board.unpack(key.bytes()))
-    restored = mixed(restored, position.squares_of(0), position.turn)
-    at += 1
+  probed = Clock.monotonic()
+  for key, found in book {
+    sum = with_position(sum, board.transforms[found.transform_id].undo(board.unpack(key.bytes())))
   }
 
-  if restored != filed { panic("a position didn't come back") }
-  report = Report {
-    file: min(report.file, after_filing - start),
-    probe: min(report.probe, after_probing - after_filing),
-    restore: min(report.restore, Clock.monotonic() - after_probing),
-    keys: book.size,
-    moves,
-  }
+  restore = Clock.monotonic() - probed
+  Round { file: filed - start, probe: probed - filed, restore, keys: book.size, sum }
 }
 
-fn mixed(sum: u64, squares: u64, small: Int) -> u64 { sum *% 31 +% squares +% 67 *% u64(small) }
+fn with_move(sum: u64, found: Move?) -> u64 {
+  move = found else panic("a twin wasn't found")
+  sum *% 31 +% u64(64 * (move.from else 64) + move.to)
+}
 
+// The order of the positions makes no difference to this.
+fn with_position(sum: u64, position: Position) -> u64 {
+  sum +% position.squares_of(0) *% u64(2 * position.turn + 1)
+}
+
+// Prints the least time that each part took, and returns the time of all the rounds.
 fn time_game<n>(name: Str, game: Game<n>) -> Duration {
+  if game.lines.is_empty() { return 0s }
+  uses_map = Env.args().has("--map")
   start = Clock.monotonic()
-  var report = Report {}
-  for _ in 0..rounds { run_round(game, edit report) }
+  all = List.filled_by(rounds, _ => if uses_map {
+    round_with_map(game)
+  } else {
+    round_with_book(game)
+  })
 
-  var line = name.pad_end(14)
-  for part in [report.file, report.probe, report.restore] {
-    line.add((part.float_seconds() * 1e9 / F64(game.samples.size)).to_fixed(1).pad_start(9))
+  total = Clock.monotonic() - start
+
+  var row = name.pad_end(14)
+  for times in [
+    all.map(round => round.file),
+    all.map(round => round.probe),
+    all.map(round => round.restore),
+  ] {
+    least = times.min() else panic("there's a round")
+    row.add((least.float_seconds() * 1e9 / F64(game.lines.size)).to_fixed(1).pad_start(9))
   }
 
-  Console.print("{line}{"{report.keys}".pad_start(9)}  {report.moves.hex(16)}")
-  Clock.monotonic() - start
+  Console.print("{row}{"{all[0].keys}".pad_start(9)}  {all[0].sum.hex(16)}")
+  total
 }
 
 fn size_for(name: Setting, count: Size) -> Size {
-  if Env.args().is_empty() or Env.args().has(name) { count } else { 0 }
+  if Env.args().all(arg => arg == "--map" or arg == "--singly") or Env.args().has(name) {
+    count
+  } else {
+    0
+  }
 }
 
 fn main() {
@@ -81,12 +116,11 @@ fn main() {
   cube = games.cube(size_for("cube", 200_000))
 
   before = peak_memory()
-  Console.print("ns a position      file    probe  restore     keys  moves")
-  var total = 0s
-  if not chess.samples.is_empty() { total += time_game("chess", chess) }
-  if not othello.samples.is_empty() { total += time_game("othello", othello) }
-  if not connect_four.samples.is_empty() { total += time_game("connect-four", connect_four) }
-  if not cube.samples.is_empty() { total += time_game("cube", cube) }
+  Console.print("ns a position      file    probe  restore     keys  checksum")
+  var total = time_game("chess", chess)
+  total += time_game("othello", othello)
+  total += time_game("connect-four", connect_four)
+  total += time_game("cube", cube)
 
   megabytes = (peak_memory() - before) / 1_000_000
   Console.print(

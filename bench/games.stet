@@ -8,10 +8,16 @@ import ../demo/chess
 // There's a bitboard for each of n types of piece, and one for the second player's pieces.
 pub data Bitboards<n> { types: [u64; n], second: u64, turn: u8 }
 
-// `twin` is `original` in a mirror, or with its colors swapped.
-pub data Sample<n> { original: Bitboards<n>, twin: Bitboards<n>, from: u8, to: u8 }
+// A position and a move to file for it.
+pub data Line<n> { boards: Bitboards<n>, from: u8, to: u8 }
 
-pub data Game<n> { shape: Shape, symmetries: List<Symmetry>, samples: List<Sample<n>> }
+// Each twin is a line's position in a mirror, or with its colors swapped.
+pub data Game<n> {
+  shape: Shape,
+  symmetries: List<Symmetry>,
+  lines: List<Line<n>>,
+  twins: List<Bitboards<n>>,
+}
 
 // The second player's kinds start at 1, or in chess at 8.
 pub inline fn Bitboards.position<n>(self) -> Position {
@@ -24,7 +30,7 @@ pub inline fn Bitboards.position<n>(self) -> Position {
   position
 }
 
-pub inline fn Sample.move<n>(self) -> Move { Move { from: Int(@from), to: Int(@to) } }
+pub inline fn Line.move<n>(self) -> Move { Move { from: Int(@from), to: Int(@to) } }
 
 const color_swap = Symmetry { kinds: [1, 0], players: [1, 0] }
 
@@ -37,19 +43,17 @@ pub fn chess_game(count: Size) -> Game<7> {
   var rng = random.new(1)
   mirror = grid.mirror(8, 8)
   flip = grid.flip(8, 8)
-  samples = List.filled_by(count, _ => {
-    original = chess_position(edit rng)
-    can_mirror = original.types[castling_rook] == 0
-    twin = if can_mirror and rng.chance(0.5) {
-      original.moved(mirror)
+  lines = List.filled_by(count, _ => line_of(chess_position(edit rng), 64, edit rng))
+  twins = lines.map(line => {
+    can_mirror = line.boards.types[castling_rook] == 0
+    if can_mirror and rng.chance(0.5) {
+      line.boards.moved(mirror)
     } else {
-      original.moved(flip).color_swapped()
+      line.boards.moved(flip).color_swapped()
     }
-
-    sample_of(original, twin, 64, edit rng)
   })
 
-  Game { shape: chess.shape, symmetries: chess.symmetries(), samples }
+  Game { shape: chess.shape, symmetries: chess.symmetries(), lines, twins }
 }
 
 // One position in five is a pawnless ending, and a third of the rest have castling rights.
@@ -124,24 +128,20 @@ fn two_colors(
   random_squares: fn(edit Rng) -> u64,
 ) -> Game<1> {
   var rng = random.new(2)
-  samples = List.filled_by(count, _ => {
+  lines = List.filled_by(count, _ => {
     occupied = random_squares(edit rng)
-    original = Bitboards {
-      types: [occupied],
-      second: occupied & rng.next(),
-      turn: u8(rng.below(2)),
-    }
-
-    twin = if rng.chance(0.5) {
-      original.moved(symmetries[0].squares)
-    } else {
-      original.color_swapped()
-    }
-
-    sample_of(original, twin, squares, edit rng)
+    boards = Bitboards { types: [occupied], second: occupied & rng.next(), turn: u8(rng.below(2)) }
+    line_of(boards, squares, edit rng)
   })
 
-  Game { shape: Shape { squares, kinds: 2 }, symmetries, samples }
+  mirror = symmetries[0].squares
+  twins = lines.map(line => if rng.chance(0.5) {
+    line.boards.moved(mirror)
+  } else {
+    line.boards.color_swapped()
+  })
+
+  Game { shape: Shape { squares, kinds: 2 }, symmetries, lines, twins }
 }
 
 fn scattered(pieces: Int, edit rng: Rng) -> u64 {
@@ -163,13 +163,8 @@ fn dropped(pieces: Int, edit rng: Rng) -> u64 {
   occupied
 }
 
-fn sample_of<n>(
-  original: Bitboards<n>,
-  twin: Bitboards<n>,
-  squares: Size,
-  edit rng: Rng,
-) -> Sample<n> {
-  Sample { original, twin, from: u8(rng.below(squares)), to: u8(rng.below(squares)) }
+fn line_of<n>(boards: Bitboards<n>, squares: Size, edit rng: Rng) -> Line<n> {
+  Line { boards, from: u8(rng.below(squares)), to: u8(rng.below(squares)) }
 }
 
 fn Bitboards.occupied<n>(self) -> u64 {

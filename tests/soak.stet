@@ -14,7 +14,9 @@ fn main() -> u8 {
     var rng = random.new(seed)
     squares = if seed % 2 == 0 { 64 } else { 1 + rng.below(64) }
     shape = Shape { squares, kinds: 1 + rng.below(16), players: 1 + rng.below(16) }
-    if trials.try_game(shape, positions_each, edit rng) is some(broken) {
+    broken_rule =
+      trials.try_game(shape, positions_each, edit rng) else trials.try_book(shape, seed, edit rng)
+    if broken_rule is some(broken) {
       Log.line("game {seed}: {broken}")
       return 1
     }

@@ -1,10 +1,17 @@
 // Makes up a game, and checks the package's rules on positions of it.
 
-import boardpack { Board, Move, Position, Shape, Symmetry }
+import boardpack { Board, Book, Key, Move, Position, Shape, Symmetry }
 import random { Rng }
 import ./plain
 
-pub type Broken = wrong_key | position_lost | wrong_transform | move_lost | order_matters
+pub type Broken =
+  | wrong_key
+  | position_lost
+  | wrong_transform
+  | move_lost
+  | order_matters
+  | wrong_answer
+  | wrong_entry
 
 // Returns the first rule that's broken, if any is.
 pub fn try_game(shape: Shape, positions: Int, edit rng: Rng) -> Broken? {
@@ -40,6 +47,63 @@ pub fn try_game(shape: Shape, positions: Int, edit rng: Rng) -> Broken? {
   }
 
   none
+}
+
+data Line { position: Position, move: Move }
+
+// Compares a Book with a Map of keys. Only the first half of the positions are filed.
+pub fn try_book(shape: Shape, positions: Size, edit rng: Rng) -> Broken? {
+  board = Board.new(shape, random_symmetries(shape, edit rng))
+  lines = List.filled_by(positions, _ => Line {
+    position: random_position(shape, edit rng),
+    move: random_move(edit rng),
+  })
+
+  var singly = Book.new(board), in_bulk = Book.new(board), model = Map<Key, Line>()
+  in_bulk.put_all(lines[..positions / 2], line => line.position, line => line.move)
+  for line in lines[..positions / 2] {
+    singly.put(line.position, line.move)
+    model[board.pack(line.position).key] = line
+  }
+
+  var answers = List<Move?>()
+  in_bulk.get_all(lines, line => line.position, (_, move) => answers.push(move))
+  if answers != lines.map(line => expected_move(board, model, line.position)) {
+    return :wrong_answer
+  }
+
+  if answers != lines.map(line => singly.get(line.position)) { return :wrong_answer }
+
+  expected = model.entry_list().sorted_by(entry => entry.key.bytes().size).map(entry => entry.value)
+  for book in [singly, in_bulk] {
+    if book.size() != model.size or lines_in(book) != expected { return :wrong_entry }
+  }
+
+  none
+}
+
+fn expected_move(board: Board, model: Map<Key, Line>, position: Position) -> Move? {
+  packed = board.pack(position)
+  filed = try model.get(packed.key)
+  packed.transform.undo_move(board.pack(filed.position).transform.apply_move(filed.move))
+}
+
+fn lines_in(book: Book) -> List<Line> {
+  book.entries().map(entry => {
+    transform = book.board.transforms[entry.transform_id]
+    Line {
+      position: transform.undo(book.board.unpack(entry.key)),
+      move: transform.undo_move(entry.move),
+    }
+  })
+}
+
+fn random_move(edit rng: Rng) -> Move {
+  Move {
+    from: if rng.chance(0.8) { rng.below(64) } else { none },
+    to: rng.below(64),
+    piece: if rng.chance(0.5) { rng.below(16) } else { none },
+  }
 }
 
 // Returns a checksum of the keys and transform ids in some made-up games. Callers save both.

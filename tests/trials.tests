@@ -11,6 +11,11 @@ test "boards of every size agree with the plain packer" {
   }
 }
 
+test "any game's Book agrees with a Map" (shape: Shape, positions: u8, seed: Int) {
+  var rng = random.new(seed)
+  expect try_book(shape, positions, edit rng) is none
+}
+
 // Where transforms tie, the plain packer can't say which one to expect. This sum is from the first
 // version of the package, which tried them one at a time.
 test "saved keys and transform ids keep their meaning" {
