@@ -101,6 +101,7 @@ pub Entries is Iterator {
       @number = 0
     }
 
+    @shelves[0].prefetch_ahead(@number)
     key = @shelves[0].key_at(@number)
     value = @shelves[0].value_at(@number)
     @number += 1

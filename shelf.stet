@@ -19,12 +19,14 @@ const vector_size = 64
 const page_entries = 512
 
 pub type ValueSize = Int where 1 <= it <= 8
+type EntrySize = Int where 1 <= it <= vector_size
 
 // A key is passed as its bytes and then zeros, along with its `hash_of`. Entries are numbered from
 // 0, in the order that they came.
 pub type Shelf {
   key_size: KeySize,
-  value_size: ValueSize,
+  entry_size: EntrySize,
+  value_mask: u64,
   pub readonly size: Size = 0,
   // Each key and then its value. They have room for `capacity` entries.
   pages: List<List<u8>> = [],
@@ -37,7 +39,7 @@ pub type Shelf {
 }
 
 pub fn Shelf.new(key_size: KeySize, value_size: ValueSize) -> Shelf {
-  Shelf { key_size, value_size }
+  Shelf { key_size, entry_size: key_size + value_size, value_mask: low_bytes(value_size) }
 }
 
 pub inline fn hash_of(key: Words) -> u64 {
@@ -77,7 +79,13 @@ pub inline fn Shelf.put(edit self, key: Words, hash: u64, value: u64) {
 pub inline fn Shelf.key_at(self, number: Size) -> [u8] { @entry_at(number)[..@key_size] }
 
 pub inline fn Shelf.value_at(self, number: Size) -> u64 {
-  @entry_at(number).load_le64(@key_size) & @value_mask()
+  @entry_at(number).load_le64(@key_size) & @value_mask
+}
+
+// Starts to load the entry that's a page further on. The processor can't tell where the next page
+// is.
+pub inline fn Shelf.prefetch_ahead(self, number: Size) {
+  if @pages.get(number / page_entries + 1) is some(next) { next.prefetch(@start_of(number)) }
 }
 
 // Starts to load the bucket that `get` or `put` will look in.
@@ -141,11 +149,7 @@ inline fn Shelf.entry_at(self, number: Size) -> [u8] {
   @pages[number / page_entries][start..start + vector_size]
 }
 
-inline fn Shelf.start_of(self, number: Size) -> Size {
-  number % page_entries * (@key_size + @value_size)
-}
-
-inline fn Shelf.value_mask(self) -> u64 { low_bytes(@value_size) }
+inline fn Shelf.start_of(self, number: Size) -> Size { number % page_entries * @entry_size }
 
 // Returns a word in which this many bytes are all ones.
 inline fn low_bytes(count: Int) -> u64 {
@@ -154,7 +158,7 @@ inline fn low_bytes(count: Int) -> u64 {
 
 fn Shelf.set_value(edit self, number: Size, value: u64) {
   at = @start_of(number) + @key_size
-  next_entry = ~@value_mask()
+  next_entry = ~@value_mask
   edit page = @pages[number / page_entries]
   page.store_le64(at, (page.load_le64(at) & next_entry) | value)
 }
@@ -177,7 +181,7 @@ fn Shelf.grow_index(edit self) {
   var loads = List.filled(count, u8(0)), hashes = [u64(0); page_entries]
   for first in 0..@size by page_entries {
     edit own_hashes = hashes[..min(@size - first, page_entries)]
-    @hash_page(first / page_entries, edit own_hashes)
+    @hash_entries(first, edit own_hashes)
     for n, hash in own_hashes {
       var at = @home(hash)
       while loads[at] == bucket_size { at = @bucket_after(at) }
@@ -187,13 +191,12 @@ fn Shelf.grow_index(edit self) {
   }
 }
 
-fn Shelf.hash_page(self, page: Size, edit hashes: [u64]) {
+fn Shelf.hash_entries(self, first: Size, edit hashes: [u64]) {
   var key_bits = [u64(0); 6]
   for k in 0..6 { key_bits[k] = low_bytes(@key_size - 8 * k) }
-  next_page = @pages[min(page + 1, @pages.size - 1)]
   for n, edit hash in hashes {
-    next_page.prefetch(@start_of(n))
-    entry = @entry_at(page * page_entries + n)
+    @prefetch_ahead(first + n)
+    entry = @entry_at(first + n)
     var key = [u64(0); 8]
     for k in 0..6 { key[k] = entry.load_le64(8 * k) & key_bits[k] }
     hash = hash_of(key)
