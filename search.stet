@@ -21,7 +21,7 @@ pub type Search {
 }
 
 // A transform that can be used if the position has none of these kinds.
-data Candidate { id: Size, blockers: KindSet }
+data Candidate { id: Size, turn: Player, blockers: KindSet }
 
 // The candidates that give one turn. Where several give the standard position, the first is chosen.
 data Tier { turn: Player, candidates: List<Candidate>, lanes: Lanes }
@@ -49,54 +49,53 @@ type SquareTable = [[u8; block_size]; 64]
 pub data Standard { id: Size, occupied: u64, turn: Player }
 
 pub fn Search.new(players: Size, implied: [Implied]) -> Search {
-  var tiers = List<List<Tier>>()
-  var mask_tables = Map<MaskTable, ()>(), square_tables = Map<SquareTable, ()>()
-  for own_turn in 0..players {
-    var own_tiers = List<Tier>()
-    for turn in 0..players {
-      candidates = candidates_between(own_turn, turn, implied)
-      if candidates.is_empty() { continue }
-
-      lanes: Lanes = if candidates.size <= 8 {
-        :few(
-          few_of(candidates, mask_tables.position_or_insert(mask_table(candidates, implied), ()))
-        )
+  // Each of these is how the lanes of one table move the squares.
+  var mask_lanes = Map<List<Images>, ()>(), square_lanes = Map<List<Images>, ()>()
+  tiers = List.filled_by(players, own_turn => {
+    candidates_at(own_turn, implied).chunks_by(candidate => candidate.turn).map(members => {
+      lanes: Lanes = if members.size <= 8 {
+        :few(few_of(members, mask_lanes.position_or_insert(images_of(members, implied), ())))
       } else {
         :many(
-          candidates.chunks(block_size).map(
-            members => block_of(
-              members,
-              square_tables.position_or_insert(square_table(members, implied), ()),
-            )
+          members.chunks(block_size).map(
+            part => block_of(part, square_lanes.position_or_insert(images_of(part, implied), ()))
           )
         )
       }
 
-      own_tiers.push(Tier { turn, candidates, lanes })
-      if candidates[0].blockers == 0 { break }  // No higher turn can win.
-    }
-
-    tiers.push(own_tiers)
-  }
+      Tier { turn: members[0].turn, candidates: members, lanes }
+    })
+  })
 
   Search {
     tiers,
-    mask_tables: mask_tables.keys(),
-    square_tables: square_tables.keys(),
+    mask_tables: mask_lanes.map((lanes, _) => mask_table(lanes)),
+    square_tables: square_lanes.map((lanes, _) => square_table(lanes)),
     has_blockers: implied.any(each => each.blocker_sets != [0]),
   }
 }
 
 // Saved transform ids depend on this order.
-fn candidates_between(own_turn: Player, turn: Player, implied: [Implied]) -> List<Candidate> {
-  var candidates = List<Candidate>()
+fn candidates_at(own_turn: Player, implied: [Implied]) -> List<Candidate> {
+  var candidates = List<Candidate>(), sure_turn = own_turn
   for id, each in implied {
-    if each.transform.apply_turn(own_turn) != turn { continue }
-    for blockers in each.blocker_sets { candidates.push(Candidate { id, blockers }) }
+    turn = each.transform.apply_turn(own_turn)
+    for blockers in each.blocker_sets {
+      candidates.push(Candidate { id, turn, blockers })
+      if blockers == 0 { sure_turn = min(sure_turn, turn) }
+    }
   }
 
-  candidates.sort_by(candidate => candidate.blockers)
+  candidates.retain(candidate => candidate.turn <= sure_turn)
+  candidates.sort_by(candidate => (candidate.turn, candidate.blockers))
   candidates
+}
+
+// Where a transform takes each square.
+type Images = [u8; 64]
+
+fn images_of(members: [Candidate], implied: [Implied]) -> List<Images> {
+  members.map(member => implied[member.id].transform.squares.forward)
 }
 
 fn few_of(members: [Candidate], table_at: Size) -> Few {
@@ -110,13 +109,13 @@ fn few_of(members: [Candidate], table_at: Size) -> Few {
   few
 }
 
-fn mask_table(members: [Candidate], implied: [Implied]) -> MaskTable {
+fn mask_table(lanes: [Images]) -> MaskTable {
   var table: MaskTable = [[0; 16 * 8]; 16]
   for lane in 0..8 {
-    transform = implied[members[min(lane, members.size - 1)].id].transform
+    images = lanes[min(lane, lanes.size - 1)]
     for four, edit rows in table {
       for pieces in 1..16 {
-        first = transform.apply_square(4 * four + pieces.trailing_zeros())
+        first = Int(images[4 * four + pieces.trailing_zeros()])
         others = pieces & (pieces - 1)
         rows[8 * pieces + lane] = rows[8 * others + lane] | (u64(1) << first)
       }
@@ -136,12 +135,10 @@ fn block_of(members: [Candidate], table_at: Size) -> Block {
   block
 }
 
-fn square_table(members: [Candidate], implied: [Implied]) -> SquareTable {
+fn square_table(lanes: [Images]) -> SquareTable {
   var table: SquareTable = [[0; block_size]; 64]
-  for lane, member in members {
-    for square in 0..64 {
-      table[square][lane] = implied[member.id].transform.squares.forward[square]
-    }
+  for lane, images in lanes {
+    for square, image in images { table[square][lane] = image }
   }
 
   table
@@ -253,7 +250,7 @@ simd fn Search.among_many(
     if top > best_top { continue }
     best_top = top
 
-    // One loop visits all four words, since each loop's end is a branch that can't be predicted.
+    // Only the words that have a lane left are visited, since testing each can't be predicted.
     var lanes = [u64(0); 4], words: u64 = 0
     for word in 0..4 {
       found = masks.bitmask_x64(k => tops[word][k] == top)
@@ -263,10 +260,14 @@ simd fn Search.among_many(
 
     while words != 0 {
       word = masks.first_set_bit(words)
-      id = tier.candidates[at * block_size + 64 * word + masks.first_set_bit(lanes[word])].id
-      best.offer(id, transforms[id], cells)
-      lanes[word] = masks.clear_first_set_bit(lanes[word])
-      words &= words - u64(lanes[word] == 0)
+      var left = lanes[word]
+      while left != 0 {
+        id = tier.candidates[at * block_size + 64 * word + masks.first_set_bit(left)].id
+        best.offer(id, transforms[id], cells)
+        left = masks.clear_first_set_bit(left)
+      }
+
+      words = masks.clear_first_set_bit(words)
     }
   }
 
@@ -303,9 +304,13 @@ inline fn Search.top_squares(self, block: Block, occupied: u64, present: KindSet
 }
 
 // The lowest position so far. Any real one is lower than the defaults.
-data Best { id: Size = 0, occupied: u64 = u64.max_value(), kinds: Cells = [0xff; 64] }
+data Best {
+  id: Size = 0,
+  occupied: u64 = u64.max_value(),
+  kinds: Cells = [0xff; 64],
+  offers: Size = 0,
+}
 
-// Which one wins can't be predicted, so this chooses values and doesn't branch.
 inline fn Best.offer(edit self, id: Size, transform: Transform, cells: Cells) {
   (occupied, kinds) = transform.moved(cells)
 
@@ -313,6 +318,11 @@ inline fn Best.offer(edit self, id: Size, transform: Transform, cells: Cells) {
   lower = occupied & masks.bitmask_x64(k => kinds[k] < @kinds[k])
   higher = occupied & masks.bitmask_x64(k => kinds[k] > @kinds[k])
   wins = (occupied < @occupied) | ((occupied == @occupied) & (lower > higher))
+
+  // The first few winners can't be predicted, so they're chosen without a branch. Later ones are
+  // rare, and a branch lets the next offer start without waiting for this one.
+  @offers += 1
+  if @offers > 8 and not wins { return }
   everywhere = 0 -% u64(wins)
   for k in 0..64 {
     @kinds[k] = if has_square(everywhere, k) { kinds[k] } else { @kinds[k] }
