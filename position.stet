@@ -27,7 +27,11 @@ pub fn Position.new(turn: Player = 0) -> Position {
 }
 
 pub fn Position.piece_at(self, square: Square) -> Kind? {
-  if not has_square(@occupied, square) { return none }
+  if has_square(@occupied, square) { @kind_at(square) } else { none }
+}
+
+// This is 0 for an empty square.
+internal inline fn Position.kind_at(self, square: Square) -> Kind {
   low = Int(has_square(@ones, square)) + 2 * Int(has_square(@twos, square))
   low + 4 * Int(has_square(@fours, square)) + 8 * Int(has_square(@eights, square))
 }
@@ -72,6 +76,8 @@ pub type Cells = [u8; 64]
 
 // Returns the kind on each square, with 0 where there's no piece.
 internal inline fn Position.kinds(self) -> Cells {
+  claim every k in 0..64 { result[k] == @kind_at(k) }
+
   var kinds = [u8(0); 64]
   for k in 0..64 {
     kinds[k] |= if has_square(@ones, k) { 1 } else { 0 }
@@ -97,6 +103,9 @@ const piece_bit: u8 = 0x80
 
 // Returns `piece_bit | kind` for each square that has a piece, so that one shuffle moves both.
 internal inline fn Position.cells(self) -> Cells {
+  claim every k in 0..64 { result[k] & 15 == @kind_at(k) }
+  claim every k in 0..64 { (result[k] >= piece_bit) == has_square(@occupied, k) }
+
   var cells = @kinds()
   for k in 0..64 {
     cells[k] |= if has_square(@occupied, k) { piece_bit } else { 0 }
@@ -106,10 +115,19 @@ internal inline fn Position.cells(self) -> Cells {
 }
 
 // Returns a mask in which bit n is set if cell n has a piece.
-pub inline fn occupancy(cells: Cells) -> u64 { masks.bitmask_x64(k => cells[k] >= piece_bit) }
+pub inline fn occupancy(cells: Cells) -> u64 {
+  claim every k in 0..64 { has_square(result, k) == (cells[k] >= piece_bit) }
+
+  masks.bitmask_x64(k => cells[k] >= piece_bit)
+}
 
 // It doesn't matter what `kinds` has for an empty square, or in the upper half of a byte.
 pub inline fn position_of(occupied: u64, kinds: Cells, turn: Player) -> Position {
+  claim result.occupied == occupied and result.turn == turn
+  claim every k in 0..64 {
+    if has_square(occupied, k) { result.kind_at(k) == kinds[k] & 15 }
+  }
+
   Position {
     occupied,
     ones: occupied & masks.bitmask_x64(k => kinds[k] & 1 != 0),
@@ -143,4 +161,13 @@ internal inline fn Position.kinds_present(self) -> u16 {
   }
 
   u16(low) | (u16(high) << 8)
+}
+
+// Returns the highest kind of any piece, or 0 if there are none.
+internal fn Position.highest_kind(self) -> Kind {
+  for kind in reverse 1..16 {
+    if @squares_of(kind) != 0 { return kind }
+  }
+
+  0
 }

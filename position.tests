@@ -16,6 +16,7 @@ test "a position agrees with a map from squares to kinds" (edits: List<Edit>, tu
   }
 
   expect position.turn == turn
+  expect position.highest_kind() == (model.values().max() else 0)
   for square in 0..64 {
     expect position.piece_at(square) == model.get(square)
     expect has_square(position.occupied, square) == model.has(square)

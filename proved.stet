@@ -16,8 +16,8 @@ pub proof fn squares_come_back(transform: Transform, square: Square) {
 pub proof fn positions_come_back(transform: Transform, position: Position, square: Square) {
   spec restored = transform.undo(transform.apply(position))
 
-  tested claim restored.piece_at(square) == position.piece_at(square)
-  tested claim restored.turn == position.turn
+  claim restored.piece_at(square) == position.piece_at(square)
+  claim restored.turn == position.turn
 }
 
 // A move would come back even if it were stored unchanged. This says that it follows its piece.
@@ -27,6 +27,6 @@ pub proof fn moves_follow_their_pieces(transform: Transform, position: Position,
   spec stored = transform.apply_move(move)
   spec standard = transform.apply(position)
 
-  tested claim stored.from is some(start) and stored.piece == standard.piece_at(start)
+  claim stored.from is some(start) and stored.piece == standard.piece_at(start)
   claim stored.to == transform.apply_square(move.to)
 }

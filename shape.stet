@@ -31,7 +31,7 @@ internal inline fn Shape.misfit(self, position: Position, kinds: Cells) -> Misfi
   }
 
   if masks.bitmask_x64(k => kinds[k] >= u8(@kinds)) != 0 {
-    return :no_such_kind(position.kinds_present().bit_width() - 1)
+    return :no_such_kind(position.highest_kind())
   }
 
   if position.turn >= @players { return :no_such_player(position.turn) }

@@ -95,6 +95,13 @@ inline fn rearrange(
   kinds: [u8; 16],
   players: [u8; 16],
 ) -> Position {
+  claim result.turn == players[position.turn]
+  claim every k in 0..64 {
+    if sources[k] < 64 {
+      result.piece_at(k) == position.piece_at(Int(sources[k])).map(kind => Int(kinds[kind] & 15))
+    }
+  }
+
   moved = shuffle(position.cells(), sources)
   position_of(occupancy(moved), recolor(moved, kinds), Int(players[position.turn]))
 }
