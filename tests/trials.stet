@@ -15,7 +15,15 @@ pub type Broken =
 
 // Returns the first rule that's broken, if any is.
 pub fn try_game(shape: Shape, positions: Int, edit rng: Rng) -> Broken? {
-  symmetries = random_symmetries(shape, edit rng)
+  try_symmetries(shape, random_symmetries(shape, edit rng), positions, edit rng)
+}
+
+pub fn try_symmetries(
+  shape: Shape,
+  symmetries: [Symmetry],
+  positions: Int,
+  edit rng: Rng,
+) -> Broken? {
   board = Board.new(shape, symmetries)
   reordered = Board.new(shape, symmetries.reversed())
   for _ in 0..positions {
