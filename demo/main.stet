@@ -1,25 +1,13 @@
 // A book of chess moves that has two entries, and answers for their mirror images too.
 
-import boardpack { Board, Key, Move, Position }
+import boardpack { Book, Position }
 import codec
 import ./chess { black, white }
 
-type Book { board: Board, moves: Map<Key, Move> = Map() }
-
-fn Book.learn(edit self, position: Position, move: Move) {
-  packed = @board.pack(position)
-  @moves[packed.key] = packed.transform.apply_move(move)
-}
-
-fn Book.look_up(self, position: Position) -> Move? {
-  packed = @board.pack(position)
-  packed.transform.undo_move(try @moves.get(packed.key))
-}
-
 fn main() {
-  var book = Book { board: chess.board() }
-  book.learn(chess.position("Kb6 Rh1 kb8", white), chess.move("h1h8"))
-  book.learn(chess.position("Kb6 Pc7 ka8", white), chess.move("c7c8Q"))
+  var book = Book.new(chess.board())
+  book.put(chess.position("Kb6 Rh1 kb8", white), chess.move("h1h8"))
+  book.put(chess.position("Kb6 Pc7 ka8", white), chess.move("c7c8Q"))
 
   show(book, "rook mate", chess.position("Kb6 Rh1 kb8", white))
   show(book, "  turned sideways", chess.position("Kf7 Ra1 kh7", white))
@@ -32,6 +20,6 @@ fn main() {
 
 fn show(book: Book, title: Str, position: Position) {
   key = codec.hex(book.board.pack(position).key.bytes())
-  answer = book.look_up(position).map(move => chess.move_text(move)) else "not in the book"
+  answer = book.get(position).map(move => chess.move_text(move)) else "not in the book"
   Console.print("{title.pad_end(26)}{key}  {answer}")
 }
