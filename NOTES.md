@@ -11,9 +11,14 @@
 3. Positions that my symmetries connect always share a key, so the book never misses one.
 4. A move that's translated there and back lands on its original squares, with its original piece.
 5. A key that I saved still means the same position on any machine, and in whatever order I list the symmetries.
-6. A description, a position or key bytes that make no sense for the board are refused with a reason, and never crash my engine.
+6. A Book gives me back the last move that I put for a position or for any that's connected to it, translated to my board, and never a move for any other position.
+7. A description, a position or key bytes that make no sense for the board are refused with a reason, and never crash my engine.
 
 ## Other rules
 - If a position is its own mirror image, a stored move may come back as its equally good twin. For one position and one description, the choice is always the same.
 - `unpack` accepts the key of any position that fits the board, even one that isn't standard.
 - A transform leaves alone any square, kind or player that the board doesn't have, so translating a move never fails.
+- A Book's entries come shortest key first, and otherwise in the order that their keys were first put.
+- If `put_all` or `get_all` meets a position that doesn't fit, it has handled every item before that one, and none after.
+- `put_all` and `get_all` ask for up to 64 positions before they file or answer the first of them.
+- A Book numbers its entries with 32 bits, so it panics beyond about three billion keys of one size.

@@ -48,7 +48,7 @@ Anything else that affects play has to be a kind, such as "rook that may castle"
 | `Board.new(shape, symmetries)` | Checks the description. It fails if the symmetries combine into more than `max_transforms`, an optional argument that's 65,536 by default. |
 | `Position.new(turn)` | An empty position. It has `put`, `remove` and `piece_at`, and for bitboards `put_all` and `squares_of`. |
 | `board.pack(position)` | Returns the standard `key`, the `transform` that leads to it, and its `transform_id`. It fails on a square, kind or player that the board doesn't have. |
-| `key.bytes()` | The bytes to save. A Key can also be the key of a Map or a Set, and takes 42 bytes in memory. |
+| `key.bytes()` | The bytes to save. A Key can also be the key of a Map or a Set, and takes 48 bytes in memory. |
 | `board.unpack(bytes)` | Returns the position in a key, or fails if the bytes aren't a position of this board. |
 | `board.key_size(bytes)` | The size of the first key, among keys that are stored end to end. |
 | `transform.apply_move(move)`, `undo_move(move)` | Translates your move into one to store, and a stored one back. A `Move` has `to`, and may have `from` and a `piece` to drop or promote to. |
@@ -56,30 +56,61 @@ Anything else that affects play has to be a kind, such as "rook that may castle"
 
 `transform` is borrowed from the board. To restore an exact position later, save its key and `transform_id`, and use `board.transforms[id]`. Keys and ids don't record the board that made them, so pack again if you change the shape or the symmetries.
 
+## Keeping a book
+A `Book` packs positions for you, and keeps one move for each key. It needs about a third of the memory of a `Map<Key, Move>`. If you have a list of positions, use `put_all` and `get_all`, which are about twice as fast as a loop.
+
+```stet
+var book = Book.new(board)
+book.put_all(lines, line => line.position, line => line.move)
+if book.get(position) is some(move) { play(move) }
+```
+
+| Call | What it does |
+|-|-|
+| `book.put(position, move)` | Files a move, in place of any that the position's key had. |
+| `book.get(position)` | Returns the move, translated to this position, or none. |
+| `book.put_all(items, position_of, move_of)` | Calls `put` for each item. |
+| `book.get_all(items, position_of, answer)` | Calls `answer(item, move)` with what `get` returns for each item, in order. |
+| `book.entries()` | For a `for` loop. Each has the `key`'s bytes, the stored `move` and a `transform_id`. Undoing that transform gives the position and move as they were last put. |
+| `book.size()`, `book.board` | The number of keys, and the board. |
+
+The first four fail on a position that doesn't fit the board, as `pack` does. A Book's hash is fixed, so someone who chooses your positions could make it slow. Use a Map for those, or to keep anything but a move.
+
 ## The key
 First comes the occupancy mask, in as few bytes as the board needs, with square 0 in the lowest bit. Then come four-bit codes, low half of a byte first: each piece's kind in the order of the squares, the turn, and a 0 if half a byte is left.
 
 Of the positions that the symmetries connect, the key holds the one with the lowest turn, then the lowest mask, and then the lowest kind on the highest square where they differ.
 
 ## Speed
-Each symmetry is tried with a vector shuffle, so the time grows with the number of transforms. bench/main.stet measured these on one core of an AMD EPYC (Zen 5), with two million random positions of each game.
+These were measured on one core of an AMD EPYC (Zen 5), whose shared cache moves the times of single lookups by a quarter.
+
+bench/engine.stet is an engine that files 6.2 million positions of four games from its bitboards, looks up a mirrored or color-swapped twin of each, and restores every key.
+
+| It uses | A round, AVX-512 | A round, AVX2 | Peak memory |
+|-|-:|-:|-:|
+| A Book, with `put_all` and `get_all` | 0.54 s | 0.79 s | 76 MB |
+| A Book, with `put` and `get` | 1.0 s | 1.8 s | 76 MB |
+| `pack`, and a Map | 1.6 s | 2.2 s | 215 MB |
+
+bench/main.stet times packing alone, on two million random positions of each game. Up to eight transforms are tried at once, or 256 in a game that has more, and positions on which many of them tie take longest.
 
 | Game | Mean key | Pack, AVX-512 | Pack, AVX2 | Unpack and undo, AVX-512 | Unpack and undo, AVX2 |
 |-|-:|-:|-:|-:|-:|
-| Chess, 16 to 32 pieces | 21 bytes | 27 ns | 41 ns | 16 ns | 37 ns |
-| Chess, 3 to 7 pieces and no pawns | 11 bytes | 37 ns | 66 ns | 16 ns | 37 ns |
-| Othello | 25 bytes | 38 ns | 65 ns | 17 ns | 36 ns |
-| Othello, full, where every mask ties | 41 bytes | 80 ns | 135 ns | 14 ns | 36 ns |
+| Chess, 16 to 32 pieces | 21 bytes | 20 ns | 40 ns | 10 ns | 29 ns |
+| Chess, 3 to 7 pieces and no pawns | 11 bytes | 21 ns | 42 ns | 10 ns | 29 ns |
+| Othello | 25 bytes | 19 ns | 39 ns | 10 ns | 29 ns |
+| Othello, full, where every mask ties | 41 bytes | 51 ns | 115 ns | 10 ns | 30 ns |
 
 ## What's proved
 - A move that's translated there and back has its original squares and piece, and a translated move starts on the piece that it started on before.
 - Applying a transform and undoing it restores every square and the turn.
 - No bytes can crash `unpack`, and nothing can crash `undo` or the translation of a move.
-- `pack` and `unpack` don't allocate.
+- `pack`, `unpack` and a Book's `get` don't allocate.
 
 ## What's only tested
 - Unpacking a key gives the position that `pack`'s transform leads to. The whole round trip depends on this.
 - Two positions share a key exactly when the declared symmetries connect them, and the order of the symmetries makes no difference.
+- A Book gives back the last move that was put under a key, and its entries restore the positions that were put.
 - Bad descriptions, positions and keys are refused.
 
-The tests compare keys with a plain packer on made-up games, and with the known counts for tic-tac-toe and for two chess kings. test/optimized.sh repeats that comparison on x86-64's real vector instructions, and restores eight million positions. Other processors haven't been tried. The indexes inside `Board.new` and `pack` are checked at run time.
+The tests compare keys with a plain packer on made-up games, and with the known counts for tic-tac-toe and for two chess kings. They compare a Book with a Map, and keys and transform ids with a checksum from the package's first version. test/optimized.sh repeats those comparisons on x86-64's real vector instructions, restores eight million positions, and checks the engine's results. Other processors haven't been tried. The indexes inside `Board.new`, `pack` and a Book are checked at run time.
