@@ -3,26 +3,32 @@
 
 import masks
 
+part proofs/position
+
 pub type Square = Int where 0 <= it < 64
 pub type Kind = Int where 0 <= it < 16
 pub type Player = Int where 0 <= it < 16
 
 // Bit n of each bitboard is about square n. The four after `occupied` have the bits of each piece's
-// kind, and are 0 on empty squares, since `==` compares them whole. They aren't an array, because
-// that's loaded as one vector, which has to wait for the scalar stores that built it.
+// kind. They aren't an array, because that's loaded as one vector, which has to wait for the scalar
+// stores that built it.
 pub type Position {
-  internal occupied: u64,
+  internal readonly occupied: u64,
   ones: u64,
   twos: u64,
   fours: u64,
   eights: u64,
   pub turn: Player,
 }
+  // An empty square has no kind bits, since `==` and `kinds_present` read them whole.
+  claim (@ones | @twos | @fours | @eights) & ~@occupied == 0
 
 pub Position is Equal
 
 // Returns a position with no pieces.
 pub fn Position.new(turn: Player = 0) -> Position {
+  claim result.turn == turn and every square in 0..64 { result.piece_at(square) is none }
+
   Position { occupied: 0, ones: 0, twos: 0, fours: 0, eights: 0, turn }
 }
 
@@ -32,22 +38,39 @@ pub fn Position.piece_at(self, square: Square) -> Kind? {
 
 // This is 0 for an empty square.
 internal inline fn Position.kind_at(self, square: Square) -> Kind {
+  claim if not has_square(@occupied, square) { result == 0 }
+
   low = Int(has_square(@ones, square)) + 2 * Int(has_square(@twos, square))
   low + 4 * Int(has_square(@fours, square)) + 8 * Int(has_square(@eights, square))
 }
 
 // Puts a piece on a square, in place of any that was there.
 pub inline fn Position.put(edit self, square: Square, kind: Kind) {
+  claim @turn == old @turn
+  claim every k in 0..64 {
+    @piece_at(k) == if k == square { kind } else { (old self).piece_at(k) }
+  }
+
   @put_all(u64(1) << square, kind)
 }
 
 pub fn Position.remove(edit self, square: Square) {
+  claim @turn == old @turn
+  claim every k in 0..64 {
+    @piece_at(k) == if k == square { none } else { (old self).piece_at(k) }
+  }
+
   @put(square, 0)
   @occupied &= ~(u64(1) << square)
 }
 
 // Puts a piece on each square whose bit is set, for an engine that keeps a bitboard for each kind.
 pub inline fn Position.put_all(edit self, squares: u64, kind: Kind) {
+  claim @turn == old @turn
+  claim every k in 0..64 {
+    @piece_at(k) == if has_bit(squares, k) { kind } else { (old self).piece_at(k) }
+  }
+
   @occupied |= squares
   @ones = with_squares(@ones, squares, kind & 1 != 0)
   @twos = with_squares(@twos, squares, kind & 2 != 0)
@@ -57,6 +80,8 @@ pub inline fn Position.put_all(edit self, squares: u64, kind: Kind) {
 
 // Returns the bitboard of one kind.
 pub inline fn Position.squares_of(self, kind: Kind) -> u64 {
+  claim every k in 0..64 { has_bit(result, k) == (@piece_at(k) == kind) }
+
   low = matching(@ones, kind & 1 != 0) & matching(@twos, kind & 2 != 0)
   @occupied & low & matching(@fours, kind & 4 != 0) & matching(@eights, kind & 8 != 0)
 }
@@ -69,7 +94,11 @@ inline fn matching(bits: u64, is_set: Bool) -> u64 {
   if is_set { bits } else { ~bits }
 }
 
-pub inline fn has_square(squares: u64, square: Square) -> Bool { (squares >> square) & 1 == 1 }
+pub inline fn has_square(squares: u64, square: Square) -> Bool {
+  claim result == has_bit(squares, square)
+
+  (squares >> square) & 1 == 1
+}
 
 // A byte for each square, as a vector.
 pub type Cells = [u8; 64]
@@ -146,6 +175,8 @@ const has_four: [u64; 8] = [0, 0, 0, 0, full, full, full, full]
 
 // Returns a mask in which bit n is set if some piece is of kind n.
 internal inline fn Position.kinds_present(self) -> u16 {
+  claim every kind in 0..16 { has_bit(result, kind) == (@squares_of(kind) != 0) }
+
   // Lane n has the squares that can't be of kind n or n + 8.
   var others = [u64(0); 8], low: u8 = 0, high: u8 = 0
   for n in 0..8 {

@@ -1,6 +1,6 @@
 // Laws about more than one call. This file is only here for its proofs.
 
-import ./position { Position, Square }
+import ./position { Position, Square, same_pieces_are_equal }
 import ./transform { Move, Transform }
 
 pub proof fn moves_come_back(transform: Transform, move: Move) {
@@ -13,11 +13,10 @@ pub proof fn squares_come_back(transform: Transform, square: Square) {
   claim transform.apply_square(transform.undo_square(square)) == square
 }
 
-pub proof fn positions_come_back(transform: Transform, position: Position, square: Square) {
-  spec restored = transform.undo(transform.apply(position))
+pub proof fn positions_come_back(transform: Transform, position: Position) {
+  claim transform.undo(transform.apply(position)) == position
 
-  claim restored.piece_at(square) == position.piece_at(square)
-  claim restored.turn == position.turn
+  same_pieces_are_equal(transform.undo(transform.apply(position)), position)
 }
 
 // A move would come back even if it were stored unchanged. This says that it follows its piece.
