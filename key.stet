@@ -41,6 +41,8 @@ pub BadKey is Shown {
 
 // Returns a key's bytes, and then zeros. The position has to fit the shape.
 pub inline fn encode(shape: Shape, occupied: u64, kinds: Cells, turn: Player) -> Words {
+  proved require every k in 0..64 { kinds[k] < 16 }
+
   start = 8 * mask_size(shape)
   var words = nibbles.squeeze(occupied, kinds, start)
   nibbles.insert_bits(edit words, occupied, 0)
