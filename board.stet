@@ -68,6 +68,11 @@ internal inline fn Board.key_size_for(self, occupied: u64) -> KeySize {
 
 // Returns the standard position that a key holds. `Transform.undo` turns it into the caller's.
 pub fn Board.unpack(self, bytes: [u8]) -> Position fails BadKey {
+  claim if succeeds { key.is_key_of(bytes, @shape, result) }
+  claim if fails {
+    every position: Position { not key.is_key_of(bytes, @shape, position) }
+  }
+
   claim never allocates
   claim never panics
 
@@ -76,4 +81,16 @@ pub fn Board.unpack(self, bytes: [u8]) -> Position fails BadKey {
 
 // Returns the size of the key that `bytes` starts with, or none if it's cut short. So keys can be
 // stored end to end, with nothing between them.
-pub fn Board.key_size(self, bytes: [u8]) -> Size? { key.size_of_first(@shape, bytes) }
+pub fn Board.key_size(self, bytes: [u8]) -> Size? {
+  claim every position: Position {
+    every size in 0..=bytes.size {
+      if key.is_key_of(bytes[..size], @shape, position) { result == size }
+    }
+  }
+
+  claim if result is some(size) { size <= bytes.size }
+  claim never panics
+
+  proof key.size_is_in_mask(bytes, @shape)
+  key.size_of_first(@shape, bytes)
+}

@@ -19,3 +19,8 @@ pub proof fn same_bits(a: u64, b: u64) {
   require every k in 0..64 { has_bit(a, k) == has_bit(b, k) }
   claim a == b
 }
+
+pub proof fn width_is_past_top_bit(bits: u64) {
+  claim every k in bits.bit_width()..64 { not has_bit(bits, k) }
+  claim bits == 0 or has_bit(bits, bits.bit_width() - 1)
+}
