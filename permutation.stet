@@ -7,23 +7,53 @@ pub type Permutation<n> { pub readonly forward: [u8; n], pub readonly backward: 
 
 pub fn Permutation.identity<n>() -> Permutation<n> {
   require n <= 256
+  claim every i in 0..n { result.forward[i] == i and result.backward[i] == i }
 
   var same = [u8(0); n]
   for i in 0..n { same[i] = u8(i) }
   Permutation { forward: same, backward: same }
 }
 
+pub spec fn image_of(images: [Int], i: Int) -> Int { images.get(i) else i }
+
+// The list has each number below its size exactly once.
+pub spec fn is_rearrangement(images: [Int]) -> Bool {
+  (every image in images { 0 <= image < images.size })
+    and (every j in 0..images.size {
+      every i in 0..j { images[i] != images[j] }
+    })
+    and (every image in 0..images.size { images.has(image) })
+}
+
 // Returns the permutation that sends i to `images[i]` and leaves higher numbers alone. It's none
 // unless `images` has each number below its size exactly once.
 pub fn Permutation.of<n>(images: [Int]) -> Permutation<n>? {
   require images.size <= n <= 256
+  claim (result is not none) == is_rearrangement(images)
+  claim if result is some(made) {
+    every i in 0..n { made.forward[i] == image_of(images, i) }
+  }
 
   var forward = [u8(0); n], backward = [u8(0); n]
   for i in 0..n {
+    invariant every k in 0..i { forward[k] == image_of(images, k) }
+    invariant if is_rearrangement(images) {
+      every k in 0..i { backward[forward[k]] == k }
+    }
+
     image = if i < images.size { images[i] } else { i }
     if image < 0 or image >= n { return none }
     forward[i] = u8(image)
     backward[image] = u8(i)
+  }
+
+  prove if is_rearrangement(images) {
+    every i in 0..n { backward[i] < n and forward[backward[i]] == i }
+  } by {
+    prove every i in 0..n { backward[i] < n and forward[backward[i]] == i } by {
+      source = images.find(i) else i
+      prove forward[source] == i
+    }
   }
 
   for i in 0..n {
@@ -40,6 +70,8 @@ pub fn Permutation.inverse<n>(self) -> Permutation<n> {
 
 // Returns the permutation that does this one and then `next`.
 pub fn Permutation.then<n>(self, next: Permutation<n>) -> Permutation<n> {
+  claim every i in 0..n { result.forward[i] == next.forward[@forward[i]] }
+
   var forward = [u8(0); n], backward = [u8(0); n]
   for i in 0..n {
     forward[i] = next.forward[@forward[i]]

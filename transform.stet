@@ -1,7 +1,12 @@
 // Carries positions and moves from the caller's board to the standard one, and back.
 
 import ./permutation { Permutation }
-import ./position { Cells, Kind, Player, Position, Square, occupancy, position_of }
+import ./position {
+  Cells, Kind, Player, Position, Square, occupancy, position_of, same_pieces_are_equal,
+}
+import ./shape { Shape }
+
+part proofs/transform
 
 // A piece that's dropped on the board has no `from`. `piece` is for any kind that the move names,
 // such as the one that's dropped or promoted to.
@@ -19,6 +24,14 @@ pub Transform is Equal
 
 // Returns the standard position, given the caller's.
 pub simd fn Transform.apply(self, position: Position) -> Position {
+  claim result.turn == @players.forward[position.turn]
+  claim every square in 0..64 {
+    result.piece_at(@apply_square(square))
+      == position.piece_at(square).map(kind => Int(@kinds.forward[kind]))
+  }
+
+  claim never panics
+
   rearrange(position, @squares.backward, @kinds.forward, @players.forward)
 }
 
@@ -59,6 +72,15 @@ internal inline fn Transform.moved(self, cells: Cells) -> (u64, Cells) {
 }
 
 internal fn Transform.apply_turn(self, turn: Player) -> Player { Int(@players.forward[turn]) }
+
+// It leaves alone each square, kind and player that the board doesn't have.
+internal spec fn Transform.stays_on(self, shape: Shape) -> Bool {
+  opaque
+
+  (every square in shape.squares..64 { @squares.forward[square] == square })
+    and (every kind in shape.kinds..16 { @kinds.forward[kind] == kind })
+    and (every player in shape.players..16 { @players.forward[player] == player })
+}
 
 pub fn identity() -> Transform {
   Transform {

@@ -1,0 +1,73 @@
+// What transforms do to positions, alone and one after another.
+
+part of transform
+
+// Only one position has every piece where the transform puts it.
+pub proof fn is_applied(transform: Transform, before: Position, after: Position) {
+  require after.turn == transform.players.forward[before.turn]
+  require every square in 0..64 {
+    after.piece_at(transform.apply_square(square))
+      == before.piece_at(square).map(kind => Int(transform.kinds.forward[kind]))
+  }
+
+  claim after == transform.apply(before)
+
+  prove every square in 0..64 {
+    after.piece_at(square) == transform.apply(before).piece_at(square)
+  } by {
+    prove transform.apply_square(transform.undo_square(square)) == square
+  }
+
+  same_pieces_are_equal(after, transform.apply(before))
+}
+
+pub proof fn identity_changes_nothing(position: Position, shape: Shape) {
+  claim identity().apply(position) == position and identity().stays_on(shape)
+
+  is_applied(identity(), position, position)
+  unfold identity().stays_on(shape)
+}
+
+pub proof fn then_does_both(first: Transform, next: Transform, position: Position) {
+  claim first.then(next).apply(position) == next.apply(first.apply(position))
+
+  is_applied(first.then(next), position, next.apply(first.apply(position)))
+}
+
+pub proof fn inverse_goes_back(transform: Transform, position: Position) {
+  claim transform.inverse().apply(transform.apply(position)) == position
+
+  after = transform.apply(position)
+  prove every square in 0..64 {
+    position.piece_at(transform.inverse().apply_square(square))
+      == after.piece_at(square).map(kind => Int(transform.inverse().kinds.forward[kind]))
+  } by {
+    prove transform.apply_square(transform.undo_square(square)) == square
+  }
+
+  is_applied(transform.inverse(), after, position)
+}
+
+pub proof fn combinations_stay_on(first: Transform, next: Transform, shape: Shape) {
+  require first.stays_on(shape), next.stays_on(shape)
+  claim first.then(next).stays_on(shape) and first.inverse().stays_on(shape)
+
+  unfold first.stays_on(shape)
+  unfold next.stays_on(shape)
+  unfold first.then(next).stays_on(shape)
+  unfold first.inverse().stays_on(shape)
+}
+
+pub proof fn still_fits(transform: Transform, position: Position, shape: Shape) {
+  require transform.stays_on(shape), shape.fits(position)
+  claim shape.fits(transform.apply(position))
+
+  unfold transform.stays_on(shape)
+  prove every square in 0..64 {
+    if transform.apply(position).piece_at(square) is some(kind) {
+      square < shape.squares and kind < shape.kinds
+    }
+  } by {
+    prove transform.apply_square(transform.undo_square(square)) == square
+  }
+}
