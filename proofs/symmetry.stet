@@ -1,0 +1,545 @@
+// Why `implied_by` finds a transform for each chain of symmetries, and for nothing else.
+
+part of symmetry
+
+pub proof fn connects_itself(symmetries: [Symmetry], a: Position) {
+  claim connects(symmetries, a, a)
+
+  chain_connects(Chain { positions: [a] }, symmetries, a, a)
+}
+
+proof fn chain_connects(chain: Chain, symmetries: [Symmetry], a: Position, b: Position) {
+  require chain.links(symmetries, a, b)
+  claim connects(symmetries, a, b)
+
+  unfold connects(symmetries, a, b)
+}
+
+pub proof fn connects_neighbors(symmetries: [Symmetry], a: Position, b: Position, c: Position) {
+  require connects(symmetries, a, b), are_neighbors(symmetries, b, c)
+  claim connects(symmetries, a, c)
+
+  unfold connects(symmetries, a, b)
+  prove every chain: Chain {
+    if chain.links(symmetries, a, b) { connects(symmetries, a, c) }
+  } by {
+    chain_connects(Chain { positions: chain.positions + [c] }, symmetries, a, c)
+  }
+}
+
+pub proof fn connects_onward(symmetries: [Symmetry], a: Position, b: Position, c: Position) {
+  require connects(symmetries, a, b), connects(symmetries, b, c)
+  claim connects(symmetries, a, c)
+
+  unfold connects(symmetries, b, c)
+  prove every chain: Chain {
+    if chain.links(symmetries, b, c) { connects(symmetries, a, c) }
+  } by {
+    prove every at in 0..chain.positions.size { connects(symmetries, a, chain.positions[at]) } by {
+      if at > 0 {
+        connects_neighbors(symmetries, a, chain.positions[at - 1], chain.positions[at])
+      }
+    }
+  }
+}
+
+pub proof fn connects_back(symmetries: [Symmetry], a: Position, b: Position) {
+  require connects(symmetries, a, b)
+  claim connects(symmetries, b, a)
+
+  unfold connects(symmetries, a, b)
+  prove every chain: Chain {
+    if chain.links(symmetries, a, b) { connects(symmetries, b, a) }
+  } by {
+    connects_itself(symmetries, a)
+    prove every at in 0..chain.positions.size { connects(symmetries, chain.positions[at], a) } by {
+      if at > 0 {
+        (earlier, here) = (chain.positions[at - 1], chain.positions[at])
+        unfold are_neighbors(symmetries, earlier, here)
+        unfold are_neighbors(symmetries, here, earlier)
+        connects_itself(symmetries, here)
+        connects_neighbors(symmetries, here, here, earlier)
+        connects_onward(symmetries, here, earlier, a)
+      }
+    }
+  }
+}
+
+// Neither the order of the symmetries nor a repeat changes what they connect.
+pub proof fn connects_in_any_order(
+  listed: [Symmetry],
+  relisted: [Symmetry],
+  a: Position,
+  b: Position,
+) {
+  require every symmetry in listed { relisted.has(symmetry) }
+  require connects(listed, a, b)
+  claim connects(relisted, a, b)
+
+  unfold connects(listed, a, b)
+  prove every chain: Chain {
+    if chain.links(listed, a, b) { connects(relisted, a, b) }
+  } by {
+    prove every at in 1..chain.positions.size {
+      are_neighbors(relisted, chain.positions[at - 1], chain.positions[at])
+    } by {
+      unfold are_neighbors(listed, chain.positions[at - 1], chain.positions[at])
+      unfold are_neighbors(relisted, chain.positions[at - 1], chain.positions[at])
+    }
+
+    chain_connects(chain, relisted, a, b)
+  }
+}
+
+pub proof fn is_clear_by_mask(position: Position, blockers: KindSet) {
+  claim is_clear(position, blockers) == (blockers & position.kinds_present() == 0)
+
+  present = position.kinds_present()
+  unfold is_clear(position, blockers)
+  prove every square in 0..64 {
+    if position.piece_at(square) is some(kind) { has_bit(present, kind) }
+  } by {
+    prove has_bit(position.squares_of(position.kind_at(square)), square)
+  }
+
+  if blockers & present != 0 {
+    kind = masks.first_set_bit(blockers & present)
+    prove kind < 16 and has_bit(blockers, kind) and has_bit(present, kind)
+    prove position.piece_at(masks.first_set_bit(position.squares_of(kind))) == kind
+  } else {
+    prove every kind in 0..16 { not (has_bit(blockers, kind) and has_bit(present, kind)) }
+  }
+}
+
+spec fn Route.takes(self, a: Position, b: Position) -> Bool {
+  is_clear(a, @blockers) and @transform.apply(a) == b
+}
+
+// The route does just what the symmetry says.
+spec fn is_step(route: Route, shape: Shape, symmetry: Symmetry) -> Bool {
+  opaque
+
+  route.transform.stays_on(shape) and every a: Position {
+    every b: Position { route.takes(a, b) == symmetry.takes(a, b) }
+  }
+}
+
+proof fn route_is_step(route: Route, shape: Shape, symmetry: Symmetry) {
+  require symmetry.suits(shape)
+  require every i in 0..64 {
+    route.transform.squares.forward[i] == image_of(symmetry.squares, i)
+  }
+
+  require every i in 0..16 {
+    route.transform.kinds.forward[i] == image_of(symmetry.kinds, i)
+  }
+
+  require every i in 0..16 {
+    route.transform.players.forward[i] == image_of(symmetry.players, i)
+  }
+
+  require every kind in 0..16 { has_bit(route.blockers, kind) == symmetry.unless.has(kind) }
+  claim is_step(route, shape, symmetry)
+
+  unfold route.transform.stays_on(shape)
+  prove every a: Position {
+    every b: Position { route.takes(a, b) == symmetry.takes(a, b) }
+  } by {
+    unfold symmetry.takes(a, b)
+    unfold is_clear(a, route.blockers)
+    if symmetry.takes(a, b) { transforms.is_applied(route.transform, a, b) }
+  }
+
+  unfold is_step(route, shape, symmetry)
+}
+
+proof fn blockers_follow(
+  transform: Transform,
+  position: Position,
+  before: KindSet,
+  after: KindSet,
+) {
+  require every kind in 0..16 {
+    has_bit(after, Int(transform.kinds.forward[kind])) == has_bit(before, kind)
+  }
+
+  claim is_clear(transform.apply(position), after) == is_clear(position, before)
+
+  unfold is_clear(transform.apply(position), after)
+  unfold is_clear(position, before)
+  prove every square in 0..64 {
+    transform.apply(position).piece_at(square)
+      == position.piece_at(transform.undo_square(square))
+        .map(kind => Int(transform.kinds.forward[kind]))
+  } by {
+    prove transform.apply_square(transform.undo_square(square)) == square
+  }
+
+  prove if is_clear(transform.apply(position), after) {
+    every square in 0..64 {
+      if position.piece_at(square) is some(kind) { not has_bit(before, kind) }
+    }
+  } by {
+    prove every square in 0..64 {
+      if position.piece_at(square) is some(kind) { not has_bit(before, kind) }
+    } by {
+      prove transform.apply(position).piece_at(transform.apply_square(square))
+        == Int(transform.kinds.forward[position.kind_at(square)])
+    }
+  }
+}
+
+proof fn inverse_takes_back(route: Route, a: Position, b: Position) {
+  claim route.inverse().takes(b, a) == route.takes(a, b)
+
+  transforms.inverse_goes_back(route.transform, a)
+  transforms.inverse_goes_back(route.transform.inverse(), b)
+  prove route.transform.inverse().inverse() == route.transform
+  blockers_follow(route.transform, a, route.blockers, route.inverse().blockers)
+}
+
+proof fn then_takes_both(route: Route, next: Route, a: Position, c: Position) {
+  spec b = route.transform.apply(a)
+  claim route.then(next).takes(a, c) == (route.takes(a, b) and next.takes(b, c))
+
+  transforms.then_does_both(route.transform, next.transform, a)
+  traced = renamed(next.blockers, route.transform.kinds.inverse())
+  prove every kind in 0..16 {
+    has_bit(next.blockers, Int(route.transform.kinds.forward[kind])) == has_bit(traced, kind)
+  } by {
+    prove route.transform.kinds.inverse().forward[route.transform.kinds.forward[kind]] == kind
+  }
+
+  blockers_follow(route.transform, a, traced, next.blockers)
+  is_clear_by_mask(a, traced)
+  is_clear_by_mask(a, route.blockers)
+  is_clear_by_mask(a, route.blockers | traced)
+}
+
+spec fn any_takes(routes: [Route], a: Position, b: Position) -> Bool {
+  any route in routes { route.takes(a, b) }
+}
+
+spec fn are_steps(steps: [Route], shape: Shape, symmetries: [Symmetry]) -> Bool {
+  opaque
+
+  (every step in steps { step.transform.stays_on(shape) }) and every a: Position {
+    every b: Position { any_takes(steps, a, b) == are_neighbors(symmetries, a, b) }
+  }
+}
+
+proof fn steps_go_both_ways(steps: [Route], shape: Shape, symmetries: [Symmetry]) {
+  require steps.size == 2 * symmetries.size
+  require every k in 0..symmetries.size {
+    is_step(steps[2 * k], shape, symmetries[k]) and steps[2 * k + 1] == steps[2 * k].inverse()
+  }
+
+  claim are_steps(steps, shape, symmetries)
+
+  prove every at in 0..steps.size { steps[at].transform.stays_on(shape) } by {
+    unfold is_step(steps[2 * (at / 2)], shape, symmetries[at / 2])
+    transforms.combinations_stay_on(
+      steps[2 * (at / 2)].transform,
+      steps[2 * (at / 2)].transform,
+      shape,
+    )
+  }
+
+  prove every a: Position {
+    every b: Position { any_takes(steps, a, b) == are_neighbors(symmetries, a, b) }
+  } by {
+    prove every k in 0..symmetries.size {
+      steps[2 * k].takes(a, b) == symmetries[k].takes(a, b)
+        and steps[2 * k + 1].takes(a, b) == symmetries[k].takes(b, a)
+    } by {
+      unfold is_step(steps[2 * k], shape, symmetries[k])
+      inverse_takes_back(steps[2 * k], b, a)
+    }
+
+    unfold are_neighbors(symmetries, a, b)
+    prove every at in 0..steps.size {
+      if steps[at].takes(a, b) { are_neighbors(symmetries, a, b) }
+    } by {
+      prove symmetries[at / 2].takes(a, b) or symmetries[at / 2].takes(b, a)
+    }
+  }
+
+  unfold are_steps(steps, shape, symmetries)
+}
+
+spec fn has_route(found: Found, transform: Transform, a: Position) -> Bool {
+  found.get(transform) is some(sets) and any blockers in sets { is_clear(a, blockers) }
+}
+
+spec fn reaches(found: Found, a: Position, b: Position) -> Bool {
+  opaque
+
+  any transform: Transform { has_route(found, transform, a) and transform.apply(a) == b }
+}
+
+// What `add_route` does.
+spec fn is_added(before: Found, found: Found, route: Route, is_new: Bool) -> Bool {
+  known = before.get(route.transform) else []
+  is_new == not (any blockers in known { blockers & ~route.blockers == 0 })
+    and found.get(route.transform) is some(sets)
+    and sets
+      == (if is_new {
+        known.filter(blockers => route.blockers & ~blockers != 0) + [route.blockers]
+      } else {
+        known
+      })
+    and every other: Transform {
+      other == route.transform or found.get(other) == before.get(other)
+    }
+}
+
+proof fn fewer_blockers_allow(position: Position, few: KindSet, many: KindSet) {
+  claim if few & ~many == 0 and is_clear(position, many) { is_clear(position, few) }
+
+  is_clear_by_mask(position, few)
+  is_clear_by_mask(position, many)
+}
+
+proof fn route_is_reached(
+  before: Found,
+  found: Found,
+  route: Route,
+  is_new: Bool,
+  a: Position,
+  b: Position,
+) {
+  require is_added(before, found, route, is_new)
+  claim reaches(found, a, b) == (reaches(before, a, b) or route.takes(a, b))
+  claim is_new or reaches(found, a, b) == reaches(before, a, b)
+
+  known = before.get(route.transform) else []
+  prove every blockers in known {
+    (if blockers & ~route.blockers == 0 and is_clear(a, route.blockers) { is_clear(a, blockers) })
+      and (if route.blockers & ~blockers == 0 and is_clear(a, blockers) {
+        is_clear(a, route.blockers)
+      })
+  } by {
+    fewer_blockers_allow(a, blockers, route.blockers)
+    fewer_blockers_allow(a, route.blockers, blockers)
+  }
+
+  prove has_route(found, route.transform, a)
+    == (has_route(before, route.transform, a) or is_clear(a, route.blockers))
+  prove is_new or has_route(found, route.transform, a) == has_route(before, route.transform, a)
+  unfold reaches(found, a, b)
+  unfold reaches(before, a, b)
+}
+
+spec fn is_known(found: Found, pending: [Route], a: Position, b: Position) -> Bool {
+  opaque
+
+  reaches(found, a, b) or any_takes(pending, a, b)
+}
+
+// All that's found or pending is connected, and one step past all that's found is found or pending.
+spec fn is_on_track(found: Found, pending: [Route], shape: Shape, symmetries: [Symmetry]) -> Bool {
+  opaque
+
+  (every transform: Transform {
+    if found.has(transform) { transform.stays_on(shape) }
+  })
+    and (every route in pending { route.transform.stays_on(shape) })
+    and (every a: Position { is_known(found, pending, a, a) })
+    and (every a: Position {
+      every b: Position {
+        if is_known(found, pending, a, b) { connects(symmetries, a, b) }
+      }
+    })
+    and every a: Position {
+      every b: Position {
+        every c: Position {
+          if reaches(found, a, b) and are_neighbors(symmetries, b, c) {
+            is_known(found, pending, a, c)
+          }
+        }
+      }
+    }
+}
+
+proof fn search_starts(found: Found, pending: [Route], shape: Shape, symmetries: [Symmetry]) {
+  require found.size == 0, pending == [Route { transform: identity(), blockers: 0 }]
+  claim is_on_track(found, pending, shape, symmetries)
+
+  transforms.identity_changes_nothing(Position.new(), shape)
+  prove every a: Position {
+    every b: Position {
+      not reaches(found, a, b) and is_known(found, pending, a, b) == (a == b)
+    }
+  } by {
+    unfold reaches(found, a, b)
+    unfold is_known(found, pending, a, b)
+    transforms.identity_changes_nothing(a, shape)
+    is_clear_by_mask(a, 0)
+    prove pending[0].takes(a, b) == (a == b)
+  }
+
+  prove every a: Position { connects(symmetries, a, a) } by { connects_itself(symmetries, a) }
+  unfold is_on_track(found, pending, shape, symmetries)
+}
+
+proof fn next_routes_take(
+  route: Route,
+  steps: [Route],
+  shape: Shape,
+  symmetries: [Symmetry],
+  a: Position,
+  c: Position,
+) {
+  require are_steps(steps, shape, symmetries)
+
+  spec b = route.transform.apply(a)
+  claim any_takes(steps.map(each => route.then(each)), a, c)
+    == (route.takes(a, b) and are_neighbors(symmetries, b, c))
+
+  next = steps.map(each => route.then(each))
+  prove every at in 0..steps.size {
+    next[at].takes(a, c) == (route.takes(a, b) and steps[at].takes(b, c))
+  } by {
+    then_takes_both(route, steps[at], a, c)
+  }
+
+  unfold are_steps(steps, shape, symmetries)
+  prove any_takes(steps, b, c) == are_neighbors(symmetries, b, c)
+}
+
+proof fn first_is_replaced(waiting: [Route], added: [Route], a: Position, b: Position) {
+  require waiting.size > 0
+  claim any_takes(waiting, a, b) == (waiting[0].takes(a, b) or any_takes(waiting[1..], a, b))
+  claim any_takes(waiting[1..] + added, a, b)
+    == (any_takes(waiting[1..], a, b) or any_takes(added, a, b))
+}
+
+proof fn search_goes_on(
+  before: Found,
+  found: Found,
+  waiting: [Route],
+  pending: [Route],
+  is_new: Bool,
+  steps: [Route],
+  shape: Shape,
+  symmetries: [Symmetry],
+) {
+  require waiting.size > 0,
+    is_on_track(before, waiting, shape, symmetries),
+    are_steps(steps, shape, symmetries)
+  require is_added(before, found, waiting[0], is_new)
+  require pending
+    == if is_new { waiting[1..] + steps.map(each => waiting[0].then(each)) } else { waiting[1..] }
+  claim is_on_track(found, pending, shape, symmetries)
+
+  route = waiting[0]
+  added = steps.map(each => route.then(each))
+  unfold is_on_track(before, waiting, shape, symmetries)
+  prove every next in added { next.transform.stays_on(shape) } by {
+    unfold are_steps(steps, shape, symmetries)
+    prove every step in steps { route.then(step).transform.stays_on(shape) } by {
+      transforms.combinations_stay_on(route.transform, step.transform, shape)
+    }
+  }
+
+  prove every a: Position {
+    every c: Position {
+      is_known(found, pending, a, c)
+        == (is_known(before, waiting, a, c)
+          or (is_new
+            and is_clear(a, route.blockers)
+            and are_neighbors(symmetries, route.transform.apply(a), c)))
+    }
+  } by {
+    route_is_reached(before, found, route, is_new, a, c)
+    first_is_replaced(waiting, added, a, c)
+    next_routes_take(route, steps, shape, symmetries, a, c)
+    unfold is_known(found, pending, a, c)
+    unfold is_known(before, waiting, a, c)
+  }
+
+  prove every a: Position {
+    every c: Position {
+      if is_known(found, pending, a, c) { connects(symmetries, a, c) }
+    }
+  } by {
+    if not is_known(before, waiting, a, c) {
+      unfold is_known(before, waiting, a, route.transform.apply(a))
+      prove waiting[0].takes(a, route.transform.apply(a))
+      connects_neighbors(symmetries, a, route.transform.apply(a), c)
+    }
+  }
+
+  prove every a: Position {
+    every b: Position {
+      every c: Position {
+        if reaches(found, a, b) and are_neighbors(symmetries, b, c) {
+          is_known(found, pending, a, c)
+        }
+      }
+    }
+  } by {
+    route_is_reached(before, found, route, is_new, a, b)
+  }
+
+  unfold is_on_track(found, pending, shape, symmetries)
+}
+
+proof fn all_is_reached(
+  found: Found,
+  shape: Shape,
+  symmetries: [Symmetry],
+  a: Position,
+  b: Position,
+) {
+  require is_on_track(found, [], shape, symmetries)
+  claim reaches(found, a, b) == connects(symmetries, a, b)
+
+  unfold is_on_track(found, [], shape, symmetries)
+  prove every c: Position { is_known(found, [], a, c) == reaches(found, a, c) } by {
+    unfold is_known(found, [], a, c)
+  }
+
+  prove every chain: Chain {
+    if chain.links(symmetries, a, b) { reaches(found, a, b) }
+  } by {
+    prove every at in 0..chain.positions.size { reaches(found, a, chain.positions[at]) }
+  }
+
+  unfold connects(symmetries, a, b)
+}
+
+proof fn search_ends(
+  found: Found,
+  unsorted: [Implied],
+  implied: [Implied],
+  shape: Shape,
+  symmetries: [Symmetry],
+) {
+  require is_on_track(found, [], shape, symmetries), is_permutation(implied, unsorted)
+  require unsorted
+    == found.entry_list().map(entry => Implied { transform: entry.key, blocker_sets: entry.value })
+  claim are_implied(implied, shape, symmetries) and found.size > 0
+
+  prove every each in implied { found.get(each.transform) == each.blocker_sets }
+  prove every transform: Transform {
+    if found.get(transform) is some(blocker_sets) {
+      implied.has(Implied { transform, blocker_sets })
+    }
+  }
+
+  prove every a: Position {
+    every b: Position {
+      connects(symmetries, a, b)
+        == any each in implied { each.is_allowed(a) and each.transform.apply(a) == b }
+    }
+  } by {
+    all_is_reached(found, shape, symmetries, a, b)
+    unfold reaches(found, a, b)
+    prove every each in implied { each.is_allowed(a) == has_route(found, each.transform, a) }
+  }
+
+  connects_itself(symmetries, Position.new())
+  unfold is_on_track(found, [], shape, symmetries)
+  unfold are_implied(implied, shape, symmetries)
+}
