@@ -3,10 +3,12 @@
 import ./key { BadKey, Key, KeySize }
 import ./nibbles { Words }
 import ./position { Cells, Position }
-import ./search { Search, Standard }
+import ./search { Search, Standard, comes_first, transforms_of }
 import ./shape { Misfit, Shape }
-import ./symmetry { BadSymmetry, Symmetry }
-import ./transform { Transform }
+import ./symmetry { BadSymmetry, Symmetry, are_implied, connects }
+import ./transform as transforms { Transform }
+
+part proofs/board
 
 // A few careless symmetries can generate all 64! orders of the squares, so the search needs an end.
 // Chess has 16 transforms, and Quarto has 12,288.
@@ -17,6 +19,19 @@ pub type Board {
   // Every transform that `pack` can return. The identity is first.
   pub readonly transforms: List<Transform>,
   search: Search,
+  // The symmetries as they were declared, for claims.
+  pub readonly symmetries: ProofOnly<List<Symmetry>>,
+}
+  claim @search.players == @shape.players and @transforms == transforms_of(@search.implied)
+  claim are_implied(@search.implied, @shape, @symmetries) and 1 <= @transforms.size <= 1 << 32
+
+// It's the lowest of the positions that the symmetries connect to `position`.
+pub spec fn Board.is_standard_for(self, standard: Position, position: Position) -> Bool {
+  opaque
+
+  connects(@symmetries, position, standard) and every other: Position {
+    if connects(@symmetries, position, other) { comes_first(standard, other) }
+  }
 }
 
 // `transform` takes the caller's position to the one in the key. It's `board.transforms` at
@@ -29,11 +44,22 @@ pub fn Board.new(
   symmetries: [Symmetry],
   max_transforms: Int = default_max_transforms,
 ) -> Board fails BadSymmetry {
+  claim if succeeds {
+    result.shape == shape
+      and result.symmetries == symmetries
+      and result.transforms.size <= max_transforms
+  }
+
+  claim (succeeds or fails :too_many_transforms(_))
+    == every each in symmetries { each.suits(shape) }
+
   implied = symmetry.implied_by(shape, symmetries, max_transforms)
+  proof some_transform_is_allowed(implied, shape, symmetries, Position.new())
   Board {
     shape,
     transforms: implied.map(each => each.transform),
     search: Search.new(shape.players, implied),
+    symmetries: proof_only(symmetries),
   }
 }
 
@@ -53,8 +79,15 @@ pub simd fn Board.pack(self, position: Position) -> Packed fails Misfit {
 
 // These are the steps of `pack`, for a Book to run on many positions at a time.
 internal inline fn Board.standard(self, position: Position) -> Standard fails Misfit {
+  claim succeeds == @shape.fits(position)
+  claim if fails misfit { @shape.is_misfit(position, misfit) }
+  claim if succeeds { @picks(result, position) }
+
   if @shape.misfit(position, position.kinds()) is some(misfit) { fail misfit }
-  @search.standard(@transforms, position)
+  proof some_transform_is_allowed(@search.implied, @shape, @symmetries, position)
+  standard = @search.standard(@transforms, position)
+  proof lowest_is_standard(self, standard, position)
+  standard
 }
 
 internal inline fn Board.encode(self, own_kinds: Cells, standard: Standard) -> Words {

@@ -2,7 +2,7 @@
 
 import ./permutation { Permutation }
 import ./position {
-  Cells, Kind, Player, Position, Square, occupancy, position_of, same_pieces_are_equal,
+  Cells, Kind, Player, Position, Square, occupancy, position_of, same_bits, same_pieces_are_equal,
 }
 import ./shape { Shape }
 

@@ -71,3 +71,25 @@ pub proof fn still_fits(transform: Transform, position: Position, shape: Shape) 
     prove transform.apply_square(transform.undo_square(square)) == square
   }
 }
+
+// The search and `pack` take these shortcuts in place of `apply`.
+pub proof fn shortcuts_agree(transform: Transform, position: Position) {
+  spec after = transform.apply(position)
+  spec moved = transform.moved(position.cells())
+  spec kinds = transform.moved_kinds(position.kinds())
+  claim moved.0 == after.occupied
+  claim every k in 0..64 {
+    if has_bit(after.occupied, k) {
+      moved.1[k] == after.kind_at(k) and kinds[k] == after.kind_at(k)
+    }
+  }
+
+  prove every k in 0..64 {
+    after.piece_at(k)
+      == position.piece_at(transform.undo_square(k)).map(kind => Int(transform.kinds.forward[kind]))
+  } by {
+    prove transform.apply_square(transform.undo_square(k)) == k
+  }
+
+  same_bits(moved.0, after.occupied)
+}
