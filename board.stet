@@ -52,6 +52,7 @@ pub fn Board.new(
 
   claim (succeeds or fails :too_many_transforms(_))
     == every each in symmetries { each.suits(shape) }
+  claim never panics
 
   implied = symmetry.implied_by(shape, symmetries, max_transforms)
   proof some_transform_is_allowed(implied, shape, symmetries, Position.new())
@@ -67,11 +68,25 @@ pub fn Board.new(
 // standard gets the identity.
 pub simd fn Board.pack(self, position: Position) -> Packed fails Misfit {
   from self
+  claim succeeds == @shape.fits(position)
+  claim if fails misfit { @shape.is_misfit(position, misfit) }
+  claim if succeeds {
+    standard = result.transform.apply(position)
+    @is_standard_for(standard, position) and key.is_key_of(result.key.bytes(), @shape, standard)
+  }
+
+  claim if succeeds {
+    result.transform_id < @transforms.size and result.transform == @transforms[result.transform_id]
+  }
+
   claim never allocates
+  claim never panics
 
   standard = @standard(position)
+  words = @encode(position.kinds(), standard, proof_only(position))
+  proof transforms.pieces_are_kept(@transforms[standard.id], position)
   Packed {
-    key: key.key_of(@encode(position.kinds(), standard), @key_size_for(position.occupied)),
+    key: key.key_of(words, @key_size_for(position.occupied)),
     transform: @transforms[standard.id],
     transform_id: standard.id,
   }
@@ -90,8 +105,17 @@ internal inline fn Board.standard(self, position: Position) -> Standard fails Mi
   standard
 }
 
-internal inline fn Board.encode(self, own_kinds: Cells, standard: Standard) -> Words {
+internal inline fn Board.encode(
+  self,
+  own_kinds: Cells,
+  standard: Standard,
+  position: ProofOnly<Position>,
+) -> Words {
+  proved require own_kinds == position.kinds(), @picks(standard, position)
+  claim key.spells(result, @shape, @transforms[standard.id].apply(position))
+
   kinds = @transforms[standard.id].moved_kinds(own_kinds)
+  proof transforms.shortcut_is_applied(@transforms[standard.id], position)
   key.encode(@shape, standard.occupied, kinds, standard.turn)
 }
 

@@ -27,7 +27,7 @@ pub fn Book.size(self) -> Int { @shelves.sum(each => each.size) }
 // Files a move for a position, in place of any that its key had.
 pub simd fn Book.put(edit self, position: Position, move: Move) fails Misfit {
   standard = @board.standard(position)
-  words = @board.encode(position.kinds(), standard)
+  words = @board.encode(position.kinds(), standard, proof_only(position))
   value = @value_for(move, standard.id)
   @shelves[@board.key_size_for(position.occupied)].put(words, hash_of(words), value)
 }
@@ -37,7 +37,7 @@ pub simd fn Book.get(self, position: Position) -> Move? fails Misfit {
   claim never allocates
 
   standard = @board.standard(position)
-  words = @board.encode(position.kinds(), standard)
+  words = @board.encode(position.kinds(), standard, proof_only(position))
   value = try @shelves[@board.key_size_for(position.occupied)].get(words, hash_of(words))
   @move_for(value, standard.id)
 }
@@ -145,6 +145,17 @@ data Batch {
   hashes: [u64; batch_size] = [0; batch_size],
   values: [u64; batch_size] = [0; batch_size],
   size: BatchSize = 0,
+  positions: ProofOnly<List<Position>> = proof_only([]),
+}
+
+spec fn Batch.has_standard(self, board: Board, at: Int) -> Bool {
+  0 <= at < min(@positions.size, batch_size)
+    and @kinds[at] == @positions[at].kinds()
+    and board.picks(@standards[at], @positions[at])
+}
+
+spec fn Batch.has_standards(self, board: Board) -> Bool {
+  @positions.size == @size and every at in 0..@size { @has_standard(board, at) }
 }
 
 // Starts a batch with the first of the items. It ends early at one that doesn't fit, and says why.
@@ -154,8 +165,14 @@ simd fn Batch.find_standards<T>(
   items: [T],
   position_of: fn(T) -> Position,
 ) -> Misfit? {
+  claim @has_standards(board)
+
   @size = min(items.size, batch_size)
+  @positions = proof_only([])
   for at in 0..@size {
+    invariant @positions.size == at and @size == min(items.size, batch_size)
+    invariant every k in 0..at { @has_standard(board, k) }
+
     items.prefetch(at + batch_size)
     position = position_of(items[at])
     @kinds[at] = position.kinds()
@@ -163,6 +180,8 @@ simd fn Batch.find_standards<T>(
       @size = at
       return misfit
     }
+
+    @positions = proof_only(@positions + [position])
   }
 
   none
@@ -172,9 +191,12 @@ simd fn Batch.find_standards<T>(
 const hash_lag = 2
 
 simd fn Book.make_keys(self, edit batch: Batch) {
+  proved require batch.has_standards(@board)
+
   for at in 0..batch.size + hash_lag {
     if at < batch.size {
-      batch.keys[at] = @board.encode(batch.kinds[at], batch.standards[at])
+      batch.keys[at] =
+        @board.encode(batch.kinds[at], batch.standards[at], proof_only(batch.positions[at]))
     }
 
     if at < hash_lag { continue }

@@ -64,10 +64,16 @@ const size_at = 47
 // It's written as whole vectors and hashed as whole words, so a Map needn't wait for the stores to
 // finish, and the cache misses of one lookup overlap those of the next.
 pub type Key { storage: [u8; size_at + 1] }
+  claim @storage[size_at] <= max_key_size
+  claim every at in Int(@storage[size_at])..size_at { @storage[at] == 0 }
 
 pub Key is Equal
 
-pub fn Key.bytes(self) -> [u8] { @storage[..@storage[size_at]] }
+pub fn Key.bytes(self) -> [u8] {
+  claim never panics
+
+  @storage[..@storage[size_at]]
+}
 
 // Bytes that aren't a key for this board.
 pub type BadKey = too_short | too_long | nonzero_padding | misfit(Misfit)
@@ -100,13 +106,14 @@ pub inline fn encode(shape: Shape, occupied: u64, kinds: Cells, turn: Player) ->
 }
 
 pub inline fn key_of(words: Words, size: KeySize) -> Key {
-  claim if is_zero_from(words, size) { result.bytes() == first_bytes(words, size) }
+  proved require is_zero_from(words, size)
+  claim result.bytes() == first_bytes(words, size)
 
   var sized = words, storage = [u8(0); size_at + 1]
   nibbles.insert_bits(edit sized, u64(size), 8 * size_at)
   for k in 0..6 { storage.store_le64(8 * k, sized[k]) }
   prove every at in 0..48 { storage[at] == byte_at(sized, at) }
-  proof if is_zero_from(words, size) { size_is_last(words, sized, size) }
+  proof size_is_last(words, sized, size)
   Key { storage }
 }
 

@@ -1,7 +1,63 @@
 // Laws about more than one call. This file is only here for its proofs.
 
+import ./board { Board, standards_match }
+import ./key
+import ./search
+import ./symmetry { connects }
 import ./position { Position, Square, same_pieces_are_equal }
 import ./transform { Move, Transform }
+
+// Rule 1.
+pub proof fn keys_come_back(board: Board, position: Position) {
+  require board.shape.fits(position)
+
+  spec packed = board.pack(position)
+  claim packed.transform.undo(board.unpack(packed.key.bytes())) == position
+
+  key.key_has_one_position(
+    packed.key.bytes(),
+    board.shape,
+    board.unpack(packed.key.bytes()),
+    packed.transform.apply(position),
+  )
+  positions_come_back(packed.transform, position)
+}
+
+// Rules 2 and 3.
+pub proof fn keys_are_shared_when_connected(board: Board, a: Position, b: Position) {
+  require board.shape.fits(a), board.shape.fits(b)
+  claim (board.pack(a).key == board.pack(b).key) == connects(board.symmetries, a, b)
+
+  (first, second) = (board.pack(a), board.pack(b))
+  (x, y) = (first.transform.apply(a), second.transform.apply(b))
+  standards_match(board, a, x, b, y)
+  if x == y {
+    key.position_has_one_key(first.key.bytes(), second.key.bytes(), board.shape, x)
+    key.same_bytes_are_equal(first.key, second.key)
+  }
+
+  if first.key == second.key {
+    key.key_has_one_position(first.key.bytes(), board.shape, x, y)
+  }
+}
+
+// Rule 5. What a key means to `unpack` depends only on the shape.
+pub proof fn keys_ignore_the_order_of_symmetries(board: Board, other: Board, position: Position) {
+  require board.shape == other.shape, board.shape.fits(position)
+  require every each in board.symmetries { other.symmetries.has(each) }
+  require every each in other.symmetries { board.symmetries.has(each) }
+  claim board.pack(position).key == other.pack(position).key
+
+  (first, second) = (board.pack(position), other.pack(position))
+  (x, y) = (first.transform.apply(position), second.transform.apply(position))
+  unfold board.is_standard_for(x, position)
+  unfold other.is_standard_for(y, position)
+  symmetry.connects_in_any_order(board.symmetries, other.symmetries, position, x)
+  symmetry.connects_in_any_order(other.symmetries, board.symmetries, position, y)
+  search.only_equals_tie(x, y)
+  key.position_has_one_key(first.key.bytes(), second.key.bytes(), board.shape, x)
+  key.same_bytes_are_equal(first.key, second.key)
+}
 
 pub proof fn moves_come_back(transform: Transform, move: Move) {
   claim transform.undo_move(transform.apply_move(move)) == move

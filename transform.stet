@@ -1,5 +1,6 @@
 // Carries positions and moves from the caller's board to the standard one, and back.
 
+import ./nibbles { counts_all_bits, pieces_before }
 import ./permutation { Permutation }
 import ./position {
   Cells, Kind, Player, Position, Square, occupancy, position_of, same_bits, same_pieces_are_equal,

@@ -33,3 +33,23 @@ proof fn lowest_is_standard(board: Board, standard: Standard, position: Position
   transforms.still_fits(board.transforms[standard.id], position, board.shape)
   unfold board.is_standard_for(board.transforms[standard.id].apply(position), position)
 }
+
+// `x` is the standard position for `a`, and `y` for `b`.
+pub proof fn standards_match(board: Board, a: Position, x: Position, b: Position, y: Position) {
+  require board.is_standard_for(x, a), board.is_standard_for(y, b)
+  claim (x == y) == connects(board.symmetries, a, b)
+
+  unfold board.is_standard_for(x, a)
+  unfold board.is_standard_for(y, b)
+  if x == y {
+    symmetry.connects_back(board.symmetries, b, y)
+    symmetry.connects_onward(board.symmetries, a, x, b)
+  }
+
+  if connects(board.symmetries, a, b) {
+    symmetry.connects_onward(board.symmetries, a, b, y)
+    symmetry.connects_back(board.symmetries, a, b)
+    symmetry.connects_onward(board.symmetries, b, a, x)
+    search.only_equals_tie(x, y)
+  }
+}

@@ -93,3 +93,69 @@ pub proof fn shortcuts_agree(transform: Transform, position: Position) {
 
   same_bits(moved.0, after.occupied)
 }
+
+pub proof fn shortcut_is_applied(transform: Transform, position: Position) {
+  spec after = transform.apply(position)
+  spec rebuilt = position_of(after.occupied, transform.moved_kinds(position.kinds()), after.turn)
+  claim rebuilt == after
+
+  shortcuts_agree(transform, position)
+  same_pieces_are_equal(rebuilt, after)
+}
+
+// So a key's size can be worked out before the search ends.
+pub proof fn pieces_are_kept(transform: Transform, position: Position) {
+  spec moved = transform.apply(position).occupied
+  claim moved.count_ones() == position.occupied.count_ones()
+
+  prove every square in 0..64 {
+    has_bit(moved, transform.apply_square(square)) == has_bit(position.occupied, square)
+  } by {
+    prove (transform.apply(position).piece_at(transform.apply_square(square)) is none)
+      == (position.piece_at(square) is none)
+  }
+
+  same_count(transform, position.occupied, moved, 64)
+}
+
+proof fn same_count(transform: Transform, own: u64, moved: u64, end: Int) {
+  require 0 <= end <= 64, every square in end..64 { not has_bit(own, square) }
+  require every square in 0..64 {
+    has_bit(moved, transform.apply_square(square)) == has_bit(own, square)
+  }
+
+  decreases end
+  claim moved.count_ones() == own.count_ones()
+
+  if end == 0 {
+    prove every k in 0..64 { not has_bit(moved, k) } by {
+      prove transform.apply_square(transform.undo_square(k)) == k
+    }
+
+    same_bits(own, moved)
+  } else {
+    to = transform.apply_square(end - 1)
+    clear_one(own, end - 1)
+    clear_one(moved, to)
+    same_count(transform, without_bit(own, end - 1), without_bit(moved, to), end - 1)
+  }
+}
+
+spec fn without_bit(bits: u64, at: Square) -> u64 { bits & ~(u64(1) << at) }
+
+proof fn clear_one(bits: u64, at: Square) {
+  claim every k in 0..64 {
+    has_bit(without_bit(bits, at), k) == (has_bit(bits, k) and k != at)
+  }
+
+  claim without_bit(bits, at).count_ones() == bits.count_ones() - Int(has_bit(bits, at))
+
+  cleared = without_bit(bits, at)
+  prove every k in 0..64 { has_bit(cleared, k) == (has_bit(bits, k) and k != at) }
+  prove every k in 0..=64 {
+    pieces_before(cleared, k) == pieces_before(bits, k) - Int(at < k and has_bit(bits, at))
+  }
+
+  counts_all_bits(bits)
+  counts_all_bits(cleared)
+}
