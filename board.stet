@@ -34,6 +34,11 @@ pub spec fn Board.is_standard_for(self, standard: Position, position: Position) 
   }
 }
 
+// The transform that `pack` returns for a position that fits.
+pub spec fn Board.transform_for(self, position: Position) -> Transform {
+  @transforms[@standard_of(position).id]
+}
+
 // `transform` takes the caller's position to the one in the key. It's `board.transforms` at
 // `transform_id`, which is the smaller thing to store.
 pub data Packed { key: Key, transform: read Transform, transform_id: Size }
@@ -76,13 +81,15 @@ pub simd fn Board.pack(self, position: Position) -> Packed fails Misfit {
   }
 
   claim if succeeds {
-    result.transform_id < @transforms.size and result.transform == @transforms[result.transform_id]
+    result.transform_id == @standard_of(position).id
+      and result.transform == @transform_for(position)
   }
 
   claim never allocates
   claim never panics
 
   standard = @standard(position)
+  proof unfold @standard_of(position)
   words = @encode(position.kinds(), standard, proof_only(position))
   proof transforms.pieces_are_kept(@transforms[standard.id], position)
   Packed {
@@ -97,6 +104,8 @@ internal inline fn Board.standard(self, position: Position) -> Standard fails Mi
   claim succeeds == @shape.fits(position)
   claim if fails misfit { @shape.is_misfit(position, misfit) }
   claim if succeeds { @picks(result, position) }
+  claim never panics
+  claim terminates
 
   if @shape.misfit(position, position.kinds()) is some(misfit) { fail misfit }
   proof some_transform_is_allowed(@search.implied, @shape, @symmetries, position)

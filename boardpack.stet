@@ -11,6 +11,8 @@ import ./shape
 import ./symmetry
 import ./transform
 
+pub type Filed = book.Filed
+
 // Describing a game.
 pub type Board = board.Board
 pub type Shape = shape.Shape

@@ -1,45 +1,147 @@
 // An opening book: one move for each position, shared by all those that a symmetry connects.
 
-import ./board { Board }
-import ./key { KeySize, max_key_size }
+import ./board { Board, encodes_key, keys_match }
+import ./key { KeySize, is_key_of, is_zero_from, max_key_size }
 import ./nibbles { Words }
 import ./position { Cells, Kind, Position, Square }
 import ./search { Standard }
 import ./shape { Misfit }
-import ./shelf { Shelf, hash_of }
-import ./transform { Move }
+import ./shelf { Shelf, ValueSize, has_its_entries, hash_for, hash_of, low_bytes, too_many_keys }
+import ./symmetry { connects, connects_back, connects_itself, connects_onward }
+import ./transform { Move, pieces_are_kept }
+
+part proofs/book
 
 // It does the job of a `Map<Key, Move>`, but keeps only a key's own bytes and a few more.
 pub type Book {
   pub readonly board: Board,
   // There's one for each size of key. A value is a stored move's code, and then its transform's id.
   shelves: List<Shelf>,
+  // Everything that has been put, in order, for claims.
+  pub readonly history: ProofOnly<List<Filed>>,
+}
+  claim are_shelves(@shelves, @board) and hold(@shelves, @board, @history)
+
+pub spec data Filed { position: Position, move: Move }
+
+pub spec fn last_connected(history: [Filed], board: Board, position: Position) -> Filed? {
+  opaque
+
+  claim if result is some(filed) {
+    history.has(filed) and connects(board.symmetries, filed.position, position)
+  }
+
+  last = try history.last()
+  if connects(board.symmetries, last.position, position) { return last }
+  last_connected(history[..history.size - 1], board, position)
+}
+
+// The last move that was put for any connected position, taken from that one's board to the
+// standard one, and from there to this one's.
+pub spec fn Book.answer_for(self, position: Position) -> Move? {
+  filed = try last_connected(@history, @board, position)
+  @board.transform_for(position)
+    .undo_move(@board.transform_for(filed.position).apply_move(filed.move))
 }
 
 pub fn Book.new(take board: Board) -> Book {
-  value_size = (move_bits + (board.transforms.size - 1).bit_width()).ceil_div(8)
-  Book { board, shelves: List.filled_by(max_key_size + 1, size => Shelf.new(size, value_size)) }
+  claim result.history.size == 0 and identical(result.board, old board)
+  claim never panics
+
+  value_size = value_size_for(board)
+  shelves = List.filled_by(max_key_size + 1, size => Shelf.new(size, value_size))
+  proof starts_empty(shelves, board)
+  Book { board, shelves, history: proof_only([]) }
+}
+
+fn value_size_for(board: Board) -> ValueSize {
+  (move_bits + (board.transforms.size - 1).bit_width()).ceil_div(8)
 }
 
 // Returns the number of keys.
-pub fn Book.size(self) -> Int { @shelves.sum(each => each.size) }
+pub fn Book.size(self) -> Int {
+  claim never panics
+
+  proof sizes_are_bounded(@shelves, @board)
+  @shelves.sum(each => each.size)
+}
 
 // Files a move for a position, in place of any that its key had.
 pub simd fn Book.put(edit self, position: Position, move: Move) fails Misfit {
+  claim succeeds == @board.shape.fits(position)
+  claim @history == if succeeds { old @history + [Filed { position, move }] } else { old @history }
+  claim identical(@board, old @board)
+  claim never panics except [too_many_keys]
+
   standard = @board.standard(position)
+  proof unfold @board.standard_of(position)
   words = @board.encode(position.kinds(), standard, proof_only(position))
+  proof encodes_key(@board, position, words)
   value = @value_for(move, standard.id)
-  @shelves[@board.key_size_for(position.occupied)].put(words, hash_of(words), value)
+  @file(
+    @board.key_size_for(position.occupied),
+    words,
+    hash_of(words),
+    value,
+    proof_only(Filed { position, move }),
+  )
+}
+
+inline fn Book.file(
+  edit self,
+  key_size: KeySize,
+  words: Words,
+  hash: u64,
+  value: u64,
+  filed: ProofOnly<Filed>,
+) {
+  proved require @board.has_key(filed.position, key_size, words),
+    hash == hash_for(words),
+    is_value_of(value, @board, filed)
+  claim @history == old @history + [filed] and identical(@board, old @board)
+
+  spec before = @shelves
+  proof shelf_takes_key(@shelves, @board, filed.position, key_size, words)
+  proof value_fits(value, @board, filed)
+  @shelves[key_size].put(words, hash, value)
+  proof is_filed(before, @shelves, @board, @history, filed, key_size, words, value)
+  @history = proof_only(@history + [filed])
 }
 
 // Returns the move that's filed under a position's key, translated to that position.
 pub simd fn Book.get(self, position: Position) -> Move? fails Misfit {
+  claim succeeds == @board.shape.fits(position)
+  claim if succeeds { result == @answer_for(position) }
   claim never allocates
+  claim never panics
+  claim terminates
 
   standard = @board.standard(position)
+  proof unfold @board.standard_of(position)
   words = @board.encode(position.kinds(), standard, proof_only(position))
-  value = try @shelves[@board.key_size_for(position.occupied)].get(words, hash_of(words))
+  proof encodes_key(@board, position, words)
+  value = try @look_up(
+    @board.key_size_for(position.occupied),
+    words,
+    hash_of(words),
+    proof_only(position),
+  )
   @move_for(value, standard.id)
+}
+
+inline fn Book.look_up(
+  self,
+  key_size: KeySize,
+  words: Words,
+  hash: u64,
+  position: ProofOnly<Position>,
+) -> u64? {
+  proved require @board.has_key(position, key_size, words), hash == hash_for(words)
+  claim is_last_value(result, @board, @history, position)
+
+  proof shelf_takes_key(@shelves, @board, position, key_size, words)
+  proof unfold hold(@shelves, @board, @history)
+  @shelves[key_size].get(words, hash)
 }
 
 // Calls `put` for each item in turn, but doesn't wait for memory between them. If a position
@@ -54,10 +156,7 @@ pub fn Book.put_all<T>(
   for start in 0..items.size by batch_size {
     refusal = batch.find_standards(@board, items[start..], position_of)
     @make_keys(edit batch)
-    for at in 0..batch.size {
-      batch.values[at] = @value_for(move_of(items[start + at]), batch.standards[at].id)
-    }
-
+    batch.find_values(self, items[start..], move_of)
     @put_batch(batch)
     if refusal is some(misfit) { fail misfit }
   }
@@ -71,16 +170,7 @@ pub fn Book.get_all<T>(self, items: [T], position_of: fn(T) -> Position, answer:
     refusal = batch.find_standards(@board, items[start..], position_of)
     @make_keys(edit batch)
     found = @get_batch(edit batch)
-    for at in 0..batch.size {
-      move = if (found >> at) & 1 == 1 {
-        @move_for(batch.values[at], batch.standards[at].id)
-      } else {
-        none
-      }
-
-      answer(items[start + at], move)
-    }
-
+    for at in 0..batch.size { answer(items[start + at], @move_in(batch, found, at)) }
     if refusal is some(misfit) { fail misfit }
   }
 }
@@ -89,18 +179,42 @@ pub fn Book.get_all<T>(self, items: [T], position_of: fn(T) -> Position, answer:
 // gives both as they were last put.
 pub data Entry { key: [u8], move: Move, transform_id: Size }
 
-// Returns the entries for a `for` loop, shortest keys first, and otherwise oldest first.
-pub fn Book.entries(self) -> Entries { Entries { shelves: @shelves } }
+// It has the key and the move of something that was put, and hasn't been replaced.
+pub spec fn Book.has_entry(self, entry: Entry) -> Bool {
+  entry.transform_id < @board.transforms.size and any filed in @history {
+    transform = @board.transforms[entry.transform_id]
+    last_connected(@history, @board, filed.position) == filed
+      and is_key_of(entry.key, @board.shape, transform.apply(filed.position))
+      and entry.move == transform.apply_move(filed.move)
+  }
+}
 
-pub type Entries { shelves: [Shelf], number: Size = 0 }
+// Returns the entries for a `for` loop, shortest keys first, and otherwise oldest first.
+pub fn Book.entries(self) -> Entries {
+  claim identical(result.book, self)
+  claim never panics
+
+  Entries { shelves: @shelves, book: proof_only(self) }
+}
+
+pub type Entries { shelves: [Shelf], number: Size = 0, pub readonly book: ProofOnly<Book> }
+  claim @shelves.size <= @book.shelves.size
+    and identical(@shelves, @book.shelves[@book.shelves.size - @shelves.size..])
+  claim if @shelves.first() is some(first) { @number <= first.size }
 
 pub Entries is Iterator {
   inline fn next(edit self) -> Entry? {
+    claim if result is some(entry) { @book.has_entry(entry) }
+    claim identical(@book, old @book)
+    claim never panics
+
     while @number == (try @shelves.first()).size {
       @shelves = @shelves[1..]
       @number = 0
     }
 
+    spec key_size = @book.shelves.size - @shelves.size
+    proof entry_was_put(@book, key_size, @number)
     @shelves[0].prefetch_ahead(@number)
     key = @shelves[0].key_at(@number)
     value = @shelves[0].value_at(@number)
@@ -125,10 +239,17 @@ inline fn coded_move(code: u64) -> Move {
 }
 
 inline fn Book.value_for(self, move: Move, id: Size) -> u64 {
-  move_code(@board.transforms[id].apply_move(move)) | (u64(id) << move_bits)
+  proved require id < @board.transforms.size
+  claim coded_move(result) == @board.transforms[id].apply_move(move) and result >> move_bits == id
+
+  stored = @board.transforms[id].apply_move(move)
+  proof move_reads_back(stored, id)
+  move_code(stored) | (u64(id) << move_bits)
 }
 
 inline fn Book.move_for(self, value: u64, id: Size) -> Move {
+  proved require id < @board.transforms.size
+
   @board.transforms[id].undo_move(coded_move(value))
 }
 
@@ -146,16 +267,7 @@ data Batch {
   values: [u64; batch_size] = [0; batch_size],
   size: BatchSize = 0,
   positions: ProofOnly<List<Position>> = proof_only([]),
-}
-
-spec fn Batch.has_standard(self, board: Board, at: Int) -> Bool {
-  0 <= at < min(@positions.size, batch_size)
-    and @kinds[at] == @positions[at].kinds()
-    and board.picks(@standards[at], @positions[at])
-}
-
-spec fn Batch.has_standards(self, board: Board) -> Bool {
-  @positions.size == @size and every at in 0..@size { @has_standard(board, at) }
+  moves: ProofOnly<List<Move>> = proof_only([]),
 }
 
 // Starts a batch with the first of the items. It ends early at one that doesn't fit, and says why.
@@ -165,7 +277,8 @@ simd fn Batch.find_standards<T>(
   items: [T],
   position_of: fn(T) -> Position,
 ) -> Misfit? {
-  claim @has_standards(board)
+  claim @has_standards(board) and @size <= items.size
+  claim (result is none) == (@size == min(items.size, batch_size))
 
   @size = min(items.size, batch_size)
   @positions = proof_only([])
@@ -181,6 +294,7 @@ simd fn Batch.find_standards<T>(
       return misfit
     }
 
+    proof unfold board.standard_of(position)
     @positions = proof_only(@positions + [position])
   }
 
@@ -192,41 +306,120 @@ const hash_lag = 2
 
 simd fn Book.make_keys(self, edit batch: Batch) {
   proved require batch.has_standards(@board)
+  claim batch.has_keys(@board)
 
   for at in 0..batch.size + hash_lag {
+    invariant every k in 0..min(at, batch.size) {
+      @board.has_key(
+        batch.positions[k],
+        @board.key_size_for(batch.positions[k].occupied),
+        batch.keys[k],
+      )
+    }
+
+    invariant every k in 0..at - hash_lag {
+      batch.key_sizes[k] == @board.key_size_for(batch.positions[k].occupied)
+        and batch.hashes[k] == hash_for(batch.keys[k])
+    }
+
     if at < batch.size {
       batch.keys[at] =
         @board.encode(batch.kinds[at], batch.standards[at], proof_only(batch.positions[at]))
+      proof encodes_key(@board, batch.positions[at], batch.keys[at])
     }
 
     if at < hash_lag { continue }
 
     made = at - hash_lag
     key_size = @board.key_size_for(batch.standards[made].occupied)
+    proof pieces_are_kept(@board.transform_for(batch.positions[made]), batch.positions[made])
+    prove key_size == @board.key_size_for(batch.positions[made].occupied)
     hash = hash_of(batch.keys[made])
+    prove hash == hash_for(batch.keys[made]) by { unfold hash_for(batch.keys[made]) }
     @shelves[key_size].prefetch_bucket(hash)
     (batch.key_sizes[made], batch.hashes[made]) = (key_size, hash)
   }
 }
 
+inline fn Batch.find_values<T>(edit self, book: Book, items: [T], move_of: fn(T) -> Move) {
+  proved require @has_standards(book.board), @size <= items.size
+  claim @has_values(book.board)
+
+  @moves = proof_only([])
+  for at in 0..@size {
+    invariant @moves.size == at
+      and every k in 0..at { is_value_of(@values[k], book.board, @filed_at(k)) }
+
+    move = move_of(items[at])
+    @values[at] = book.value_for(move, @standards[at].id)
+    @moves = proof_only(@moves + [move])
+  }
+}
+
 simd fn Book.put_batch(edit self, batch: Batch) {
+  proved require batch.has_keys(@board), batch.has_values(@board)
+  claim @history.size == old @history.size + batch.size and (old @history).is_prefix_of(@history)
+  claim every at in 0..batch.size { @history[old @history.size + at] == batch.filed_at(at) }
+  claim identical(@board, old @board)
+
   for at in 0..batch.size {
-    @shelves[batch.key_sizes[at]].put(batch.keys[at], batch.hashes[at], batch.values[at])
+    invariant @history.size == old @history.size + at and (old @history).is_prefix_of(@history)
+    invariant every k in 0..at { @history[old @history.size + k] == batch.filed_at(k) }
+    invariant identical(@board, old @board)
+
+    @file(
+      batch.key_sizes[at],
+      batch.keys[at],
+      batch.hashes[at],
+      batch.values[at],
+      proof_only(batch.filed_at(at)),
+    )
   }
 }
 
 // Sets the values, and returns a bit for each key that has one.
 simd fn Book.get_batch(self, edit batch: Batch) -> u64 {
+  proved require batch.has_keys(@board)
+  claim every at in 0..batch.size {
+    is_last_value(batch.value_in(result, at), @board, @history, batch.positions[at])
+  }
+
   for at in 0..batch.size {
+    proof shelf_takes_key(
+      @shelves,
+      @board,
+      batch.positions[at],
+      batch.key_sizes[at],
+      batch.keys[at],
+    )
     @shelves[batch.key_sizes[at]].prefetch_entry(batch.hashes[at])
   }
 
   var found: u64 = 0
   for at in 0..batch.size {
-    value = @shelves[batch.key_sizes[at]].get(batch.keys[at], batch.hashes[at])
+    invariant every k in at..64 { not has_bit(found, k) }
+    invariant every k in 0..at {
+      is_last_value(batch.value_in(found, k), @board, @history, batch.positions[k])
+    }
+
+    value = @look_up(
+      batch.key_sizes[at],
+      batch.keys[at],
+      batch.hashes[at],
+      proof_only(batch.positions[at]),
+    )
     batch.values[at] = value else continue
+    proof set_bit_if(found, at, true)
     found |= u64(1) << at
   }
 
   found
+}
+
+inline fn Book.move_in(self, batch: Batch, found: u64, at: Size) -> Move? {
+  proved require at < batch.size, batch.has_standards(@board)
+  proved require is_last_value(batch.value_in(found, at), @board, @history, batch.positions[at])
+  claim result == @answer_for(batch.positions[at])
+
+  if (found >> at) & 1 == 1 { @move_for(batch.values[at], batch.standards[at].id) } else { none }
 }

@@ -53,3 +53,70 @@ pub proof fn standards_match(board: Board, a: Position, x: Position, b: Position
     search.only_equals_tie(x, y)
   }
 }
+
+internal spec fn Board.standard_of(self, position: Position) -> Standard {
+  opaque
+
+  claim result.id < @transforms.size
+  claim if @shape.fits(position) { @picks(result, position) }
+
+  @standard(position) catch _ { Standard { id: 0, occupied: 0, turn: 0 } }
+}
+
+// The position fits, and these are the size and the words of its standard key.
+internal spec fn Board.has_key(self, position: Position, size: KeySize, words: Words) -> Bool {
+  opaque
+
+  @shape.fits(position)
+    and size == @key_size_for(position.occupied)
+    and key.is_key_of(
+      key.first_bytes(words, size),
+      @shape,
+      @transform_for(position).apply(position),
+    )
+    and key.is_zero_from(words, size)
+}
+
+pub proof fn encodes_key(board: Board, position: Position, words: Words) {
+  require board.shape.fits(position),
+    key.spells(words, board.shape, board.transform_for(position).apply(position))
+  claim board.has_key(position, board.key_size_for(position.occupied), words)
+
+  transforms.pieces_are_kept(board.transform_for(position), position)
+  unfold board.has_key(position, board.key_size_for(position.occupied), words)
+}
+
+pub proof fn keys_match(
+  board: Board,
+  a: Position,
+  size: KeySize,
+  words: Words,
+  b: Position,
+  other_size: KeySize,
+  other: Words,
+) {
+  require board.has_key(a, size, words), board.has_key(b, other_size, other)
+  claim (size == other_size and words == other) == connects(board.symmetries, a, b)
+
+  unfold board.has_key(a, size, words)
+  unfold board.has_key(b, other_size, other)
+  (x, y) = (board.transform_for(a).apply(a), board.transform_for(b).apply(b))
+  standards_match(board, a, x, b, y)
+  if x == y {
+    key.position_has_one_key(
+      key.first_bytes(words, size),
+      key.first_bytes(other, other_size),
+      board.shape,
+      x,
+    )
+    prove every at in 0..size {
+      key.first_bytes(words, size)[at] == key.first_bytes(other, other_size)[at]
+    }
+
+    key.same_words(words, other)
+  }
+
+  if size == other_size and words == other {
+    key.key_has_one_position(key.first_bytes(words, size), board.shape, x, y)
+  }
+}

@@ -18,9 +18,22 @@ proof fn empty_byte(bits: u64, at: Int) {
   claim u8.wrap(bits >> (8 * at)) == 0 by { cases at }
 }
 
-proof fn same_bytes(a: u64, b: u64) {
+pub proof fn same_bytes(a: u64, b: u64) {
   require every at in 0..8 { u8.wrap(a >> (8 * at)) == u8.wrap(b >> (8 * at)) }
   claim a == b
+}
+
+pub proof fn same_words(a: Words, b: Words) {
+  require every at in 0..64 { byte_at(a, at) == byte_at(b, at) }
+  claim a == b
+
+  prove every k in 0..8 { a[k] == b[k] } by {
+    prove every n in 0..8 { u8.wrap(a[k] >> (8 * n)) == u8.wrap(b[k] >> (8 * n)) } by {
+      prove byte_at(a, 8 * k + n) == byte_at(b, 8 * k + n)
+    }
+
+    same_bytes(a[k], b[k])
+  }
 }
 
 proof fn bytes_of_or(a: u64, b: u64) {
