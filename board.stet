@@ -34,10 +34,8 @@ pub spec fn Board.is_standard_for(self, standard: Position, position: Position) 
   }
 }
 
-// The transform that `pack` returns for a position that fits.
-pub spec fn Board.transform_for(self, position: Position) -> Transform {
-  @transforms[@standard_of(position).id]
-}
+// The `transform_id` that `pack` returns for a position that fits. It's the same in every call.
+pub spec fn Board.id_for(self, position: Position) -> Size { @standard_of(position).id }
 
 // `transform` takes the caller's position to the one in the key. It's `board.transforms` at
 // `transform_id`, which is the smaller thing to store.
@@ -81,8 +79,8 @@ pub simd fn Board.pack(self, position: Position) -> Packed fails Misfit {
   }
 
   claim if succeeds {
-    result.transform_id == @standard_of(position).id
-      and result.transform == @transform_for(position)
+    result.transform_id == @id_for(position)
+      and result.transform == @transforms[result.transform_id]
   }
 
   claim never allocates

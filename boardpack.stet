@@ -3,6 +3,9 @@
 
 pub module
 
+// Every index and sum in the package has to be proved, including those that are added later.
+must only panic explicitly
+
 import ./board
 import ./book
 import ./key

@@ -1,6 +1,6 @@
 // An opening book: one move for each position, shared by all those that a symmetry connects.
 
-import ./board { Board, encodes_key, keys_match }
+import ./board { Board, encodes_key, keys_match, standards_match }
 import ./key { KeySize, is_key_of, is_zero_from, max_key_size }
 import ./nibbles { Words }
 import ./position { Cells, Kind, Position, Square }
@@ -22,7 +22,7 @@ pub type Book {
 }
   claim are_shelves(@shelves, @board) and hold(@shelves, @board, @history)
 
-pub spec data Filed { position: Position, move: Move }
+pub spec data Filed { position: Position, move: Move, transform_id: Int }
 
 pub spec fn last_connected(history: [Filed], board: Board, position: Position) -> Filed? {
   opaque
@@ -40,8 +40,8 @@ pub spec fn last_connected(history: [Filed], board: Board, position: Position) -
 // standard one, and from there to this one's.
 pub spec fn Book.answer_for(self, position: Position) -> Move? {
   filed = try last_connected(@history, @board, position)
-  @board.transform_for(position)
-    .undo_move(@board.transform_for(filed.position).apply_move(filed.move))
+  stored = (try @board.transforms.get(filed.transform_id)).apply_move(filed.move)
+  @board.transforms[@board.id_for(position)].undo_move(stored)
 }
 
 pub fn Book.new(take board: Board) -> Book {
@@ -69,21 +69,27 @@ pub fn Book.size(self) -> Int {
 // Files a move for a position, in place of any that its key had.
 pub simd fn Book.put(edit self, position: Position, move: Move) fails Misfit {
   claim succeeds == @board.shape.fits(position)
-  claim @history == if succeeds { old @history + [Filed { position, move }] } else { old @history }
+  claim @history
+    == if succeeds {
+      old @history + [Filed { position, move, transform_id: @board.id_for(position) }]
+    } else {
+      old @history
+    }
+
   claim identical(@board, old @board)
   claim never panics except [too_many_keys]
 
   standard = @board.standard(position)
   proof unfold @board.standard_of(position)
   words = @board.encode(position.kinds(), standard, proof_only(position))
-  proof encodes_key(@board, position, words)
+  proof encodes_key(@board, position, standard, words)
   value = @value_for(move, standard.id)
   @file(
     @board.key_size_for(position.occupied),
     words,
     hash_of(words),
     value,
-    proof_only(Filed { position, move }),
+    proof_only(Filed { position, move, transform_id: standard.id }),
   )
 }
 
@@ -119,7 +125,7 @@ pub simd fn Book.get(self, position: Position) -> Move? fails Misfit {
   standard = @board.standard(position)
   proof unfold @board.standard_of(position)
   words = @board.encode(position.kinds(), standard, proof_only(position))
-  proof encodes_key(@board, position, words)
+  proof encodes_key(@board, position, standard, words)
   value = try @look_up(
     @board.key_size_for(position.occupied),
     words,
@@ -152,11 +158,46 @@ pub fn Book.put_all<T>(
   position_of: fn(T) -> Position,
   move_of: fn(T) -> Move,
 ) fails Misfit {
+  spec earlier = old @history.size
+  claim (old @history).is_prefix_of(@history) and @history.size <= earlier + items.size
+  claim every at in 0..@history.size - earlier {
+    filed = @history[earlier + at]
+    filed.position == position_of(items[at])
+      and filed.move == move_of(items[at])
+      and @board.shape.fits(filed.position)
+      and filed.transform_id == @board.id_for(filed.position)
+  }
+
+  claim succeeds == (@history.size == earlier + items.size)
+  claim if fails {
+    not @board.shape.fits(position_of(items[@history.size - earlier]))
+  }
+
+  claim identical(@board, old @board)
+
   var batch = Batch {}
   for start in 0..items.size by batch_size {
+    invariant @history.size == old @history.size + min(start, items.size)
+      and (old @history).is_prefix_of(@history)
+    invariant every at in 0..min(start, items.size) {
+      filed = @history[earlier + at]
+      filed.position == position_of(items[at])
+        and filed.move == move_of(items[at])
+        and @board.shape.fits(filed.position)
+        and filed.transform_id == @board.id_for(filed.position)
+    }
+
+    invariant identical(@board, old @board)
+
     refusal = batch.find_standards(@board, items[start..], position_of)
     @make_keys(edit batch)
-    batch.find_values(self, items[start..], move_of)
+    for at in 0..batch.size {
+      invariant every k in 0..at { batch.moves[k] == move_of(items[start + k]) }
+
+      batch.moves[at] = move_of(items[start + at])
+    }
+
+    @make_values(edit batch)
     @put_batch(batch)
     if refusal is some(misfit) { fail misfit }
   }
@@ -264,10 +305,10 @@ data Batch {
   standards: [Standard; batch_size] = [Standard { id: 0, occupied: 0, turn: 0 }; batch_size],
   key_sizes: [KeySize; batch_size] = [0; batch_size],
   hashes: [u64; batch_size] = [0; batch_size],
+  moves: [Move; batch_size] = [Move { to: 0 }; batch_size],
   values: [u64; batch_size] = [0; batch_size],
   size: BatchSize = 0,
   positions: ProofOnly<List<Position>> = proof_only([]),
-  moves: ProofOnly<List<Move>> = proof_only([]),
 }
 
 // Starts a batch with the first of the items. It ends early at one that doesn't fit, and says why.
@@ -277,14 +318,22 @@ simd fn Batch.find_standards<T>(
   items: [T],
   position_of: fn(T) -> Position,
 ) -> Misfit? {
-  claim @has_standards(board) and @size <= items.size
+  claim @size <= items.size
+  claim @has_standards(board)
   claim (result is none) == (@size == min(items.size, batch_size))
+  claim every at in 0..@size { @positions[at] == position_of(items[at]) }
+  claim every at in 0..@size { @standards[at].id == board.id_for(@positions[at]) }
+  claim result is none or not board.shape.fits(position_of(items[@size]))
 
   @size = min(items.size, batch_size)
   @positions = proof_only([])
   for at in 0..@size {
     invariant @positions.size == at and @size == min(items.size, batch_size)
-    invariant every k in 0..at { @has_standard(board, k) }
+    invariant every k in 0..at {
+      @has_standard(board, k) and @positions[k] == position_of(items[k])
+    }
+
+    invariant every k in 0..at { @standards[k].id == board.id_for(@positions[k]) }
 
     items.prefetch(at + batch_size)
     position = position_of(items[at])
@@ -325,14 +374,14 @@ simd fn Book.make_keys(self, edit batch: Batch) {
     if at < batch.size {
       batch.keys[at] =
         @board.encode(batch.kinds[at], batch.standards[at], proof_only(batch.positions[at]))
-      proof encodes_key(@board, batch.positions[at], batch.keys[at])
+      proof encodes_key(@board, batch.positions[at], batch.standards[at], batch.keys[at])
     }
 
     if at < hash_lag { continue }
 
     made = at - hash_lag
     key_size = @board.key_size_for(batch.standards[made].occupied)
-    proof pieces_are_kept(@board.transform_for(batch.positions[made]), batch.positions[made])
+    proof pieces_are_kept(@board.transforms[batch.standards[made].id], batch.positions[made])
     prove key_size == @board.key_size_for(batch.positions[made].occupied)
     hash = hash_of(batch.keys[made])
     prove hash == hash_for(batch.keys[made]) by { unfold hash_for(batch.keys[made]) }
@@ -341,18 +390,14 @@ simd fn Book.make_keys(self, edit batch: Batch) {
   }
 }
 
-inline fn Batch.find_values<T>(edit self, book: Book, items: [T], move_of: fn(T) -> Move) {
-  proved require @has_standards(book.board), @size <= items.size
-  claim @has_values(book.board)
+fn Book.make_values(self, edit batch: Batch) {
+  proved require batch.has_standards(@board)
+  claim batch.has_values(@board)
 
-  @moves = proof_only([])
-  for at in 0..@size {
-    invariant @moves.size == at
-      and every k in 0..at { is_value_of(@values[k], book.board, @filed_at(k)) }
+  for at in 0..batch.size {
+    invariant every k in 0..at { is_value_of(batch.values[k], @board, batch.filed_at(k)) }
 
-    move = move_of(items[at])
-    @values[at] = book.value_for(move, @standards[at].id)
-    @moves = proof_only(@moves + [move])
+    batch.values[at] = @value_for(batch.moves[at], batch.standards[at].id)
   }
 }
 
@@ -419,7 +464,9 @@ simd fn Book.get_batch(self, edit batch: Batch) -> u64 {
 inline fn Book.move_in(self, batch: Batch, found: u64, at: Size) -> Move? {
   proved require at < batch.size, batch.has_standards(@board)
   proved require is_last_value(batch.value_in(found, at), @board, @history, batch.positions[at])
-  claim result == @answer_for(batch.positions[at])
+  claim if batch.standards[at].id == @board.id_for(batch.positions[at]) {
+    result == @answer_for(batch.positions[at])
+  }
 
   if (found >> at) & 1 == 1 { @move_for(batch.values[at], batch.standards[at].id) } else { none }
 }

@@ -90,7 +90,7 @@ pub BadKey is Shown {
 }
 
 // Returns a key's bytes, and then zeros.
-pub inline fn encode(shape: Shape, occupied: u64, kinds: Cells, turn: Player) -> Words {
+internal inline fn encode(shape: Shape, occupied: u64, kinds: Cells, turn: Player) -> Words {
   proved require every k in 0..64 { kinds[k] < 16 }
   spec position = position_of(occupied, kinds, turn)
   claim if shape.fits(position) { spells(result, shape, position) }
@@ -105,7 +105,7 @@ pub inline fn encode(shape: Shape, occupied: u64, kinds: Cells, turn: Player) ->
   words
 }
 
-pub inline fn key_of(words: Words, size: KeySize) -> Key {
+internal inline fn key_of(words: Words, size: KeySize) -> Key {
   proved require is_zero_from(words, size)
   claim result.bytes() == first_bytes(words, size)
 

@@ -78,7 +78,7 @@ pub spec fn has_codes(words: Words, occupied: u64, kinds: Cells, first: Int, end
 // Each round joins neighboring runs of codes, by shifting the second down to where the first one
 // ends. So runs cover 2 squares, then 4, 8 and 16. The shift counts always fit, and are only masked
 // to pick them out of their lanes.
-pub inline fn squeeze(occupied: u64, kinds: Cells, start: Size) -> Words {
+internal inline fn squeeze(occupied: u64, kinds: Cells, start: Size) -> Words {
   require start <= 64
   proved require start % 4 == 0, every k in 0..64 { kinds[k] < 16 }
   claim has_codes(result, occupied, kinds, start / 4, 64)
@@ -196,7 +196,7 @@ inline fn insert_run(edit words: Words, run: u64, offset: u64) {
 }
 
 // The same, for bits that don't cross from one word to the next.
-pub inline fn insert_bits(edit words: Words, bits: u64, offset: u64) {
+internal inline fn insert_bits(edit words: Words, bits: u64, offset: u64) {
   proved require offset < 512
   claim every k in 0..8 {
     words[k]

@@ -1,8 +1,10 @@
 // Laws about more than one call. This file is only here for its proofs.
 
 import ./board { Board, standards_match }
+import ./book { Book, Filed, last_is_newest }
 import ./key
 import ./search
+import ./shelf { too_many_keys }
 import ./symmetry { connects }
 import ./position { Position, Square, same_pieces_are_equal }
 import ./transform { Move, Transform }
@@ -84,4 +86,62 @@ pub proof fn moves_follow_their_pieces(transform: Transform, position: Position,
 
   claim stored.from is some(start) and stored.piece == standard.piece_at(start)
   claim stored.to == transform.apply_square(move.to)
+}
+
+// Rule 6, without the words that the Book's own claims use. The move just put comes back as it was,
+// a connected position gets one too, and no other position's answer changes.
+pub fn puts_come_back(take book: Book, position: Position, move: Move, other: Position) -> Bool {
+  proved require book.board.shape.fits(position), book.board.shape.fits(other)
+  claim succeeds and result
+
+  is_twin = book.board.pack(position).key == book.board.pack(other).key
+  prove is_twin == connects(book.board.symmetries, position, other) by {
+    keys_are_shared_when_connected(book.board, position, other)
+  }
+
+  spec earlier = book
+  spec filed = Filed { position, move, transform_id: book.board.id_for(position) }
+  before = book.get(other)
+  book.put(position, move)
+  proof {
+    symmetry.connects_itself(book.board.symmetries, position)
+    last_is_newest(earlier.history, filed, book.board, position)
+    last_is_newest(earlier.history, filed, book.board, other)
+  }
+
+  prove if is_twin {
+    book.answer_for(other) is not none
+  } else {
+    book.answer_for(other) == earlier.answer_for(other)
+  }
+
+  prove book.answer_for(position) == move by {
+    moves_come_back(book.board.transforms[book.board.id_for(position)], move)
+  }
+
+  (own, after) = (book.get(position), book.get(other))
+  prove own == move and after == book.answer_for(other) and before == earlier.answer_for(other)
+  own == move and if is_twin { after is not none } else { after == before }
+}
+
+// A claim on `get_all` can't name the calls of `answer`, so this one collects them.
+pub fn get_all_answers_in_order(book: Book, positions: [Position]) -> List<(Position, Move?)> {
+  claim succeeds == every position in positions { book.board.shape.fits(position) }
+  claim if succeeds {
+    result.size == positions.size
+      and every at, position in positions { result[at] == (position, book.answer_for(position)) }
+  }
+
+  claim never panics
+
+  var answers = List<(Position, Move?)>()
+  book.get_all(positions, position => position, (position, move) => answers.push((position, move)))
+  answers
+}
+
+// This claim isn't on `put_all`, where it would also have to hold of every caller's closures.
+pub fn put_all_never_panics(edit book: Book, lines: [(Position, Move)]) {
+  claim never panics except [too_many_keys]
+
+  book.put_all(lines, line => line.0, line => line.1)
 }

@@ -395,7 +395,7 @@ pub spec fn Standard.is_lowest(self, implied: [Implied], position: Position) -> 
     }
 }
 
-pub inline fn Search.standard(self, transforms: [Transform], position: Position) -> Standard {
+internal inline fn Search.standard(self, transforms: [Transform], position: Position) -> Standard {
   proved require transforms == transforms_of(@implied), position.turn < @players
   proved require any each in @implied { each.is_allowed(position) }
   claim result.is_lowest(@implied, position)

@@ -78,7 +78,7 @@ pub inline fn hash_of(key: Words) -> u64 {
 
 inline fn folded_product(a: u64, b: u64) -> u64 { (a *% b) ^ a.mul_high(b) }
 
-pub inline fn Shelf.get(self, key: Words, hash: u64) -> u64? {
+internal inline fn Shelf.get(self, key: Words, hash: u64) -> u64? {
   proved require @is_sound(), @accepts(key, hash)
   claim result == @value_of(key)
 
@@ -89,7 +89,7 @@ pub inline fn Shelf.get(self, key: Words, hash: u64) -> u64? {
   @value_at(number)
 }
 
-pub inline fn Shelf.put(edit self, key: Words, hash: u64, value: u64) {
+internal inline fn Shelf.put(edit self, key: Words, hash: u64, value: u64) {
   proved require @is_sound(), @accepts(key, hash), value & ~@value_mask == 0
   claim @is_valid(old @key_size, old @entry_size - old @key_size)
   claim every other: Words {
@@ -139,14 +139,14 @@ inline fn write_entry(edit entry: [u8], key: Words, key_size: KeySize, value: u6
   entry.store_le64(key_size, value)
 }
 
-pub inline fn Shelf.key_at(self, number: Size) -> [u8] {
+internal inline fn Shelf.key_at(self, number: Size) -> [u8] {
   proved require @has_pages(), number < @size
   claim result == first_bytes(@keys[number], @key_size)
 
   @entry_at(number)[..@key_size]
 }
 
-pub inline fn Shelf.value_at(self, number: Size) -> u64 {
+internal inline fn Shelf.value_at(self, number: Size) -> u64 {
   proved require @has_pages(), number < @size
   claim result == @values[number]
 
@@ -165,7 +165,7 @@ pub inline fn Shelf.prefetch_ahead(self, number: Size) {
 pub inline fn Shelf.prefetch_bucket(self, hash: u64) { @buckets.prefetch(@home(hash)) }
 
 // Reads that bucket, and starts to load the entry that `get` will most likely find.
-pub inline fn Shelf.prefetch_entry(self, hash: u64) {
+internal inline fn Shelf.prefetch_entry(self, hash: u64) {
   proved require @is_sound()
 
   if @size == 0 { return }

@@ -54,13 +54,24 @@ pub proof fn standards_match(board: Board, a: Position, x: Position, b: Position
   }
 }
 
+// A proof reads this as none if the call doesn't return. An importer's proofs need that, since they
+// don't use `standard`'s `never panics`.
+fn Board.standard_if_any(self, position: Position) -> Standard? {
+  @standard(position) catch _ { none }
+}
+
+// Keep this out of the claims on types. An importer that doesn't build the search couldn't prove
+// them.
 internal spec fn Board.standard_of(self, position: Position) -> Standard {
   opaque
 
   claim result.id < @transforms.size
-  claim if @shape.fits(position) { @picks(result, position) }
 
-  @standard(position) catch _ { Standard { id: 0, occupied: 0, turn: 0 } }
+  @standard_if_any(position) else Standard { id: 0, occupied: 0, turn: 0 }
+}
+
+internal spec fn Board.makes_standard(self, id: Int, position: Position) -> Bool {
+  0 <= id < @transforms.size and @is_standard_for(@transforms[id].apply(position), position)
 }
 
 // The position fits, and these are the size and the words of its standard key.
@@ -69,20 +80,19 @@ internal spec fn Board.has_key(self, position: Position, size: KeySize, words: W
 
   @shape.fits(position)
     and size == @key_size_for(position.occupied)
-    and key.is_key_of(
-      key.first_bytes(words, size),
-      @shape,
-      @transform_for(position).apply(position),
-    )
     and key.is_zero_from(words, size)
+    and any standard: Position {
+      @is_standard_for(standard, position)
+        and key.is_key_of(key.first_bytes(words, size), @shape, standard)
+    }
 }
 
-pub proof fn encodes_key(board: Board, position: Position, words: Words) {
-  require board.shape.fits(position),
-    key.spells(words, board.shape, board.transform_for(position).apply(position))
+pub proof fn encodes_key(board: Board, position: Position, standard: Standard, words: Words) {
+  require board.shape.fits(position), board.picks(standard, position)
+  require key.spells(words, board.shape, board.transforms[standard.id].apply(position))
   claim board.has_key(position, board.key_size_for(position.occupied), words)
 
-  transforms.pieces_are_kept(board.transform_for(position), position)
+  transforms.pieces_are_kept(board.transforms[standard.id], position)
   unfold board.has_key(position, board.key_size_for(position.occupied), words)
 }
 
@@ -100,23 +110,24 @@ pub proof fn keys_match(
 
   unfold board.has_key(a, size, words)
   unfold board.has_key(b, other_size, other)
-  (x, y) = (board.transform_for(a).apply(a), board.transform_for(b).apply(b))
-  standards_match(board, a, x, b, y)
-  if x == y {
-    key.position_has_one_key(
-      key.first_bytes(words, size),
-      key.first_bytes(other, other_size),
-      board.shape,
-      x,
-    )
-    prove every at in 0..size {
-      key.first_bytes(words, size)[at] == key.first_bytes(other, other_size)[at]
+  (bytes, other_bytes) = (key.first_bytes(words, size), key.first_bytes(other, other_size))
+  prove every x: Position {
+    every y: Position {
+      if board.is_standard_for(x, a)
+          and board.is_standard_for(y, b)
+          and key.is_key_of(bytes, board.shape, x)
+          and key.is_key_of(other_bytes, board.shape, y) {
+        (size == other_size and words == other) == connects(board.symmetries, a, b)
+      }
+    }
+  } by {
+    standards_match(board, a, x, b, y)
+    if x == y {
+      key.position_has_one_key(bytes, other_bytes, board.shape, x)
+      prove every at in 0..size { bytes[at] == other_bytes[at] }
+      key.same_words(words, other)
     }
 
-    key.same_words(words, other)
-  }
-
-  if size == other_size and words == other {
-    key.key_has_one_position(key.first_bytes(words, size), board.shape, x, y)
+    if size == other_size and words == other { key.key_has_one_position(bytes, board.shape, x, y) }
   }
 }

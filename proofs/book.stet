@@ -14,8 +14,9 @@ spec fn is_shelf(shelf: Shelf, key_size: Int, board: Board) -> Bool {
 }
 
 spec fn is_value_of(value: u64, board: Board, filed: Filed) -> Bool {
-  coded_move(value) == board.transform_for(filed.position).apply_move(filed.move)
-    and value >> move_bits == board.standard_of(filed.position).id
+  board.makes_standard(filed.transform_id, filed.position)
+    and coded_move(value) == board.transforms[filed.transform_id].apply_move(filed.move)
+    and value >> move_bits == filed.transform_id
 }
 
 spec fn is_last_value(value: u64?, board: Board, history: [Filed], position: Position) -> Bool {
@@ -231,6 +232,13 @@ proof fn entry_was_put(book: Book, key_size: KeySize, number: Size) {
       }
 
       unfold board.has_key(filed.position, key_size, words)
+      own = board.transforms[filed.transform_id].apply(filed.position)
+      connects_itself(board.symmetries, filed.position)
+      prove every standard: Position {
+        if board.is_standard_for(standard, filed.position) { standard == own }
+      } by {
+        standards_match(board, filed.position, standard, filed.position, own)
+      }
     }
   }
 }
@@ -241,7 +249,7 @@ spec fn Batch.has_standard(self, board: Board, at: Int) -> Bool {
   0 <= at < min(@positions.size, batch_size)
     and @kinds[at] == @positions[at].kinds()
     and board.shape.fits(@positions[at])
-    and @standards[at] == board.standard_of(@positions[at])
+    and board.picks(@standards[at], @positions[at])
 }
 
 spec fn Batch.has_standards(self, board: Board) -> Bool {
@@ -255,14 +263,13 @@ spec fn Batch.has_keys(self, board: Board) -> Bool {
 }
 
 spec fn Batch.filed_at(self, at: Int) -> Filed {
-  require 0 <= at < min(@positions.size, @moves.size)
+  require 0 <= at < min(@positions.size, batch_size)
 
-  Filed { position: @positions[at], move: @moves[at] }
+  Filed { position: @positions[at], move: @moves[at], transform_id: @standards[at].id }
 }
 
 spec fn Batch.has_values(self, board: Board) -> Bool {
   @positions.size == @size
-    and @moves.size == @size
     and every at in 0..@size { is_value_of(@values[at], board, @filed_at(at)) }
 }
 

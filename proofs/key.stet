@@ -155,7 +155,7 @@ proof fn size_is_last(words: Words, sized: Words, size: KeySize) {
 
 // `bytes` starts with the position's key.
 proof fn mask_reads_back(bytes: [u8], size: Size, shape: Shape, position: Position) {
-  require size <= bytes.size, is_key_of(bytes[..size], shape, position)
+  require size <= bytes.size <= Size.max_items(), is_key_of(bytes[..size], shape, position)
   claim read_mask(shape, bytes) == position.occupied and size == size_for(shape, position.occupied)
 
   mask_fits(shape, position)
