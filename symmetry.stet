@@ -139,33 +139,53 @@ pub fn implied_by(shape: Shape, symmetries: [Symmetry], max_transforms: Int) -> 
     == every symmetry in symmetries { symmetry.suits(shape) }
 
   steps = checked_steps(shape, symmetries)
-  var found = Found(), pending = Deque<Route>()
-  pending.push_back(Route { transform: identity(), blockers: 0 })
-  proof search_starts(found, pending.items(), shape, symmetries)
-  loop {
-    invariant is_on_track(found, pending.items(), shape, symmetries)
-    invariant found.size == 0 or found.size <= max_transforms
 
-    spec before = found
+  // Only a route that's new is queued. Otherwise the queue would grow to the number of transforms
+  // times the number of steps, which for a careless description is more than memory holds.
+  var found = Found(), pending = Deque<Route>()
+  start = Route { transform: identity(), blockers: 0 }
+  spec empty = found
+  _ = add_route(edit found, start)
+  pending.push_back(start)
+  proof search_starts(empty, found, shape, symmetries)
+  loop {
+    invariant is_on_track(found, pending.items(), start, [], shape, symmetries)
+    invariant found.size <= max_transforms or pending.size > 0
+
     spec waiting = pending.items()
     route = pending.pop_front() else break
-    is_new = add_route(edit found, route)
-    if is_new {
-      if found.size > max_transforms { fail :too_many_transforms(max_transforms) }
-      for at, step in steps {
-        invariant pending.items() == waiting[1..] + steps[..at].map(each => route.then(each))
+    if found.size > max_transforms { fail :too_many_transforms(max_transforms) }
+    proof route_is_taken_up(found, waiting, start, steps, shape, symmetries)
+    for at, step in steps {
+      invariant is_on_track(found, pending.items(), route, steps[at..], shape, symmetries)
+      invariant found.size <= max_transforms or pending.size > 0
 
-        pending.push_back(route.then(step))
-      }
+      spec before = found
+      spec queued = pending.items()
+      next = route.then(step)
+      is_new = add_route(edit found, next)
+      if is_new { pending.push_back(next) }
+      proof step_is_taken(
+        before,
+        found,
+        queued,
+        pending.items(),
+        is_new,
+        route,
+        steps,
+        at,
+        shape,
+        symmetries,
+      )
     }
 
-    proof search_goes_on(before, found, waiting, pending.items(), is_new, steps, shape, symmetries)
+    proof route_is_done(found, pending.items(), route, start, shape, symmetries)
   }
 
   var implied = found.map((transform, blocker_sets) => Implied { transform, blocker_sets })
   spec unsorted = implied
   implied.sort_by(each => sort_key(each.transform))
-  proof search_ends(found, unsorted, implied, shape, symmetries)
+  proof search_ends(found, start, unsorted, implied, shape, symmetries)
   implied
 }
 

@@ -1,3 +1,5 @@
+import random
+
 const four_squares = Shape { squares: 4, kinds: 2 }
 const turn = Symmetry { squares: [1, 2, 3, 0] }
 const mirror = Symmetry { squares: [1, 0, 3, 2] }
@@ -45,4 +47,23 @@ test "a symmetry that isn't a rearrangement of the board is refused" {
 test "the limit on transforms is exact" {
   expect implied_by(four_squares, [turn, mirror], 8).size == 8
   expect implied_by(four_squares, [turn, mirror], 7) fails :too_many_transforms(7)
+}
+
+test "a limit that leaves no room for the identity is refused" {
+  limit = each(0, -1, Int.min_value())
+  expect implied_by(four_squares, [], limit) fails :too_many_transforms(limit)
+  expect implied_by(four_squares, [], 1).size == 1
+}
+
+// Queuing every step from every transform took 6 GB here, and more with each symmetry.
+test "many careless symmetries are refused before they fill memory" {
+  var rng = random.new(1)
+  careless = List.filled_by(200, _ => {
+    var squares = List.filled_by(64, n => n)
+    rng.shuffle(edit squares)
+    Symmetry { squares }
+  })
+
+  shape = Shape { squares: 64, kinds: 2 }
+  expect implied_by(shape, careless, 65_536) fails :too_many_transforms(65_536)
 }

@@ -330,176 +330,235 @@ proof fn route_is_reached(
   unfold reaches(before, a, b)
 }
 
-spec fn is_known(found: Found, pending: [Route], a: Position, b: Position) -> Bool {
+spec fn Route.is_sound(self, shape: Shape, symmetries: [Symmetry]) -> Bool {
   opaque
 
-  reaches(found, a, b) or any_takes(pending, a, b)
+  @transform.stays_on(shape) and every a: Position {
+    if is_clear(a, @blockers) { connects(symmetries, a, @transform.apply(a)) }
+  }
 }
 
-// All that's found or pending is connected, and one step past all that's found is found or pending.
-spec fn is_on_track(found: Found, pending: [Route], shape: Shape, symmetries: [Symmetry]) -> Bool {
+// All that's found is connected. One step past it is found too, unless its route is pending, or is
+// `route` and that step is `left`.
+spec fn is_on_track(
+  found: Found,
+  pending: [Route],
+  route: Route,
+  left: [Route],
+  shape: Shape,
+  symmetries: [Symmetry],
+) -> Bool {
   opaque
 
   (every transform: Transform {
     if found.has(transform) { transform.stays_on(shape) }
   })
-    and (every route in pending { route.transform.stays_on(shape) })
-    and (every a: Position { is_known(found, pending, a, a) })
+    and route.is_sound(shape, symmetries)
+    and (every each in pending { each.is_sound(shape, symmetries) })
+    and (every a: Position { reaches(found, a, a) })
     and (every a: Position {
       every b: Position {
-        if is_known(found, pending, a, b) { connects(symmetries, a, b) }
+        if reaches(found, a, b) { connects(symmetries, a, b) }
       }
     })
     and every a: Position {
       every b: Position {
         every c: Position {
           if reaches(found, a, b) and are_neighbors(symmetries, b, c) {
-            is_known(found, pending, a, c)
+            reaches(found, a, c)
+              or any_takes(pending, a, b)
+              or (route.takes(a, b) and any_takes(left, b, c))
           }
         }
       }
     }
 }
 
-proof fn search_starts(found: Found, pending: [Route], shape: Shape, symmetries: [Symmetry]) {
-  require found.size == 0, pending == [Route { transform: identity(), blockers: 0 }]
-  claim is_on_track(found, pending, shape, symmetries)
+proof fn search_starts(empty: Found, found: Found, shape: Shape, symmetries: [Symmetry]) {
+  spec start = Route { transform: identity(), blockers: 0 }
+
+  require empty.size == 0, is_added(empty, found, start, true)
+
+  claim is_on_track(found, [start], start, [], shape, symmetries)
 
   transforms.identity_changes_nothing(Position.new(), shape)
   prove every a: Position {
     every b: Position {
-      not reaches(found, a, b) and is_known(found, pending, a, b) == (a == b)
+      reaches(found, a, b) == (a == b) and start.takes(a, b) == (a == b)
     }
   } by {
-    unfold reaches(found, a, b)
-    unfold is_known(found, pending, a, b)
+    unfold reaches(empty, a, b)
     transforms.identity_changes_nothing(a, shape)
     is_clear_by_mask(a, 0)
-    prove pending[0].takes(a, b) == (a == b)
+    route_is_reached(empty, found, start, true, a, b)
   }
 
-  prove every a: Position { connects(symmetries, a, a) } by { connects_itself(symmetries, a) }
-  unfold is_on_track(found, pending, shape, symmetries)
-}
-
-proof fn next_routes_take(
-  route: Route,
-  steps: [Route],
-  shape: Shape,
-  symmetries: [Symmetry],
-  a: Position,
-  c: Position,
-) {
-  require are_steps(steps, shape, symmetries)
-
-  spec b = route.transform.apply(a)
-  claim any_takes(steps.map(each => route.then(each)), a, c)
-    == (route.takes(a, b) and are_neighbors(symmetries, b, c))
-
-  next = steps.map(each => route.then(each))
-  prove every at in 0..steps.size {
-    next[at].takes(a, c) == (route.takes(a, b) and steps[at].takes(b, c))
+  prove every a: Position {
+    connects(symmetries, a, a) and identity().apply(a) == a and any_takes([start], a, a)
   } by {
-    then_takes_both(route, steps[at], a, c)
+    connects_itself(symmetries, a)
+    transforms.identity_changes_nothing(a, shape)
+    prove [start][0].takes(a, a)
   }
 
-  unfold are_steps(steps, shape, symmetries)
-  prove any_takes(steps, b, c) == are_neighbors(symmetries, b, c)
+  unfold start.is_sound(shape, symmetries)
+  unfold is_on_track(found, [start], start, [], shape, symmetries)
 }
 
-proof fn first_is_replaced(waiting: [Route], added: [Route], a: Position, b: Position) {
-  require waiting.size > 0
-  claim any_takes(waiting, a, b) == (waiting[0].takes(a, b) or any_takes(waiting[1..], a, b))
-  claim any_takes(waiting[1..] + added, a, b)
-    == (any_takes(waiting[1..], a, b) or any_takes(added, a, b))
+proof fn first_or_rest(routes: [Route], a: Position, b: Position) {
+  require routes.size > 0
+  claim any_takes(routes, a, b) == (routes[0].takes(a, b) or any_takes(routes[1..], a, b))
 }
 
-proof fn search_goes_on(
-  before: Found,
+proof fn route_is_taken_up(
   found: Found,
   waiting: [Route],
-  pending: [Route],
-  is_new: Bool,
+  start: Route,
   steps: [Route],
   shape: Shape,
   symmetries: [Symmetry],
 ) {
   require waiting.size > 0,
-    is_on_track(before, waiting, shape, symmetries),
+    is_on_track(found, waiting, start, [], shape, symmetries),
     are_steps(steps, shape, symmetries)
-  require is_added(before, found, waiting[0], is_new)
-  require pending
-    == if is_new { waiting[1..] + steps.map(each => waiting[0].then(each)) } else { waiting[1..] }
-  claim is_on_track(found, pending, shape, symmetries)
+  claim is_on_track(found, waiting[1..], waiting[0], steps, shape, symmetries)
 
-  route = waiting[0]
-  added = steps.map(each => route.then(each))
-  unfold is_on_track(before, waiting, shape, symmetries)
-  prove every next in added { next.transform.stays_on(shape) } by {
+  unfold is_on_track(found, waiting, start, [], shape, symmetries)
+  prove every a: Position {
+    every b: Position {
+      every c: Position {
+        if reaches(found, a, b) and are_neighbors(symmetries, b, c) {
+          reaches(found, a, c)
+            or any_takes(waiting[1..], a, b)
+            or (waiting[0].takes(a, b) and any_takes(steps, b, c))
+        }
+      }
+    }
+  } by {
+    first_or_rest(waiting, a, b)
     unfold are_steps(steps, shape, symmetries)
-    prove every step in steps { route.then(step).transform.stays_on(shape) } by {
-      transforms.combinations_stay_on(route.transform, step.transform, shape)
-    }
   }
 
-  prove every a: Position {
-    every c: Position {
-      is_known(found, pending, a, c)
-        == (is_known(before, waiting, a, c)
-          or (is_new
-            and is_clear(a, route.blockers)
-            and are_neighbors(symmetries, route.transform.apply(a), c)))
-    }
-  } by {
-    route_is_reached(before, found, route, is_new, a, c)
-    first_is_replaced(waiting, added, a, c)
-    next_routes_take(route, steps, shape, symmetries, a, c)
-    unfold is_known(found, pending, a, c)
-    unfold is_known(before, waiting, a, c)
+  unfold is_on_track(found, waiting[1..], waiting[0], steps, shape, symmetries)
+}
+
+proof fn route_is_done(
+  found: Found,
+  pending: [Route],
+  route: Route,
+  start: Route,
+  shape: Shape,
+  symmetries: [Symmetry],
+) {
+  require is_on_track(found, pending, route, [], shape, symmetries),
+    start == Route { transform: identity(), blockers: 0 }
+  claim is_on_track(found, pending, start, [], shape, symmetries)
+
+  transforms.identity_changes_nothing(Position.new(), shape)
+  prove every a: Position { connects(symmetries, a, identity().apply(a)) } by {
+    connects_itself(symmetries, a)
+    transforms.identity_changes_nothing(a, shape)
   }
 
+  unfold start.is_sound(shape, symmetries)
+  unfold is_on_track(found, pending, route, [], shape, symmetries)
+  unfold is_on_track(found, pending, start, [], shape, symmetries)
+}
+
+proof fn next_is_sound(
+  route: Route,
+  steps: [Route],
+  at: Size,
+  shape: Shape,
+  symmetries: [Symmetry],
+) {
+  require route.is_sound(shape, symmetries), are_steps(steps, shape, symmetries), at < steps.size
+
+  spec next = route.then(steps[at])
+  claim next.is_sound(shape, symmetries)
+
+  unfold route.is_sound(shape, symmetries)
+  unfold are_steps(steps, shape, symmetries)
+  transforms.combinations_stay_on(route.transform, steps[at].transform, shape)
   prove every a: Position {
-    every c: Position {
-      if is_known(found, pending, a, c) { connects(symmetries, a, c) }
+    if is_clear(a, next.blockers) { connects(symmetries, a, next.transform.apply(a)) }
+  } by {
+    (b, c) = (route.transform.apply(a), next.transform.apply(a))
+    then_takes_both(route, steps[at], a, c)
+    prove any_takes(steps, b, c)
+    connects_neighbors(symmetries, a, b, c)
+  }
+
+  unfold next.is_sound(shape, symmetries)
+}
+
+proof fn step_is_taken(
+  before: Found,
+  found: Found,
+  queued: [Route],
+  pending: [Route],
+  is_new: Bool,
+  route: Route,
+  steps: [Route],
+  at: Size,
+  shape: Shape,
+  symmetries: [Symmetry],
+) {
+  require at < steps.size,
+    are_steps(steps, shape, symmetries),
+    is_on_track(before, queued, route, steps[at..], shape, symmetries)
+
+  spec next = route.then(steps[at])
+
+  require is_added(before, found, next, is_new),
+    pending == if is_new { queued + [next] } else { queued }
+
+  claim is_on_track(found, pending, route, steps[at + 1..], shape, symmetries)
+
+  unfold is_on_track(before, queued, route, steps[at..], shape, symmetries)
+  next_is_sound(route, steps, at, shape, symmetries)
+  unfold next.is_sound(shape, symmetries)
+  prove every a: Position {
+    every b: Position {
+      reaches(found, a, b) == (reaches(before, a, b) or next.takes(a, b))
+        and (is_new or reaches(found, a, b) == reaches(before, a, b))
     }
   } by {
-    if not is_known(before, waiting, a, c) {
-      unfold is_known(before, waiting, a, route.transform.apply(a))
-      prove waiting[0].takes(a, route.transform.apply(a))
-      connects_neighbors(symmetries, a, route.transform.apply(a), c)
-    }
+    route_is_reached(before, found, next, is_new, a, b)
   }
 
   prove every a: Position {
     every b: Position {
       every c: Position {
         if reaches(found, a, b) and are_neighbors(symmetries, b, c) {
-          is_known(found, pending, a, c)
+          reaches(found, a, c)
+            or any_takes(pending, a, b)
+            or (route.takes(a, b) and any_takes(steps[at + 1..], b, c))
         }
       }
     }
   } by {
-    route_is_reached(before, found, route, is_new, a, b)
+    prove any_takes(pending, a, b) == (any_takes(queued, a, b) or (is_new and next.takes(a, b)))
+    first_or_rest(steps[at..], b, c)
+    prove steps[at..][1..] == steps[at + 1..]
+    then_takes_both(route, steps[at], a, c)
   }
 
-  unfold is_on_track(found, pending, shape, symmetries)
+  unfold is_on_track(found, pending, route, steps[at + 1..], shape, symmetries)
 }
 
 proof fn all_is_reached(
   found: Found,
+  start: Route,
   shape: Shape,
   symmetries: [Symmetry],
   a: Position,
   b: Position,
 ) {
-  require is_on_track(found, [], shape, symmetries)
+  require is_on_track(found, [], start, [], shape, symmetries)
   claim reaches(found, a, b) == connects(symmetries, a, b)
 
-  unfold is_on_track(found, [], shape, symmetries)
-  prove every c: Position { is_known(found, [], a, c) == reaches(found, a, c) } by {
-    unfold is_known(found, [], a, c)
-  }
-
+  unfold is_on_track(found, [], start, [], shape, symmetries)
   prove every chain: Chain {
     if chain.links(symmetries, a, b) { reaches(found, a, b) }
   } by {
@@ -511,12 +570,13 @@ proof fn all_is_reached(
 
 proof fn search_ends(
   found: Found,
+  start: Route,
   unsorted: [Implied],
   implied: [Implied],
   shape: Shape,
   symmetries: [Symmetry],
 ) {
-  require is_on_track(found, [], shape, symmetries), is_permutation(implied, unsorted)
+  require is_on_track(found, [], start, [], shape, symmetries), is_permutation(implied, unsorted)
   require unsorted
     == found.entry_list().map(entry => Implied { transform: entry.key, blocker_sets: entry.value })
   claim are_implied(implied, shape, symmetries) and found.size > 0
@@ -534,12 +594,12 @@ proof fn search_ends(
         == any each in implied { each.is_allowed(a) and each.transform.apply(a) == b }
     }
   } by {
-    all_is_reached(found, shape, symmetries, a, b)
+    all_is_reached(found, start, shape, symmetries, a, b)
     unfold reaches(found, a, b)
     prove every each in implied { each.is_allowed(a) == has_route(found, each.transform, a) }
   }
 
   connects_itself(symmetries, Position.new())
-  unfold is_on_track(found, [], shape, symmetries)
+  unfold is_on_track(found, [], start, [], shape, symmetries)
   unfold are_implied(implied, shape, symmetries)
 }
