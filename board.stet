@@ -85,6 +85,7 @@ pub simd fn Board.pack(self, position: Position) -> Packed fails Misfit {
 
   claim never allocates
   claim never panics
+  claim terminates
 
   standard = @standard(position)
   proof unfold @standard_of(position)

@@ -78,6 +78,7 @@ pub simd fn Book.put(edit self, position: Position, move: Move) fails Misfit {
 
   claim identical(@board, old @board)
   claim never panics except [too_many_keys]
+  claim terminates
 
   standard = @board.standard(position)
   proof unfold @board.standard_of(position)

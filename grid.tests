@@ -13,3 +13,22 @@ test "the turns are made of the reflections" {
   expect transpose(side).map(square => mirrored[square]) == quarter_turn(side)
   expect flip(side, side).map(square => mirrored[square]) == half_turn(side, side)
 }
+
+test "each square of every rectangle goes to its opposite row or column" {
+  for width in 1..=64 {
+    for height in 1..=64 / width {
+      (mirrored, flipped, turned) =
+        (mirror(width, height), flip(width, height), half_turn(width, height))
+      expect [mirrored, flipped, turned].all(images => images.size == width * height)
+      for row in 0..height {
+        for column in 0..width {
+          (square, far_row, far_column) =
+            (row * width + column, height - 1 - row, width - 1 - column)
+          expect mirrored[square] == row * width + far_column
+          expect flipped[square] == far_row * width + column
+          expect turned[square] == far_row * width + far_column
+        }
+      }
+    }
+  }
+}

@@ -1,7 +1,7 @@
 // Laws about more than one call. This file is only here for its proofs.
 
 import ./board { Board, standards_match }
-import ./book { Book, Filed, last_is_newest }
+import ./book { Book, Filed, last_connected, last_is_newest, last_was_made_standard }
 import ./key
 import ./search
 import ./shelf { too_many_keys }
@@ -122,6 +122,31 @@ pub fn puts_come_back(take book: Book, position: Position, move: Move, other: Po
   (own, after) = (book.get(position), book.get(other))
   prove own == move and after == book.answer_for(other) and before == earlier.answer_for(other)
   own == move and if is_twin { after is not none } else { after == before }
+}
+
+// The two transforms that translate an answer also take the position that it was put for to mine.
+// So the move is for my board, and picks up my piece.
+pub proof fn answers_are_for_my_board(book: Book, position: Position) {
+  require book.board.shape.fits(position)
+
+  spec transforms = book.board.transforms
+  claim if last_connected(book.history, book.board, position) is some(filed) {
+    transforms.get(filed.transform_id) is some(theirs)
+      and book.board.pack(position).transform.undo(theirs.apply(filed.position)) == position
+  }
+
+  if last_connected(book.history, book.board, position) is some(filed) {
+    last_was_made_standard(book, position)
+    mine = book.board.pack(position).transform
+    standards_match(
+      book.board,
+      filed.position,
+      transforms[filed.transform_id].apply(filed.position),
+      position,
+      mine.apply(position),
+    )
+    positions_come_back(mine, position)
+  }
 }
 
 // A claim on `get_all` can't name the calls of `answer`, so this one collects them.

@@ -191,6 +191,17 @@ proof fn connected_share_last(history: [Filed], board: Board, a: Position, b: Po
   }
 }
 
+pub proof fn last_was_made_standard(book: Book, position: Position) {
+  claim if last_connected(book.history, book.board, position) is some(filed) {
+    book.board.makes_standard(filed.transform_id, filed.position)
+  }
+
+  if last_connected(book.history, book.board, position) is some(filed) {
+    connected_share_last(book.history, book.board, filed.position, position)
+    unfold hold(book.shelves, book.board, book.history)
+  }
+}
+
 proof fn entry_was_put(book: Book, key_size: KeySize, number: Size) {
   spec shelf = book.shelves[key_size]
 
