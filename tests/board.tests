@@ -1,4 +1,4 @@
-import boardpack { Board, Key, Move, Position, Shape, Symmetry }
+import boardpack { BadKey, BadSymmetry, Board, Key, Move, Position, Shape, Symmetry }
 
 const mirror = Symmetry { squares: [2, 1, 0, 5, 4, 3, 8, 7, 6] }
 const quarter_turn = Symmetry { squares: [2, 5, 8, 1, 4, 7, 0, 3, 6] }
@@ -78,4 +78,38 @@ test "a position that doesn't fit the board is refused" {
   var position = Position.new()
   position.put(4, 2)
   expect board.pack(position) fails :no_such_kind(2)
+}
+
+test "each refusal has its own words" {
+  symmetries: List<BadSymmetry> = [
+    :bad_squares(1),
+    :bad_kinds(2),
+    :bad_players(3),
+    :bad_unless(4),
+    :too_many_transforms(5),
+  ]
+  expect symmetries.map(reason => "{reason}") == [
+    "symmetry 1 doesn't list each of the board's squares once",
+    "symmetry 2 doesn't list each of the board's piece kinds once",
+    "symmetry 3 doesn't list each of the board's players once",
+    "symmetry 4 has a piece kind in `unless` that the board doesn't have",
+    "the symmetries make more than max_transforms (5)",
+  ]
+
+  keys: List<BadKey> = [
+    :too_short,
+    :too_long,
+    :nonzero_padding,
+    :misfit(:no_such_square(9)),
+    :misfit(:no_such_kind(2)),
+    :misfit(:no_such_player(3)),
+  ]
+  expect keys.map(reason => "{reason}") == [
+    "the key is cut short",
+    "the key has extra bytes at its end",
+    "the key's last four bits are padding, but aren't 0",
+    "the key doesn't fit: the board has no square 9",
+    "the key doesn't fit: the board has no piece kind 2",
+    "the key doesn't fit: the board has no player 3",
+  ]
 }
