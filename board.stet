@@ -88,7 +88,6 @@ pub simd fn Board.pack(self, position: Position) -> Packed fails Misfit {
   claim terminates
 
   standard = @standard(position)
-  proof unfold @standard_of(position)
   words = @encode(position.kinds(), standard, proof_only(position))
   proof transforms.pieces_are_kept(@transforms[standard.id], position)
   Packed {

@@ -62,7 +62,6 @@ fn value_size_for(board: Board) -> ValueSize {
 pub fn Book.size(self) -> Int {
   claim never panics
 
-  proof sizes_are_bounded(@shelves, @board)
   @shelves.sum(each => each.size)
 }
 
@@ -81,7 +80,6 @@ pub simd fn Book.put(edit self, position: Position, move: Move) fails Misfit {
   claim terminates
 
   standard = @board.standard(position)
-  proof unfold @board.standard_of(position)
   words = @board.encode(position.kinds(), standard, proof_only(position))
   proof encodes_key(@board, position, standard, words)
   value = @value_for(move, standard.id)
@@ -124,7 +122,6 @@ pub simd fn Book.get(self, position: Position) -> Move? fails Misfit {
   claim terminates
 
   standard = @board.standard(position)
-  proof unfold @board.standard_of(position)
   words = @board.encode(position.kinds(), standard, proof_only(position))
   proof encodes_key(@board, position, standard, words)
   value = try @look_up(
@@ -146,8 +143,6 @@ inline fn Book.look_up(
   proved require @board.has_key(position, key_size, words), hash == hash_for(words)
   claim is_last_value(result, @board, @history, position)
 
-  proof shelf_takes_key(@shelves, @board, position, key_size, words)
-  proof unfold hold(@shelves, @board, @history)
   @shelves[key_size].get(words, hash)
 }
 
@@ -187,8 +182,6 @@ pub fn Book.put_all<T>(
         and @board.shape.fits(filed.position)
         and filed.transform_id == @board.id_for(filed.position)
     }
-
-    invariant identical(@board, old @board)
 
     refusal = batch.find_standards(@board, items[start..], position_of)
     @make_keys(edit batch)
@@ -285,7 +278,6 @@ inline fn Book.value_for(self, move: Move, id: Size) -> u64 {
   claim coded_move(result) == @board.transforms[id].apply_move(move) and result >> move_bits == id
 
   stored = @board.transforms[id].apply_move(move)
-  proof move_reads_back(stored, id)
   move_code(stored) | (u64(id) << move_bits)
 }
 
@@ -334,8 +326,6 @@ simd fn Batch.find_standards<T>(
       @has_standard(board, k) and @positions[k] == position_of(items[k])
     }
 
-    invariant every k in 0..at { @standards[k].id == board.id_for(@positions[k]) }
-
     items.prefetch(at + batch_size)
     position = position_of(items[at])
     @kinds[at] = position.kinds()
@@ -375,7 +365,6 @@ simd fn Book.make_keys(self, edit batch: Batch) {
     if at < batch.size {
       batch.keys[at] =
         @board.encode(batch.kinds[at], batch.standards[at], proof_only(batch.positions[at]))
-      proof encodes_key(@board, batch.positions[at], batch.standards[at], batch.keys[at])
     }
 
     if at < hash_lag { continue }
@@ -385,7 +374,7 @@ simd fn Book.make_keys(self, edit batch: Batch) {
     proof pieces_are_kept(@board.transforms[batch.standards[made].id], batch.positions[made])
     prove key_size == @board.key_size_for(batch.positions[made].occupied)
     hash = hash_of(batch.keys[made])
-    prove hash == hash_for(batch.keys[made]) by { unfold hash_for(batch.keys[made]) }
+    prove hash == hash_for(batch.keys[made])
     @shelves[key_size].prefetch_bucket(hash)
     (batch.key_sizes[made], batch.hashes[made]) = (key_size, hash)
   }
@@ -410,8 +399,6 @@ simd fn Book.put_batch(edit self, batch: Batch) {
 
   for at in 0..batch.size {
     invariant @history.size == old @history.size + at and (old @history).is_prefix_of(@history)
-    invariant every k in 0..at { @history[old @history.size + k] == batch.filed_at(k) }
-    invariant identical(@board, old @board)
 
     @file(
       batch.key_sizes[at],
@@ -431,13 +418,6 @@ simd fn Book.get_batch(self, edit batch: Batch) -> u64 {
   }
 
   for at in 0..batch.size {
-    proof shelf_takes_key(
-      @shelves,
-      @board,
-      batch.positions[at],
-      batch.key_sizes[at],
-      batch.keys[at],
-    )
     @shelves[batch.key_sizes[at]].prefetch_entry(batch.hashes[at])
   }
 
@@ -455,7 +435,6 @@ simd fn Book.get_batch(self, edit batch: Batch) -> u64 {
       proof_only(batch.positions[at]),
     )
     batch.values[at] = value else continue
-    proof set_bit_if(found, at, true)
     found |= u64(1) << at
   }
 

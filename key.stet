@@ -159,7 +159,6 @@ inline fn read_codes(bytes: [u8], start: Size) -> Codes {
     nibble_at(result, n) == code_at(bytes, 2 * start + n)
   } by {
     prove byte_at(result, n / 2) == bytes[start + n / 2]
-    nibbles.halves_of_byte(result, n / 2)
   }
 
   var codes = [u64(0); 4]

@@ -247,7 +247,6 @@ pub inline fn spread(squeezed: Codes, occupied: u64) -> Cells {
   prove every k in 0..64 {
     rank(earlier[k], own[k] & lower_bits[k]) == pieces_before(occupied, k)
   } by {
-    prove k & 56 == 8 * (k / 8)
     prove earlier[k] == counts[8 * (k / 8)] and own[k] == mask_copies[9 * (k / 8)]
     rank_counts(occupied, k, earlier[k], own[k])
   }
@@ -267,11 +266,6 @@ inline fn byte_for_each(squeezed: Codes) -> Cells {
   for k in 0..4 { bytes.store_le64(8 * k, squeezed[k]) }
   for k in 0..32 {
     codes.store_le16(2 * k, (u16(bytes[k]) | (u16(bytes[k]) << 4)) & 0x0f0f)
-  }
-
-  prove every k in 0..32 { bytes[k] == byte_at(squeezed, k) }
-  prove every k in 0..32 {
-    codes[2 * k] == bytes[k] % 16 and codes[2 * k + 1] == bytes[k] / 16
   }
 
   prove every n in 0..64 { codes[n] == nibble_at(squeezed, n) } by {

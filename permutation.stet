@@ -36,7 +36,6 @@ pub fn Permutation.of<n>(images: [Int]) -> Permutation<n>? {
 
   var forward = [u8(0); n], backward = [u8(0); n]
   for i in 0..n {
-    invariant every k in 0..i { forward[k] == image_of(images, k) }
     invariant if is_rearrangement(images) {
       every k in 0..i { backward[forward[k]] == k }
     }
@@ -45,15 +44,6 @@ pub fn Permutation.of<n>(images: [Int]) -> Permutation<n>? {
     if image < 0 or image >= n { return none }
     forward[i] = u8(image)
     backward[image] = u8(i)
-  }
-
-  prove if is_rearrangement(images) {
-    every i in 0..n { backward[i] < n and forward[backward[i]] == i }
-  } by {
-    prove every i in 0..n { backward[i] < n and forward[backward[i]] == i } by {
-      source = images.find(i) else i
-      prove forward[source] == i
-    }
   }
 
   for i in 0..n {

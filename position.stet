@@ -198,9 +198,7 @@ internal inline fn Position.kinds_present(self) -> u16 {
 internal fn Position.highest_kind(self) -> Kind {
   claim result == 0 or @squares_of(result) != 0
   claim every kind in result + 1..16 { @squares_of(kind) == 0 }
-  claim every square in 0..64 { @kind_at(square) <= result } by {
-    prove if has_bit(@occupied, square) { has_bit(@squares_of(@kind_at(square)), square) }
-  }
+  claim every square in 0..64 { @kind_at(square) <= result }
 
   for kind in reverse 1..16 {
     if @squares_of(kind) != 0 { return kind }

@@ -35,7 +35,6 @@ pub proof fn keys_are_shared_when_connected(board: Board, a: Position, b: Positi
   standards_match(board, a, x, b, y)
   if x == y {
     key.position_has_one_key(first.key.bytes(), second.key.bytes(), board.shape, x)
-    key.same_bytes_are_equal(first.key, second.key)
   }
 
   if first.key == second.key {
@@ -52,13 +51,9 @@ pub proof fn keys_ignore_the_order_of_symmetries(board: Board, other: Board, pos
 
   (first, second) = (board.pack(position), other.pack(position))
   (x, y) = (first.transform.apply(position), second.transform.apply(position))
-  unfold board.is_standard_for(x, position)
-  unfold other.is_standard_for(y, position)
   symmetry.connects_in_any_order(board.symmetries, other.symmetries, position, x)
-  symmetry.connects_in_any_order(other.symmetries, board.symmetries, position, y)
   search.only_equals_tie(x, y)
   key.position_has_one_key(first.key.bytes(), second.key.bytes(), board.shape, x)
-  key.same_bytes_are_equal(first.key, second.key)
 }
 
 pub proof fn moves_come_back(transform: Transform, move: Move) {
@@ -104,15 +99,8 @@ pub fn puts_come_back(take book: Book, position: Position, move: Move, other: Po
   before = book.get(other)
   book.put(position, move)
   proof {
-    symmetry.connects_itself(book.board.symmetries, position)
     last_is_newest(earlier.history, filed, book.board, position)
     last_is_newest(earlier.history, filed, book.board, other)
-  }
-
-  prove if is_twin {
-    book.answer_for(other) is not none
-  } else {
-    book.answer_for(other) == earlier.answer_for(other)
   }
 
   prove book.answer_for(position) == move by {
@@ -120,7 +108,6 @@ pub fn puts_come_back(take book: Book, position: Position, move: Move, other: Po
   }
 
   (own, after) = (book.get(position), book.get(other))
-  prove own == move and after == book.answer_for(other) and before == earlier.answer_for(other)
   own == move and if is_twin { after is not none } else { after == before }
 }
 

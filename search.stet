@@ -97,10 +97,6 @@ pub fn Search.new(players: PlayerCount, implied: [Implied]) -> Search {
   var tiers = List<List<Tier>>(), tables = Tables {}
   for own_turn in 0..players {
     invariant tiers.size == own_turn
-    invariant every turn in 0..own_turn { lists_candidates(tiers[turn], turn, implied) }
-    invariant every each in tiers {
-      have_lanes(each, transforms_of(implied), tables.masks, tables.squares)
-    }
 
     spec before = tables
     own = tiers_at(own_turn, implied, edit tables)
@@ -132,18 +128,13 @@ fn tiers_at(own_turn: Player, implied: [Implied], edit tables: Tables) -> List<T
 
   var tiers = List<Tier>()
   by_turn = candidates_by_turn(own_turn, implied)
-  proof no_tiers_yet(own_turn, implied, tables)
   for turn in 0..16 {
+    // Every candidate for a lower turn is in a tier.
     invariant lists_below(tiers, turn, own_turn, implied)
-    invariant have_lanes(tiers, transforms_of(implied), tables.masks, tables.squares)
-    invariant tables.extends(old tables)
 
     spec earlier = tiers
     spec before = tables
-    if by_turn[turn].is_empty() {
-      proof turn_is_skipped(tiers, turn, own_turn, implied)
-      continue
-    }
+    if by_turn[turn].is_empty() { continue }
 
     candidates = by_turn[turn].sorted_by(candidate => candidate.blockers)
     lanes = lanes_of(candidates, implied, edit tables)
@@ -153,7 +144,6 @@ fn tiers_at(own_turn: Player, implied: [Implied], edit tables: Tables) -> List<T
     if tiers[tiers.size - 1].is_sure() { return tiers }
   }
 
-  proof all_are_listed(tiers, own_turn, implied)
   tiers
 }
 
@@ -169,7 +159,6 @@ fn candidates_by_turn(own_turn: Player, implied: [Implied]) -> List<List<Candida
 
   var by_turn = List.filled(16, List<Candidate>())
   for id, each in implied {
-    invariant by_turn.size == 16
     invariant every turn in 0..16 {
       every other: Candidate {
         by_turn[turn].has(other) == (other.id < id and other.gives(turn, own_turn, implied))
@@ -306,11 +295,7 @@ fn mask_table(lanes: [Images]) -> MaskTable {
   claim is_mask_table(result, lanes)
 
   var table: MaskTable = [[0; 16 * 8]; 16]
-  for four in 0..16 {
-    invariant every done in 0..four { are_rows(table[done], done, lanes) }
-
-    table[four] = rows_of(four, lanes)
-  }
+  for four in 0..16 { table[four] = rows_of(four, lanes) }
 
   table
 }
@@ -364,19 +349,7 @@ fn square_table(lanes: [Images]) -> SquareTable {
 
   var table: SquareTable = [[0; block_size]; 64]
   for lane, images in lanes {
-    invariant every done in 0..lane {
-      every square in 0..64 { table[square][done] == lanes[done][square] }
-    }
-
-    for square, image in images {
-      invariant every done in 0..lane {
-        every k in 0..64 { table[k][done] == lanes[done][k] }
-      }
-
-      invariant every k in 0..square { table[k][lane] == images[k] }
-
-      table[square][lane] = image
-    }
+    for square, image in images { table[square][lane] = image }
   }
 
   table
@@ -405,9 +378,7 @@ internal inline fn Search.standard(self, transforms: [Transform], position: Posi
   proof some_tier_is_open(tiers, @implied, position, present)
   at = if tiers.size == 1 { 0 } else { first_open(tiers, present) }
   tier = tiers[at]
-  prove tier.lanes.are_for(tier.candidates, transforms, @mask_tables, @square_tables) by {
-    unfold have_lanes(tiers, transforms_of(@implied), @mask_tables, @square_tables)
-  }
+  prove tier.lanes.are_for(tier.candidates, transforms, @mask_tables, @square_tables)
 
   standard = match tier.lanes {
     :few(few) => @among_few(tier, few, transforms, position, present)
@@ -477,7 +448,7 @@ inline fn moved_masks(table: MaskTable, occupied: u64) -> [u64; 8] {
 
     // This is eight times the four squares' bits.
     row = Int(occupied.rotate_right((4 * four + 61) % 64) & 0x78)
-    prove row == 8 * pieces_on(occupied, four) by { cases four }
+    prove row == 8 * pieces_on(occupied, four)
     for k in 0..8 { moved[k] |= table[four][row + k] }
   }
 
@@ -511,7 +482,6 @@ simd fn break_tie(
   var best = Best {}, left = u64(lanes)
   spec var from = 0
   while left != 0 {
-    invariant 0 <= best.offers <= from <= 8
     invariant every k in 0..64 { has_bit(left, k) == (k >= from and has_bit(lanes, k)) }
     invariant best.is_from(tier, transforms, position, present)
     invariant every k in 0..min(from, tier.candidates.size) {
@@ -556,14 +526,15 @@ simd fn Search.among_many(
   cells = position.cells()
   var best = Best {}, best_top: u8 = 63
   for at, block in blocks {
+    // The best so far is an open candidate's, and no earlier block has a lower one.
     invariant best.offers <= min(at * block_size, tier.candidates.size)
       and best.is_from(tier, transforms, position, present)
-    invariant best_top == if best.offers == 0 { 63 } else { top_of(best.occupied) }
     invariant every k in 0..min(at * block_size, tier.candidates.size) {
       best.beats(tier.candidates[k], transforms, position, present)
     }
 
-    proof block_has_table(block, tier, at, transforms, @square_tables)
+    invariant best_top == if best.offers == 0 { 63 } else { top_of(best.occupied) }
+
     tops = top_squares(block, @square_tables[block.table_at], position.occupied, present)
     proof lanes_have_tops(tops, block, tier, at, transforms, @square_tables, position, present)
     top = lowest_top(tops)
@@ -587,7 +558,6 @@ simd fn Search.among_many(
     proof block_is_offered(before, best, tops, top, tier, at, transforms, position, present)
   }
 
-  proof best_is_picked(best, tier, transforms, position, present)
   Standard { id: best.id, occupied: best.occupied, turn: tier.turn }
 }
 
@@ -686,12 +656,7 @@ inline fn lowest_top(tops: Tops) -> u8 {
     lowest[k] = min(min(tops[0][k], tops[1][k]), min(tops[2][k], tops[3][k]))
   }
 
-  for k in 0..64 {
-    invariant every done in 0..k { top <= lowest[done] }
-    invariant top == ruled_out or any done in 0..k { top == lowest[done] }
-
-    top = min(top, lowest[k])
-  }
+  for k in 0..64 { top = min(top, lowest[k]) }
 
   top
 }
@@ -745,18 +710,12 @@ inline fn Best.offer_lanes(
 
   spec var from_word = 0
   spec var tried = 0
-  proof none_are_tried(self, tops, top, tier, at, transforms, position, present)
   while words != 0 {
-    invariant 0 <= from_word <= 4 and 0 <= tried <= 64 * from_word
     invariant every k in 0..64 { has_bit(words, k) == (from_word <= k < 4 and lanes[k] != 0) }
     invariant every lane in tried..64 * from_word { tops[lane / 64][lane % 64] != top }
     invariant @offers <= min(at * block_size + tried, tier.candidates.size)
-    invariant @has_tried(old self, tops, top, tried, tier, at, transforms, position, present)
 
     word = masks.first_set_bit(words)
-    prove every lane in 64 * from_word..64 * word { tops[lane / 64][lane % 64] != top } by {
-      prove not has_bit(words, lane / 64) and not has_bit(lanes[lane / 64], lane % 64)
-    }
 
     var left = lanes[word]
     spec var from = 0
@@ -765,13 +724,9 @@ inline fn Best.offer_lanes(
       invariant every k in 0..64 { has_bit(left, k) == (k >= from and tops[word][k] == top) }
       invariant every lane in tried..64 * word + from { tops[lane / 64][lane % 64] != top }
       invariant @offers <= min(at * block_size + tried, tier.candidates.size)
-      invariant @has_tried(old self, tops, top, tried, tier, at, transforms, position, present)
 
       spec before = self
       lane = 64 * word + masks.first_set_bit(left)
-      prove every k in 64 * word + from..lane { tops[k / 64][k % 64] != top } by {
-        prove not has_bit(left, k % 64)
-      }
 
       proof lane_is_open(tops, lane, tier, at, transforms, position, present)
       id = tier.candidates[at * block_size + lane].id
@@ -795,31 +750,9 @@ inline fn Best.offer_lanes(
       left = masks.clear_first_set_bit(left)
     }
 
-    prove every lane in 64 * word + from..64 * word + 64 { tops[lane / 64][lane % 64] != top } by {
-      prove not has_bit(left, lane % 64)
-    }
-
     spec from_word = word + 1
     words = masks.clear_first_set_bit(words)
   }
-
-  prove every lane in 64 * from_word..block_size { tops[lane / 64][lane % 64] != top } by {
-    prove not has_bit(words, lane / 64) and not has_bit(lanes[lane / 64], lane % 64)
-  }
-
-  proof lanes_are_skipped(
-    old self,
-    self,
-    tops,
-    top,
-    tried,
-    block_size,
-    tier,
-    at,
-    transforms,
-    position,
-    present,
-  )
 }
 
 inline fn Best.offer(

@@ -64,7 +64,6 @@ pub spec fn Shelf.accepts(self, key: Words, hash: u64) -> Bool {
 pub fn Shelf.new(key_size: KeySize, value_size: ValueSize) -> Shelf {
   claim result.is_valid(key_size, value_size) and result.keys.size == 0
 
-  proof empty_is_sound(key_size, value_size)
   Shelf { key_size, entry_size: key_size + value_size, value_mask: low_bytes(value_size) }
 }
 
@@ -121,7 +120,6 @@ inline fn Shelf.append(edit self, key: Words, value: u64) {
   claim @has_pages() and @keys == old @keys + [key] and @values == old @values + [value]
 
   spec before = self
-  proof entry_has_room(self, @size)
   @prefetch_after(@size)
   start = @start_of(@size)
   write_entry(edit @pages[@size / page_entries][start..start + vector_size], key, @key_size, value)
@@ -173,7 +171,6 @@ internal inline fn Shelf.prefetch_entry(self, hash: u64) {
   for slot in @buckets[@home(hash)] { number = min(number, @number_in(slot, hash)) }
   if number >= @size { return }
 
-  proof entry_has_room(self, number)
   page = @pages[number / page_entries]
   page.prefetch(@start_of(number))
   page.prefetch(@start_of(number) + vector_size - 1)
@@ -202,6 +199,7 @@ inline fn Shelf.probe(self, key: Words, hash: u64) -> Probe {
   spec open = open_bucket(@buckets)
   proof index_has_room(@buckets, @number_mask, @keys)
   loop {
+    // The buckets that it has passed are full, and don't have the key.
     invariant 0 <= at < @buckets.size and is_way_to(@buckets, hash, at)
     invariant every passed in 0..@buckets.size {
       if is_passed(home_of(hash, @buckets.size), at, passed) { @lacks(passed, key, hash) }
@@ -224,7 +222,6 @@ inline fn Shelf.probe(self, key: Words, hash: u64) -> Probe {
       tagged = masks.clear_first_set_bit(tagged)
     }
 
-    prove @lacks(at, key, hash)
     free = masks.bitmask_x16(k => bucket[k] == 0)
     if free != 0 {
       prove free.trailing_zeros() < 16 and has_bit(free, free.trailing_zeros())
@@ -232,8 +229,6 @@ inline fn Shelf.probe(self, key: Words, hash: u64) -> Probe {
       return :free(at, free.trailing_zeros())
     }
 
-    prove every k in 0..16 { not has_bit(free, k) and bucket[k] != 0 }
-    proof way_goes_on(@buckets, hash, at)
     at = @bucket_after(at)
   }
 }
@@ -248,7 +243,6 @@ inline fn Shelf.bucket_after(self, at: Size) -> Size {
   proved require is_bucket_count(@buckets.size), at < @buckets.size
   claim result == if at + 1 < @buckets.size { at + 1 } else { 0 }
 
-  proof count_wraps(@buckets.size, at)
   (at + 1) & (@buckets.size - 1)
 }
 
@@ -278,8 +272,6 @@ inline fn Shelf.entry_at(self, number: Size) -> [u8] {
     result[at] == entry_byte(@keys[number], @key_size, @values[number], at)
   }
 
-  proof entry_has_room(self, number)
-  proof entry_is_there(self, number)
   start = @start_of(number)
   @pages[number / page_entries][start..start + vector_size]
 }
@@ -300,7 +292,6 @@ fn Shelf.set_value(edit self, number: Size, value: u64) {
   claim @has_pages() and @values == (old @values).with_item_at(number, value)
 
   spec before = self
-  proof entry_has_room(self, number)
   at = @start_of(number) + @key_size
   overwrite(
     edit @pages[number / page_entries],
@@ -337,12 +328,10 @@ fn Shelf.grow_pages(edit self) {
   proved require @has_pages(), @size == @capacity, @size < 1 << 32
   claim @has_pages() and @size < @capacity
 
-  spec before = self
   if @capacity % page_entries == 0 { @pages.push([]) }
   @capacity += @capacity.clamp(1, page_entries)
   page_size = @start_of(@capacity - 1) + vector_size
   @pages[@pages.size - 1].grow_to(page_size, 0)
-  proof pages_grow(before, self)
 }
 
 // The new index is built from the keys, so the old one is freed first.
@@ -356,22 +345,15 @@ fn Shelf.grow_index(edit self) {
   @buckets = []
   @buckets = List.filled(count, [0; bucket_size])
   @number_mask = u32(count * bucket_size - 1)
-  proof index_starts_empty(@buckets, @number_mask)
 
   var loads = List.filled(count, u8(0)), hashes = [u64(0); page_entries]
   for page in 0..@size.ceil_div(page_entries) {
-    invariant @buckets.size == count and are_loads(loads, @buckets)
     invariant is_index(@buckets, @number_mask, @keys[..min(page * page_entries, @size)])
 
     first = page * page_entries
     edit own_hashes = hashes[..min(@size - first, page_entries)]
     @hash_entries(first, edit own_hashes)
-    for n, hash in own_hashes {
-      invariant @buckets.size == count and are_loads(loads, @buckets)
-      invariant is_index(@buckets, @number_mask, @keys[..first + n])
-
-      @index_entry(edit loads, first + n, hash)
-    }
+    for n, hash in own_hashes { @index_entry(edit loads, first + n, hash) }
   }
 }
 
@@ -395,7 +377,6 @@ inline fn Shelf.index_entry(edit self, edit loads: [u8], number: Size, hash: u64
     invariant 0 <= at < @buckets.size and is_way_to(@buckets, hash, at)
     decreases distance(at, open, @buckets.size)
 
-    proof way_goes_on(@buckets, hash, at)
     at = @bucket_after(at)
   }
 
@@ -409,7 +390,6 @@ inline fn Shelf.index_entry(edit self, edit loads: [u8], number: Size, hash: u64
     at,
     Int(loads[at]),
   )
-  prove @keys[..number] + [@keys[number]] == @keys[..number + 1]
   loads[at] += 1
 }
 

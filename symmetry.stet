@@ -1,6 +1,5 @@
 // Checks the symmetries that a caller declares, and works out all that follow from them.
 
-import masks
 import ./permutation { Permutation, image_of, is_rearrangement }
 import ./position { Position }
 import ./shape { Shape }
@@ -149,6 +148,7 @@ pub fn implied_by(shape: Shape, symmetries: [Symmetry], max_transforms: Int) -> 
   pending.push_back(start)
   proof search_starts(empty, found, shape, symmetries)
   loop {
+    // All that's found is connected, and each step from it is found or will be tried.
     invariant is_on_track(found, pending.items(), start, [], shape, symmetries)
     invariant found.size <= max_transforms or pending.size > 0
 
@@ -158,7 +158,6 @@ pub fn implied_by(shape: Shape, symmetries: [Symmetry], max_transforms: Int) -> 
     proof route_is_taken_up(found, waiting, start, steps, shape, symmetries)
     for at, step in steps {
       invariant is_on_track(found, pending.items(), route, steps[at..], shape, symmetries)
-      invariant found.size <= max_transforms or pending.size > 0
 
       spec before = found
       spec queued = pending.items()
@@ -197,12 +196,6 @@ fn checked_steps(shape: Shape, symmetries: [Symmetry]) -> List<Route> fails BadS
 
   var steps = List<Route>()
   for at, symmetry in symmetries {
-    invariant steps.size == 2 * at
-    invariant every k in 0..at { symmetries[k].suits(shape) }
-    invariant every k in 0..at {
-      is_step(steps[2 * k], shape, symmetries[k]) and steps[2 * k + 1] == steps[2 * k].inverse()
-    }
-
     step = checked_route(shape, symmetry, at)
     steps.push(step)
     steps.push(step.inverse())

@@ -12,7 +12,6 @@ proof fn some_transform_is_allowed(
   claim any each in implied { each.is_allowed(position) }
 
   symmetry.connects_itself(symmetries, position)
-  unfold are_implied(implied, shape, symmetries)
 }
 
 // Its transform leads to the standard position, which has its mask and turn.
@@ -29,9 +28,7 @@ proof fn lowest_is_standard(board: Board, standard: Standard, position: Position
   require board.shape.fits(position), standard.is_lowest(board.search.implied, position)
   claim board.picks(standard, position)
 
-  unfold are_implied(board.search.implied, board.shape, board.symmetries)
   transforms.still_fits(board.transforms[standard.id], position, board.shape)
-  unfold board.is_standard_for(board.transforms[standard.id].apply(position), position)
 }
 
 // `x` is the standard position for `a`, and `y` for `b`.
@@ -39,19 +36,12 @@ pub proof fn standards_match(board: Board, a: Position, x: Position, b: Position
   require board.is_standard_for(x, a), board.is_standard_for(y, b)
   claim (x == y) == connects(board.symmetries, a, b)
 
-  unfold board.is_standard_for(x, a)
-  unfold board.is_standard_for(y, b)
   if x == y {
     symmetry.connects_back(board.symmetries, b, y)
     symmetry.connects_onward(board.symmetries, a, x, b)
   }
 
-  if connects(board.symmetries, a, b) {
-    symmetry.connects_onward(board.symmetries, a, b, y)
-    symmetry.connects_back(board.symmetries, a, b)
-    symmetry.connects_onward(board.symmetries, b, a, x)
-    search.only_equals_tie(x, y)
-  }
+  if connects(board.symmetries, a, b) { search.only_equals_tie(x, y) }
 }
 
 // A proof reads this as none if the call doesn't return. An importer's proofs need that, since they
@@ -93,7 +83,6 @@ pub proof fn encodes_key(board: Board, position: Position, standard: Standard, w
   claim board.has_key(position, board.key_size_for(position.occupied), words)
 
   transforms.pieces_are_kept(board.transforms[standard.id], position)
-  unfold board.has_key(position, board.key_size_for(position.occupied), words)
 }
 
 pub proof fn keys_match(
@@ -108,8 +97,6 @@ pub proof fn keys_match(
   require board.has_key(a, size, words), board.has_key(b, other_size, other)
   claim (size == other_size and words == other) == connects(board.symmetries, a, b)
 
-  unfold board.has_key(a, size, words)
-  unfold board.has_key(b, other_size, other)
   (bytes, other_bytes) = (key.first_bytes(words, size), key.first_bytes(other, other_size))
   prove every x: Position {
     every y: Position {
@@ -124,7 +111,6 @@ pub proof fn keys_match(
     standards_match(board, a, x, b, y)
     if x == y {
       key.position_has_one_key(bytes, other_bytes, board.shape, x)
-      prove every at in 0..size { bytes[at] == other_bytes[at] }
       key.same_words(words, other)
     }
 

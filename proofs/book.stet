@@ -59,23 +59,6 @@ proof fn starts_empty(shelves: [Shelf], board: Board) {
   }
 
   claim are_shelves(shelves, board) and hold(shelves, board, [])
-
-  prove every key_size: KeySize {
-    every words: Words { shelves[key_size].value_of(words) is none }
-  } by {
-    has_its_entries(shelves[key_size], words)
-  }
-
-  prove every position: Position { last_connected([], board, position) is none }
-
-  unfold hold(shelves, board, [])
-}
-
-proof fn sizes_are_bounded(shelves: [Shelf], board: Board) {
-  require are_shelves(shelves, board)
-  claim every at in 0..shelves.size { shelves[at].size <= 1 << 32 } by {
-    unfold is_shelf(shelves[at], at, board)
-  }
 }
 
 proof fn shelf_takes_key(
@@ -88,16 +71,6 @@ proof fn shelf_takes_key(
   require are_shelves(shelves, board), board.has_key(position, key_size, words)
   claim shelves[key_size].is_valid(key_size, value_size_for(board))
     and is_zero_from(words, key_size)
-
-  unfold is_shelf(shelves[key_size], key_size, board)
-  unfold board.has_key(position, key_size, words)
-}
-
-proof fn move_reads_back(move: Move, id: Size) {
-  require id < 1 << 32
-
-  spec value = move_code(move) | (u64(id) << move_bits)
-  claim coded_move(value) == move and value >> move_bits == id
 }
 
 proof fn value_fits(value: u64, board: Board, filed: Filed) {
@@ -111,7 +84,7 @@ proof fn id_fits(value: u64, last_id: Size, value_size: ValueSize) {
   require value >> move_bits <= last_id,
     last_id < 1 << 32,
     move_bits + last_id.bit_width() <= 8 * value_size
-  claim value & ~low_bytes(value_size) == 0 by { cases value_size }
+  claim value & ~low_bytes(value_size) == 0
 }
 
 pub proof fn last_is_newest(history: [Filed], filed: Filed, board: Board, position: Position) {
@@ -121,10 +94,6 @@ pub proof fn last_is_newest(history: [Filed], filed: Filed, board: Board, positi
     } else {
       last_connected(history, board, position)
     }
-
-  prove (history + [filed])[..history.size] == history
-
-  unfold last_connected(history + [filed], board, position)
 }
 
 proof fn is_filed(
@@ -152,8 +121,6 @@ proof fn is_filed(
 
   claim are_shelves(shelves, board) and hold(shelves, board, history + [filed])
 
-  unfold is_shelf(shelves[key_size], key_size, board)
-  unfold hold(before, board, history)
   prove every position: Position {
     every size: KeySize {
       every other: Words {
@@ -164,10 +131,7 @@ proof fn is_filed(
     }
   } by {
     keys_match(board, filed.position, key_size, words, position, size, other)
-    last_is_newest(history, filed, board, position)
   }
-
-  unfold hold(shelves, board, history + [filed])
 }
 
 proof fn connected_share_last(history: [Filed], board: Board, a: Position, b: Position) {
@@ -175,16 +139,10 @@ proof fn connected_share_last(history: [Filed], board: Board, a: Position, b: Po
   decreases history.size
   claim last_connected(history, board, a) == last_connected(history, board, b)
 
-  unfold last_connected(history, board, a)
-  unfold last_connected(history, board, b)
   if history.last() is some(last) {
     connects_back(board.symmetries, a, b)
     if connects(board.symmetries, last.position, a) {
       connects_onward(board.symmetries, last.position, a, b)
-    }
-
-    if connects(board.symmetries, last.position, b) {
-      connects_onward(board.symmetries, last.position, b, a)
     }
 
     connected_share_last(history[..history.size - 1], board, a, b)
@@ -198,7 +156,6 @@ pub proof fn last_was_made_standard(book: Book, position: Position) {
 
   if last_connected(book.history, book.board, position) is some(filed) {
     connected_share_last(book.history, book.board, filed.position, position)
-    unfold hold(book.shelves, book.board, book.history)
   }
 }
 
@@ -215,7 +172,6 @@ proof fn entry_was_put(book: Book, key_size: KeySize, number: Size) {
   })
 
   board = book.board
-  unfold is_shelf(shelf, key_size, board)
   words = shelf.keys[number]
   value = shelf.values[number]
   has_its_entries(shelf, words)
@@ -225,7 +181,6 @@ proof fn entry_was_put(book: Book, key_size: KeySize, number: Size) {
     transform_id: Int(value >> move_bits),
   }
 
-  unfold hold(book.shelves, board, book.history)
   prove every position: Position {
     if board.has_key(position, key_size, words) { book.has_entry(entry) }
   } by {

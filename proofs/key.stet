@@ -5,17 +5,13 @@ part of key
 proof fn mask_fits(shape: Shape, position: Position) {
   require shape.fits(position)
   claim every at in mask_size(shape)..8 { u8.wrap(position.occupied >> (8 * at)) == 0 } by {
-    prove every k in shape.squares..64 { not has_bit(position.occupied, k) } by {
-      prove position.piece_at(k) is none
-    }
-
     empty_byte(position.occupied, at)
   }
 }
 
 proof fn empty_byte(bits: u64, at: Int) {
   require 0 <= at < 8, every k in 8 * at..8 * at + 8 { not has_bit(bits, k) }
-  claim u8.wrap(bits >> (8 * at)) == 0 by { cases at }
+  claim u8.wrap(bits >> (8 * at)) == 0
 }
 
 pub proof fn same_bytes(a: u64, b: u64) {
@@ -26,14 +22,6 @@ pub proof fn same_bytes(a: u64, b: u64) {
 pub proof fn same_words(a: Words, b: Words) {
   require every at in 0..64 { byte_at(a, at) == byte_at(b, at) }
   claim a == b
-
-  prove every k in 0..8 { a[k] == b[k] } by {
-    prove every n in 0..8 { u8.wrap(a[k] >> (8 * n)) == u8.wrap(b[k] >> (8 * n)) } by {
-      prove byte_at(a, 8 * k + n) == byte_at(b, 8 * k + n)
-    }
-
-    same_bytes(a[k], b[k])
-  }
 }
 
 proof fn bytes_of_or(a: u64, b: u64) {
@@ -75,7 +63,6 @@ proof fn code_is_added(before: Words, words: Words, code: u64, at: Int) {
   } by {
     nibbles.nibbles_of_or(before[at / 16], code <<% (4 * (at % 16)), n % 16)
     nibbles.nibbles_move_up(code, at % 16, n % 16)
-    unfold nibbles.nibble(code, n % 16 - at % 16)
   }
 }
 
@@ -122,6 +109,8 @@ proof fn parts_make_key(
 
   prove offset / 64 == end / 16 and offset % 64 == 4 * (end % 16)
   code_is_added(masked, words, u64(position.turn), end)
+
+  // The turn lands after the mask, so it leaves that alone.
   prove every at in 0..mask_size(shape) { byte_at(words, at) == byte_at(masked, at) } by {
     nibbles.halves_of_byte(masked, at)
     nibbles.halves_of_byte(words, at)
@@ -149,8 +138,6 @@ proof fn size_is_last(words: Words, sized: Words, size: KeySize) {
 
   claim every at in 0..size_at { byte_at(sized, at) == byte_at(words, at) }
   claim byte_at(sized, size_at) == size
-
-  prove byte_at(words, size_at) == 0
 }
 
 // `bytes` starts with the position's key.
@@ -182,7 +169,6 @@ proof fn keys_pass_every_test(bytes: [u8], shape: Shape) {
         and bytes[bytes.size - 1] >> (4 * (position.occupied.count_ones() % 2)) == position.turn
     }
   } by {
-    prove bytes[..bytes.size] == bytes
     mask_reads_back(bytes, bytes.size, shape, position)
     nibbles.counts_all_bits(position.occupied)
     turn_is_last(bytes, 2 * mask_size(shape) + position.occupied.count_ones())
@@ -191,10 +177,7 @@ proof fn keys_pass_every_test(bytes: [u8], shape: Shape) {
 
 proof fn turn_is_last(bytes: [u8], at: Size) {
   require bytes.size == at / 2 + 1
-  claim bytes[bytes.size - 1] >> (4 * (at % 2))
-      == code_at(bytes, at) + 16 * code_at(bytes, at + 1) by {
-    cases at % 2
-  }
+  claim bytes[bytes.size - 1] >> (4 * (at % 2)) == code_at(bytes, at) + 16 * code_at(bytes, at + 1)
 }
 
 // `found` is what `decode` makes of the bytes, before it asks whether that fits.
@@ -264,6 +247,4 @@ pub proof fn position_has_one_key(a: [u8], b: [u8], shape: Shape, position: Posi
 pub proof fn same_bytes_are_equal(a: Key, b: Key) {
   require a.bytes() == b.bytes()
   claim a == b
-
-  prove every at in 0..48 { a.storage[at] == b.storage[at] }
 }

@@ -15,17 +15,11 @@ pub proof fn counts_low_bits(occupied: u64, square: Int) {
 proof fn one_more_bit(occupied: u64, square: Int) {
   require 0 <= square < 63
   claim (occupied & ((u64(1) << (square + 1)) - 1)).count_ones()
-      == (occupied & ((u64(1) << square) - 1)).count_ones() + Int(has_bit(occupied, square)) by {
-    cases square
-  }
+    == (occupied & ((u64(1) << square) - 1)).count_ones() + Int(has_bit(occupied, square))
 }
 
 pub proof fn counts_all_bits(occupied: u64) {
   claim occupied.count_ones() == pieces_before(occupied, 64)
-
-  counts_low_bits(occupied, 63)
-  prove occupied.count_ones()
-    == (occupied & 0x7fff_ffff_ffff_ffff).count_ones() + Int(has_bit(occupied, 63))
 }
 
 pub proof fn counts_rise(occupied: u64, low: Int, high: Int) {
@@ -59,26 +53,16 @@ spec fn is_run(word: u64, occupied: u64, kinds: Cells, from: Int, to: Int) -> Bo
 pub proof fn nibbles_of_or(a: u64, b: u64, n: Int) {
   claim if nibble(a, n) == 0 { nibble(a | b, n) == nibble(b, n) }
   claim if nibble(b, n) == 0 { nibble(a | b, n) == nibble(a, n) }
-
-  unfold nibble(a, n)
-  unfold nibble(b, n)
-  unfold nibble(a | b, n)
 }
 
 pub proof fn nibbles_move_up(word: u64, count: Int, n: Int) {
   require 0 <= count < 16, 0 <= n < 16
   claim nibble(word <<% (4 * count), n) == nibble(word, n - count)
-
-  unfold nibble(word <<% (4 * count), n)
-  unfold nibble(word, n - count)
 }
 
 pub proof fn nibbles_move_down(word: u64, count: Int, n: Int) {
   require 0 <= count < 16, 0 <= n < 16
   claim nibble(word >> (4 * count), n) == nibble(word, n + count)
-
-  unfold nibble(word >> (4 * count), n)
-  unfold nibble(word, n + count)
 }
 
 // Every round is this one step.
@@ -90,10 +74,7 @@ proof fn runs_join(a: u64, b: u64, occupied: u64, kinds: Cells, from: Int, middl
   claim 0 <= count <= middle - from and is_run(a | (b <<% (4 * count)), occupied, kinds, from, to)
 
   counts_rise(occupied, from, middle)
-  counts_rise(occupied, middle, to)
   joined = a | (b <<% (4 * count))
-  unfold is_run(a, occupied, kinds, from, middle)
-  unfold is_run(b, occupied, kinds, middle, to)
   prove every n in 0..16 {
     nibble(joined, n) == if n < count { nibble(a, n) } else { nibble(b, n - count) }
   } by {
@@ -104,12 +85,8 @@ proof fn runs_join(a: u64, b: u64, occupied: u64, kinds: Cells, from: Int, middl
   prove every k in from..to {
     if has_bit(occupied, k) { nibble(joined, pieces_in(occupied, from, k)) == kinds[k] }
   } by {
-    counts_rise(occupied, from, k)
-    counts_rise(occupied, k, to)
     if k < middle { counts_rise(occupied, k, middle) } else { counts_rise(occupied, middle, k) }
   }
-
-  unfold is_run(joined, occupied, kinds, from, to)
 }
 
 spec fn pair_of(occupied: u64, codes: Cells, k: Int) -> u64 {
@@ -118,27 +95,12 @@ spec fn pair_of(occupied: u64, codes: Cells, k: Int) -> u64 {
   if has_bit(occupied, k) { u64(codes[k]) | (u64(codes[k + 1]) <<% 4) } else { u64(codes[k + 1]) }
 }
 
-proof fn one_is_run(occupied: u64, kinds: Cells, k: Int, code: u64) {
-  require 0 <= k < 64, kinds[k] < 16, code == if has_bit(occupied, k) { kinds[k] } else { 0 }
-  claim is_run(code, occupied, kinds, k, k + 1)
-
-  prove every n in 0..16 {
-    nibble(code, n) == if n == 0 { Int(code) } else { 0 }
-  } by {
-    unfold nibble(code, n)
-  }
-
-  unfold is_run(code, occupied, kinds, k, k + 1)
-}
-
 proof fn ones_are_runs(occupied: u64, kinds: Cells, codes: Cells) {
   require every k in 0..64 {
     kinds[k] < 16 and codes[k] == if has_bit(occupied, k) { kinds[k] } else { 0 }
   }
 
-  claim every k in 0..64 { is_run(codes[k], occupied, kinds, k, k + 1) } by {
-    one_is_run(occupied, kinds, k, codes[k])
-  }
+  claim every k in 0..64 { is_run(codes[k], occupied, kinds, k, k + 1) }
 }
 
 proof fn twos_are_runs(occupied: u64, kinds: Cells, codes: Cells, twos: Cells) {
@@ -149,7 +111,6 @@ proof fn twos_are_runs(occupied: u64, kinds: Cells, codes: Cells, twos: Cells) {
   require every k in 0..32 { twos[2 * k] == pair_of(occupied, codes, 2 * k) }
   claim every k in 0..32 { is_run(twos[2 * k], occupied, kinds, 2 * k, 2 * k + 2) } by {
     runs_join(codes[2 * k], codes[2 * k + 1], occupied, kinds, 2 * k, 2 * k + 1, 2 * k + 2)
-    prove pieces_in(occupied, 2 * k, 2 * k + 1) == Int(has_bit(occupied, 2 * k))
   }
 }
 
@@ -170,10 +131,7 @@ proof fn sums_add_up(bytes: Cells, at: Int) {
 
 proof fn twos_join(twos: Cells, at: Int, sums: u32, count: Int) {
   require 0 <= at <= 60, 0 <= count <= 2, (sums >> 8) & 31 == 16 - 4 * count
-  claim joined_twos(twos.load_le32(at), sums)
-      == u64(twos[at]) | (u64(twos[at + 2]) <<% (4 * count)) by {
-    cases count
-  }
+  claim joined_twos(twos.load_le32(at), sums) == u64(twos[at]) | (u64(twos[at + 2]) <<% (4 * count))
 }
 
 proof fn fours_are_runs(
@@ -206,9 +164,6 @@ proof fn fours_are_runs(
     is_run(fours.load_le32(4 * k), occupied, kinds, 4 * k, 4 * k + 4)
   } by {
     sums_add_up(spare_bits, 4 * k)
-    unfold pieces_before(occupied, 4 * k + 2) 2
-    prove is_run(twos[2 * (2 * k)], occupied, kinds, 4 * k, 4 * k + 2)
-    prove is_run(twos[2 * (2 * k + 1)], occupied, kinds, 4 * k + 2, 4 * k + 4)
     runs_join(twos[4 * k], twos[4 * k + 2], occupied, kinds, 4 * k, 4 * k + 2, 4 * k + 4)
     twos_join(twos, 4 * k, sums.load_le32(4 * k), pieces_in(occupied, 4 * k, 4 * k + 2))
   }
@@ -218,9 +173,7 @@ proof fn fours_join(fours: Cells, sums: Cells, at: Int, count: Int, next: Int) {
   require 0 <= at <= 56, 0 <= count <= 4, 0 <= next <= 4
   require sums.load_le32(at) >> 24 == 32 - 4 * count, sums.load_le32(at + 4) >> 24 == 32 - 4 * next
   claim joined_fours(fours.load_le64(at), sums.load_le64(at))
-      == u64(fours.load_le32(at)) | (u64(fours.load_le32(at + 4)) <<% (4 * count)) by {
-    cases count
-  }
+    == u64(fours.load_le32(at)) | (u64(fours.load_le32(at + 4)) <<% (4 * count))
 
   claim joined_size(sums.load_le64(at)) == 4 * (count + next)
 }
@@ -248,10 +201,6 @@ proof fn eights_are_runs(
       and sizes[k] == 4 * pieces_in(occupied, 8 * k, 8 * k + 8)
   } by {
     at = 8 * k
-    prove is_run(fours.load_le32(4 * (2 * k)), occupied, kinds, at, at + 4)
-    prove is_run(fours.load_le32(4 * (2 * k + 1)), occupied, kinds, at + 4, at + 8)
-    prove sums.load_le32(4 * (2 * k)) >> 24 == spare(occupied, at, 4)
-    prove sums.load_le32(4 * (2 * k + 1)) >> 24 == spare(occupied, at + 4, 4)
     runs_join(fours.load_le32(at), fours.load_le32(at + 4), occupied, kinds, at, at + 4, at + 8)
     counts_rise(occupied, at + 4, at + 8)
     fours_join(
@@ -283,7 +232,6 @@ proof fn sixteens_are_runs(
   claim every k in 0..4 {
     is_run(sixteens[2 * k], occupied, kinds, 16 * k, 16 * k + 16)
   } by {
-    prove (2 * k) | 1 == 2 * k + 1
     runs_join(eights[2 * k], eights[2 * k + 1], occupied, kinds, 16 * k, 16 * k + 8, 16 * k + 16)
   }
 }
@@ -303,17 +251,11 @@ proof fn nibbles_of_part(run: u64, first: Int, k: Int, n: Int) {
 
   prove word_starts[k] == 64 * k
   if 0 <= first - 16 * k < 16 {
-    prove u64(4 * first) -% word_starts[k] == 4 * (first - 16 * k)
     prove if first > 16 * k { word_starts[k] -% u64(4 * first) >= 64 }
-    prove in_word == run <<% (4 * (first - 16 * k)) by { cases first - 16 * k }
+    prove in_word == run <<% (4 * (first - 16 * k))
     nibbles_move_up(run, first - 16 * k, n)
   } else if 0 < 16 * k - first < 16 {
-    prove in_word == run >> (4 * (16 * k - first))
     nibbles_move_down(run, 16 * k - first, n)
-  } else {
-    prove in_word == 0
-    unfold nibble(0, n)
-    unfold nibble(run, 16 * k + n - first)
   }
 }
 
@@ -341,10 +283,8 @@ proof fn run_is_added(
   } by {
     nibbles_of_part(run, at, n / 16, n % 16)
     nibbles_of_or(before[n / 16], part_in_word(run, u64(4 * at), n / 16), n % 16)
-    if n < at { unfold nibble(run, n - at) }
   }
 
-  unfold is_run(run, occupied, kinds, from, from + 16)
   counts_rise(occupied, from, from + 16)
   prove every k in 0..from + 16 {
     if has_bit(occupied, k) {
@@ -353,25 +293,11 @@ proof fn run_is_added(
   } by {
     if k < from { counts_rise(occupied, k, from) } else { counts_rise(occupied, from, k) }
   }
-
-  prove every n in first + pieces_before(occupied, from + 16)..128 { nibble_at(words, n) == 0 } by {
-    if n - at >= 16 { unfold nibble(run, n - at) }
-  }
 }
 
 pub proof fn halves_of_byte(words: [u64], n: Int) {
   require 0 <= n < 8 * words.size
   claim byte_at(words, n) == nibble_at(words, 2 * n) + 16 * nibble_at(words, 2 * n + 1)
-
-  halves_in_word(words[n / 8], n % 8)
-}
-
-proof fn halves_in_word(word: u64, n: Int) {
-  require 0 <= n < 8
-  claim u8.wrap(word >> (8 * n)) == nibble(word, 2 * n) + 16 * nibble(word, 2 * n + 1)
-
-  unfold nibble(word, 2 * n)
-  unfold nibble(word, 2 * n + 1)
 }
 
 proof fn rank_counts(occupied: u64, square: Int, earlier: u8, own: u8) {
@@ -381,7 +307,7 @@ proof fn rank_counts(occupied: u64, square: Int, earlier: u8, own: u8) {
   claim rank(earlier, own & lower_bits[square]) == pieces_before(occupied, square)
 
   byte = square / 8
-  prove earlier_bits[byte] == (u64(1) << (8 * byte)) - 1 by { cases byte }
+  prove earlier_bits[byte] == (u64(1) << (8 * byte)) - 1
   counts_low_bits(occupied, 8 * byte)
   prove lower_bits[square] == (u8(1) << (square % 8)) - 1
   counts_in_byte(occupied, byte, own, square % 8)
@@ -404,8 +330,4 @@ proof fn rank_adds(earlier: u8, own: u8, bits: Int) {
   claim rank(earlier, own & ((u8(1) << bits) - 1)) == earlier + pieces_before(own, bits)
 
   counts_low_bits(own, bits)
-  prove rank(earlier, own & ((u8(1) << bits) - 1))
-      == earlier + (u64(own) & ((u64(1) << bits) - 1)).count_ones() by {
-    cases bits
-  }
 }

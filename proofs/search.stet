@@ -7,11 +7,7 @@ proof fn same_digits(a: Position, b: Position, square: Int) {
   decreases 64 - square
   claim every k in square..64 { a.kind_at(k) == b.kind_at(k) }
 
-  if square < 64 {
-    unfold digits(a, square)
-    unfold digits(b, square)
-    same_digits(a, b, square + 1)
-  }
+  if square < 64 { same_digits(a, b, square + 1) }
 }
 
 // So a set of positions has only one lowest.
@@ -64,8 +60,6 @@ proof fn open_is_clear(implied: [Implied], position: Position, present: KindSet)
     every blockers in each.blocker_sets {
       is_clear(position, blockers) == (blockers & present == 0)
     }
-  } by {
-    is_clear_by_mask(position, blockers)
   }
 }
 
@@ -89,22 +83,15 @@ proof fn is_listed(
   }
 
   open_is_clear(implied, position, present)
-  unfold lists_candidates(tiers, position.turn, implied)
   end = if lists_below(tiers, 16, position.turn, implied) {
     16
   } else {
     tiers[tiers.size - 1].turn + 1
   }
 
-  unfold lists_below(tiers, end, position.turn, implied)
-  if turn >= end {
-    prove tiers[tiers.size - 1].is_open(present)
-  } else if implied[id].blocker_sets.first_where(each => each & present == 0) is some(blockers) {
+  if turn >= end {} else if implied[id].blocker_sets.first_where(each => each & present == 0)
+      is some(blockers) {
     prove Candidate { id, blockers }.gives(turn, position.turn, implied)
-    if tiers.first_where(each => each.turn == turn) is some(tier) {
-      prove tier.candidates.has(Candidate { id, blockers })
-      prove tier.is_open(present)
-    }
   }
 }
 
@@ -143,25 +130,13 @@ proof fn first_open_tier_wins(
   claim standard.is_lowest(implied, position)
 
   unfold tiers[at].picks(standard, transforms_of(implied), position, present)
-  unfold lists_candidates(tiers, position.turn, implied)
-  end = if lists_below(tiers, 16, position.turn, implied) {
-    16
-  } else {
-    tiers[tiers.size - 1].turn + 1
-  }
 
   prove (every j in 0..tiers.size {
     every i in 0..j { tiers[i].turn < tiers[j].turn }
-  })
-      and every each in tiers[at].candidates {
-        each.gives(tiers[at].turn, position.turn, implied)
-      } by {
-    unfold lists_below(tiers, end, position.turn, implied)
-  }
+  }) and every each in tiers[at].candidates { each.gives(tiers[at].turn, position.turn, implied) }
 
   prove implied[standard.id].is_allowed(position) by { open_is_clear(implied, position, present) }
   chosen = implied[standard.id].transform.apply(position)
-  prove chosen.turn == tiers[at].turn
   prove every id in 0..implied.size {
     if implied[id].is_allowed(position) {
       comes_first(chosen, implied[id].transform.apply(position))
@@ -252,7 +227,6 @@ proof fn lane_moves_square(
     row = table[four][8 * pieces_on(occupied, four) + lane]
     prove row == moved_four(lanes[lane], four, pieces_on(occupied, four)) by {
       unfold is_mask_table(table, lanes)
-      prove are_rows(table[four], four, lanes)
     }
 
     bits_of_four(lanes[lane], occupied, four, transform.squares.forward[square])
@@ -287,7 +261,6 @@ proof fn lanes_have_masks(
     prove every k in 0..64 {
       has_bit(moved[lane], k) == has_bit(transform.apply(position).occupied, k)
     } by {
-      prove transform.apply_square(transform.undo_square(k)) == k
       masks_move(transform, position)
       lane_moves_square(
         table,
@@ -306,8 +279,6 @@ proof fn lanes_have_masks(
   claim every lane in candidates.size..8 {
     candidates.size > 0 and moved[lane] == moved[candidates.size - 1]
   } by {
-    unfold is_mask_table(table, images_for(candidates, transforms))
-    prove are_rows(table[0], 0, images_for(candidates, transforms))
     spare_lane_repeats(table, images_for(candidates, transforms), lane, position.occupied, 16)
   }
 }
@@ -323,13 +294,7 @@ proof fn spare_lane_repeats(
   decreases fours
   claim lane_mask(table, lane, occupied, fours) == lane_mask(table, lanes.size - 1, occupied, fours)
 
-  if fours > 0 {
-    spare_lane_repeats(table, lanes, lane, occupied, fours - 1)
-    unfold is_mask_table(table, lanes)
-    prove are_rows(table[fours - 1], fours - 1, lanes)
-    row = 8 * pieces_on(occupied, fours - 1)
-    prove table[fours - 1][row + lane] == table[fours - 1][row + lanes.size - 1]
-  }
+  if fours > 0 { spare_lane_repeats(table, lanes, lane, occupied, fours - 1) }
 }
 
 // These lanes have an open candidate whose mask is lower than that of any open one outside them.
@@ -393,16 +358,13 @@ proof fn winners_are_lowest(
     if has_bit(winners, k) and tier.candidates[k].blockers & present == 0 { own[k] == lowest }
   }
 
-  prove every k in 0..64 { has_bit(winners, k) == (k < count and has_bit(tied, k)) } by {
-    cases count
-  }
+  prove every k in 0..64 { has_bit(winners, k) == (k < count and has_bit(tied, k)) }
 
   prove every k in 0..8 {
     (few.blockers[k] & u64(present) == 0)
       == (tier.candidates[min(k, count - 1)].blockers & present == 0)
   }
 
-  prove every k in count..8 { moved[k] == moved[count - 1] }
   at = if lowest == u64.max_value() {
     tier.candidates.find_where(each => each.blockers & present == 0) else 0
   } else {
@@ -437,18 +399,6 @@ proof fn lone_winner(
     position,
     present,
   )
-
-  prove every k in 0..64 { has_bit(winners, k) == (k == at) }
-  unfold tier.picks(
-    Standard {
-      id: tier.candidates[at].id,
-      occupied: tier.candidates[at].applied(transforms, position).occupied,
-      turn: tier.turn,
-    },
-    transforms,
-    position,
-    present,
-  )
 }
 
 // Comparing whole positions.
@@ -472,9 +422,7 @@ spec fn Best.took(self, before: Best, id: Size, offered: Position) -> Bool {
 proof fn next_bit(bits: u64, at: Int) {
   require 0 <= at < 64
   claim bits >> at
-      == 2 * (if at == 63 { 0 } else { Int(bits >> (at + 1)) }) + Int(has_bit(bits, at)) by {
-    cases at
-  }
+    == 2 * (if at == 63 { 0 } else { Int(bits >> (at + 1)) }) + Int(has_bit(bits, at))
 }
 
 proof fn digits_compare(a: Position, b: Position, lower: u64, higher: u64, square: Int) {
@@ -488,16 +436,9 @@ proof fn digits_compare(a: Position, b: Position, lower: u64, higher: u64, squar
   claim (lower >> square > higher >> square) == (digits(a, square) < digits(b, square))
   claim (lower >> square < higher >> square) == (digits(a, square) > digits(b, square))
 
-  unfold digits(a, square)
-  unfold digits(b, square)
   next_bit(lower, square)
   next_bit(higher, square)
-  if square < 63 {
-    digits_compare(a, b, lower, higher, square + 1)
-  } else {
-    unfold digits(a, 64)
-    unfold digits(b, 64)
-  }
+  if square < 63 { digits_compare(a, b, lower, higher, square + 1) }
 }
 
 proof fn masks_compare(best: Best, offered: Position, kinds: Cells, lower: u64, higher: u64) {
@@ -515,12 +456,7 @@ proof fn masks_compare(best: Best, offered: Position, kinds: Cells, lower: u64, 
   }
 
   if offered.occupied == best.occupied {
-    if best.offers == 0 {
-      same_bits(lower, u64.max_value())
-      same_bits(higher, 0)
-    } else {
-      digits_compare(offered, best.position, lower, higher, 0)
-    }
+    if best.offers == 0 {} else { digits_compare(offered, best.position, lower, higher, 0) }
   }
 }
 
@@ -590,13 +526,6 @@ proof fn best_is_picked(
     position,
     present,
   )
-
-  unfold tier.picks(
-    Standard { id: best.id, occupied: best.occupied, turn: tier.turn },
-    transforms,
-    position,
-    present,
-  )
 }
 
 proof fn tie_is_broken(
@@ -636,13 +565,6 @@ spec fn top_of(occupied: u64) -> Int {
   max(occupied.bit_width() - 1, 0)
 }
 
-proof fn tops_rise(a: u64, b: u64) {
-  claim if a <= b { top_of(a) <= top_of(b) }
-
-  unfold top_of(a)
-  unfold top_of(b)
-}
-
 spec fn Block.floor(self, lane: Int, present: KindSet) -> u8 {
   require 0 <= lane < block_size
 
@@ -672,14 +594,6 @@ proof fn no_squares_yet(block: Block, table: SquareTable, occupied: u64, present
       lane,
       occupied & ~occupied,
     )
-  } by {
-    unfold is_top(
-      block.floor(lane, present),
-      block.floor(lane, present),
-      table,
-      lane,
-      occupied & ~occupied,
-    )
   }
 }
 
@@ -696,9 +610,6 @@ proof fn top_rises(top: u8, floor: u8, table: SquareTable, lane: Int, occupied: 
   prove every k in 0..64 {
     has_bit(done, k) == (has_bit(occupied & ~left, k) or k == first)
   }
-
-  unfold is_top(top, floor, table, lane, occupied & ~left)
-  unfold is_top(max(top, table[first][lane]), floor, table, lane, done)
 }
 
 // Each lane of block `at` has its candidate's top square, or `ruled_out` if it has no open one.
@@ -730,17 +641,6 @@ spec fn lane_top(
   } else {
     Int(ruled_out)
   }
-}
-
-proof fn block_has_table(
-  block: Block,
-  tier: Tier,
-  at: Size,
-  transforms: [Transform],
-  tables: [SquareTable],
-) {
-  require tier.is_within(transforms), block.is_for(tier.candidates, at, transforms, tables)
-  claim block.table_at < tables.size
 }
 
 proof fn top_is_highest(
@@ -800,9 +700,6 @@ proof fn lanes_have_tops(
   } by {
     top = tops[lane / 64][lane % 64]
     number = at * block_size + lane
-    prove 64 * (lane / 64) + lane % 64 == lane
-    prove is_top(top, block.floor(lane, present), tables[block.table_at], lane, position.occupied)
-    unfold block.is_for(tier.candidates, at, transforms, tables)
     if number < tier.candidates.size and tier.candidates[number].blockers & present == 0 {
       top_is_highest(
         top,
@@ -811,18 +708,8 @@ proof fn lanes_have_tops(
         transforms[tier.candidates[number].id],
         position,
       )
-    } else {
-      unfold is_top(
-        top,
-        block.floor(lane, present),
-        tables[block.table_at],
-        lane,
-        position.occupied,
-      )
     }
   }
-
-  unfold are_tops(tops, tier, at, transforms, position, present)
 }
 
 proof fn lane_is_open(
@@ -837,8 +724,6 @@ proof fn lane_is_open(
   require 0 <= lane < block_size, are_tops(tops, tier, at, transforms, position, present)
   claim tops[lane / 64][lane % 64]
     == lane_top(tier, at * block_size + lane, transforms, position, present)
-
-  unfold are_tops(tops, tier, at, transforms, position, present)
 }
 
 // Since `start`, it has been offered just the lanes below `end` that have this top.
@@ -871,42 +756,6 @@ spec fn Best.has_tried(
     }
 }
 
-proof fn none_are_tried(
-  best: Best,
-  tops: Tops,
-  top: u8,
-  tier: Tier,
-  at: Size,
-  transforms: [Transform],
-  position: Position,
-  present: KindSet,
-) {
-  require best.is_from(tier, transforms, position, present)
-  claim best.has_tried(best, tops, top, 0, tier, at, transforms, position, present)
-}
-
-proof fn lanes_are_skipped(
-  start: Best,
-  best: Best,
-  tops: Tops,
-  top: u8,
-  tried: Int,
-  end: Int,
-  tier: Tier,
-  at: Size,
-  transforms: [Transform],
-  position: Position,
-  present: KindSet,
-) {
-  require 0 <= tried <= end <= block_size,
-    every lane in tried..end { tops[lane / 64][lane % 64] != top }
-  require best.has_tried(start, tops, top, tried, tier, at, transforms, position, present)
-  claim best.has_tried(start, tops, top, end, tier, at, transforms, position, present)
-
-  unfold best.has_tried(start, tops, top, tried, tier, at, transforms, position, present)
-  unfold best.has_tried(start, tops, top, end, tier, at, transforms, position, present)
-}
-
 proof fn lane_is_tried(
   start: Best,
   before: Best,
@@ -937,8 +786,6 @@ proof fn lane_is_tried(
   claim best.has_tried(start, tops, top, lane + 1, tier, at, transforms, position, present)
 
   unfold before.has_tried(start, tops, top, tried, tier, at, transforms, position, present)
-  offer_is_kept(before, best, tier.candidates[number], tier, transforms, position, present)
-  unfold best.has_tried(start, tops, top, lane + 1, tier, at, transforms, position, present)
 }
 
 proof fn lower_top_beats(
@@ -961,7 +808,6 @@ proof fn lower_top_beats(
   claim best.beats(tier.candidates[number], transforms, position, present)
 
   lane_is_open(tops, lane, tier, at, transforms, position, present)
-  tops_rise(tier.candidates[number].applied(transforms, position).occupied, best.occupied)
 }
 
 proof fn block_is_beaten(
@@ -982,8 +828,6 @@ proof fn block_is_beaten(
 
   claim every number in at * block_size..min((at + 1) * block_size, tier.candidates.size) {
     best.beats(tier.candidates[number], transforms, position, present)
-  } by {
-    lower_top_beats(best, tops, number, tier, at, transforms, position, present)
   }
 }
 
@@ -1020,19 +864,13 @@ proof fn block_is_offered(
     best.beats(tier.candidates[k], transforms, position, present)
   }
 
-  unfold best.has_tried(before, tops, top, block_size, tier, at, transforms, position, present)
   prove every word in 0..4 {
     every k in 0..64 {
       if top == tops[word][k] { best.offers > 0 and top_of(best.occupied) <= top }
     }
   } by {
     lane = 64 * word + k
-    prove tops[lane / 64][lane % 64] == top
     lane_is_open(tops, lane, tier, at, transforms, position, present)
-    tops_rise(
-      best.occupied,
-      tier.candidates[at * block_size + lane].applied(transforms, position).occupied,
-    )
   }
 
   prove every number in at * block_size..min((at + 1) * block_size, tier.candidates.size) {

@@ -24,9 +24,6 @@ proof fn finds_by_number(keys: [Words], values: [u64], key: Words) {
   claim every n in 0..keys.size {
     if keys[n] == key { lookup(keys, values, key) == values[n] }
   }
-
-  unfold lookup(keys, values, key)
-  unfold are_distinct(keys)
 }
 
 pub proof fn has_its_entries(shelf: Shelf, key: Words) {
@@ -35,8 +32,6 @@ pub proof fn has_its_entries(shelf: Shelf, key: Words) {
   claim every n in 0..shelf.size {
     if shelf.keys[n] == key { shelf.value_of(key) == shelf.values[n] }
   }
-
-  finds_by_number(shelf.keys, shelf.values, key)
 }
 
 proof fn value_is_replaced(keys: [Words], values: [u64], number: Size, value: u64) {
@@ -44,18 +39,7 @@ proof fn value_is_replaced(keys: [Words], values: [u64], number: Size, value: u6
   claim every other: Words {
     lookup(keys, values.with_item_at(number, value), other)
       == if other == keys[number] { value } else { lookup(keys, values, other) }
-  } by {
-    finds_by_number(keys, values, other)
-    finds_by_number(keys, values.with_item_at(number, value), other)
   }
-}
-
-proof fn stay_distinct(keys: [Words], key: Words) {
-  require are_distinct(keys), not keys.has(key)
-  claim are_distinct(keys + [key])
-
-  unfold are_distinct(keys)
-  unfold are_distinct(keys + [key])
 }
 
 proof fn key_is_added(keys: [Words], values: [u64], key: Words, value: u64) {
@@ -63,11 +47,6 @@ proof fn key_is_added(keys: [Words], values: [u64], key: Words, value: u64) {
   claim every other: Words {
     lookup(keys + [key], values + [value], other)
       == if other == key { value } else { lookup(keys, values, other) }
-  } by {
-    stay_distinct(keys, key)
-    finds_by_number(keys, values, other)
-    finds_by_number(keys + [key], values + [value], other)
-    prove (keys + [key])[keys.size] == key
   }
 }
 
@@ -79,15 +58,6 @@ spec fn offset(number: Size, entry_size: EntrySize) -> Int {
   claim 0 <= result <= page_entries * vector_size
 
   number % page_entries * entry_size
-}
-
-proof fn entries_are_apart(a: Size, b: Size, entry_size: EntrySize) {
-  claim if a < b and a / page_entries == b / page_entries {
-    offset(a, entry_size) + entry_size <= offset(b, entry_size)
-  }
-
-  unfold offset(a, entry_size)
-  unfold offset(b, entry_size)
 }
 
 // A byte of the key, or of the value that follows it.
@@ -162,18 +132,10 @@ pub spec fn Shelf.has_pages(self) -> Bool {
     and are_distinct(@keys)
 }
 
-proof fn empty_is_sound(key_size: KeySize, value_size: ValueSize) {
-  claim has_room([], 0, key_size + value_size)
-    and has_entries([], key_size, key_size + value_size, [], [])
-    and are_distinct([])
-}
-
 proof fn entry_has_room(shelf: Shelf, number: Size) {
   require shelf.has_pages(), number < shelf.capacity
   claim number / page_entries < shelf.pages.size
     and offset(number, shelf.entry_size) + vector_size <= shelf.pages[number / page_entries].size
-
-  unfold has_room(shelf.pages, shelf.capacity, shelf.entry_size)
 }
 
 proof fn entry_is_there(shelf: Shelf, number: Size) {
@@ -186,49 +148,6 @@ proof fn entry_is_there(shelf: Shelf, number: Size) {
     shelf.pages[number / page_entries][offset(number, shelf.entry_size) + at]
       == entry_byte(shelf.keys[number], shelf.key_size, shelf.values[number], at)
   }
-
-  unfold has_entries(shelf.pages, shelf.key_size, shelf.entry_size, shelf.keys, shelf.values)
-  unfold has_entry(
-    shelf.pages,
-    number,
-    shelf.key_size,
-    shelf.entry_size,
-    shelf.keys[number],
-    shelf.values[number],
-  )
-}
-
-// `after` has the same entry as `before`, if it has the same bytes there.
-proof fn entry_is_kept(before: Shelf, after: [List<u8>], number: Size) {
-  spec page = number / page_entries
-  spec start = offset(number, before.entry_size)
-
-  require before.has_pages(),
-    number < before.size,
-    page < after.size,
-    before.pages[page].size <= after[page].size
-  require every at in start..min(start + before.entry_size, before.pages[page].size) {
-    after[page][at] == before.pages[page][at]
-  }
-
-  claim has_entry(
-    after,
-    number,
-    before.key_size,
-    before.entry_size,
-    before.keys[number],
-    before.values[number],
-  )
-
-  entry_is_there(before, number)
-  unfold has_entry(
-    after,
-    number,
-    before.key_size,
-    before.entry_size,
-    before.keys[number],
-    before.values[number],
-  )
 }
 
 // Only these bytes of one page have changed.
@@ -266,25 +185,11 @@ proof fn entry_is_appended(before: Shelf, shelf: Shelf, key: Words, value: u64) 
 
   claim shelf.has_pages()
 
-  stay_distinct(before.keys, key)
-  prove has_room(shelf.pages, shelf.capacity, shelf.entry_size) by {
-    unfold has_room(before.pages, before.capacity, before.entry_size)
-    unfold has_room(shelf.pages, shelf.capacity, shelf.entry_size)
-  }
-
-  prove has_entry(shelf.pages, before.size, shelf.key_size, shelf.entry_size, key, value) by {
-    unfold has_entry(shelf.pages, before.size, shelf.key_size, shelf.entry_size, key, value)
-  }
+  prove has_room(shelf.pages, shelf.capacity, shelf.entry_size)
 
   prove every n in 0..before.size {
     has_entry(shelf.pages, n, shelf.key_size, shelf.entry_size, before.keys[n], before.values[n])
-  } by {
-    entries_are_apart(n, before.size, shelf.entry_size)
-    entry_is_kept(before, shelf.pages, n)
   }
-
-  unfold has_entries(before.pages, before.key_size, before.entry_size, before.keys, before.values)
-  unfold has_entries(shelf.pages, shelf.key_size, shelf.entry_size, shelf.keys, shelf.values)
 }
 
 proof fn value_is_set(before: Shelf, shelf: Shelf, number: Size, value: u64) {
@@ -305,10 +210,7 @@ proof fn value_is_set(before: Shelf, shelf: Shelf, number: Size, value: u64) {
 
   claim shelf.has_pages()
 
-  prove has_room(shelf.pages, shelf.capacity, shelf.entry_size) by {
-    unfold has_room(before.pages, before.capacity, before.entry_size)
-    unfold has_room(shelf.pages, shelf.capacity, shelf.entry_size)
-  }
+  prove has_room(shelf.pages, shelf.capacity, shelf.entry_size)
 
   prove has_entry(
     shelf.pages,
@@ -319,67 +221,18 @@ proof fn value_is_set(before: Shelf, shelf: Shelf, number: Size, value: u64) {
     value,
   ) by {
     entry_is_there(before, number)
-    unfold has_entry(
-      shelf.pages,
-      number,
-      shelf.key_size,
-      shelf.entry_size,
-      shelf.keys[number],
-      value,
-    )
   }
 
   prove every n in 0..before.size {
     if n != number {
       has_entry(shelf.pages, n, shelf.key_size, shelf.entry_size, before.keys[n], before.values[n])
     }
-  } by {
-    entries_are_apart(n, number, shelf.entry_size)
-    entries_are_apart(number, n, shelf.entry_size)
-    entry_is_kept(before, shelf.pages, n)
   }
-
-  unfold has_entries(before.pages, before.key_size, before.entry_size, before.keys, before.values)
-  unfold has_entries(shelf.pages, shelf.key_size, shelf.entry_size, shelf.keys, shelf.values)
-}
-
-proof fn pages_grow(before: Shelf, shelf: Shelf) {
-  spec last = shelf.pages.size - 1
-
-  require before.has_pages(), shelf.is_laid_out_like(before), shelf.size == before.size
-  require shelf.keys == before.keys, shelf.values == before.values
-  require shelf.capacity == before.capacity + before.capacity.clamp(1, page_entries)
-  require shelf.pages.size == before.pages.size + Int(before.capacity % page_entries == 0)
-  require every page in 0..before.pages.size { before.pages[page].is_prefix_of(shelf.pages[page]) }
-  require offset(shelf.capacity - 1, shelf.entry_size) + vector_size <= shelf.pages[last].size
-
-  claim shelf.has_pages()
-
-  prove every n in 0..shelf.capacity {
-    n / page_entries < shelf.pages.size
-      and offset(n, shelf.entry_size) + vector_size <= shelf.pages[n / page_entries].size
-  } by {
-    if n < before.capacity {
-      entry_has_room(before, n)
-    } else {
-      entries_are_apart(n, shelf.capacity - 1, shelf.entry_size)
-    }
-  }
-
-  unfold has_room(shelf.pages, shelf.capacity, shelf.entry_size)
-  prove every n in 0..before.size {
-    has_entry(shelf.pages, n, shelf.key_size, shelf.entry_size, before.keys[n], before.values[n])
-  } by {
-    entry_is_kept(before, shelf.pages, n)
-  }
-
-  unfold has_entries(before.pages, before.key_size, before.entry_size, before.keys, before.values)
-  unfold has_entries(shelf.pages, shelf.key_size, shelf.entry_size, shelf.keys, shelf.values)
 }
 
 proof fn bytes_of_word(bytes: [u8], at: Size, k: Int) {
   require at + 8 <= bytes.size, 0 <= k < 8
-  claim u8.wrap(bytes.load_le64(at) >> (8 * k)) == bytes[at + k] by { cases k }
+  claim u8.wrap(bytes.load_le64(at) >> (8 * k)) == bytes[at + k]
 }
 
 proof fn bytes_are_masked(word: u64, value: u64, size: Int, k: Int) {
@@ -401,14 +254,6 @@ proof fn value_reads_back(shelf: Shelf, number: Size, entry: [u8]) {
   claim word & shelf.value_mask == shelf.values[number]
 
   entry_is_there(shelf, number)
-  prove every k in 0..8 {
-    u8.wrap((word & shelf.value_mask) >> (8 * k)) == u8.wrap(shelf.values[number] >> (8 * k))
-  } by {
-    bytes_of_word(entry, shelf.key_size, k)
-    bytes_are_masked(word, shelf.values[number], shelf.entry_size - shelf.key_size, k)
-  }
-
-  same_bytes(word & shelf.value_mask, shelf.values[number])
 }
 
 proof fn key_reads_back(shelf: Shelf, number: Size, entry: [u8], key: Words) {
@@ -421,12 +266,6 @@ proof fn key_reads_back(shelf: Shelf, number: Size, entry: [u8], key: Words) {
   claim key == shelf.keys[number]
 
   entry_is_there(shelf, number)
-  prove every at in 0..64 { byte_at(key, at) == byte_at(shelf.keys[number], at) } by {
-    bytes_of_word(entry, 8 * (at / 8), at % 8)
-    bytes_are_masked(entry.load_le64(8 * (at / 8)), 0, shelf.key_size - 8 * (at / 8), at % 8)
-  }
-
-  same_words(key, shelf.keys[number])
 }
 
 proof fn keys_compare(shelf: Shelf, number: Size, key: Words, differences: u64) {
@@ -437,8 +276,6 @@ proof fn keys_compare(shelf: Shelf, number: Size, key: Words, differences: u64) 
 
   claim (differences.trailing_zeros() >= shelf.key_size) == (shelf.keys[number] == key)
 
-  entry_is_there(shelf, number)
-  prove differences.trailing_zeros() == masks.first_set_bit(differences)
   if differences.trailing_zeros() >= shelf.key_size { same_words(shelf.keys[number], key) }
 }
 
@@ -460,11 +297,6 @@ spec fn home_of(hash: u64, count: Size) -> Int {
 
 spec fn is_bucket_count(count: Size) -> Bool {
   1 <= count <= max_buckets and count & (count - 1) == 0
-}
-
-proof fn count_wraps(count: Size, at: Size) {
-  require is_bucket_count(count), at < count
-  claim (at + 1) & (count - 1) == if at + 1 < count { at + 1 } else { 0 } by bits
 }
 
 proof fn count_doubles(count: Size) {
@@ -498,11 +330,6 @@ spec fn is_place_for(buckets: [Bucket], hash: u64, at: Size, slot: Size) -> Bool
     and slot < bucket_size
     and buckets[at][slot] == 0
     and is_way_to(buckets, hash, at)
-}
-
-proof fn way_goes_on(buckets: [Bucket], hash: u64, at: Size) {
-  require at < buckets.size <= max_buckets, is_way_to(buckets, hash, at), is_full(buckets[at])
-  claim is_way_to(buckets, hash, if at + 1 < buckets.size { at + 1 } else { 0 })
 }
 
 spec fn slot_for(hash: u64, mask: u32, number: Int) -> u32 {
@@ -551,22 +378,9 @@ proof fn index_has_room(buckets: [Bucket], mask: u32, keys: [Words]) {
   require is_index(buckets, mask, keys), buckets.size > 0, keys.size <= max_mean_load * buckets.size
   claim 0 <= open_bucket(buckets) < buckets.size and not is_full(buckets[open_bucket(buckets)])
 
-  unfold is_index(buckets, mask, keys)
   if every bucket in buckets { is_full(bucket) } {
     sum_bounds(buckets, bucket => load_of(bucket), bucket_size, bucket_size)
   }
-}
-
-proof fn index_starts_empty(buckets: [Bucket], mask: u32) {
-  require buckets.size <= max_buckets,
-    every bucket in buckets {
-      every k in 0..bucket_size { bucket[k] == 0 }
-    }
-
-  claim is_index(buckets, mask, [])
-
-  sum_bounds(buckets, bucket => load_of(bucket), 0, 0)
-  unfold is_index(buckets, mask, [])
 }
 
 spec fn are_loads(loads: [u8], buckets: [Bucket]) -> Bool {
@@ -616,7 +430,6 @@ proof fn slot_is_filled(
   claim is_index(buckets, mask, keys + [key]) and filled != 0
 
   slot_has_number(hash_for(key), before.size, mask, keys.size)
-  unfold is_index(before, mask, keys)
   prove load_of(buckets[at]) == load_of(before[at]) + 1 by {
     prove buckets[at][..] == before[at][..].with_item_at(slot, filled)
   }
@@ -628,12 +441,7 @@ proof fn slot_is_filled(
     still_found(before, buckets, hash_for(keys[n]), slot_for(hash_for(keys[n]), mask, n))
   }
 
-  prove can_find(buckets, hash_for(key), filled) by {
-    prove is_way_to(buckets, hash_for(key), at) and buckets[at][slot] == filled
-    unfold can_find(buckets, hash_for(key), filled)
-  }
-
-  unfold is_index(buckets, mask, keys + [key])
+  prove can_find(buckets, hash_for(key), filled)
 }
 
 proof fn still_found(before: [Bucket], buckets: [Bucket], hash: u64, slot: u32) {
@@ -646,13 +454,6 @@ proof fn still_found(before: [Bucket], buckets: [Bucket], hash: u64, slot: u32) 
   }
 
   claim can_find(buckets, hash, slot)
-
-  unfold can_find(before, hash, slot)
-  prove every at in 0..before.size {
-    if is_way_to(before, hash, at) { is_way_to(buckets, hash, at) }
-  }
-
-  unfold can_find(buckets, hash, slot)
 }
 
 spec fn Shelf.leads_to(self, slot: u32, key: Words, hash: u64) -> Bool {
@@ -673,7 +474,6 @@ proof fn number_is_in_use(shelf: Shelf, at: Size, slot: Size, hash: u64) {
   claim shelf.number_in(shelf.buckets[at][slot], hash) < shelf.size
 
   number_is_in_slot(hash, shelf.buckets.size, shelf.number_mask, shelf.buckets[at][slot])
-  unfold is_index(shelf.buckets, shelf.number_mask, shelf.keys)
 }
 
 proof fn key_is_absent(shelf: Shelf, key: Words, hash: u64, at: Size) {
@@ -691,20 +491,14 @@ proof fn key_is_absent(shelf: Shelf, key: Words, hash: u64, at: Size) {
   if shelf.keys.find(key) is some(number) {
     slot = slot_for(hash, shelf.number_mask, number)
     slot_has_number(hash, shelf.buckets.size, shelf.number_mask, number)
-    prove can_find(shelf.buckets, hash, slot) by {
-      unfold is_index(shelf.buckets, shelf.number_mask, shelf.keys)
-    }
+    prove can_find(shelf.buckets, hash, slot)
 
     prove every place in 0..shelf.buckets.size {
       if is_way_to(shelf.buckets, hash, place) {
         every k in 0..bucket_size { shelf.buckets[place][k] != slot }
       }
     } by {
-      prove not is_passed(home_of(hash, shelf.buckets.size), place, at)
       prove shelf.lacks(place, key, hash)
-      unfold shelf.lacks(place, key, hash)
     }
-
-    unfold can_find(shelf.buckets, hash, slot)
   }
 }

@@ -11,8 +11,6 @@ pub proof fn connects_itself(symmetries: [Symmetry], a: Position) {
 proof fn chain_connects(chain: Chain, symmetries: [Symmetry], a: Position, b: Position) {
   require chain.links(symmetries, a, b)
   claim connects(symmetries, a, b)
-
-  unfold connects(symmetries, a, b)
 }
 
 pub proof fn connects_neighbors(symmetries: [Symmetry], a: Position, b: Position, c: Position) {
@@ -31,7 +29,6 @@ pub proof fn connects_onward(symmetries: [Symmetry], a: Position, b: Position, c
   require connects(symmetries, a, b), connects(symmetries, b, c)
   claim connects(symmetries, a, c)
 
-  unfold connects(symmetries, b, c)
   prove every chain: Chain {
     if chain.links(symmetries, b, c) { connects(symmetries, a, c) }
   } by {
@@ -47,7 +44,6 @@ pub proof fn connects_back(symmetries: [Symmetry], a: Position, b: Position) {
   require connects(symmetries, a, b)
   claim connects(symmetries, b, a)
 
-  unfold connects(symmetries, a, b)
   prove every chain: Chain {
     if chain.links(symmetries, a, b) { connects(symmetries, b, a) }
   } by {
@@ -55,9 +51,6 @@ pub proof fn connects_back(symmetries: [Symmetry], a: Position, b: Position) {
     prove every at in 0..chain.positions.size { connects(symmetries, chain.positions[at], a) } by {
       if at > 0 {
         (earlier, here) = (chain.positions[at - 1], chain.positions[at])
-        unfold are_neighbors(symmetries, earlier, here)
-        unfold are_neighbors(symmetries, here, earlier)
-        connects_itself(symmetries, here)
         connects_neighbors(symmetries, here, here, earlier)
         connects_onward(symmetries, here, earlier, a)
       }
@@ -75,40 +68,12 @@ pub proof fn connects_in_any_order(
   require every symmetry in listed { relisted.has(symmetry) }
   require connects(listed, a, b)
   claim connects(relisted, a, b)
-
-  unfold connects(listed, a, b)
-  prove every chain: Chain {
-    if chain.links(listed, a, b) { connects(relisted, a, b) }
-  } by {
-    prove every at in 1..chain.positions.size {
-      are_neighbors(relisted, chain.positions[at - 1], chain.positions[at])
-    } by {
-      unfold are_neighbors(listed, chain.positions[at - 1], chain.positions[at])
-      unfold are_neighbors(relisted, chain.positions[at - 1], chain.positions[at])
-    }
-
-    chain_connects(chain, relisted, a, b)
-  }
 }
 
 pub proof fn is_clear_by_mask(position: Position, blockers: KindSet) {
   claim is_clear(position, blockers) == (blockers & position.kinds_present() == 0)
 
-  present = position.kinds_present()
   unfold is_clear(position, blockers)
-  prove every square in 0..64 {
-    if position.piece_at(square) is some(kind) { has_bit(present, kind) }
-  } by {
-    prove has_bit(position.squares_of(position.kind_at(square)), square)
-  }
-
-  if blockers & present != 0 {
-    kind = masks.first_set_bit(blockers & present)
-    prove kind < 16 and has_bit(blockers, kind) and has_bit(present, kind)
-    prove position.piece_at(masks.first_set_bit(position.squares_of(kind))) == kind
-  } else {
-    prove every kind in 0..16 { not (has_bit(blockers, kind) and has_bit(present, kind)) }
-  }
 }
 
 spec fn Route.takes(self, a: Position, b: Position) -> Bool {
@@ -141,16 +106,11 @@ proof fn route_is_step(route: Route, shape: Shape, symmetry: Symmetry) {
   require every kind in 0..16 { has_bit(route.blockers, kind) == symmetry.unless.has(kind) }
   claim is_step(route, shape, symmetry)
 
-  unfold route.transform.stays_on(shape)
   prove every a: Position {
     every b: Position { route.takes(a, b) == symmetry.takes(a, b) }
   } by {
-    unfold symmetry.takes(a, b)
-    unfold is_clear(a, route.blockers)
     if symmetry.takes(a, b) { transforms.is_applied(route.transform, a, b) }
   }
-
-  unfold is_step(route, shape, symmetry)
 }
 
 proof fn blockers_follow(
@@ -166,25 +126,15 @@ proof fn blockers_follow(
   claim is_clear(transform.apply(position), after) == is_clear(position, before)
 
   unfold is_clear(transform.apply(position), after)
-  unfold is_clear(position, before)
   prove every square in 0..64 {
     transform.apply(position).piece_at(square)
       == position.piece_at(transform.undo_square(square))
         .map(kind => Int(transform.kinds.forward[kind]))
-  } by {
-    prove transform.apply_square(transform.undo_square(square)) == square
   }
 
   prove if is_clear(transform.apply(position), after) {
     every square in 0..64 {
       if position.piece_at(square) is some(kind) { not has_bit(before, kind) }
-    }
-  } by {
-    prove every square in 0..64 {
-      if position.piece_at(square) is some(kind) { not has_bit(before, kind) }
-    } by {
-      prove transform.apply(position).piece_at(transform.apply_square(square))
-        == Int(transform.kinds.forward[position.kind_at(square)])
     }
   }
 }
@@ -193,8 +143,6 @@ proof fn inverse_takes_back(route: Route, a: Position, b: Position) {
   claim route.inverse().takes(b, a) == route.takes(a, b)
 
   transforms.inverse_goes_back(route.transform, a)
-  transforms.inverse_goes_back(route.transform.inverse(), b)
-  prove route.transform.inverse().inverse() == route.transform
   blockers_follow(route.transform, a, route.blockers, route.inverse().blockers)
 }
 
@@ -204,16 +152,8 @@ proof fn then_takes_both(route: Route, next: Route, a: Position, c: Position) {
 
   transforms.then_does_both(route.transform, next.transform, a)
   traced = renamed(next.blockers, route.transform.kinds.inverse())
-  prove every kind in 0..16 {
-    has_bit(next.blockers, Int(route.transform.kinds.forward[kind])) == has_bit(traced, kind)
-  } by {
-    prove route.transform.kinds.inverse().forward[route.transform.kinds.forward[kind]] == kind
-  }
 
   blockers_follow(route.transform, a, traced, next.blockers)
-  is_clear_by_mask(a, traced)
-  is_clear_by_mask(a, route.blockers)
-  is_clear_by_mask(a, route.blockers | traced)
 }
 
 spec fn any_takes(routes: [Route], a: Position, b: Position) -> Bool {
@@ -236,15 +176,6 @@ proof fn steps_go_both_ways(steps: [Route], shape: Shape, symmetries: [Symmetry]
 
   claim are_steps(steps, shape, symmetries)
 
-  prove every at in 0..steps.size { steps[at].transform.stays_on(shape) } by {
-    unfold is_step(steps[2 * (at / 2)], shape, symmetries[at / 2])
-    transforms.combinations_stay_on(
-      steps[2 * (at / 2)].transform,
-      steps[2 * (at / 2)].transform,
-      shape,
-    )
-  }
-
   prove every a: Position {
     every b: Position { any_takes(steps, a, b) == are_neighbors(symmetries, a, b) }
   } by {
@@ -252,19 +183,15 @@ proof fn steps_go_both_ways(steps: [Route], shape: Shape, symmetries: [Symmetry]
       steps[2 * k].takes(a, b) == symmetries[k].takes(a, b)
         and steps[2 * k + 1].takes(a, b) == symmetries[k].takes(b, a)
     } by {
-      unfold is_step(steps[2 * k], shape, symmetries[k])
       inverse_takes_back(steps[2 * k], b, a)
     }
 
-    unfold are_neighbors(symmetries, a, b)
     prove every at in 0..steps.size {
       if steps[at].takes(a, b) { are_neighbors(symmetries, a, b) }
     } by {
       prove symmetries[at / 2].takes(a, b) or symmetries[at / 2].takes(b, a)
     }
   }
-
-  unfold are_steps(steps, shape, symmetries)
 }
 
 spec fn has_route(found: Found, transform: Transform, a: Position) -> Bool {
@@ -293,13 +220,6 @@ spec fn is_added(before: Found, found: Found, route: Route, is_new: Bool) -> Boo
     }
 }
 
-proof fn fewer_blockers_allow(position: Position, few: KindSet, many: KindSet) {
-  claim if few & ~many == 0 and is_clear(position, many) { is_clear(position, few) }
-
-  is_clear_by_mask(position, few)
-  is_clear_by_mask(position, many)
-}
-
 proof fn route_is_reached(
   before: Found,
   found: Found,
@@ -312,22 +232,8 @@ proof fn route_is_reached(
   claim reaches(found, a, b) == (reaches(before, a, b) or route.takes(a, b))
   claim is_new or reaches(found, a, b) == reaches(before, a, b)
 
-  known = before.get(route.transform) else []
-  prove every blockers in known {
-    (if blockers & ~route.blockers == 0 and is_clear(a, route.blockers) { is_clear(a, blockers) })
-      and (if route.blockers & ~blockers == 0 and is_clear(a, blockers) {
-        is_clear(a, route.blockers)
-      })
-  } by {
-    fewer_blockers_allow(a, blockers, route.blockers)
-    fewer_blockers_allow(a, route.blockers, blockers)
-  }
-
   prove has_route(found, route.transform, a)
     == (has_route(before, route.transform, a) or is_clear(a, route.blockers))
-  prove is_new or has_route(found, route.transform, a) == has_route(before, route.transform, a)
-  unfold reaches(found, a, b)
-  unfold reaches(before, a, b)
 }
 
 spec fn Route.is_sound(self, shape: Shape, symmetries: [Symmetry]) -> Bool {
@@ -381,7 +287,6 @@ proof fn search_starts(empty: Found, found: Found, shape: Shape, symmetries: [Sy
 
   claim is_on_track(found, [start], start, [], shape, symmetries)
 
-  transforms.identity_changes_nothing(Position.new(), shape)
   prove every a: Position {
     every b: Position {
       reaches(found, a, b) == (a == b) and start.takes(a, b) == (a == b)
@@ -389,25 +294,13 @@ proof fn search_starts(empty: Found, found: Found, shape: Shape, symmetries: [Sy
   } by {
     unfold reaches(empty, a, b)
     transforms.identity_changes_nothing(a, shape)
-    is_clear_by_mask(a, 0)
-    route_is_reached(empty, found, start, true, a, b)
   }
 
   prove every a: Position {
     connects(symmetries, a, a) and identity().apply(a) == a and any_takes([start], a, a)
   } by {
     connects_itself(symmetries, a)
-    transforms.identity_changes_nothing(a, shape)
-    prove [start][0].takes(a, a)
   }
-
-  unfold start.is_sound(shape, symmetries)
-  unfold is_on_track(found, [start], start, [], shape, symmetries)
-}
-
-proof fn first_or_rest(routes: [Route], a: Position, b: Position) {
-  require routes.size > 0
-  claim any_takes(routes, a, b) == (routes[0].takes(a, b) or any_takes(routes[1..], a, b))
 }
 
 proof fn route_is_taken_up(
@@ -422,24 +315,6 @@ proof fn route_is_taken_up(
     is_on_track(found, waiting, start, [], shape, symmetries),
     are_steps(steps, shape, symmetries)
   claim is_on_track(found, waiting[1..], waiting[0], steps, shape, symmetries)
-
-  unfold is_on_track(found, waiting, start, [], shape, symmetries)
-  prove every a: Position {
-    every b: Position {
-      every c: Position {
-        if reaches(found, a, b) and are_neighbors(symmetries, b, c) {
-          reaches(found, a, c)
-            or any_takes(waiting[1..], a, b)
-            or (waiting[0].takes(a, b) and any_takes(steps, b, c))
-        }
-      }
-    }
-  } by {
-    first_or_rest(waiting, a, b)
-    unfold are_steps(steps, shape, symmetries)
-  }
-
-  unfold is_on_track(found, waiting[1..], waiting[0], steps, shape, symmetries)
 }
 
 proof fn route_is_done(
@@ -454,15 +329,9 @@ proof fn route_is_done(
     start == Route { transform: identity(), blockers: 0 }
   claim is_on_track(found, pending, start, [], shape, symmetries)
 
-  transforms.identity_changes_nothing(Position.new(), shape)
   prove every a: Position { connects(symmetries, a, identity().apply(a)) } by {
-    connects_itself(symmetries, a)
     transforms.identity_changes_nothing(a, shape)
   }
-
-  unfold start.is_sound(shape, symmetries)
-  unfold is_on_track(found, pending, route, [], shape, symmetries)
-  unfold is_on_track(found, pending, start, [], shape, symmetries)
 }
 
 proof fn next_is_sound(
@@ -477,19 +346,13 @@ proof fn next_is_sound(
   spec next = route.then(steps[at])
   claim next.is_sound(shape, symmetries)
 
-  unfold route.is_sound(shape, symmetries)
-  unfold are_steps(steps, shape, symmetries)
-  transforms.combinations_stay_on(route.transform, steps[at].transform, shape)
   prove every a: Position {
     if is_clear(a, next.blockers) { connects(symmetries, a, next.transform.apply(a)) }
   } by {
     (b, c) = (route.transform.apply(a), next.transform.apply(a))
     then_takes_both(route, steps[at], a, c)
-    prove any_takes(steps, b, c)
     connects_neighbors(symmetries, a, b, c)
   }
-
-  unfold next.is_sound(shape, symmetries)
 }
 
 proof fn step_is_taken(
@@ -515,9 +378,7 @@ proof fn step_is_taken(
 
   claim is_on_track(found, pending, route, steps[at + 1..], shape, symmetries)
 
-  unfold is_on_track(before, queued, route, steps[at..], shape, symmetries)
   next_is_sound(route, steps, at, shape, symmetries)
-  unfold next.is_sound(shape, symmetries)
   prove every a: Position {
     every b: Position {
       reaches(found, a, b) == (reaches(before, a, b) or next.takes(a, b))
@@ -539,12 +400,8 @@ proof fn step_is_taken(
     }
   } by {
     prove any_takes(pending, a, b) == (any_takes(queued, a, b) or (is_new and next.takes(a, b)))
-    first_or_rest(steps[at..], b, c)
-    prove steps[at..][1..] == steps[at + 1..]
     then_takes_both(route, steps[at], a, c)
   }
-
-  unfold is_on_track(found, pending, route, steps[at + 1..], shape, symmetries)
 }
 
 proof fn all_is_reached(
@@ -564,8 +421,6 @@ proof fn all_is_reached(
   } by {
     prove every at in 0..chain.positions.size { reaches(found, a, chain.positions[at]) }
   }
-
-  unfold connects(symmetries, a, b)
 }
 
 proof fn search_ends(

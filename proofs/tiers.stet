@@ -73,7 +73,6 @@ proof fn first_piece_is_added(images: Images, four: Int, pieces: Int) {
     bit_for(images[at + 2]),
     bit_for(images[at + 3]),
   )
-  cases pieces.trailing_zeros()
 }
 
 spec fn or_of(pieces: Int, a: u64, b: u64, c: u64, d: u64) -> u64 {
@@ -218,9 +217,6 @@ proof fn block_outlasts_growth(
   require block.is_for(candidates, at, transforms, before)
   require before.size <= tables.size, every k in 0..before.size { tables[k] == before[k] }
   claim block.is_for(candidates, at, transforms, tables)
-
-  unfold block.is_for(candidates, at, transforms, before)
-  unfold block.is_for(candidates, at, transforms, tables)
 }
 
 proof fn lanes_outlast_growth(
@@ -231,28 +227,6 @@ proof fn lanes_outlast_growth(
 ) {
   require have_lanes(tiers, transforms, before.masks, before.squares), tables.extends(before)
   claim have_lanes(tiers, transforms, tables.masks, tables.squares)
-
-  unfold have_lanes(tiers, transforms, before.masks, before.squares)
-  prove every tier in tiers {
-    tier.lanes.are_for(tier.candidates, transforms, tables.masks, tables.squares)
-  } by {
-    if tier.lanes is :many(blocks) {
-      prove every at in 0..blocks.size {
-        blocks[at].is_for(tier.candidates, at, transforms, tables.squares)
-      } by {
-        block_outlasts_growth(
-          blocks[at],
-          tier.candidates,
-          at,
-          transforms,
-          before.squares,
-          tables.squares,
-        )
-      }
-    }
-  }
-
-  unfold have_lanes(tiers, transforms, tables.masks, tables.squares)
 }
 
 proof fn tier_has_lanes(
@@ -271,24 +245,6 @@ proof fn tier_has_lanes(
   require have_lanes(earlier, transforms, before.masks, before.squares), tables.extends(before)
 
   claim have_lanes(tiers, transforms, tables.masks, tables.squares)
-
-  lanes_outlast_growth(earlier, transforms, before, tables)
-  unfold have_lanes(earlier, transforms, tables.masks, tables.squares)
-  unfold have_lanes(tiers, transforms, tables.masks, tables.squares)
-}
-
-proof fn no_tiers_yet(own_turn: Player, implied: [Implied], tables: Tables) {
-  claim lists_below([], 0, own_turn, implied)
-  claim have_lanes([], transforms_of(implied), tables.masks, tables.squares)
-}
-
-proof fn turn_is_skipped(tiers: [Tier], turn: Int, own_turn: Player, implied: [Implied]) {
-  require lists_below(tiers, turn, own_turn, implied)
-  require every each: Candidate { not each.gives(turn, own_turn, implied) }
-  claim lists_below(tiers, turn + 1, own_turn, implied)
-
-  unfold lists_below(tiers, turn, own_turn, implied)
-  unfold lists_below(tiers, turn + 1, own_turn, implied)
 }
 
 proof fn tier_is_listed(
@@ -309,16 +265,5 @@ proof fn tier_is_listed(
   }
 
   claim lists_below(tiers, last.turn + 1, own_turn, implied)
-  claim if last.is_sure() { lists_candidates(tiers, own_turn, implied) } by {
-    unfold lists_candidates(tiers, own_turn, implied)
-  }
-
-  prove every each: Candidate { last.candidates.has(each) == unsorted.has(each) }
-  unfold lists_below(earlier, last.turn, own_turn, implied)
-  unfold lists_below(tiers, last.turn + 1, own_turn, implied)
-}
-
-proof fn all_are_listed(tiers: [Tier], own_turn: Player, implied: [Implied]) {
-  require lists_below(tiers, 16, own_turn, implied)
-  claim lists_candidates(tiers, own_turn, implied)
+  claim if last.is_sure() { lists_candidates(tiers, own_turn, implied) }
 }

@@ -25,7 +25,6 @@ pub proof fn identity_changes_nothing(position: Position, shape: Shape) {
   claim identity().apply(position) == position and identity().stays_on(shape)
 
   is_applied(identity(), position, position)
-  unfold identity().stays_on(shape)
 }
 
 pub proof fn then_does_both(first: Transform, next: Transform, position: Position) {
@@ -38,12 +37,6 @@ pub proof fn inverse_goes_back(transform: Transform, position: Position) {
   claim transform.inverse().apply(transform.apply(position)) == position
 
   after = transform.apply(position)
-  prove every square in 0..64 {
-    position.piece_at(transform.inverse().apply_square(square))
-      == after.piece_at(square).map(kind => Int(transform.inverse().kinds.forward[kind]))
-  } by {
-    prove transform.apply_square(transform.undo_square(square)) == square
-  }
 
   is_applied(transform.inverse(), after, position)
 }
@@ -51,11 +44,6 @@ pub proof fn inverse_goes_back(transform: Transform, position: Position) {
 pub proof fn combinations_stay_on(first: Transform, next: Transform, shape: Shape) {
   require first.stays_on(shape), next.stays_on(shape)
   claim first.then(next).stays_on(shape) and first.inverse().stays_on(shape)
-
-  unfold first.stays_on(shape)
-  unfold next.stays_on(shape)
-  unfold first.then(next).stays_on(shape)
-  unfold first.inverse().stays_on(shape)
 }
 
 pub proof fn still_fits(transform: Transform, position: Position, shape: Shape) {
@@ -87,11 +75,7 @@ pub proof fn shortcuts_agree(transform: Transform, position: Position) {
   prove every k in 0..64 {
     after.piece_at(k)
       == position.piece_at(transform.undo_square(k)).map(kind => Int(transform.kinds.forward[kind]))
-  } by {
-    prove transform.apply_square(transform.undo_square(k)) == k
   }
-
-  same_bits(moved.0, after.occupied)
 }
 
 pub proof fn shortcut_is_applied(transform: Transform, position: Position) {
@@ -107,13 +91,6 @@ pub proof fn shortcut_is_applied(transform: Transform, position: Position) {
 pub proof fn pieces_are_kept(transform: Transform, position: Position) {
   spec moved = transform.apply(position).occupied
   claim moved.count_ones() == position.occupied.count_ones()
-
-  prove every square in 0..64 {
-    has_bit(moved, transform.apply_square(square)) == has_bit(position.occupied, square)
-  } by {
-    prove (transform.apply(position).piece_at(transform.apply_square(square)) is none)
-      == (position.piece_at(square) is none)
-  }
 
   same_count(transform, position.occupied, moved, 64)
 }
@@ -157,5 +134,4 @@ proof fn clear_one(bits: u64, at: Square) {
   }
 
   counts_all_bits(bits)
-  counts_all_bits(cleared)
 }
