@@ -144,8 +144,10 @@ type Tables {
   square_lanes: Map<List<Images>, ()> = Map(),
 }
   claim @masks.size == @mask_lanes.size and @squares.size == @square_lanes.size
-  claim every at in 0..@masks.size { is_mask_table(@masks[at], @mask_lanes.key_at(at)) }
-  claim every at in 0..@squares.size { is_square_table(@squares[at], @square_lanes.key_at(at)) }
+  claim every at in 0..@masks.size { is_mask_table(@masks[at], @mask_lanes.entry_list()[at].key) }
+  claim every at in 0..@squares.size {
+    is_square_table(@squares[at], @square_lanes.entry_list()[at].key)
+  }
 
 fn Tables.mask_table_at(edit self, lanes: List<Images>) -> Size {
   proved require lanes.size > 0,

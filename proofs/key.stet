@@ -121,6 +121,10 @@ proof fn parts_make_key(
     nibbles.halves_of_byte(words, n / 2)
   }
 
+  // The turn is last, and only zeros follow it.
+  prove nibble_at(words, end) == position.turn and nibble_at(words, end + 1) == 0
+  prove code_at(bytes, end) == position.turn and code_at(bytes, end + 1) == 0
+  prove every at in 0..mask_size(shape) { bytes[at] == u8.wrap(position.occupied >> (8 * at)) }
   prove every k in 0..64 {
     if position.piece_at(k) is some(kind) {
       code_at(bytes, first + pieces_before(position.occupied, k)) == kind
