@@ -18,6 +18,7 @@
 - If a position is its own mirror image, a stored move may come back as its equally good twin. For one position and one description, the choice is always the same.
 - `unpack` accepts the key of any position that fits the board, even one that isn't standard.
 - A transform leaves alone any square, kind or player that the board doesn't have, so translating a move never fails.
+- A number that no board has, such as square 64 or kind 16, is outside its type. Passing one panics in the caller, and isn't a refusal.
 - A Book's entries come shortest key first, and otherwise in the order that their keys were first put.
 - If `put_all` or `get_all` meets a position that doesn't fit, it has handled every item before that one, and none after.
 - `put_all` and `get_all` ask for up to 64 positions before they file or answer the first of them.

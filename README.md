@@ -102,15 +102,38 @@ bench/main.stet times packing alone, on two million random positions of each gam
 | Othello, full, where every mask ties | 41 bytes | 51 ns | 115 ns | 10 ns | 30 ns |
 
 ## What's proved
+These hold for every game, position and move. Two positions are *connected* if a chain of your symmetries leads from one to the other, each used forward or backward, and never across a piece in its `unless`. The laws about several calls are in proved.stet, and the lemmas in proofs/.
+
+**Keys**
+- Unpacking a key and undoing its transform gives a position that's `==` to the one that was packed. `==` sees only the pieces and the turn.
+- Two positions share a key exactly when they're connected.
+- A key is laid out as "The key" says, and holds the lowest of the connected positions. The order in which you list the symmetries makes no difference to it.
+- `key_size` gives a key's size, whatever follows it.
+
+**Moves**
 - A move that's translated there and back has its original squares and piece, and a translated move starts on the piece that it started on before.
-- Applying a transform and undoing it restores every square and the turn.
-- No bytes can crash `unpack`, and nothing can crash `undo` or the translation of a move.
-- `pack`, `unpack` and a Book's `get` don't allocate.
+
+**Books**
+- `get` returns the last move that was put for a connected position, or none if there's no such move. It's translated by the transforms that take that position to yours. For the same position, it comes back unchanged.
+- `put` changes the answer for no position that isn't connected, and a `put` that's refused changes none.
+- `put_all` files each item in order, up to the first that doesn't fit. If every item fits, `get_all` gives each in order what `get` would. These are proved for the plain closures in proved.stet, and not for every closure.
+- Each entry has the key and the move of something that was put and hasn't been replaced, and a transform that leads there.
+
+**Refusals and crashes**
+- `pack`, `put` and `get` refuse just the positions that don't fit the board, and `pack`'s reason is true. `unpack` refuses just the bytes that aren't the key of a position that fits. `Board.new` refuses every symmetry that doesn't suit the shape, and otherwise fails only for too many transforms.
+- No index or sum in the package can panic. The only panic that can be reached is a Book's, at about three billion keys of one size. Your own closures can still panic, and so can passing a number that's outside its type, such as square 64, which is checked at run time.
+- `pack`, `put` and `get` always end. `pack`, `unpack` and `get` don't allocate.
+
+The proofs assume the claims of Stet's own library, and that memory doesn't run out. They're about the source, and not the machine code. They can't tell whether your symmetries really preserve play. Some indexes are still checked as the code runs, though they're proved never to fail.
+
+If your program has claims that rest on these, its `stet prove` proves the package's again, which takes a minute or so the first time.
 
 ## What's only tested
-- Unpacking a key gives the position that `pack`'s transform leads to. The whole round trip depends on this.
-- Two positions share a key exactly when the declared symmetries connect them, and the order of the symmetries makes no difference.
-- A Book gives back the last move that was put under a key, and its entries restore the positions that were put.
-- Bad descriptions, positions and keys are refused.
+- Which transform `pack` picks when several lead to the key, and so what a saved `transform_id` means. That includes the identity being first, and ids not depending on the order of the symmetries.
+- That `Board.new` ends, in reasonable memory, and refuses for too many transforms only when there are.
+- That `entries` lists every key once and in order, and that `size` counts them.
+- What `get_all` has answered when it meets a position that doesn't fit.
+- Which reason `Board.new`, `unpack` and a Book give for a refusal.
+- The lists that `grid` makes.
 
-The tests compare keys with a plain packer on made-up games, and with the known counts for tic-tac-toe and for two chess kings. They compare a Book with a Map, and keys and transform ids with a checksum from the package's first version. test/optimized.sh repeats those comparisons on x86-64's real vector instructions, restores eight million positions, and checks the engine's results. Other processors haven't been tried. The indexes inside `Board.new`, `pack` and a Book are checked at run time.
+The tests also compare keys with a plain packer on made-up games, and with the known counts for tic-tac-toe and for two chess kings. They compare a Book with a Map, and keys and transform ids with a checksum from the package's first version. test/optimized.sh repeats those comparisons on x86-64's real vector instructions, restores eight million positions, and checks the engine's results. Other processors haven't been tried. test/importer.sh adds the package to a new program, and slow/importer_claims.sh proves claims there.
