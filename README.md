@@ -102,7 +102,7 @@ bench/main.stet times packing alone, on two million random positions of each gam
 | Othello, full, where every mask ties | 41 bytes | 51 ns | 115 ns | 10 ns | 30 ns |
 
 ## What's proved
-These hold for every game, position and move. Two positions are *connected* if a chain of your symmetries leads from one to the other, each used forward or backward, and never across a piece in its `unless`. The laws about several calls are in proved.stet, and the lemmas in proofs/.
+These hold for every game, position and move. Two positions are *connected* if a chain of your symmetries leads from one to the other, each used forward or backward. A symmetry links a position to its image only if the position has none of its `unless` kinds. The laws about several calls are in proved.stet, and the lemmas in proofs/.
 
 **Keys**
 - Unpacking a key and undoing its transform gives a position that's `==` to the one that was packed. `==` sees only the pieces and the turn.

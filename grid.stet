@@ -3,6 +3,8 @@
 
 pub module
 
+must only panic explicitly
+
 import ./shape
 
 pub type SquareCount = shape.SquareCount
