@@ -113,3 +113,18 @@ test "each refusal has its own words" {
     "the key doesn't fit: the board has no player 3",
   ]
 }
+
+// Returns every order of the numbers below `count`.
+fn all_orders(count: Size) -> List<List<Int>> {
+  var orders: List<List<Int>> = [[]]
+  for n in 0..count {
+    orders = orders.flat_map(order => List.filled_by(n + 1, at => order[..at] + [n] + order[at..]))
+  }
+
+  orders
+}
+
+test "a game can list all of its symmetries" {
+  symmetries = all_orders(8).map(order => Symmetry { kinds: order })
+  expect Board.new(Shape { squares: 64, kinds: 8 }, symmetries).transforms.size == 40_320
+}
