@@ -58,12 +58,50 @@ test "a limit that leaves no room for the identity is refused" {
 // Queuing every step from every transform took 6 GB here, and more with each symmetry.
 test "many careless symmetries are refused before they fill memory" {
   var rng = random.new(1)
-  careless = List.filled_by(200, _ => {
-    var squares = List.filled_by(64, n => n)
-    rng.shuffle(edit squares)
-    Symmetry { squares }
-  })
+  careless = List.filled_by(200, _ => Symmetry { squares: shuffled(64, edit rng) })
 
   shape = Shape { squares: 64, kinds: 2 }
   expect implied_by(shape, careless, 65_536) fails :too_many_transforms(65_536)
+}
+
+fn shuffled(count: Size, edit rng: random.Rng) -> List<Int> {
+  var numbers = List.filled_by(count, n => n)
+  rng.shuffle(edit numbers)
+  numbers
+}
+
+// Returns a symmetry for each transform, and each set of kinds that blocks it.
+fn spelled_out(shape: Shape, all: [Implied]) -> List<Symmetry> {
+  all.flat_map(each => each.blocker_sets.map(blockers => Symmetry {
+    squares: each.transform.squares.forward[..shape.squares].map(n => Int(n)),
+    kinds: each.transform.kinds.forward[..shape.kinds].map(n => Int(n)),
+    players: each.transform.players.forward[..shape.players].map(n => Int(n)),
+    unless: List.filled_by(shape.kinds, n => n).filter(kind => (blockers >> kind) & 1 == 1),
+  }))
+}
+
+fn with_sorted_blockers(all: [Implied]) -> List<Implied> {
+  all.map(each => Implied { ..each, blocker_sets: each.blocker_sets.sorted() })
+}
+
+// Two orders of seven things usually generate 2,520 or 5,040. If the work grew with that number
+// times the length of the list, this would pass the limit on a test's steps.
+test "symmetries that follow from others change nothing, and cost little" (seed: Int) {
+  var rng = random.new(seed)
+  shape = Shape { squares: 7, kinds: 9, players: 7 }
+  (moves_kinds, moves_players) = (rng.chance(0.5), rng.chance(0.5))
+  few = List.filled_by(2, _ => {
+    order = shuffled(7, edit rng)
+    Symmetry {
+      squares: order,
+      kinds: if moves_kinds { order + [7, 8] } else { [] },
+      players: if moves_players { order } else { [] },
+      unless: rng.sample([7, 8], rng.below(3)),
+    }
+  })
+
+  expected = implied_by(shape, few, 5040)
+  var many = spelled_out(shape, expected)
+  if rng.chance(0.5) { rng.shuffle(edit many) }
+  expect with_sorted_blockers(implied_by(shape, many, 5040)) == with_sorted_blockers(expected)
 }
