@@ -38,7 +38,7 @@ demo/ is a small chess book, and demo/chess.stet describes chess with castling a
 ## Describing a game
 Squares, kinds and players are numbered from 0, and each color's pieces are separate kinds. There are two players unless the `Shape` says otherwise. The board can have any outline, and `grid` has the symmetries of rectangles.
 
-A `Symmetry` lists what each square, kind and player becomes. A list that's left out changes nothing. `unless` names kinds that switch the symmetry off while they're on the board, as a pawn does for turning a chess board. Symmetries are combined, and work in both directions. The package trusts you that they preserve play.
+A `Symmetry` lists what each square, kind and player becomes. A list that's left out changes nothing. `unless` names kinds that switch the symmetry off while they're on the board, as a pawn does for turning a chess board. Symmetries are combined, and work in both directions, so you can list them all or just enough to generate the rest. The package trusts you that they preserve play.
 
 Anything else that affects play has to be a kind, such as "rook that may castle".
 

@@ -41,7 +41,7 @@ pub spec fn Board.id_for(self, position: Position) -> Size { @standard_of(positi
 // `transform_id`, which is the smaller thing to store.
 pub data Packed { key: Key, transform: read Transform, transform_id: Size }
 
-// List only enough symmetries to generate the rest. Their combinations and inverses are found here.
+// It's enough to list symmetries that generate the rest. Combinations and inverses are found here.
 pub fn Board.new(
   shape: Shape,
   symmetries: [Symmetry],

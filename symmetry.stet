@@ -137,77 +137,151 @@ pub fn implied_by(shape: Shape, symmetries: [Symmetry], max_transforms: Int) -> 
   claim (succeeds or fails :too_many_transforms(_))
     == every symmetry in symmetries { symmetry.suits(shape) }
 
-  steps = checked_steps(shape, symmetries)
+  // Those with the fewest blockers come first, since they cover the most of the others.
+  var declared = checked_routes(shape, symmetries)
+  spec listed = declared
+  declared.sort_by(route => route.blockers.count_ones())
 
-  // Only a route that's new is queued. Otherwise the queue would grow to the number of transforms
-  // times the number of steps, which for a careless description is more than memory holds.
-  var found = Found(), pending = Deque<Route>()
-  start = Route { transform: identity(), blockers: 0 }
+  var found = Found(), steps = List<Route>()
   spec empty = found
-  _ = add_route(edit found, start)
-  pending.push_back(start)
-  proof search_starts(empty, found, shape, symmetries)
-  loop {
-    // All that's found is connected, and each step from it is found or will be tried.
-    invariant is_on_track(found, pending.items(), start, [], shape, symmetries)
-    invariant found.size <= max_transforms or pending.size > 0
+  spec var used = List<Symmetry>()
+  _ = add_route(edit found, Route { transform: identity(), blockers: 0 })
+  if found.size > max_transforms { fail :too_many_transforms(max_transforms) }
+  proof search_starts(empty, found, shape)
+  for at, route in declared {
+    // What's found is just what the symmetries in `used` connect, and has each route so far.
+    invariant is_on_track(found, [], [], shape, used) and are_steps(steps, shape, used)
+    invariant every each in declared[..at] { each.is_sound(shape, used) }
+    invariant every each in used { symmetries.has(each) }
+    invariant found.size <= max_transforms
 
-    spec waiting = pending.items()
-    route = pending.pop_front() else break
-    if found.size > max_transforms { fail :too_many_transforms(max_transforms) }
-    proof route_is_taken_up(found, waiting, start, steps, shape, symmetries)
-    for at, step in steps {
-      invariant is_on_track(found, pending.items(), route, steps[at..], shape, symmetries)
-
-      spec before = found
-      spec queued = pending.items()
-      next = route.then(step)
-      is_new = add_route(edit found, next)
-      if is_new { pending.push_back(next) }
-      proof step_is_taken(
-        before,
-        found,
-        queued,
-        pending.items(),
-        is_new,
-        route,
-        steps,
-        at,
-        shape,
-        symmetries,
-      )
+    // Each step is taken from every route, so a symmetry that others add up to is left out.
+    if is_covered(found, route) {
+      proof covered_is_sound(found, route, shape, used)
+      continue
     }
 
-    proof route_is_done(found, pending.items(), route, start, shape, symmetries)
+    // The routes so far have taken the earlier steps, but new routes have to take them all.
+    var routes = routes_in(found), taken = steps.size
+    prove listed.has(route)
+    spec symmetry = symmetry_for(route, shape, symmetries)
+    proof symmetry_is_used(found, routes, steps, route, symmetry, shape, used)
+    spec used = used + [symmetry]
+    steps.push(route)
+    steps.push(route.inverse())
+    while not routes.is_empty() {
+      invariant 0 <= taken <= steps.size and found.size <= max_transforms
+      invariant is_on_track(found, routes, steps[taken..], shape, used)
+
+      spec before = found
+      fresh = take_steps(edit found, routes, steps[taken..], max_transforms)
+      proof steps_are_taken(before, found, routes, fresh, steps, taken, shape, used)
+      routes = fresh
+      taken = 0
+    }
+
+    proof nothing_is_left(found, steps[taken..], shape, used)
   }
 
   var implied = found.map((transform, blocker_sets) => Implied { transform, blocker_sets })
   spec unsorted = implied
   implied.sort_by(each => sort_key(each.transform))
-  proof search_ends(found, start, unsorted, implied, shape, symmetries)
+  proof search_ends(found, unsorted, implied, shape, used)
+  prove every route in listed { declared.has(route) }
+  proof used_are_enough(implied, listed, shape, used, symmetries)
   implied
 }
 
-// Returns a route for each symmetry, and one for its inverse.
-fn checked_steps(shape: Shape, symmetries: [Symmetry]) -> List<Route> fails BadSymmetry {
+// Returns a route for each symmetry.
+fn checked_routes(shape: Shape, symmetries: [Symmetry]) -> List<Route> fails BadSymmetry {
   claim succeeds == every symmetry in symmetries { symmetry.suits(shape) }
   claim never fails :too_many_transforms(_)
-  claim if succeeds { are_steps(result, shape, symmetries) }
+  claim if succeeds { are_routes_for(result, shape, symmetries) }
 
-  var steps = List<Route>()
-  for at, symmetry in symmetries {
-    step = checked_route(shape, symmetry, at)
-    steps.push(step)
-    steps.push(step.inverse())
+  var routes = List<Route>()
+  for at, symmetry in symmetries { routes.push(checked_route(shape, symmetry, at)) }
+  routes
+}
+
+// Takes each step from each route, and returns the routes that are new.
+fn take_steps(
+  edit found: Found,
+  routes: [Route],
+  steps: [Route],
+  max_transforms: Int,
+) -> List<Route> fails BadSymmetry {
+  proved require found.size <= max_transforms
+  claim succeeds or fails :too_many_transforms(_)
+  claim if succeeds {
+    found.size <= max_transforms
+      and has_grown(old found, found, result)
+      and follow(result, routes, steps)
+      and every route in routes {
+        every step in steps { covers(found, route.then(step)) }
+      }
   }
 
-  proof steps_go_both_ways(steps, shape, symmetries)
-  steps
+  var fresh = List<Route>()
+  proof nothing_has_grown(found)
+  for at, route in routes {
+    invariant found.size <= max_transforms
+    invariant has_grown(old found, found, fresh) and follow(fresh, routes, steps)
+    invariant every earlier in routes[..at] {
+      every step in steps { covers(found, earlier.then(step)) }
+    }
+
+    for done, step in steps {
+      invariant found.size <= max_transforms
+      invariant has_grown(old found, found, fresh) and follow(fresh, routes, steps)
+      invariant every earlier in routes[..at] {
+        every each in steps { covers(found, earlier.then(each)) }
+      }
+
+      invariant every each in steps[..done] { covers(found, route.then(each)) }
+
+      spec before = found
+      next = route.then(step)
+      is_new = add_route(edit found, next)
+      if found.size > max_transforms { fail :too_many_transforms(max_transforms) }
+      proof step_is_taken(old found, before, found, fresh, next, is_new)
+      if is_new { fresh.push(next) }
+    }
+  }
+
+  fresh
+}
+
+fn routes_in(found: Found) -> List<Route> {
+  claim every route: Route { result.has(route) == is_in(found, route) }
+
+  var routes = List<Route>()
+  for transform, blocker_sets in found {
+    invariant every route: Route {
+      routes.has(route) == (is_in(found, route) and not _rest.has(route.transform))
+    }
+
+    spec earlier = routes
+    for at, blockers in blocker_sets {
+      invariant every route: Route {
+        routes.has(route)
+          == (earlier.has(route)
+            or (route.transform == transform and blocker_sets[..at].has(route.blockers)))
+      }
+
+      routes.push(Route { transform, blockers })
+    }
+  }
+
+  routes
+}
+
+// A route to the same transform has been found, and is open whenever this one is.
+fn is_covered(found: Found, route: Route) -> Bool {
+  found.get(route.transform) is some(sets) and sets.any(known => known & ~route.blockers == 0)
 }
 
 fn add_route(edit found: Found, route: Route) -> Bool {
   claim is_added(old found, found, route, result)
-  claim if not result { found.size == old found.size }
 
   add_if_new(edit found.get_or_insert(route.transform, []), route.blockers)
 }

@@ -168,30 +168,65 @@ spec fn are_steps(steps: [Route], shape: Shape, symmetries: [Symmetry]) -> Bool 
   }
 }
 
-proof fn steps_go_both_ways(steps: [Route], shape: Shape, symmetries: [Symmetry]) {
-  require steps.size == 2 * symmetries.size
-  require every k in 0..symmetries.size {
-    is_step(steps[2 * k], shape, symmetries[k]) and steps[2 * k + 1] == steps[2 * k].inverse()
+spec fn are_routes_for(routes: [Route], shape: Shape, symmetries: [Symmetry]) -> Bool {
+  routes.size == symmetries.size
+    and every at in 0..routes.size { is_step(routes[at], shape, symmetries[at]) }
+}
+
+spec fn symmetry_for(route: Route, shape: Shape, symmetries: [Symmetry]) -> Symmetry {
+  opaque
+
+  claim if any symmetry in symmetries { is_step(route, shape, symmetry) } {
+    symmetries.has(result) and is_step(route, shape, result)
   }
 
-  claim are_steps(steps, shape, symmetries)
+  symmetries.first_where(symmetry => is_step(route, shape, symmetry)) else Symmetry {}
+}
+
+proof fn steps_go_both_ways(
+  steps: [Route],
+  route: Route,
+  symmetry: Symmetry,
+  shape: Shape,
+  used: [Symmetry],
+) {
+  require are_steps(steps, shape, used), is_step(route, shape, symmetry)
+  claim are_steps(steps + [route, route.inverse()], shape, used + [symmetry])
+  claim every a: Position {
+    every b: Position {
+      are_neighbors(used + [symmetry], a, b)
+        == (are_neighbors(used, a, b) or any_takes([route, route.inverse()], a, b))
+    }
+  }
+
+  unfold are_steps(steps, shape, used)
+  unfold is_step(route, shape, symmetry)
+  transforms.combinations_stay_on(route.transform, route.transform, shape)
+  prove every a: Position {
+    every b: Position {
+      are_neighbors(used + [symmetry], a, b)
+        == (are_neighbors(used, a, b) or any_takes([route, route.inverse()], a, b))
+    }
+  } by {
+    inverse_takes_back(route, b, a)
+    prove any_takes([route, route.inverse()], a, b)
+      == (symmetry.takes(a, b) or symmetry.takes(b, a))
+    unfold are_neighbors(used + [symmetry], a, b)
+    unfold are_neighbors(used, a, b)
+  }
 
   prove every a: Position {
-    every b: Position { any_takes(steps, a, b) == are_neighbors(symmetries, a, b) }
+    every b: Position {
+      any_takes(steps + [route, route.inverse()], a, b) == are_neighbors(used + [symmetry], a, b)
+    }
   } by {
-    prove every k in 0..symmetries.size {
-      steps[2 * k].takes(a, b) == symmetries[k].takes(a, b)
-        and steps[2 * k + 1].takes(a, b) == symmetries[k].takes(b, a)
-    } by {
-      inverse_takes_back(steps[2 * k], b, a)
-    }
-
-    prove every at in 0..steps.size {
-      if steps[at].takes(a, b) { are_neighbors(symmetries, a, b) }
-    } by {
-      prove symmetries[at / 2].takes(a, b) or symmetries[at / 2].takes(b, a)
-    }
+    prove any_takes(steps + [route, route.inverse()], a, b)
+      == (any_takes(steps, a, b) or any_takes([route, route.inverse()], a, b))
   }
+}
+
+spec fn is_in(found: Found, route: Route) -> Bool {
+  found.get(route.transform) is some(sets) and sets.has(route.blockers)
 }
 
 spec fn has_route(found: Found, transform: Transform, a: Position) -> Bool {
@@ -244,12 +279,80 @@ spec fn Route.is_sound(self, shape: Shape, symmetries: [Symmetry]) -> Bool {
   }
 }
 
-// All that's found is connected. One step past it is found too, unless its route is pending, or is
-// `route` and that step is `left`.
+spec fn covers(found: Found, route: Route) -> Bool {
+  opaque
+
+  every a: Position {
+    every b: Position {
+      if route.takes(a, b) { reaches(found, a, b) }
+    }
+  }
+}
+
+// `found` has what it had at the start, and the fresh routes.
+spec fn has_grown(start: Found, found: Found, fresh: [Route]) -> Bool {
+  opaque
+
+  (every transform: Transform {
+    if found.has(transform) {
+      start.has(transform) or any each in fresh { each.transform == transform }
+    }
+  })
+    and every a: Position {
+      every b: Position {
+        reaches(found, a, b) == (reaches(start, a, b) or any_takes(fresh, a, b))
+      }
+    }
+}
+
+// Each fresh route is one step past one of the others.
+spec fn follow(fresh: [Route], routes: [Route], steps: [Route]) -> Bool {
+  every each in fresh {
+    any route in routes {
+      any step in steps { each == route.then(step) }
+    }
+  }
+}
+
+proof fn nothing_has_grown(found: Found) { claim has_grown(found, found, []) }
+
+proof fn step_is_taken(
+  start: Found,
+  before: Found,
+  found: Found,
+  fresh: [Route],
+  next: Route,
+  is_new: Bool,
+) {
+  require has_grown(start, before, fresh), is_added(before, found, next, is_new)
+  claim has_grown(start, found, if is_new { fresh + [next] } else { fresh })
+  claim covers(found, next)
+  claim every route: Route {
+    if covers(before, route) { covers(found, route) }
+  }
+
+  unfold has_grown(start, before, fresh)
+  prove every a: Position {
+    every b: Position {
+      reaches(found, a, b) == (reaches(before, a, b) or next.takes(a, b))
+        and (is_new or reaches(found, a, b) == reaches(before, a, b))
+    }
+  } by {
+    route_is_reached(before, found, next, is_new, a, b)
+  }
+
+  prove every a: Position {
+    every b: Position {
+      any_takes(fresh + [next], a, b) == (any_takes(fresh, a, b) or next.takes(a, b))
+    }
+  }
+}
+
+// All that's found is connected. One step past it is found too, unless its route is among `routes`
+// and that step is `left`.
 spec fn is_on_track(
   found: Found,
-  pending: [Route],
-  route: Route,
+  routes: [Route],
   left: [Route],
   shape: Shape,
   symmetries: [Symmetry],
@@ -259,8 +362,7 @@ spec fn is_on_track(
   (every transform: Transform {
     if found.has(transform) { transform.stays_on(shape) }
   })
-    and route.is_sound(shape, symmetries)
-    and (every each in pending { each.is_sound(shape, symmetries) })
+    and (every each in routes { each.is_sound(shape, symmetries) })
     and (every a: Position { reaches(found, a, a) })
     and (every a: Position {
       every b: Position {
@@ -271,67 +373,117 @@ spec fn is_on_track(
       every b: Position {
         every c: Position {
           if reaches(found, a, b) and are_neighbors(symmetries, b, c) {
-            reaches(found, a, c)
-              or any_takes(pending, a, b)
-              or (route.takes(a, b) and any_takes(left, b, c))
+            reaches(found, a, c) or (any_takes(routes, a, b) and any_takes(left, b, c))
           }
         }
       }
     }
 }
 
-proof fn search_starts(empty: Found, found: Found, shape: Shape, symmetries: [Symmetry]) {
+proof fn search_starts(empty: Found, found: Found, shape: Shape) {
   spec start = Route { transform: identity(), blockers: 0 }
 
   require empty.size == 0, is_added(empty, found, start, true)
 
-  claim is_on_track(found, [start], start, [], shape, symmetries)
+  claim is_on_track(found, [], [], shape, []) and are_steps([], shape, [])
 
   prove every a: Position {
-    every b: Position {
-      reaches(found, a, b) == (a == b) and start.takes(a, b) == (a == b)
-    }
+    every b: Position { reaches(found, a, b) == (a == b) }
   } by {
     unfold reaches(empty, a, b)
     transforms.identity_changes_nothing(a, shape)
+    route_is_reached(empty, found, start, true, a, b)
+  }
+
+  prove every a: Position { connects([], a, a) } by { connects_itself([], a) }
+  transforms.identity_changes_nothing(Position.new(), shape)
+}
+
+proof fn covered_is_sound(found: Found, route: Route, shape: Shape, used: [Symmetry]) {
+  require is_on_track(found, [], [], shape, used), is_covered(found, route)
+  claim route.is_sound(shape, used)
+
+  unfold is_on_track(found, [], [], shape, used)
+  prove every a: Position {
+    if is_clear(a, route.blockers) { reaches(found, a, route.transform.apply(a)) }
+  } by {
+    prove has_route(found, route.transform, a)
+  }
+}
+
+proof fn symmetry_is_used(
+  found: Found,
+  routes: [Route],
+  steps: [Route],
+  route: Route,
+  symmetry: Symmetry,
+  shape: Shape,
+  used: [Symmetry],
+) {
+  require is_on_track(found, [], [], shape, used), are_steps(steps, shape, used)
+  require is_step(route, shape, symmetry)
+  require every each: Route { routes.has(each) == is_in(found, each) }
+
+  spec more = used + [symmetry]
+  claim are_steps(steps + [route, route.inverse()], shape, more)
+  claim is_on_track(found, routes, [route, route.inverse()], shape, more)
+  claim route.is_sound(shape, more)
+  claim every each: Route {
+    if each.is_sound(shape, used) { each.is_sound(shape, more) }
+  }
+
+  steps_go_both_ways(steps, route, symmetry, shape, used)
+  prove every a: Position {
+    every b: Position {
+      if connects(used, a, b) { connects(more, a, b) }
+    }
+  } by {
+    connects_in_any_order(used, more, a, b)
+  }
+
+  prove every each: Route {
+    if each.is_sound(shape, used) { each.is_sound(shape, more) }
   }
 
   prove every a: Position {
-    connects(symmetries, a, a) and identity().apply(a) == a and any_takes([start], a, a)
+    if is_clear(a, route.blockers) { connects(more, a, route.transform.apply(a)) }
   } by {
-    connects_itself(symmetries, a)
+    prove any_takes([route, route.inverse()], a, route.transform.apply(a))
+    connects_itself(more, a)
+    connects_neighbors(more, a, a, route.transform.apply(a))
+  }
+
+  prove every each in routes { each.is_sound(shape, used) } by {
+    prove is_in(found, each)
+    covered_is_sound(found, each, shape, used)
+  }
+
+  prove every a: Position {
+    every b: Position {
+      if reaches(found, a, b) { any_takes(routes, a, b) }
+    }
+  } by {
+    routes_take_all(found, routes, a, b)
+  }
+
+  unfold is_on_track(found, [], [], shape, used)
+  unfold is_on_track(found, routes, [route, route.inverse()], shape, more)
+}
+
+proof fn routes_take_all(found: Found, routes: [Route], a: Position, b: Position) {
+  require every each: Route { routes.has(each) == is_in(found, each) }
+  require reaches(found, a, b)
+  claim any_takes(routes, a, b)
+
+  unfold reaches(found, a, b)
+  prove every transform: Transform {
+    every blockers in found.get(transform) else [] { routes.has(Route { transform, blockers }) }
   }
 }
 
-proof fn route_is_taken_up(
-  found: Found,
-  waiting: [Route],
-  start: Route,
-  steps: [Route],
-  shape: Shape,
-  symmetries: [Symmetry],
-) {
-  require waiting.size > 0,
-    is_on_track(found, waiting, start, [], shape, symmetries),
-    are_steps(steps, shape, symmetries)
-  claim is_on_track(found, waiting[1..], waiting[0], steps, shape, symmetries)
-}
-
-proof fn route_is_done(
-  found: Found,
-  pending: [Route],
-  route: Route,
-  start: Route,
-  shape: Shape,
-  symmetries: [Symmetry],
-) {
-  require is_on_track(found, pending, route, [], shape, symmetries),
-    start == Route { transform: identity(), blockers: 0 }
-  claim is_on_track(found, pending, start, [], shape, symmetries)
-
-  prove every a: Position { connects(symmetries, a, identity().apply(a)) } by {
-    transforms.identity_changes_nothing(a, shape)
-  }
+proof fn nothing_is_left(found: Found, left: [Route], shape: Shape, used: [Symmetry]) {
+  require is_on_track(found, [], left, shape, used)
+  claim is_on_track(found, [], [], shape, used)
 }
 
 proof fn next_is_sound(
@@ -355,67 +507,77 @@ proof fn next_is_sound(
   }
 }
 
-proof fn step_is_taken(
+proof fn steps_are_taken(
   before: Found,
   found: Found,
-  queued: [Route],
-  pending: [Route],
-  is_new: Bool,
-  route: Route,
+  routes: [Route],
+  fresh: [Route],
   steps: [Route],
-  at: Size,
+  taken: Size,
   shape: Shape,
-  symmetries: [Symmetry],
+  used: [Symmetry],
 ) {
-  require at < steps.size,
-    are_steps(steps, shape, symmetries),
-    is_on_track(before, queued, route, steps[at..], shape, symmetries)
+  require taken <= steps.size, are_steps(steps, shape, used)
 
-  spec next = route.then(steps[at])
+  spec left = steps[taken..]
 
-  require is_added(before, found, next, is_new),
-    pending == if is_new { queued + [next] } else { queued }
-
-  claim is_on_track(found, pending, route, steps[at + 1..], shape, symmetries)
-
-  next_is_sound(route, steps, at, shape, symmetries)
-  prove every a: Position {
-    every b: Position {
-      reaches(found, a, b) == (reaches(before, a, b) or next.takes(a, b))
-        and (is_new or reaches(found, a, b) == reaches(before, a, b))
-    }
-  } by {
-    route_is_reached(before, found, next, is_new, a, b)
+  require is_on_track(before, routes, left, shape, used)
+  require has_grown(before, found, fresh), follow(fresh, routes, left)
+  require every route in routes {
+    every step in left { covers(found, route.then(step)) }
   }
 
+  claim is_on_track(found, fresh, steps, shape, used)
+
+  prove every route in routes {
+    every at in 0..left.size { route.then(left[at]).is_sound(shape, used) }
+  } by {
+    unfold is_on_track(before, routes, left, shape, used)
+    next_is_sound(route, steps, taken + at, shape, used)
+  }
+
+  prove every each in fresh { each.is_sound(shape, used) }
   prove every a: Position {
     every b: Position {
       every c: Position {
-        if reaches(found, a, b) and are_neighbors(symmetries, b, c) {
-          reaches(found, a, c)
-            or any_takes(pending, a, b)
-            or (route.takes(a, b) and any_takes(steps[at + 1..], b, c))
-        }
+        if any_takes(routes, a, b) and any_takes(left, b, c) { reaches(found, a, c) }
       }
     }
   } by {
-    prove any_takes(pending, a, b) == (any_takes(queued, a, b) or (is_new and next.takes(a, b)))
-    then_takes_both(route, steps[at], a, c)
+    prove every route in routes {
+      every step in left {
+        if route.takes(a, b) and step.takes(b, c) { reaches(found, a, c) }
+      }
+    } by {
+      then_takes_both(route, step, a, c)
+      unfold covers(found, route.then(step))
+    }
   }
+
+  prove every a: Position {
+    every b: Position {
+      if any_takes(fresh, a, b) { connects(used, a, b) }
+    }
+  }
+
+  prove every each in fresh { each.transform.stays_on(shape) }
+  unfold has_grown(before, found, fresh)
+  unfold are_steps(steps, shape, used)
+  unfold is_on_track(before, routes, left, shape, used)
+  unfold is_on_track(found, fresh, steps, shape, used)
 }
 
 proof fn all_is_reached(
   found: Found,
-  start: Route,
   shape: Shape,
   symmetries: [Symmetry],
   a: Position,
   b: Position,
 ) {
-  require is_on_track(found, [], start, [], shape, symmetries)
+  require is_on_track(found, [], [], shape, symmetries)
   claim reaches(found, a, b) == connects(symmetries, a, b)
 
-  unfold is_on_track(found, [], start, [], shape, symmetries)
+  unfold is_on_track(found, [], [], shape, symmetries)
   prove every chain: Chain {
     if chain.links(symmetries, a, b) { reaches(found, a, b) }
   } by {
@@ -425,13 +587,12 @@ proof fn all_is_reached(
 
 proof fn search_ends(
   found: Found,
-  start: Route,
   unsorted: [Implied],
   implied: [Implied],
   shape: Shape,
   symmetries: [Symmetry],
 ) {
-  require is_on_track(found, [], start, [], shape, symmetries), is_permutation(implied, unsorted)
+  require is_on_track(found, [], [], shape, symmetries), is_permutation(implied, unsorted)
   require unsorted
     == found.entry_list().map(entry => Implied { transform: entry.key, blocker_sets: entry.value })
   claim are_implied(implied, shape, symmetries) and found.size > 0
@@ -449,12 +610,63 @@ proof fn search_ends(
         == any each in implied { each.is_allowed(a) and each.transform.apply(a) == b }
     }
   } by {
-    all_is_reached(found, start, shape, symmetries, a, b)
+    all_is_reached(found, shape, symmetries, a, b)
     unfold reaches(found, a, b)
     prove every each in implied { each.is_allowed(a) == has_route(found, each.transform, a) }
   }
 
   connects_itself(symmetries, Position.new())
-  unfold is_on_track(found, [], start, [], shape, symmetries)
+  unfold is_on_track(found, [], [], shape, symmetries)
+  unfold are_implied(implied, shape, symmetries)
+}
+
+// The symmetries that were left out connect nothing more.
+proof fn used_are_enough(
+  implied: [Implied],
+  routes: [Route],
+  shape: Shape,
+  used: [Symmetry],
+  symmetries: [Symmetry],
+) {
+  require are_implied(implied, shape, used), are_routes_for(routes, shape, symmetries)
+  require every each in routes { each.is_sound(shape, used) }
+  require every each in used { symmetries.has(each) }
+  claim are_implied(implied, shape, symmetries)
+
+  prove every a: Position {
+    every b: Position {
+      if are_neighbors(symmetries, a, b) { connects(used, a, b) }
+    }
+  } by {
+    prove every at in 0..symmetries.size {
+      if symmetries[at].takes(a, b) or symmetries[at].takes(b, a) { connects(used, a, b) }
+    } by {
+      unfold is_step(routes[at], shape, symmetries[at])
+      unfold routes[at].is_sound(shape, used)
+      if symmetries[at].takes(b, a) { connects_back(used, b, a) }
+    }
+
+    unfold are_neighbors(symmetries, a, b)
+  }
+
+  prove every a: Position {
+    every b: Position { connects(symmetries, a, b) == connects(used, a, b) }
+  } by {
+    if connects(used, a, b) { connects_in_any_order(used, symmetries, a, b) }
+    prove every chain: Chain {
+      if chain.links(symmetries, a, b) { connects(used, a, b) }
+    } by {
+      connects_itself(used, a)
+      prove every at in 0..chain.positions.size { connects(used, a, chain.positions[at]) } by {
+        if at > 0 {
+          connects_onward(used, a, chain.positions[at - 1], chain.positions[at])
+        }
+      }
+    }
+
+    unfold connects(symmetries, a, b)
+  }
+
+  unfold are_implied(implied, shape, used)
   unfold are_implied(implied, shape, symmetries)
 }
