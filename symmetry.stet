@@ -152,8 +152,6 @@ pub fn implied_by(shape: Shape, symmetries: [Symmetry], max_transforms: Int) -> 
     // What's found is just what the symmetries in `used` connect, and has each route so far.
     invariant is_on_track(found, [], [], shape, used) and are_steps(steps, shape, used)
     invariant every each in declared[..at] { each.is_sound(shape, used) }
-    invariant every each in used { symmetries.has(each) }
-    invariant found.size <= max_transforms
 
     // Each step is taken from every route, so a symmetry that others add up to is left out.
     if is_covered(found, route) {
@@ -163,15 +161,14 @@ pub fn implied_by(shape: Shape, symmetries: [Symmetry], max_transforms: Int) -> 
 
     // The routes so far have taken the earlier steps, but new routes have to take them all.
     var routes = routes_in(found), taken = steps.size
-    prove listed.has(route)
     spec symmetry = symmetry_for(route, shape, symmetries)
     proof symmetry_is_used(found, routes, steps, route, symmetry, shape, used)
     spec used = used + [symmetry]
     steps.push(route)
     steps.push(route.inverse())
     while not routes.is_empty() {
-      invariant 0 <= taken <= steps.size and found.size <= max_transforms
-      invariant is_on_track(found, routes, steps[taken..], shape, used)
+      // All that's found is connected, and each step from it is found or is about to be taken.
+      invariant 0 <= taken <= steps.size and is_on_track(found, routes, steps[taken..], shape, used)
 
       spec before = found
       fresh = take_steps(edit found, routes, steps[taken..], max_transforms)
@@ -187,7 +184,6 @@ pub fn implied_by(shape: Shape, symmetries: [Symmetry], max_transforms: Int) -> 
   spec unsorted = implied
   implied.sort_by(each => sort_key(each.transform))
   proof search_ends(found, unsorted, implied, shape, used)
-  prove every route in listed { declared.has(route) }
   proof used_are_enough(implied, listed, shape, used, symmetries)
   implied
 }
@@ -222,16 +218,13 @@ fn take_steps(
   }
 
   var fresh = List<Route>()
-  proof nothing_has_grown(found)
   for at, route in routes {
-    invariant found.size <= max_transforms
     invariant has_grown(old found, found, fresh) and follow(fresh, routes, steps)
     invariant every earlier in routes[..at] {
       every step in steps { covers(found, earlier.then(step)) }
     }
 
     for done, step in steps {
-      invariant found.size <= max_transforms
       invariant has_grown(old found, found, fresh) and follow(fresh, routes, steps)
       invariant every earlier in routes[..at] {
         every each in steps { covers(found, earlier.then(each)) }

@@ -199,8 +199,6 @@ proof fn steps_go_both_ways(
     }
   }
 
-  unfold are_steps(steps, shape, used)
-  unfold is_step(route, shape, symmetry)
   transforms.combinations_stay_on(route.transform, route.transform, shape)
   prove every a: Position {
     every b: Position {
@@ -209,19 +207,12 @@ proof fn steps_go_both_ways(
     }
   } by {
     inverse_takes_back(route, b, a)
-    prove any_takes([route, route.inverse()], a, b)
-      == (symmetry.takes(a, b) or symmetry.takes(b, a))
-    unfold are_neighbors(used + [symmetry], a, b)
-    unfold are_neighbors(used, a, b)
   }
 
   prove every a: Position {
     every b: Position {
       any_takes(steps + [route, route.inverse()], a, b) == are_neighbors(used + [symmetry], a, b)
     }
-  } by {
-    prove any_takes(steps + [route, route.inverse()], a, b)
-      == (any_takes(steps, a, b) or any_takes([route, route.inverse()], a, b))
   }
 }
 
@@ -314,8 +305,6 @@ spec fn follow(fresh: [Route], routes: [Route], steps: [Route]) -> Bool {
   }
 }
 
-proof fn nothing_has_grown(found: Found) { claim has_grown(found, found, []) }
-
 proof fn step_is_taken(
   start: Found,
   before: Found,
@@ -331,7 +320,6 @@ proof fn step_is_taken(
     if covers(before, route) { covers(found, route) }
   }
 
-  unfold has_grown(start, before, fresh)
   prove every a: Position {
     every b: Position {
       reaches(found, a, b) == (reaches(before, a, b) or next.takes(a, b))
@@ -339,12 +327,6 @@ proof fn step_is_taken(
     }
   } by {
     route_is_reached(before, found, next, is_new, a, b)
-  }
-
-  prove every a: Position {
-    every b: Position {
-      any_takes(fresh + [next], a, b) == (any_takes(fresh, a, b) or next.takes(a, b))
-    }
   }
 }
 
@@ -392,22 +374,17 @@ proof fn search_starts(empty: Found, found: Found, shape: Shape) {
   } by {
     unfold reaches(empty, a, b)
     transforms.identity_changes_nothing(a, shape)
-    route_is_reached(empty, found, start, true, a, b)
   }
 
   prove every a: Position { connects([], a, a) } by { connects_itself([], a) }
-  transforms.identity_changes_nothing(Position.new(), shape)
 }
 
 proof fn covered_is_sound(found: Found, route: Route, shape: Shape, used: [Symmetry]) {
   require is_on_track(found, [], [], shape, used), is_covered(found, route)
   claim route.is_sound(shape, used)
 
-  unfold is_on_track(found, [], [], shape, used)
   prove every a: Position {
     if is_clear(a, route.blockers) { reaches(found, a, route.transform.apply(a)) }
-  } by {
-    prove has_route(found, route.transform, a)
   }
 }
 
@@ -448,7 +425,6 @@ proof fn symmetry_is_used(
   prove every a: Position {
     if is_clear(a, route.blockers) { connects(more, a, route.transform.apply(a)) }
   } by {
-    prove any_takes([route, route.inverse()], a, route.transform.apply(a))
     connects_itself(more, a)
     connects_neighbors(more, a, a, route.transform.apply(a))
   }
@@ -465,9 +441,6 @@ proof fn symmetry_is_used(
   } by {
     routes_take_all(found, routes, a, b)
   }
-
-  unfold is_on_track(found, [], [], shape, used)
-  unfold is_on_track(found, routes, [route, route.inverse()], shape, more)
 }
 
 proof fn routes_take_all(found: Found, routes: [Route], a: Position, b: Position) {
@@ -475,7 +448,6 @@ proof fn routes_take_all(found: Found, routes: [Route], a: Position, b: Position
   require reaches(found, a, b)
   claim any_takes(routes, a, b)
 
-  unfold reaches(found, a, b)
   prove every transform: Transform {
     every blockers in found.get(transform) else [] { routes.has(Route { transform, blockers }) }
   }
@@ -532,11 +504,9 @@ proof fn steps_are_taken(
   prove every route in routes {
     every at in 0..left.size { route.then(left[at]).is_sound(shape, used) }
   } by {
-    unfold is_on_track(before, routes, left, shape, used)
     next_is_sound(route, steps, taken + at, shape, used)
   }
 
-  prove every each in fresh { each.is_sound(shape, used) }
   prove every a: Position {
     every b: Position {
       every c: Position {
@@ -559,12 +529,6 @@ proof fn steps_are_taken(
       if any_takes(fresh, a, b) { connects(used, a, b) }
     }
   }
-
-  prove every each in fresh { each.transform.stays_on(shape) }
-  unfold has_grown(before, found, fresh)
-  unfold are_steps(steps, shape, used)
-  unfold is_on_track(before, routes, left, shape, used)
-  unfold is_on_track(found, fresh, steps, shape, used)
 }
 
 proof fn all_is_reached(
@@ -641,12 +605,8 @@ proof fn used_are_enough(
     prove every at in 0..symmetries.size {
       if symmetries[at].takes(a, b) or symmetries[at].takes(b, a) { connects(used, a, b) }
     } by {
-      unfold is_step(routes[at], shape, symmetries[at])
-      unfold routes[at].is_sound(shape, used)
       if symmetries[at].takes(b, a) { connects_back(used, b, a) }
     }
-
-    unfold are_neighbors(symmetries, a, b)
   }
 
   prove every a: Position {
@@ -656,17 +616,11 @@ proof fn used_are_enough(
     prove every chain: Chain {
       if chain.links(symmetries, a, b) { connects(used, a, b) }
     } by {
-      connects_itself(used, a)
       prove every at in 0..chain.positions.size { connects(used, a, chain.positions[at]) } by {
         if at > 0 {
           connects_onward(used, a, chain.positions[at - 1], chain.positions[at])
         }
       }
     }
-
-    unfold connects(symmetries, a, b)
   }
-
-  unfold are_implied(implied, shape, used)
-  unfold are_implied(implied, shape, symmetries)
 }
