@@ -111,7 +111,8 @@ These hold for every game, position and move. Two positions are *connected* if a
 - `key_size` gives a key's size, whatever follows it.
 
 **Moves**
-- A move that's translated there and back has its original squares and piece, and a translated move starts on the piece that it started on before.
+- A move that's translated there and back has its original squares and piece.
+- Playing a translated move on the transformed board leaves the same pieces as playing yours and then transforming. That includes drops and promotions.
 
 **Books**
 - `get` returns the last move that was put for a connected position, or none if there's no such move. It's translated by the transforms that take that position to yours. For the same position, it comes back unchanged.

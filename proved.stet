@@ -6,7 +6,7 @@ import ./key
 import ./search
 import ./shelf { too_many_keys }
 import ./symmetry { connects }
-import ./position { Position, Square, same_pieces_are_equal }
+import ./position { Kind, Position, Square, same_pieces_are_equal }
 import ./transform { Move, Transform }
 
 // Rule 1.
@@ -81,6 +81,31 @@ pub proof fn moves_follow_their_pieces(transform: Transform, position: Position,
 
   claim stored.from is some(start) and stored.piece == standard.piece_at(start)
   claim stored.to == transform.apply_square(move.to)
+}
+
+// The piece that the move names lands on `to`, or else the one that it picks up does.
+spec fn lands(move: Move, position: Position) -> Kind? {
+  move.piece else position.piece_at(try move.from)
+}
+
+// What a move leaves on a square.
+spec fn piece_after(move: Move, position: Position, square: Square) -> Kind? {
+  if square == move.to { return lands(move, position) }
+  if move.from == square { none } else { position.piece_at(square) }
+}
+
+// This covers drops and promotions too. Translating a move and then playing it is the same as
+// playing it and then transforming the board.
+pub proof fn moves_play_alike(transform: Transform, before: Position, move: Move, after: Position) {
+  require every square in 0..64 { after.piece_at(square) == piece_after(move, before, square) }
+  claim every square in 0..64 {
+    transform.apply(after).piece_at(square)
+      == piece_after(transform.apply_move(move), transform.apply(before), square)
+  }
+
+  prove every square in 0..64 {
+    transform.apply_square(transform.undo_square(square)) == square
+  }
 }
 
 // Rule 6, without the words that the Book's own claims use. The move just put comes back as it was,
