@@ -4,6 +4,12 @@
 - **What does "when the rules allow" cover?** It's read in both senses. Only declared symmetries are used, and a symmetry can name piece kinds that switch it off, as a pawn does for turning a chess board. There's no other kind of condition.
 - **Where do castling rights, en passant and pieces in hand go?** SPEC.md gives a position only pieces and a turn. So a right is a piece kind of its own, such as "rook that may castle". Counters and pieces in hand aren't in the key.
 - **How many players are there?** SPEC.md doesn't say. The turn is stored as one more four-bit code, so there can be 1 to 16.
+- **Should `Board.new` refuse a description whose `unless` lists combine in too many ways?** Today it only limits transforms. Sixteen swaps among eight squares, each blocked by a different kind, are within that limit, but take over a gigabyte and many minutes. No real game that was tried comes close. A second limit would refuse those, and callers would have to raise it for any that they want.
+- **Should a number that no board has be refused, as rule 7 suggests?** Today a Shape with 81 squares, or a piece on square 64, panics in the caller, who can test it first with `SquareCount.of` or `Square.of`. Refusing it would make those plain Ints, and `Position.put` a call that can fail.
+- **Should `unless` block a symmetry from both sides?** Today a color swap that names only White's pawn gives one key to a position with a white pawn and its twin with a black one. Blocking both sides would be safer against a list that's half written, but would change the saved keys of such a game.
+- **Will a Book be filled with a stranger's positions?** It's assumed not. Its hash is fixed, and 100,000 positions that were chosen for it took 16 s to file, where others took 0.02 s. The cure is a seed for `Book.new`, which the caller would have to supply.
+- **Should a Book refuse a move that's off the board?** Today it keeps one, such as square 63 on a board of nine, and returns it unchanged. That lets an engine use a spare square for a pass, but hides a mistake.
+- **Should a key record its board?** Today it doesn't, to stay short. So a key from another description can unpack as a different position, with no refusal.
 
 ## Rules that must always hold
 1. Unpacking a key and undoing its transform gives back my exact position, including whose turn it is.

@@ -40,6 +40,8 @@ Squares, kinds and players are numbered from 0, and each color's pieces are sepa
 
 A `Symmetry` lists what each square, kind and player becomes. A list that's left out changes nothing. `unless` names kinds that switch the symmetry off while they're on the board, as a pawn does for turning a chess board. Symmetries are combined, and work in both directions, so you can list them all or just enough to generate the rest. The package trusts you that they preserve play.
 
+If a symmetry changes a kind that's in its `unless`, you usually want to list what that kind becomes as well. A color swap that names only White's pawn still links a position with a white pawn to one with a black pawn, since it's allowed from that side.
+
 Anything else that affects play has to be a kind, such as "rook that may castle".
 
 ## Calls
@@ -74,7 +76,7 @@ if book.get(position) is some(move) { play(move) }
 | `book.entries()` | For a `for` loop. Each has the `key`'s bytes, the stored `move` and a `transform_id`. Undoing that transform gives the position and move as they were last put. |
 | `book.size()`, `book.board` | The number of keys, and the board. |
 
-The first four fail on a position that doesn't fit the board, as `pack` does. A Book's hash is fixed, so someone who chooses your positions could make it slow. Use a Map for those, or to keep anything but a move.
+The first four fail on a position that doesn't fit the board, as `pack` does, but a move isn't checked against the board. `put_all` and `get_all` ask for up to 64 positions at a time, so don't have their closures take turns reading one stream. A Book's hash is fixed, so someone who chooses your positions could make it slow. Use a Map for those, or to keep anything but a move.
 
 ## The key
 First comes the occupancy mask, in as few bytes as the board needs, with square 0 in the lowest bit. Then come four-bit codes, low half of a byte first: each piece's kind in the order of the squares, the turn, and a 0 if half a byte is left.
@@ -100,6 +102,8 @@ bench/main.stet times packing alone, on two million random positions of each gam
 | Chess, 3 to 7 pieces and no pawns | 11 bytes | 21 ns | 42 ns | 10 ns | 29 ns |
 | Othello | 25 bytes | 19 ns | 39 ns | 10 ns | 29 ns |
 | Othello, full, where every mask ties | 41 bytes | 51 ns | 115 ns | 10 ns | 30 ns |
+
+`Board.new` takes under a tenth of a second for 40,320 transforms, even if you list them all. But its time and memory also grow with the number of ways that `unless` lists combine, which `max_transforms` doesn't limit. Sixteen different lists, among that many transforms, can take minutes and gigabytes.
 
 ## What's proved
 These hold for every game, position and move. Two positions are *connected* if a chain of your symmetries leads from one to the other, each used forward or backward. A symmetry links a position to its image only if the position has none of its `unless` kinds. The laws about several calls are in proved.stet, and the lemmas in proofs/.
@@ -127,11 +131,11 @@ These hold for every game, position and move. Two positions are *connected* if a
 
 The proofs assume the claims of Stet's own library, and that memory doesn't run out. They're about the source, and not the machine code. They can't tell whether your symmetries really preserve play. Some indexes are still checked as the code runs, though they're proved never to fail.
 
-If your program has claims that rest on these, its `stet prove` proves the package's again, which takes a minute or so the first time.
+If your program has claims that rest on these, its `stet prove` proves the package's again, which takes a minute or so the first time. `claim never panics` on your own function can rest on them, but a file that says `must not panic` can't, so a release rejects its calls of `pack` and `Board.new`.
 
 ## What's only tested
 - Which transform `pack` picks when several lead to the key, and so what a saved `transform_id` means. That includes the identity being first, and ids not depending on the order of the symmetries.
-- That `Board.new` ends, in reasonable memory, and refuses for too many transforms only when there are.
+- That `Board.new` ends, that extra symmetries which follow from the others cost it little, and that it refuses for too many transforms only when there are.
 - That `entries` lists every key once and in order, and that `size` counts them.
 - What `get_all` has answered when it meets a position that doesn't fit.
 - Which reason `Board.new`, `unpack` and a Book give for a refusal.

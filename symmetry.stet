@@ -8,8 +8,8 @@ import ./transform as transforms { Transform, identity }
 part proofs/symmetry
 
 // A change that preserves play. Item n of a list says what square, kind or player n becomes, and an
-// empty list changes nothing. The symmetry isn't used on a position that has a piece of any kind in
-// `unless`.
+// empty list changes nothing. It links a position to its image, in both directions, unless that
+// position has a piece of any kind in `unless`.
 pub data Symmetry {
   squares: List<Int> = [],
   kinds: List<Int> = [],
