@@ -460,25 +460,70 @@ proof fn nothing_is_left(found: Found, left: [Route], shape: Shape, used: [Symme
 
 proof fn next_is_sound(
   route: Route,
+  step: Route,
   steps: [Route],
-  at: Size,
   shape: Shape,
   symmetries: [Symmetry],
 ) {
-  require route.is_sound(shape, symmetries), are_steps(steps, shape, symmetries), at < steps.size
+  require route.is_sound(shape, symmetries), are_steps(steps, shape, symmetries), steps.has(step)
 
-  spec next = route.then(steps[at])
+  spec next = route.then(step)
   claim next.is_sound(shape, symmetries)
 
   prove every a: Position {
     if is_clear(a, next.blockers) { connects(symmetries, a, next.transform.apply(a)) }
   } by {
     (b, c) = (route.transform.apply(a), next.transform.apply(a))
-    then_takes_both(route, steps[at], a, c)
+    then_takes_both(route, step, a, c)
     connects_neighbors(symmetries, a, b, c)
   }
 }
 
+proof fn fresh_are_sound(
+  fresh: [Route],
+  routes: [Route],
+  left: [Route],
+  steps: [Route],
+  shape: Shape,
+  used: [Symmetry],
+) {
+  require follow(fresh, routes, left), are_steps(steps, shape, used)
+  require every step in left { steps.has(step) }
+  require every route in routes { route.is_sound(shape, used) }
+  claim every each in fresh { each.is_sound(shape, used) }
+
+  prove every route in routes {
+    every step in left { route.then(step).is_sound(shape, used) }
+  } by {
+    next_is_sound(route, step, steps, shape, used)
+  }
+}
+
+proof fn step_is_reached(
+  found: Found,
+  routes: [Route],
+  left: [Route],
+  a: Position,
+  b: Position,
+  c: Position,
+) {
+  require every route in routes {
+    every step in left { covers(found, route.then(step)) }
+  }
+
+  claim if any_takes(routes, a, b) and any_takes(left, b, c) { reaches(found, a, c) }
+
+  prove every route in routes {
+    every step in left {
+      if route.takes(a, b) and step.takes(b, c) { reaches(found, a, c) }
+    }
+  } by {
+    then_takes_both(route, step, a, c)
+    unfold covers(found, route.then(step))
+  }
+}
+
+// An importer proves this again without our saved proofs, so keep its parts small, and their steps.
 proof fn steps_are_taken(
   before: Found,
   found: Found,
@@ -501,12 +546,11 @@ proof fn steps_are_taken(
 
   claim is_on_track(found, fresh, steps, shape, used)
 
-  prove every route in routes {
-    every at in 0..left.size { route.then(left[at]).is_sound(shape, used) }
-  } by {
-    next_is_sound(route, steps, taken + at, shape, used)
+  prove every route in routes { route.is_sound(shape, used) } by {
+    unfold is_on_track(before, routes, left, shape, used)
   }
 
+  fresh_are_sound(fresh, routes, left, steps, shape, used)
   prove every a: Position {
     every b: Position {
       every c: Position {
@@ -514,21 +558,46 @@ proof fn steps_are_taken(
       }
     }
   } by {
-    prove every route in routes {
-      every step in left {
-        if route.takes(a, b) and step.takes(b, c) { reaches(found, a, c) }
+    step_is_reached(found, routes, left, a, b, c)
+  }
+
+  fresh_are_next(before, found, routes, left, fresh, steps, shape, used)
+}
+
+proof fn fresh_are_next(
+  before: Found,
+  found: Found,
+  routes: [Route],
+  left: [Route],
+  fresh: [Route],
+  steps: [Route],
+  shape: Shape,
+  used: [Symmetry],
+) {
+  require is_on_track(before, routes, left, shape, used), are_steps(steps, shape, used)
+  require has_grown(before, found, fresh), every each in fresh { each.is_sound(shape, used) }
+  require every a: Position {
+    every b: Position {
+      every c: Position {
+        if any_takes(routes, a, b) and any_takes(left, b, c) { reaches(found, a, c) }
       }
-    } by {
-      then_takes_both(route, step, a, c)
-      unfold covers(found, route.then(step))
     }
   }
+
+  claim is_on_track(found, fresh, steps, shape, used)
 
   prove every a: Position {
     every b: Position {
       if any_takes(fresh, a, b) { connects(used, a, b) }
     }
   }
+
+  prove every each in fresh { each.transform.stays_on(shape) }
+
+  unfold has_grown(before, found, fresh)
+  unfold are_steps(steps, shape, used)
+  unfold is_on_track(before, routes, left, shape, used)
+  unfold is_on_track(found, fresh, steps, shape, used)
 }
 
 proof fn all_is_reached(
