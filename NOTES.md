@@ -1,15 +1,7 @@
 # Notes
 
 ## Open questions
-- **What does "when the rules allow" cover?** It's read in both senses. Only declared symmetries are used, and a symmetry can name piece kinds that switch it off, as a pawn does for turning a chess board. There's no other kind of condition.
-- **Where do castling rights, en passant and pieces in hand go?** SPEC.md gives a position only pieces and a turn. So a right is a piece kind of its own, such as "rook that may castle". Counters and pieces in hand aren't in the key.
-- **How many players are there?** SPEC.md doesn't say. The turn is stored as one more four-bit code, so there can be 1 to 16.
-- **Should `Board.new` refuse a description whose `unless` lists combine in too many ways?** Today it only limits transforms. Sixteen swaps among eight squares, each blocked by a different kind, are within that limit, but take over a gigabyte and many minutes. No real game that was tried comes close. A second limit would refuse those, and callers would have to raise it for any that they want.
-- **Should a number that no board has be refused, as rule 7 suggests?** Today a Shape with 81 squares, or a piece on square 64, panics in the caller, who can test it first with `SquareCount.of` or `Square.of`. Refusing it would make those plain Ints, and `Position.put` a call that can fail.
-- **Should `unless` block a symmetry from both sides?** Today a color swap that names only White's pawn gives one key to a position with a white pawn and its twin with a black one. Blocking both sides would be safer against a list that's half written, but would change the saved keys of such a game.
-- **Will a Book be filled with a stranger's positions?** It's assumed not. Its hash is fixed, and 100,000 positions that were chosen for it took 16 s to file, where others took 0.02 s. The cure is a seed for `Book.new`, which the caller would have to supply.
-- **Should a Book refuse a move that's off the board?** Today it keeps one, such as square 63 on a board of nine, and returns it unchanged. That lets an engine use a spare square for a pass, but hides a mistake.
-- **Should a key record its board?** Today it doesn't, to stay short. So a key from another description can unpack as a different position, with no refusal.
+None.
 
 ## Rules that must always hold
 1. Unpacking a key and undoing its transform gives back my exact position, including whose turn it is.
@@ -18,14 +10,40 @@
 4. A move that's translated there and back lands on its original squares, with its original piece.
 5. A key that I saved still means the same position on any machine, and in whatever order I list the symmetries.
 6. A Book gives me back the last move that I put for a position or for any that's connected to it, translated to my board, and never a move for any other position.
-7. A description, a position or key bytes that make no sense for the board are refused with a reason, and never crash my engine.
+7. A description, a position or key bytes that make no sense for the board are refused with a reason, and never crash my engine. This covers only numbers within their types. One that no board has, such as square 64, kind 16 or a Shape of 81 squares, panics in the caller, who can test it first with `Square.of` and the like.
+8. In a CountingBook, a play's total is exactly what was added or merged for it since it was last dropped, whichever connected position I ask from.
+9. A saved CountingBook loads with exactly the same answers, and only on the same board.
+10. Anything that a CountingBook refuses leaves it as it was.
 
 ## Other rules
-- If a position is its own mirror image, a stored move may come back as its equally good twin. For one position and one description, the choice is always the same.
+**Games and keys**
+- Only declared symmetries are used, and `unless` is the only kind of condition on one.
+- `unless` blocks a symmetry from one side only. So a color swap that names only White's pawn gives one key to a position with a white pawn and its image with a black one.
+- A position is only its pieces and its turn, among 1 to 16 players. A right such as castling is a piece kind of its own, and counters and pieces in hand aren't in the key.
+- A key doesn't record its board, so a key from another description can unpack as a different position, with no refusal.
 - `unpack` accepts the key of any position that fits the board, even one that isn't standard.
 - A transform leaves alone any square, kind or player that the board doesn't have, so translating a move never fails.
-- A number that no board has, such as square 64 or kind 16, is outside its type. Passing one panics in the caller, and isn't a refusal.
+
+**Books**
+- Neither book checks a move against the board. One that's off it, such as square 63 on a board of nine, is kept and comes back unchanged, so an engine can use a spare square for a pass.
+- If a position is its own mirror image, a Book's move may come back as its equally good twin. For one position and one description, the choice is always the same.
 - A Book's entries come shortest key first, and otherwise in the order that their keys were first put.
 - If `put_all` or `get_all` meets a position that doesn't fit, it has handled every item before that one, and none after.
 - `put_all` and `get_all` ask for up to 64 positions before they file or answer the first of them.
+
+**Counting books**
+- Two positions with their moves are the same play when one chain of the symmetries, each allowed where it's used, takes the first position and its move to the second position and its move, piece included. Different moves that are the same play in one position are twins.
+- Adding is refused for a position that doesn't fit, a count below 1, or a total above 4,294,967,295. If several apply, the first of those is the reason.
+- A lookup gives each play once, with all its twins. Twins are ordered by target square, starting square and piece, with none before any. Plays are ordered by highest total, and then by first twin.
+- Entries come in the order of their keys' bytes, so a loaded book lists them as the saved one did.
+- Trimming drops each play whose total is below the number given, and each position that's left with none.
+- Merging is refused if the boards differ, or else if any total would pass the limit.
+- Two boards are the same when they have the same shape, and their symmetries combine into the same changes, switched off by the same pieces. That goes by kinds, even if the board has too few squares to hold them all at once.
+- Saved bytes depend only on the board and the totals, and take at most each key once, 8 bytes a play and 100 more.
+- Loading accepts only bytes that saving could have written, and never crashes or takes memory out of proportion to their size. Bytes that are cut short, lengthened or have one byte changed are refused as damaged, whichever board they're from.
+
+**Limits**
+- `Board.new` limits only the number of transforms, and not the ways that `unless` lists combine. Sixteen swaps among eight squares, each blocked by a different kind, take over a gigabyte and many minutes.
+- A Book isn't for a stranger's positions. Its hash is fixed, and 100,000 positions that were chosen for it took 16 s to file, where others took 0.02 s.
 - A Book numbers its entries with 32 bits, so it panics beyond about three billion keys of one size.
+- Filling, merging, trimming, saving and loading a CountingBook of five million positions should each take seconds at most.
