@@ -130,6 +130,13 @@ internal inline fn Board.key_size_for(self, occupied: u64) -> KeySize {
   key.size_for(@shape, occupied)
 }
 
+// Returns the ids of the transforms that are allowed on a standard position, and don't change it.
+internal fn Board.stabilizer(self, standard: Position) -> List<Size> {
+  proved require @shape.fits(standard)
+
+  @search.stabilizer(@transforms, standard)
+}
+
 // Returns the standard position that a key holds. `Transform.undo` turns it into the caller's.
 pub fn Board.unpack(self, bytes: [u8]) -> Position fails BadKey {
   claim if succeeds { key.is_key_of(bytes, @shape, result) }

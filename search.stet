@@ -14,7 +14,7 @@ import ./shape { PlayerCount }
 import ./symmetry { Implied, KindSet, is_clear, is_clear_by_mask }
 import ./transform { Transform, shortcuts_agree }
 
-part tiers, proofs/search, proofs/tiers
+part stabilizer, tiers, proofs/search, proofs/tiers
 
 // That order, for claims. It's true of equal positions too.
 pub spec fn comes_first(a: Position, b: Position) -> Bool {
