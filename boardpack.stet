@@ -8,7 +8,9 @@ must only panic explicitly
 
 import ./board
 import ./book
+import ./counting_book
 import ./key
+import ./plays
 import ./position
 import ./shape
 import ./symmetry
@@ -41,7 +43,12 @@ pub type Book = book.Book
 pub type Entries = book.Entries
 pub type Entry = book.Entry
 
+// Counting moves under their keys.
+pub type CountingBook = counting_book.CountingBook
+pub type Play = plays.Play
+
 // Failures.
 pub type BadSymmetry = symmetry.BadSymmetry
 pub type Misfit = shape.Misfit
 pub type BadKey = key.BadKey
+pub type BadCount = counting_book.BadCount

@@ -1,0 +1,63 @@
+// An opening book that counts every move, for all the positions that a symmetry connects.
+
+import ./board { Board }
+import ./key { Key }
+import ./plays { Play, Tally, lowest_twin, max_total, plays_of, set_total, total_in }
+import ./position { Position }
+import ./shape { Misfit }
+import ./transform { Move }
+
+pub type CountingBook {
+  pub readonly board: Board,
+  // No list is empty, and no total is 0.
+  tallies: Map<Key, List<Tally>>,
+}
+
+pub type BadCount = count_too_low(Int) | total_too_high
+
+pub BadCount is Shown {
+  fn text(self) -> Text {
+    match self {
+      :count_too_low(count) => "a count has to be at least 1, and not {count}"
+      :total_too_high => "a play's total would be more than {max_total}"
+    }
+  }
+}
+
+pub fn CountingBook.new(take board: Board) -> CountingBook {
+  CountingBook { board, tallies: Map() }
+}
+
+// Returns the number of positions.
+pub fn CountingBook.size(self) -> Int { @tallies.size }
+
+// Returns the number of plays in all the positions. It visits each position to count them.
+pub fn CountingBook.play_count(self) -> Int {
+  var count = 0
+  for _, tallies in @tallies { count += tallies.size }
+  count
+}
+
+// Adds to the total of the play that this move makes in this position.
+pub fn CountingBook.add(edit self, position: Position, move: Move, count: Int = 1)
+    fails Misfit | BadCount {
+  packed = @board.pack(position)
+  if count < 1 { fail BadCount.count_too_low(count) }
+  if count > max_total { fail BadCount.total_too_high }
+
+  stabilizer = @board.stabilizer(packed.transform.apply(position))
+  code = lowest_twin(packed.transform.apply_move(move), @board.transforms, stabilizer)
+
+  // A new position's total can't be too high, so a refusal leaves no empty list behind.
+  edit tallies = @tallies.get_or_insert(packed.key, [])
+  total = u32.of(Int(total_in(tallies, code)) + count) else fail BadCount.total_too_high
+  set_total(edit tallies, code, total)
+}
+
+// Returns a position's plays, translated to it, by highest total and then by first twin.
+pub fn CountingBook.get(self, position: Position) -> List<Play> fails Misfit {
+  packed = @board.pack(position)
+  tallies = @tallies.get(packed.key) else return []
+  stabilizer = @board.stabilizer(packed.transform.apply(position))
+  plays_of(tallies, @board.transforms, stabilizer, packed.transform)
+}

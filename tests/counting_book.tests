@@ -1,0 +1,143 @@
+import boardpack { BadCount, Board, CountingBook, Move, Play, Position, Shape, Symmetry }
+import boardpack/grid
+import ../bench/games
+import ../demo/chess { black, white }
+
+const max_total = 4_294_967_295
+const x = 0
+const o = 1
+const colors = Symmetry { kinds: [1, 0], players: [1, 0] }
+
+fn square_symmetries() -> List<Symmetry> {
+  [Symmetry { squares: grid.mirror(3, 3) }, Symmetry { squares: grid.quarter_turn(3) }]
+}
+
+fn nine_squares(symmetries: [Symmetry]) -> Board {
+  Board.new(Shape { squares: 9, kinds: 2 }, symmetries)
+}
+
+fn tic_tac_toe() -> Board { nine_squares(square_symmetries() + [colors]) }
+
+fn one_mark(kind: Int, square: Int, turn: Int) -> Position {
+  var position = Position.new(turn)
+  position.put(square, kind)
+  position
+}
+
+fn drops(squares: [Int], total: Int) -> Play {
+  Play { twins: squares.map(square => Move { to: square }), total }
+}
+
+fn chess_play(moves: Str, total: Int) -> Play {
+  Play { twins: moves.words().map(text => chess.move(text)), total }
+}
+
+fn first_moves() -> CountingBook {
+  var book = CountingBook.new(tic_tac_toe())
+  for corner in [0, 2, 6, 8] { book.add(Position.new(x), Move { to: corner }, 3) }
+  book.add(Position.new(x), Move { to: 4 }, 5)
+  book.add(Position.new(o), Move { to: 7 }, 5)
+  book
+}
+
+fn replies() -> CountingBook {
+  var book = CountingBook.new(tic_tac_toe())
+  book.add(one_mark(x, 0, turn: o), Move { to: 1 }, 2)
+  book.add(one_mark(x, 0, turn: o), Move { to: 4 })
+  book.add(one_mark(x, 8, turn: o), Move { to: 5 })
+  book.add(one_mark(o, 6, turn: x), Move { to: 2 }, 3)
+  book
+}
+
+fn king_moves() -> CountingBook {
+  var book = CountingBook.new(chess.board())
+  for pieces in ["Ka1 kh8", "Ka1 kh8 Pd4"] {
+    for move in ["a1a2", "a1b1"] { book.add(chess.position(pieces, white), chess.move(move)) }
+  }
+
+  book
+}
+
+fn at_the_limit() -> CountingBook {
+  var book = CountingBook.new(tic_tac_toe())
+  book.add(Position.new(x), Move { to: 0 }, max_total)
+  book
+}
+
+test "twins share a total, whichever player is to move" {
+  book = first_moves()
+  expect book.get(Position.new(each(x, o)))
+    == [drops([0, 2, 6, 8], 12), drops([1, 3, 5, 7], 5), drops([4], 5)]
+  expect book.size() == 1 and book.play_count() == 3
+}
+
+test "plays are ordered as they fall on my board" {
+  book = replies()
+  expect book.get(one_mark(o, 2, turn: x)) == [drops([1, 5], 3), drops([6], 3), drops([4], 1)]
+  expect book.get(one_mark(x, 8, turn: o)) == [drops([0], 3), drops([5, 7], 3), drops([4], 1)]
+  expect book.get(one_mark(x, 0, turn: x)) == []
+}
+
+test "a symmetry that's switched off makes no twins" {
+  book = king_moves()
+  expect book.get(chess.position("Ka1 kh8", white)) == [chess_play("a1b1 a1a2", 2)]
+  expect book.get(chess.position("Ka1 kh8 Pd4", white))
+    == [chess_play("a1b1", 1), chess_play("a1a2", 1)]
+}
+
+test "each promotion is a play of its own, and changes color with the position" {
+  var book = CountingBook.new(chess.board())
+  book.add(chess.position("Ke1 Pb7 kh6", white), chess.move("b7b8Q"), 2)
+  book.add(chess.position("Ke1 Pb7 kh6", white), chess.move("b7b8N"), 2)
+  book.add(chess.position("Kd1 Pg7 ka6", white), chess.move("g7g8Q"))
+  expect book.get(chess.position("ke8 pb2 Kh3", black))
+    == [chess_play("b2b1q", 3), chess_play("b2b1n", 2)]
+}
+
+test "4x4x4 tic-tac-toe has two first moves" {
+  cube = games.cube(0)
+  var book = CountingBook.new(Board.new(cube.shape, cube.symmetries))
+  for square in 0..64 { book.add(Position.new(), Move { to: square }) }
+
+  strong: List<Int> = [0, 3, 12, 15, 21, 22, 25, 26, 37, 38, 41, 42, 48, 51, 60, 63]
+  weak = List.filled_by(64, n => n).filter(square => not strong.has(square))
+  expect book.get(Position.new()) == [drops(weak, 48), drops(strong, 16)]
+}
+
+test "moves can be twins by their pieces alone, and none comes first" {
+  var book = CountingBook.new(nine_squares([Symmetry { kinds: [1, 0] }]))
+  (plain, slide) = (Move { to: 3 }, Move { from: 0, to: 3 })
+  for move in [slide, Move { to: 3, piece: 1 }, plain] { book.add(Position.new(), move) }
+  expect book.get(Position.new()).map(play => play.twins)
+    == [[plain], [Move { to: 3, piece: 0 }, Move { to: 3, piece: 1 }], [slide]]
+}
+
+test "any move is counted, even one that's off the board" (move: Move) {
+  var book = CountingBook.new(nine_squares([]))
+  book.add(Position.new(), move)
+  expect book.get(Position.new()) == [Play { twins: [move], total: 1 }]
+}
+
+test "an addition that's refused changes nothing" {
+  var book = at_the_limit()
+  expect book.add(Position.new(x), Move { to: 8 }) fails :total_too_high
+  for position in [Position.new(x), one_mark(x, 0, turn: o)] {
+    for low in [0, -1, Int.min_value()] {
+      expect book.add(position, Move { to: 4 }, low) fails :count_too_low(low)
+    }
+
+    for high in [max_total + 1, Int.max_value()] {
+      expect book.add(position, Move { to: 4 }, high) fails :total_too_high
+    }
+  }
+
+  expect book.add(one_mark(x, 9, turn: o), Move { to: 4 }, 0) fails :no_such_square(9)
+  expect book.get(Position.new(2)) fails :no_such_player(2)
+  expect book.get(Position.new(x)) == [drops([0, 2, 6, 8], max_total)]
+  expect book.size() == 1 and book.play_count() == 1
+}
+
+test "each of a counting book's refusals has its own words" {
+  expect "{BadCount.count_too_low(0)}" == "a count has to be at least 1, and not 0"
+  expect "{BadCount.total_too_high}" == "a play's total would be more than 4294967295"
+}
