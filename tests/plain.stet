@@ -1,19 +1,22 @@
-// A slow and obvious packer, which the real one is compared with. It follows the declared
-// symmetries one step at a time, and must share no code with the package.
+// A slow and obvious packer and counting book, which the real ones are compared with. They follow
+// the declared symmetries one step at a time, and must share no code with the package.
 
-import boardpack { Position, Shape, Symmetry }
+import boardpack { Move, Play, Position, Shape, Symmetry }
 
 // Each square holds a kind, or -1.
 data Plain { squares: List<Int>, turn: Int }
 
 pub fn key(shape: Shape, symmetries: [Symmetry], position: Position) -> List<u8> {
-  start = Plain {
+  start = plain_of(shape, position)
+  standard = connected(symmetries, start).min_by(plain => rank(plain)) else panic("start is one")
+  written(standard)
+}
+
+fn plain_of(shape: Shape, position: Position) -> Plain {
+  Plain {
     squares: List.filled_by(shape.squares, square => position.piece_at(square) else -1),
     turn: position.turn,
   }
-
-  standard = connected(symmetries, start).min_by(plain => rank(plain)) else panic("start is one")
-  written(standard)
 }
 
 fn connected(symmetries: [Symmetry], start: Plain) -> List<Plain> {
@@ -78,4 +81,55 @@ fn written(plain: Plain) -> List<u8> {
   codes = plain.squares.filter(kind => kind >= 0) + [plain.turn]
   for pair in codes.chunks(2) { bytes.push(u8(pair[0] + 16 * (pair.get(1) else 0))) }
   bytes
+}
+
+data Played { plain: Plain, move: Move }
+
+// It keeps a play's total for every position and move that make that play.
+pub data Counter { shape: Shape, symmetries: List<Symmetry>, totals: Map<Played, Int> = Map() }
+
+pub fn Counter.add(edit self, position: Position, move: Move, count: Int) {
+  for played in same_play(@symmetries, Played { plain: plain_of(@shape, position), move }) {
+    @totals.get_or_insert(played, 0) += count
+  }
+}
+
+pub fn Counter.get(self, position: Position) -> List<Play> {
+  plain = plain_of(@shape, position)
+  var plays = List<Play>()
+  for played, total in @totals {
+    if played.plain != plain or plays.any(play => play.twins.has(played.move)) { continue }
+    twins = same_play(@symmetries, played).filter(each => each.plain == plain)
+    plays.push(Play { twins: twins.map(each => each.move).sorted_by(move => order(move)), total })
+  }
+
+  plays.sorted_by(play => (-play.total, order(play.twins[0])))
+}
+
+fn order(move: Move) -> (Int, Int, Int) { (move.to, move.from else -1, move.piece else -1) }
+
+fn same_play(symmetries: [Symmetry], start: Played) -> List<Played> {
+  var seen = Set<Played>(), pending: List<Played> = [start]
+  while pending.pop() is some(here) {
+    if seen.has(here) { continue }
+    seen.add(here)
+    for symmetry in symmetries {
+      if is_allowed(symmetry, here.plain) { pending.push(played_after(symmetry, here)) }
+      earlier = played_after(reversed(symmetry), here)
+      if is_allowed(symmetry, earlier.plain) { pending.push(earlier) }
+    }
+  }
+
+  seen.keys()
+}
+
+// A square or a kind that the board doesn't have stays as it is.
+fn played_after(symmetry: Symmetry, played: Played) -> Played {
+  move = Move {
+    from: played.move.from.map(square => symmetry.squares.get(square) else square),
+    to: symmetry.squares.get(played.move.to) else played.move.to,
+    piece: played.move.piece.map(kind => symmetry.kinds.get(kind) else kind),
+  }
+
+  Played { plain: after(symmetry, played.plain), move }
 }

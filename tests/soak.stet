@@ -3,10 +3,12 @@
 
 import boardpack { Shape }
 import random
+import ./counting_trials
 import ./trials
 
 const games = 2000
 const positions_each = 25
+const counting_steps = 30
 const first_fingerprint: u64 = 0x5e41_f83a_5913_a310
 
 fn main() -> u8 {
@@ -14,8 +16,9 @@ fn main() -> u8 {
     var rng = random.new(seed)
     squares = if seed % 2 == 0 { 64 } else { 1 + rng.below(64) }
     shape = Shape { squares, kinds: 1 + rng.below(16), players: 1 + rng.below(16) }
-    broken_rule =
-      trials.try_game(shape, positions_each, edit rng) else trials.try_book(shape, seed, edit rng)
+    broken_rule = trials.try_game(shape, positions_each, edit rng)
+      else trials.try_book(shape, seed, edit rng)
+      else counting_trials.try_game(shape, counting_steps, edit rng)
     if broken_rule is some(broken) {
       Log.line("game {seed}: {broken}")
       return 1

@@ -12,6 +12,7 @@ pub type Broken =
   | order_matters
   | wrong_answer
   | wrong_entry
+  | wrong_plays
 
 // Returns the first rule that's broken, if any is.
 pub fn try_game(shape: Shape, positions: Int, edit rng: Rng) -> Broken? {
@@ -106,7 +107,7 @@ fn lines_in(book: Book) -> List<Line> {
   })
 }
 
-fn random_move(edit rng: Rng) -> Move {
+pub fn random_move(edit rng: Rng) -> Move {
   Move {
     from: if rng.chance(0.8) { rng.below(64) } else { none },
     to: rng.below(64),
@@ -144,7 +145,7 @@ fn by_bitboards(position: Position) -> Position {
 
 // Arbitrary permutations would generate far too many transforms. So the squares are dealt into
 // hands of up to four, and a symmetry shuffles every hand alike. Kinds and players go in threes.
-fn random_symmetries(shape: Shape, edit rng: Rng) -> List<Symmetry> {
+pub fn random_symmetries(shape: Shape, edit rng: Rng) -> List<Symmetry> {
   squares = shuffled(shape.squares, edit rng)
   kinds = shuffled(shape.kinds, edit rng)
   players = shuffled(shape.players, edit rng)
@@ -177,7 +178,7 @@ fn shuffle_hands(deck: [Int], hand_size: Size, edit rng: Rng) -> List<Int> {
 }
 
 // Empty and full boards make the masks tie, and using few kinds leaves some symmetries unblocked.
-fn random_position(shape: Shape, edit rng: Rng) -> Position {
+pub fn random_position(shape: Shape, edit rng: Rng) -> Position {
   density = [0.03, 0.1, 0.5, 0.97, 1.0][rng.below(5)]
   palette = rng.sample(shuffled(shape.kinds, edit rng), 1 + rng.below(shape.kinds))
   var position = Position.new(rng.below(shape.players))

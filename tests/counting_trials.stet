@@ -1,0 +1,45 @@
+// Puts a CountingBook and a plain one through the same random steps, and compares them.
+
+import boardpack { Board, CountingBook, Move, Position, Shape, Symmetry }
+import random { Rng }
+import ./plain { Counter }
+import ./trials { Broken }
+
+pub fn try_game(shape: Shape, steps: Int, edit rng: Rng) -> Broken? {
+  try_symmetries(shape, trials.random_symmetries(shape, edit rng), steps, edit rng)
+}
+
+pub fn try_symmetries(shape: Shape, symmetries: [Symmetry], steps: Int, edit rng: Rng) -> Broken? {
+  board = Board.new(shape, symmetries)
+  var book = CountingBook.new(board), model = Counter { shape, symmetries }
+
+  // There are few positions and moves, so that plays come up again, from other sides.
+  positions = List.filled_by(3, _ => trials.random_position(shape, edit rng))
+  moves = List.filled_by(3, _ => random_move(shape, edit rng))
+  for _ in 0..steps {
+    position = some_image(board, positions, edit rng)
+    move = board.transforms[rng.below(board.transforms.size)].apply_move(moves[rng.below(3)])
+    count = 1 + rng.below(3)
+    book.add(position, move, count)
+    model.add(position, move, count)
+
+    asked = some_image(board, positions, edit rng)
+    if book.get(asked) != model.get(asked) { return :wrong_plays }
+  }
+
+  none
+}
+
+// The transform may be blocked, and then the image needn't be connected to its position.
+fn some_image(board: Board, positions: [Position], edit rng: Rng) -> Position {
+  board.transforms[rng.below(board.transforms.size)].apply(positions[rng.below(positions.size)])
+}
+
+fn random_move(shape: Shape, edit rng: Rng) -> Move {
+  if rng.chance(0.2) { return trials.random_move(edit rng) }
+  Move {
+    from: if rng.chance(0.5) { rng.below(shape.squares) } else { none },
+    to: rng.below(shape.squares),
+    piece: if rng.chance(0.5) { rng.below(shape.kinds) } else { none },
+  }
+}

@@ -1,0 +1,16 @@
+test "any game's CountingBook agrees with a plain one" (shape: Shape, seed: Int) {
+  var rng = random.new(seed)
+  expect try_game(shape, 12, edit rng) is none
+}
+
+// A position is often its own image on a board this small.
+test "a CountingBook agrees with a plain one in a game with 1,440 transforms" {
+  symmetries: List<Symmetry> = [
+    Symmetry { squares: [1, 2, 3, 4, 5, 0, 6] },
+    Symmetry { squares: [1, 0, 2, 3, 4, 5, 6], unless: [2] },
+    Symmetry { kinds: [1, 0, 2, 3], players: [1, 0], unless: [3] },
+  ]
+
+  var rng = random.new(each(0..8))
+  expect try_symmetries(Shape { squares: 7, kinds: 4 }, symmetries, 20, edit rng) is none
+}
