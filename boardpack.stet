@@ -46,6 +46,8 @@ pub type Entry = book.Entry
 // Counting moves under their keys.
 pub type CountingBook = counting_book.CountingBook
 pub type Play = plays.Play
+pub type CountedEntries = counting_book.CountedEntries
+pub type CountedEntry = counting_book.CountedEntry
 
 // Failures.
 pub type BadSymmetry = symmetry.BadSymmetry

@@ -5,7 +5,7 @@ import ./key { Key }
 import ./plays { Play, Tally, lowest_twin, max_total, plays_of, set_total, total_in }
 import ./position { Position }
 import ./shape { Misfit }
-import ./transform { Move }
+import ./transform { Move, identity }
 
 pub type CountingBook {
   pub readonly board: Board,
@@ -60,4 +60,38 @@ pub fn CountingBook.get(self, position: Position) -> List<Play> fails Misfit {
   tallies = @tallies.get(packed.key) else return []
   stabilizer = @board.stabilizer(packed.transform.apply(position))
   plays_of(tallies, @board.transforms, stabilizer, packed.transform)
+}
+
+// Drops each play whose total is below `min_total`, and each position that's left with none.
+pub fn CountingBook.trim(edit self, min_total: Int) {
+  for _, edit tallies in @tallies { tallies.retain(tally => tally.total >= min_total) }
+  @tallies.retain((_, tallies) => not tallies.is_empty())
+}
+
+// `key` is for `Board.unpack`, and `plays` are those of the position that it holds.
+pub data CountedEntry { key: [u8], plays: List<Play> }
+
+// Returns the entries for a `for` loop, in the order of their keys' bytes.
+pub fn CountingBook.entries(self) -> CountedEntries {
+  CountedEntries { book: self, order: @key_order() }
+}
+
+pub type CountedEntries { book: read CountingBook, order: List<Size>, done: Size = 0 }
+
+pub CountedEntries is Iterator {
+  fn next(edit self) -> CountedEntry? {
+    at = try @order.get(@done)
+    @done += 1
+
+    board = @book.board
+    key = @book.tallies.key_at(at).bytes()
+    stabilizer = board.stabilizer(board.unpack(key) catch _ { never })
+    plays = plays_of(@book.tallies.value_at(at), board.transforms, stabilizer, identity())
+    CountedEntry { key, plays }
+  }
+}
+
+// Returns each key's place in the Map, whose own order depends on how the book was built.
+fn CountingBook.key_order(self) -> List<Size> {
+  List<Size>.filled_by(@tallies.size, at => at).sorted_by(at => @tallies.key_at(at).bytes())
 }

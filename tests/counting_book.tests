@@ -137,6 +137,59 @@ test "an addition that's refused changes nothing" {
   expect book.size() == 1 and book.play_count() == 1
 }
 
+test "trimming drops plays below a total, and positions with none left" {
+  var book = replies()
+  book.trim(each(Int.min_value(), 0, 1))
+  expect book.play_count() == 3
+
+  book.trim(3)
+  expect book.get(one_mark(o, 2, turn: x)) == [drops([1, 5], 3), drops([6], 3)]
+
+  book.trim(each(4, max_total + 1, Int.max_value()))
+  expect book.size() == 0 and book.play_count() == 0 and book.entries().count() == 0
+
+  book.add(one_mark(o, 2, turn: x), Move { to: 6 })
+  expect book.get(one_mark(o, 2, turn: x)) == [drops([6], 1)]
+}
+
+test "entries come in the order of their keys, with the plays of the position in each" {
+  var book = replies()
+  book.add(Position.new(o), Move { to: 4 })
+  expect book.entries().map(entry => book.board.unpack(entry.key))
+    == [Position.new(x), one_mark(o, 0, turn: x)]
+  expect book.entries().map(entry => entry.plays)
+    == [[drops([4], 1)], [drops([1, 3], 3), drops([8], 3), drops([4], 1)]]
+}
+
+fn connect_four_openings() -> CountingBook {
+  symmetries: List<Symmetry> = [Symmetry { squares: grid.mirror(7, 6) }, colors]
+  var book = CountingBook.new(Board.new(Shape { squares: 42, kinds: 2 }, symmetries))
+  for game in 0..7.pow(6) {
+    var position = Position.new(), heights = [0; 7]
+    for ply in 0..6 {
+      column = game / 7.pow(ply) % 7
+      square = 7 * heights[column] + column
+      book.add(position, Move { to: square })
+      position.put(square, position.turn)
+      position.turn = 1 - position.turn
+      heights[column] += 1
+    }
+  }
+
+  book
+}
+
+test "every Connect Four opening is counted" {
+  set_time_limit(120s)
+  var book = connect_four_openings()
+  expect book.size() == 2863 and book.play_count() == 19_897
+  expect book.get(Position.new())
+    == [drops([0, 6], 33_614), drops([1, 5], 33_614), drops([2, 4], 33_614), drops([3], 16_807)]
+
+  book.trim(100)
+  expect book.size() == 84 and book.play_count() == 567
+}
+
 test "each of a counting book's refusals has its own words" {
   expect "{BadCount.count_too_low(0)}" == "a count has to be at least 1, and not 0"
   expect "{BadCount.total_too_high}" == "a play's total would be more than 4294967295"

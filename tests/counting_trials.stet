@@ -23,11 +23,27 @@ pub fn try_symmetries(shape: Shape, symmetries: [Symmetry], steps: Int, edit rng
     book.add(position, move, count)
     model.add(position, move, count)
 
+    if rng.chance(0.1) {
+      min_total = rng.below(5)
+      book.trim(min_total)
+      model.trim(min_total)
+    }
+
     asked = some_image(board, positions, edit rng)
     if book.get(asked) != model.get(asked) { return :wrong_plays }
   }
 
+  if not lists_the_same(book, model) { return :wrong_entry }
   none
+}
+
+fn lists_the_same(book: CountingBook, model: Counter) -> Bool {
+  keys = model.keys()
+  plays = keys.map(key => model.get(book.board.unpack(key)))
+  book.entries().map(entry => (copy entry.key, entry.plays))
+      == List.filled_by(keys.size, at => (keys[at], plays[at]))
+    and book.size() == keys.size
+    and book.play_count() == plays.sum(each => each.size)
 }
 
 // The transform may be blocked, and then the image needn't be connected to its position.

@@ -7,7 +7,10 @@ import boardpack { Move, Play, Position, Shape, Symmetry }
 data Plain { squares: List<Int>, turn: Int }
 
 pub fn key(shape: Shape, symmetries: [Symmetry], position: Position) -> List<u8> {
-  start = plain_of(shape, position)
+  standard_key(symmetries, plain_of(shape, position))
+}
+
+fn standard_key(symmetries: [Symmetry], start: Plain) -> List<u8> {
   standard = connected(symmetries, start).min_by(plain => rank(plain)) else panic("start is one")
   written(standard)
 }
@@ -104,6 +107,20 @@ pub fn Counter.get(self, position: Position) -> List<Play> {
   }
 
   plays.sorted_by(play => (-play.total, order(play.twins[0])))
+}
+
+pub fn Counter.trim(edit self, min_total: Int) { @totals.retain((_, total) => total >= min_total) }
+
+// Returns each key once, in order.
+pub fn Counter.keys(self) -> List<List<u8>> {
+  var keys = List<List<u8>>(), seen = Set<Plain>()
+  for played, _ in @totals {
+    if seen.has(played.plain) { continue }
+    seen.extend(connected(@symmetries, played.plain))
+    keys.push(standard_key(@symmetries, played.plain))
+  }
+
+  keys.sorted()
 }
 
 fn order(move: Move) -> (Int, Int, Int) { (move.to, move.from else -1, move.piece else -1) }
