@@ -1,11 +1,12 @@
 // A game's description, and the calls that pack and unpack its positions.
 
+import sha256
 import ./key { BadKey, Key, KeySize }
 import ./nibbles { Words }
 import ./position { Cells, Position }
 import ./search { Search, Standard, comes_first, transforms_of }
 import ./shape { Misfit, Shape }
-import ./symmetry { BadSymmetry, Symmetry, are_implied, connects }
+import ./symmetry { BadSymmetry, Implied, KindSet, Symmetry, are_implied, connects }
 import ./transform as transforms { Transform }
 
 part proofs/board
@@ -19,6 +20,8 @@ pub type Board {
   // Every transform that `pack` can return. The identity is first.
   pub readonly transforms: List<Transform>,
   search: Search,
+  // Each transform's id, with each smallest set of kinds whose absence allows it, in order.
+  conditions: List<(Size, KindSet)>,
   // The symmetries as they were declared, for claims.
   pub readonly symmetries: ProofOnly<List<Symmetry>>,
 }
@@ -63,8 +66,33 @@ pub fn Board.new(
     shape,
     transforms: implied.map(each => each.transform),
     search: Search.new(shape.players, implied),
+    conditions: conditions_of(implied),
     symmetries: proof_only(symmetries),
   }
+}
+
+fn conditions_of(implied: [Implied]) -> List<(Size, KindSet)> {
+  var conditions = List<(Size, KindSet)>()
+  for id, each in implied {
+    for blockers in each.blocker_sets { conditions.push((id, blockers)) }
+  }
+
+  conditions.sorted()
+}
+
+// Two boards share this when they have the same shape, and their symmetries combine into the same
+// transforms, switched off by the same kinds. Saved books hold it, so it must never change.
+internal fn Board.fingerprint(self) -> [u8; 32] {
+  var hash = sha256.Sha256.new()
+  hash.add([u8(@shape.squares), u8(@shape.kinds), u8(@shape.players)])
+  for (id, blockers) in @conditions {
+    hash.add(@transforms[id].squares.forward)
+    hash.add(@transforms[id].kinds.forward)
+    hash.add(@transforms[id].players.forward)
+    hash.add(blockers.le_bytes())
+  }
+
+  hash.digest()
 }
 
 // Returns the position's standard key, and a transform that leads to it. A position that's already

@@ -54,3 +54,4 @@ pub type BadSymmetry = symmetry.BadSymmetry
 pub type Misfit = shape.Misfit
 pub type BadKey = key.BadKey
 pub type BadCount = counting_book.BadCount
+pub type BadMerge = counting_book.BadMerge

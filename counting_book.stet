@@ -24,6 +24,17 @@ pub BadCount is Shown {
   }
 }
 
+pub type BadMerge = other_board | total_too_high
+
+pub BadMerge is Shown {
+  fn text(self) -> Text {
+    match self {
+      :other_board => "the books are for different boards"
+      :total_too_high => "{BadCount.total_too_high}"
+    }
+  }
+}
+
 pub fn CountingBook.new(take board: Board) -> CountingBook {
   CountingBook { board, tallies: Map() }
 }
@@ -66,6 +77,25 @@ pub fn CountingBook.get(self, position: Position) -> List<Play> fails Misfit {
 pub fn CountingBook.trim(edit self, min_total: Int) {
   for _, edit tallies in @tallies { tallies.retain(tally => tally.total >= min_total) }
   @tallies.retain((_, tallies) => not tallies.is_empty())
+}
+
+// Adds another book's totals to this one's. They're all checked before any is changed.
+pub fn CountingBook.merge(edit self, other: CountingBook) fails BadMerge {
+  if @board.fingerprint() != other.board.fingerprint() { fail :other_board }
+
+  for key, theirs in other.tallies {
+    ours = @tallies.get(key) else continue
+    if theirs.any(tally => Int(total_in(ours, tally.code)) + tally.total > max_total) {
+      fail :total_too_high
+    }
+  }
+
+  for key, theirs in other.tallies {
+    edit ours = @tallies.get_or_insert(key, [])
+    for tally in theirs {
+      set_total(edit ours, tally.code, total_in(ours, tally.code) + tally.total)
+    }
+  }
 }
 
 // `key` is for `Board.unpack`, and `plays` are those of the position that it holds.

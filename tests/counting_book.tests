@@ -1,4 +1,4 @@
-import boardpack { BadCount, Board, CountingBook, Move, Play, Position, Shape, Symmetry }
+import boardpack { BadCount, BadMerge, Board, CountingBook, Move, Play, Position, Shape, Symmetry }
 import boardpack/grid
 import ../bench/games
 import ../demo/chess { black, white }
@@ -161,6 +161,98 @@ test "entries come in the order of their keys, with the plays of the position in
     == [[drops([4], 1)], [drops([1, 3], 3), drops([8], 3), drops([4], 1)]]
 }
 
+fn contents(book: CountingBook) -> List<(List<u8>, List<Play>)> {
+  book.entries().map(entry => (copy entry.key, entry.plays))
+}
+
+fn merged(take book: CountingBook, other: CountingBook) -> CountingBook {
+  book.merge(other)
+  book
+}
+
+test "merging adds the other book's totals" {
+  book = merged(first_moves(), replies())
+  expect book.size() == 2 and book.play_count() == 6
+  expect contents(book) == contents(merged(replies(), first_moves()))
+  expect merged(book, book).get(Position.new())
+    == [drops([0, 2, 6, 8], 24), drops([1, 3, 5, 7], 10), drops([4], 10)]
+}
+
+test "a total can be merged up to the limit" {
+  var book = CountingBook.new(tic_tac_toe())
+  book.add(Position.new(o), Move { to: 6 }, max_total - 12)
+  book.merge(first_moves())
+  expect book.get(Position.new())[0] == drops([0, 2, 6, 8], max_total)
+}
+
+test "a merge that would pass the limit changes nothing" {
+  var book = at_the_limit(), other = each(CountingBook.new(tic_tac_toe()), replies())
+  for square in [4, 2] { other.add(Position.new(x), Move { to: square }) }
+  expect book.merge(other) fails :total_too_high
+  expect contents(book) == contents(at_the_limit())
+
+  before = contents(other)
+  expect other.merge(book) fails :total_too_high
+  expect contents(other) == before
+}
+
+fn all_sixteen() -> Board {
+  nine_squares(tic_tac_toe().transforms.reversed().map(transform => {
+    swap: List<Int> = if transform.apply(Position.new(x)).turn == o { [1, 0] } else { [] }
+    squares = List.filled_by(9, square => Int(transform.apply_square(square)))
+    Symmetry { squares, kinds: swap, players: swap }
+  }))
+}
+
+fn are_the_same(a: Board, b: Board) -> Bool {
+  var book = CountingBook.new(a)
+  book.merge(CountingBook.new(b)) catch :other_board { return false }
+  true
+}
+
+test "boards are the same however their symmetries are listed" {
+  expect are_the_same(tic_tac_toe(), all_sixteen())
+  expect are_the_same(chess.board(), Board.new(chess.shape, chess.symmetries().reversed()))
+
+  mirror = grid.mirror(3, 3)
+  unless_x = Symmetry { squares: mirror, unless: [x] }
+  unless_o = Symmetry { squares: mirror, unless: [o] }
+  unless_either = Symmetry { squares: mirror, unless: [o, x] }
+  expect are_the_same(nine_squares([unless_x, unless_o]), nine_squares([unless_o, unless_x]))
+  expect are_the_same(nine_squares([unless_x]), nine_squares([unless_either, unless_x]))
+  expect are_the_same(nine_squares([unless_x, colors]), nine_squares([colors, unless_o]))
+  expect are_the_same(nine_squares([]), nine_squares([Symmetry { unless: [x] }]))
+}
+
+test "boards differ by any part of their shapes or their symmetries" {
+  mirror = grid.mirror(3, 3)
+  boards: List<Board> = [
+    nine_squares([]),
+    Board.new(Shape { squares: 10, kinds: 2 }, []),
+    Board.new(Shape { squares: 9, kinds: 3 }, []),
+    Board.new(Shape { squares: 9, kinds: 2, players: 3 }, []),
+    nine_squares([Symmetry { squares: mirror }]),
+    nine_squares([Symmetry { squares: grid.flip(3, 3) }]),
+    nine_squares([Symmetry { squares: mirror, kinds: [1, 0] }]),
+    nine_squares([Symmetry { squares: mirror, players: [1, 0] }]),
+    nine_squares([Symmetry { squares: mirror, unless: [x] }]),
+    nine_squares([Symmetry { squares: mirror, unless: [o] }]),
+    nine_squares([Symmetry { squares: mirror, unless: [x, o] }]),
+    nine_squares([x, o].map(kind => Symmetry { squares: mirror, unless: [kind] })),
+  ]
+
+  for i, a in boards {
+    for j, b in boards { expect are_the_same(a, b) == (i == j) }
+  }
+}
+
+test "a merge from another board changes nothing" {
+  var book = replies(), other = CountingBook.new(nine_squares(square_symmetries()))
+  other.add(Position.new(), Move { to: 4 })
+  expect book.merge(other) fails :other_board
+  expect contents(book) == contents(replies())
+}
+
 fn connect_four_openings() -> CountingBook {
   symmetries: List<Symmetry> = [Symmetry { squares: grid.mirror(7, 6) }, colors]
   var book = CountingBook.new(Board.new(Shape { squares: 42, kinds: 2 }, symmetries))
@@ -193,4 +285,6 @@ test "every Connect Four opening is counted" {
 test "each of a counting book's refusals has its own words" {
   expect "{BadCount.count_too_low(0)}" == "a count has to be at least 1, and not 0"
   expect "{BadCount.total_too_high}" == "a play's total would be more than 4294967295"
+  expect "{BadMerge.total_too_high}" == "a play's total would be more than 4294967295"
+  expect "{BadMerge.other_board}" == "the books are for different boards"
 }

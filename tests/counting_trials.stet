@@ -13,6 +13,10 @@ pub fn try_symmetries(shape: Shape, symmetries: [Symmetry], steps: Int, edit rng
   board = Board.new(shape, symmetries)
   var book = CountingBook.new(board), model = Counter { shape, symmetries }
 
+  // This one is merged in now and then. Its board is the same, but is described differently.
+  var other = CountingBook.new(Board.new(shape, symmetries.reversed() + symmetries))
+  var other_model = Counter { shape, symmetries }
+
   // There are few positions and moves, so that plays come up again, from other sides.
   positions = List.filled_by(3, _ => trials.random_position(shape, edit rng))
   moves = List.filled_by(3, _ => random_move(shape, edit rng))
@@ -20,8 +24,18 @@ pub fn try_symmetries(shape: Shape, symmetries: [Symmetry], steps: Int, edit rng
     position = some_image(board, positions, edit rng)
     move = board.transforms[rng.below(board.transforms.size)].apply_move(moves[rng.below(3)])
     count = 1 + rng.below(3)
-    book.add(position, move, count)
-    model.add(position, move, count)
+    if rng.chance(0.7) {
+      book.add(position, move, count)
+      model.add(position, move, count)
+    } else {
+      other.add(position, move, count)
+      other_model.add(position, move, count)
+    }
+
+    if rng.chance(0.1) {
+      book.merge(other)
+      model.merge(other_model)
+    }
 
     if rng.chance(0.1) {
       min_total = rng.below(5)

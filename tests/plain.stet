@@ -111,6 +111,10 @@ pub fn Counter.get(self, position: Position) -> List<Play> {
 
 pub fn Counter.trim(edit self, min_total: Int) { @totals.retain((_, total) => total >= min_total) }
 
+pub fn Counter.merge(edit self, other: Counter) {
+  for played, total in other.totals { @totals.get_or_insert(played, 0) += total }
+}
+
 // Returns each key once, in order.
 pub fn Counter.keys(self) -> List<List<u8>> {
   var keys = List<List<u8>>(), seen = Set<Plain>()
