@@ -55,3 +55,4 @@ pub type Misfit = shape.Misfit
 pub type BadKey = key.BadKey
 pub type BadCount = counting_book.BadCount
 pub type BadMerge = counting_book.BadMerge
+pub type BadBook = counting_book.BadBook

@@ -1,11 +1,14 @@
 // An opening book that counts every move, for all the positions that a symmetry connects.
 
+import crc
 import ./board { Board }
 import ./key { Key }
-import ./plays { Play, Tally, lowest_twin, max_total, plays_of, set_total, total_in }
+import ./plays { Play, Tally, lowest_twin, max_total, move_of, plays_of, set_total, total_in }
 import ./position { Position }
 import ./shape { Misfit }
 import ./transform { Move, identity }
+
+part saving
 
 pub type CountingBook {
   pub readonly board: Board,

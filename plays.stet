@@ -11,7 +11,7 @@ pub const max_total = 4_294_967_295
 pub data Play { twins: List<Move>, total: Int } where twins.size > 0
 
 // From the lowest byte up, it has `piece + 1` or 0, `from + 1` or 0, and `to`. So codes are in the
-// order of twins.
+// order of twins. Saved books hold them, so this must never change.
 pub type MoveCode = u32
 
 pub inline fn code_of(move: Move) -> MoveCode {

@@ -1,4 +1,8 @@
-import boardpack { BadCount, BadMerge, Board, CountingBook, Move, Play, Position, Shape, Symmetry }
+import boardpack {
+  BadBook, BadCount, BadMerge, Board, CountingBook, Move, Play, Position, Shape, Symmetry,
+}
+import codec
+import crc
 import boardpack/grid
 import ../bench/games
 import ../demo/chess { black, white }
@@ -147,6 +151,7 @@ test "trimming drops plays below a total, and positions with none left" {
 
   book.trim(each(4, max_total + 1, Int.max_value()))
   expect book.size() == 0 and book.play_count() == 0 and book.entries().count() == 0
+  expect book.save() == CountingBook.new(tic_tac_toe()).save()
 
   book.add(one_mark(o, 2, turn: x), Move { to: 6 })
   expect book.get(one_mark(o, 2, turn: x)) == [drops([6], 1)]
@@ -174,6 +179,7 @@ test "merging adds the other book's totals" {
   book = merged(first_moves(), replies())
   expect book.size() == 2 and book.play_count() == 6
   expect contents(book) == contents(merged(replies(), first_moves()))
+  expect book.save() == merged(replies(), first_moves()).save()
   expect merged(book, book).get(Position.new())
     == [drops([0, 2, 6, 8], 24), drops([1, 3, 5, 7], 10), drops([4], 10)]
 }
@@ -280,6 +286,138 @@ test "every Connect Four opening is counted" {
 
   book.trim(100)
   expect book.size() == 84 and book.play_count() == 567
+
+  loaded = CountingBook.load(book.board, book.save())
+  expect loaded.size() == 84 and loaded.play_count() == 567 and contents(loaded) == contents(book)
+}
+
+// These were worked out apart from the package, from the layout in README.md.
+test "a book is saved in the documented layout" {
+  expect codec.hex(first_moves().save())
+    == [
+      "6270636f756e74314f00000000000000",
+      "2512d8253c53c5e536a663607caeecdeac81abb23d2df607103a90d0c44a4c30",
+      "000000",
+      "000000000c000000",
+      "0000010005000000",
+      "0000040105000000",
+      "4f0cd642",
+    ].join("")
+  expect first_moves().save().size <= 127
+}
+
+test "the bytes don't depend on the order or the side that plays came from" {
+  var book = CountingBook.new(all_sixteen())
+  book.add(Position.new(x), Move { to: 7 }, 5)
+  book.add(Position.new(o), Move { to: 4 }, 5)
+  for corner in [8, 6, 2, 0] { book.add(Position.new(o), Move { to: corner }, 3) }
+  expect book.save() == first_moves().save()
+}
+
+test "a book loads with the same answers, on any description of its board" {
+  book = each(first_moves(), replies(), at_the_limit(), CountingBook.new(tic_tac_toe()))
+  loaded = CountingBook.load(all_sixteen(), book.save())
+  expect contents(loaded) == contents(book)
+  for position in [Position.new(x), Position.new(o), one_mark(o, 2, turn: x)] {
+    expect loaded.get(position) == book.get(position)
+  }
+}
+
+test "another board's book is refused" {
+  expect CountingBook.load(
+    nine_squares(square_symmetries()),
+    first_moves().save(),
+  ) fails :other_board
+
+  var symmetries = chess.symmetries()
+  symmetries[1].unless = []
+  expect CountingBook.load(
+    Board.new(chess.shape, symmetries),
+    king_moves().save(),
+  ) fails :other_board
+}
+
+test "bytes that are cut short, lengthened or changed are refused as damaged" {
+  board = each(tic_tac_toe(), nine_squares([]))
+  saved = first_moves().save()
+  for size in 0..saved.size {
+    expect CountingBook.load(board, saved[..size]) fails :damaged
+  }
+
+  for byte in 0..256 {
+    expect CountingBook.load(board, saved + [u8(byte)]) fails :damaged
+  }
+
+  for at in 0..saved.size {
+    for flipped in 1..256 {
+      var changed = copy saved
+      changed[at] ^= u8(flipped)
+      expect CountingBook.load(board, changed) fails :damaged
+    }
+  }
+}
+
+// Returns a tic-tac-toe book with these keys and plays, and with the right size and checksum.
+fn forged(body: [u8]) -> List<u8> {
+  var bytes = concat([first_moves().save()[..48], body])
+  bytes.store_le64(8, u64(bytes.size + 4))
+  bytes.put_le32(crc.crc32(0, bytes))
+  bytes
+}
+
+fn load_forged(hex: Str) -> CountingBook {
+  CountingBook.load(tic_tac_toe(), forged(codec.from_hex(hex.replace(" ", "")) else never))
+}
+
+test "a right checksum doesn't get in what saving couldn't have written" {
+  expect load_forged("000000 0000000001000000 1040040101000000 010001 0000010101000000").size() == 2
+
+  for hex in [
+    "00",                                               // Part of a key.
+    "000000",                                           // A key with no plays.
+    "000000 00000001010000",                            // Part of a play.
+    "000000 0000000001000000",                          // No last play.
+    "000000 0000000101000000 00",                       // Something after the last play.
+    "000000 0000000100000000",                          // A total of 0.
+    "000000 0000020101000000",                          // A twin that isn't the lowest.
+    "000000 0000040001000000 0000000101000000",         // Plays out of order.
+    "000000 0000040001000000 0000040101000000",         // The same play twice.
+    "000000 1100040101000000",                          // Kind 16.
+    "000000 0041040101000000",                          // From square 64.
+    "000000 0000440101000000",                          // To square 68.
+    "000000 0000040301000000",                          // A mark that isn't 0 or 1.
+    "000001 0000040101000000",                          // A turn that isn't standard.
+    "040001 0000040101000000",                          // A corner that isn't standard.
+    "000010 0000040101000000",                          // Padding that isn't 0.
+    "000200 0000040101000000",                          // A piece that's off the board.
+    "010001 0000010101000000 000000 0000000101000000",  // Keys out of order.
+    "000000 0000000101000000 000000 0000040101000000",  // The same key twice.
+  ] {
+    expect load_forged(hex) fails :damaged
+  }
+}
+
+test "nor does it get in another layout's name, or a wrong size" {
+  var bytes = first_moves().save()
+  bytes[each(0..16)] ^= 2
+  bytes.store_le32(bytes.size - 4, crc.crc32(0, bytes[..bytes.size - 4]))
+  expect CountingBook.load(tic_tac_toe(), bytes) fails :damaged
+}
+
+test "whatever loads is what adding its plays would save" (changes: [(u8, u8)]) {
+  saved = merged(first_moves(), replies()).save()
+  var body = copy saved[48..saved.size - 4]
+  for (at, byte) in changes.first_items(2) { body[Int(at) % body.size] = byte }
+
+  loaded = CountingBook.load(tic_tac_toe(), forged(body)) catch :damaged { return }
+  var rebuilt = CountingBook.new(tic_tac_toe())
+  for entry in loaded.entries() {
+    for play in entry.plays {
+      rebuilt.add(loaded.board.unpack(entry.key), play.twins[play.twins.size - 1], play.total)
+    }
+  }
+
+  expect rebuilt.save() == forged(body)
 }
 
 test "each of a counting book's refusals has its own words" {
@@ -287,4 +425,6 @@ test "each of a counting book's refusals has its own words" {
   expect "{BadCount.total_too_high}" == "a play's total would be more than 4294967295"
   expect "{BadMerge.total_too_high}" == "a play's total would be more than 4294967295"
   expect "{BadMerge.other_board}" == "the books are for different boards"
+  expect "{BadBook.damaged}" == "the saved book is damaged"
+  expect "{BadBook.other_board}" == "the saved book is for another board"
 }

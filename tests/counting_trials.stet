@@ -48,6 +48,14 @@ pub fn try_symmetries(shape: Shape, symmetries: [Symmetry], steps: Int, edit rng
   }
 
   if not lists_the_same(book, model) { return :wrong_entry }
+
+  saved = book.save()
+  loaded = CountingBook.load(other.board, saved)
+  if not lists_the_same(loaded, model) or loaded.save() != saved { return :wrong_bytes }
+  if saved.size > model.keys().sum(key => key.size) + 8 * book.play_count() + 100 {
+    return :wrong_bytes
+  }
+
   none
 }
 

@@ -13,6 +13,7 @@ pub type Broken =
   | wrong_answer
   | wrong_entry
   | wrong_plays
+  | wrong_bytes
 
 // Returns the first rule that's broken, if any is.
 pub fn try_game(shape: Shape, positions: Int, edit rng: Rng) -> Broken? {

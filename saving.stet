@@ -1,0 +1,103 @@
+// The layout of a saved CountingBook. Saved books depend on it, so it must never change.
+//
+// First come `magic`, the size of the whole in eight bytes, and the board's fingerprint. Then comes
+// each key in order, followed by its tallies in order, each as a code and a total of four bytes.
+// Last is the CRC-32 of all that. Numbers have their lowest byte first.
+
+part of counting_book
+
+const magic = "bpcount1"
+const size_at = 8
+const fingerprint_at = 16
+const header_size = 48
+const tally_size = 8
+const checksum_size = 4
+
+// This is set in the code of a position's last tally.
+const last_bit: u32 = 1 << 24
+
+pub type BadBook = damaged | other_board
+
+pub BadBook is Shown {
+  fn text(self) -> Text {
+    match self {
+      :damaged => "the saved book is damaged"
+      :other_board => "the saved book is for another board"
+    }
+  }
+}
+
+// Returns bytes for `load`, which depend only on the board and the totals.
+pub fn CountingBook.save(self) -> List<u8> {
+  var bytes = copy magic.bytes
+  bytes.put_le64(0)
+  bytes.extend(@board.fingerprint())
+  for at in @key_order() {
+    bytes.extend(@tallies.key_at(at).bytes())
+    tallies = @tallies.value_at(at)
+    for number, tally in tallies {
+      bytes.put_le32(if number + 1 == tallies.size { tally.code | last_bit } else { tally.code })
+      bytes.put_le32(tally.total)
+    }
+  }
+
+  bytes.store_le64(size_at, u64(bytes.size + checksum_size))
+  bytes.put_le32(crc.crc32(0, bytes))
+  bytes
+}
+
+// Accepts only bytes that `save` could have returned for this board.
+pub fn CountingBook.load(take board: Board, bytes: [u8]) -> CountingBook fails BadBook {
+  // Damage is looked for first, since a changed fingerprint would pass for another board's.
+  if not is_intact(bytes) { fail :damaged }
+  if bytes[fingerprint_at..header_size] != board.fingerprint()[..] { fail :other_board }
+
+  var book = CountingBook.new(board), rest = bytes[header_size..bytes.size - checksum_size]
+  var previous = rest[..0]
+  while not rest.is_empty() {
+    key = rest[..book.board.key_size(rest) else fail :damaged]
+    if key <= previous { fail :damaged }
+    rest = rest[key.size + book.load_position(key, rest[key.size..])..]
+    previous = key
+  }
+
+  book
+}
+
+// The size shows any bytes that were lost or added, and the checksum any one that was changed.
+fn is_intact(bytes: [u8]) -> Bool {
+  end = bytes.size - checksum_size
+  end >= header_size
+    and bytes.starts_with(magic)
+    and bytes.load_le64(size_at) == u64(bytes.size)
+    and bytes.load_le32(end) == crc.crc32(0, bytes[..end])
+}
+
+// Files the tallies that `rest` starts with, and returns the number of bytes that they took.
+fn CountingBook.load_position(edit self, key: [u8], rest: [u8]) -> Size fails BadBook {
+  position = @board.unpack(key) catch _ { fail :damaged }
+  packed = @board.pack(position) catch _ { never }
+  if packed.key.bytes() != key { fail :damaged }
+
+  stabilizer = @board.stabilizer(position)
+  var tallies = List<Tally>()
+  for at in 0..=rest.size - tally_size by tally_size {
+    marked = rest.load_le32(at)
+    tally = Tally { code: marked & ~last_bit, total: rest.load_le32(at + 4) }
+    if tally.total == 0 { fail :damaged }
+    if tallies.last() is some(last) and tally.code <= last.code { fail :damaged }
+
+    // This also refuses a code that no move has.
+    if tally.code != lowest_twin(move_of(tally.code), @board.transforms, stabilizer) {
+      fail :damaged
+    }
+
+    tallies.push(tally)
+    if marked & last_bit != 0 {
+      @tallies[packed.key] = tallies
+      return at + tally_size
+    }
+  }
+
+  fail :damaged
+}
