@@ -80,6 +80,7 @@ pub fn CountingBook.get(self, position: Position) -> List<Play> fails Misfit {
 pub fn CountingBook.trim(edit self, min_total: Int) {
   for _, edit tallies in @tallies { tallies.retain(tally => tally.total >= min_total) }
   @tallies.retain((_, tallies) => not tallies.is_empty())
+  @tallies.shrink_to_fit()
 }
 
 // Adds another book's totals to this one's. They're all checked before any is changed.

@@ -74,6 +74,8 @@ pub fn set_total(edit tallies: List<Tally>, code: MoveCode, total: u32) {
   if at < tallies.size and tallies[at].code == code {
     tallies[at].total = total
   } else {
+    // Most positions only ever have one play.
+    if tallies.is_empty() { tallies.reserve_exact(1) }
     tallies.insert(at, Tally { code, total })
   }
 }

@@ -92,7 +92,7 @@ fn CountingBook.load_position(edit self, key: [u8], rest: [u8]) -> Size fails Ba
       fail :damaged
     }
 
-    tallies.push(tally)
+    set_total(edit tallies, tally.code, tally.total)
     if marked & last_bit != 0 {
       @tallies[packed.key] = tallies
       return at + tally_size

@@ -1,0 +1,90 @@
+// Times each job of a CountingBook that has five million positions, and checks what comes back.
+// Name one game: chess, othello, connect-four or cube.
+
+import boardpack { Board, CountingBook, Move }
+import unix
+import ./games { Game }
+
+const positions = 5_000_000
+
+// Some of the random positions repeat.
+const lines = 6_500_000
+
+fn timed<E>(job: Str, work: fn() fails E) {
+  start = Clock.monotonic()
+  work()
+  Console.print("{job.pad_end(20)}{(Clock.monotonic() - start).float_seconds().to_fixed(2)} s")
+}
+
+fn time_game<n>(game: Game<n>) {
+  board = Board.new(game.shape, game.symmetries)
+  before = peak_memory()
+  var book = CountingBook.new(board), added = 0
+  timed("add", () => {
+    while book.size() < positions {
+      line = game.lines[added]
+
+      // A game with one type of piece only drops them.
+      move = if n == 1 { Move { to: Int(line.to) } } else { line.move() }
+      book.add(line.boards.position(), move, 1 + added % 2)
+      added += 1
+    }
+  })
+
+  filled = peak_memory()
+  timed("get", () => {
+    for twin in game.twins[..added] { check(not book.get(twin.position()).is_empty()) }
+  })
+
+  var saved = List<u8>()
+  timed("save", () => { saved = book.save() })
+  while_saving = peak_memory()
+
+  var other = CountingBook.new(board)
+  timed("load", () => { other = CountingBook.load(board, saved) })
+  check(other.save() == saved)
+
+  other = CountingBook.new(board)
+  timed("merge, all new", () => other.merge(book))
+  timed("merge, all known", () => other.merge(book))
+  timed("entries", () => check(sum_of_totals(other) == 2 * (added + added / 2)))
+  timed("trim", () => other.trim(3))
+  book.trim(2)
+  check(other.size() == book.size() and other.play_count() == book.play_count())
+
+  Console.print("{added} moves were added, and saved as {saved.size / 1_000_000} MB")
+  Console.print("{(filled - before) / 1_000_000} MB at the peak of adding")
+  Console.print("{(while_saving - before) / 1_000_000} MB at the peak of saving")
+}
+
+fn sum_of_totals(book: CountingBook) -> Int {
+  var sum = 0
+  for entry in book.entries() { sum += entry.plays.sum(play => play.total) }
+  sum
+}
+
+fn check(is_right: Bool) {
+  if not is_right { panic("the book gave a wrong answer") }
+}
+
+fn main() -> u8 {
+  name = Env.args().first() else return 2
+  if name == "chess" {
+    time_game(games.chess_game(lines))
+  } else if name == "othello" {
+    time_game(games.othello(lines))
+  } else if name == "connect-four" {
+    time_game(games.connect_four(lines))
+  } else if name == "cube" {
+    time_game(games.cube(lines))
+  } else {
+    return 2
+  }
+
+  0
+}
+
+fn peak_memory() -> Int {
+  :ok(_, _, bytes) = Process.resource_usage() else panic("the system doesn't report memory")
+  bytes
+}
