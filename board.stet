@@ -4,7 +4,7 @@ import sha256
 import ./key { BadKey, Key, KeySize }
 import ./nibbles { Words }
 import ./position { Cells, Position }
-import ./search { Search, Standard, comes_first, transforms_of }
+import ./search { Search, Stabilizer, Standard, comes_first, transforms_of }
 import ./shape { Misfit, Shape }
 import ./symmetry { BadSymmetry, Implied, KindSet, Symmetry, are_implied, connects }
 import ./transform as transforms { Transform }
@@ -27,6 +27,7 @@ pub type Board {
 }
   claim @search.players == @shape.players and @transforms == transforms_of(@search.implied)
   claim are_implied(@search.implied, @shape, @symmetries) and 1 <= @transforms.size <= 1 << 32
+  claim every condition in @conditions { condition.0 < @transforms.size }
 
 // It's the lowest of the positions that the symmetries connect to `position`.
 pub spec fn Board.is_standard_for(self, standard: Position, position: Position) -> Bool {
@@ -72,6 +73,8 @@ pub fn Board.new(
 }
 
 fn conditions_of(implied: [Implied]) -> List<(Size, KindSet)> {
+  claim every condition in result { condition.0 < implied.size }
+
   var conditions = List<(Size, KindSet)>()
   for id, each in implied {
     for blockers in each.blocker_sets { conditions.push((id, blockers)) }
@@ -158,8 +161,9 @@ internal inline fn Board.key_size_for(self, occupied: u64) -> KeySize {
   key.size_for(@shape, occupied)
 }
 
-// Returns the ids of the transforms that are allowed on a standard position, and don't change it.
-internal fn Board.stabilizer(self, standard: Position) -> List<Size> {
+// Returns the transforms that are allowed on a standard position, and don't change it.
+internal fn Board.stabilizer(self, standard: Position) -> Stabilizer {
+  from self
   proved require @shape.fits(standard)
 
   @search.stabilizer(@transforms, standard)

@@ -8,9 +8,9 @@ fn holding(pieces: [(Int, Int)]) -> Position {
 
 fn stabilizer_size(board: Board, pieces: [(Int, Int)]) -> Int {
   standard = board.unpack(board.pack(holding(pieces)).key.bytes())
-  ids = board.stabilizer(standard)
-  expect ids.all(id => board.transforms[id].apply(standard) == standard)
-  ids.size
+  found = board.stabilizer(standard)
+  expect found.all(transform => transform.apply(standard) == standard)
+  found.size
 }
 
 test "a position's own symmetries are found, unless a piece blocks them" {

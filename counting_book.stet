@@ -2,18 +2,25 @@
 
 import crc
 import ./board { Board }
-import ./key { Key }
-import ./plays { Play, Tally, lowest_twin, max_total, move_of, plays_of, set_total, total_in }
+import ./key { Key, is_key_of }
+import ./plays { MoveCode, Play, Tallies, Tally, lowest_twin, max_total, move_of }
 import ./position { Position }
-import ./shape { Misfit }
+import ./shape { Misfit, Shape }
 import ./transform { Move, identity }
 
 part saving
 
 pub type CountingBook {
   pub readonly board: Board,
-  // No list is empty, and no total is 0.
-  tallies: Map<Key, List<Tally>>,
+  // Each position has a play, and no total is 0.
+  tallies: Map<Key, Tallies>,
+}
+  claim every key, _ in @tallies { is_key_for(@board.shape, key) }
+
+spec fn is_key_for(shape: Shape, key: Key) -> Bool {
+  opaque
+
+  any position: Position { is_key_of(key.bytes(), shape, position) }
 }
 
 pub type BadCount = count_too_low(Int) | total_too_high
@@ -39,66 +46,99 @@ pub BadMerge is Shown {
 }
 
 pub fn CountingBook.new(take board: Board) -> CountingBook {
+  claim never panics
+
   CountingBook { board, tallies: Map() }
 }
 
 // Returns the number of positions.
-pub fn CountingBook.size(self) -> Int { @tallies.size }
+pub fn CountingBook.size(self) -> Int {
+  claim never panics
+
+  @tallies.size
+}
 
 // Returns the number of plays in all the positions. It visits each position to count them.
 pub fn CountingBook.play_count(self) -> Int {
+  claim never panics
+
   var count = 0
-  for _, tallies in @tallies { count += tallies.size }
+  for at in 0..@tallies.size {
+    invariant 0 <= count <= at * (1 << 22)
+
+    count += @tallies.value_at(at).size()
+  }
+
   count
 }
 
 // Adds to the total of the play that this move makes in this position.
 pub fn CountingBook.add(edit self, position: Position, move: Move, count: Int = 1)
     fails Misfit | BadCount {
+  claim if fails { identical(self, old self) }
+  claim never panics
+
   packed = @board.pack(position)
   if count < 1 { fail BadCount.count_too_low(count) }
   if count > max_total { fail BadCount.total_too_high }
 
   stabilizer = @board.stabilizer(packed.transform.apply(position))
-  code = lowest_twin(packed.transform.apply_move(move), @board.transforms, stabilizer)
+  code = lowest_twin(packed.transform.apply_move(move), stabilizer)
 
-  // A new position's total can't be too high, so a refusal leaves no empty list behind.
-  edit tallies = @tallies.get_or_insert(packed.key, [])
-  total = u32.of(Int(total_in(tallies, code)) + count) else fail BadCount.total_too_high
-  set_total(edit tallies, code, total)
+  // A new position's total can't be too high, so a refusal leaves no empty position behind.
+  edit tallies = @tallies.get_or_insert(packed.key, Tallies.new())
+  total = tallies.total(code).checked_add(u32(count)) else fail BadCount.total_too_high
+  tallies.put(Tally { code, total })
 }
 
 // Returns a position's plays, translated to it, by highest total and then by first twin.
 pub fn CountingBook.get(self, position: Position) -> List<Play> fails Misfit {
+  claim succeeds == @board.shape.fits(position)
+  claim never panics
+
   packed = @board.pack(position)
   tallies = @tallies.get(packed.key) else return []
   stabilizer = @board.stabilizer(packed.transform.apply(position))
-  plays_of(tallies, @board.transforms, stabilizer, packed.transform)
+  tallies.plays(stabilizer, packed.transform)
 }
 
 // Drops each play whose total is below `min_total`, and each position that's left with none.
 pub fn CountingBook.trim(edit self, min_total: Int) {
-  for _, edit tallies in @tallies { tallies.retain(tally => tally.total >= min_total) }
-  @tallies.retain((_, tallies) => not tallies.is_empty())
+  claim never panics
+
+  for _, edit tallies in @tallies { tallies.trim(min_total) }
+  @tallies.retain((_, tallies) => tallies.size() > 0)
   @tallies.shrink_to_fit()
 }
 
-// Adds another book's totals to this one's. They're all checked before any is changed.
+// Adds another book's totals to this one's. Every sum is checked before any is stored.
 pub fn CountingBook.merge(edit self, other: CountingBook) fails BadMerge {
-  if @board.fingerprint() != other.board.fingerprint() { fail :other_board }
+  claim if fails { identical(self, old self) }
+  claim never panics
 
+  // The fingerprint covers the shape too, but a proof can't rest on a hash.
+  if @board.shape != other.board.shape or @board.fingerprint() != other.board.fingerprint() {
+    fail :other_board
+  }
+
+  var sums = List<(read Key, Tally)>()
   for key, theirs in other.tallies {
-    ours = @tallies.get(key) else continue
-    if theirs.any(tally => Int(total_in(ours, tally.code)) + tally.total > max_total) {
-      fail :total_too_high
+    invariant every sum in sums { is_key_for(@board.shape, sum.0) }
+
+    ours: read Tallies? = @tallies.get(key)
+    for tally in theirs.list {
+      invariant every sum in sums { is_key_for(@board.shape, sum.0) }
+
+      own_total = if ours is some(tallies) { tallies.total(tally.code) } else { 0 }
+      total = tally.total.checked_add(own_total) else fail :total_too_high
+      sums.push((key, Tally { ..tally, total }))
     }
   }
 
-  for key, theirs in other.tallies {
-    edit ours = @tallies.get_or_insert(key, [])
-    for tally in theirs {
-      set_total(edit ours, tally.code, total_in(ours, tally.code) + tally.total)
-    }
+  for (key, tally) in sums {
+    invariant every each, _ in @tallies { is_key_for(@board.shape, each) }
+
+    @tallies.get_or_insert(key, Tallies.new()).put(tally)
   }
 }
 
@@ -107,25 +147,32 @@ pub data CountedEntry { key: [u8], plays: List<Play> }
 
 // Returns the entries for a `for` loop, in the order of their keys' bytes.
 pub fn CountingBook.entries(self) -> CountedEntries {
+  claim never panics
+
   CountedEntries { book: self, order: @key_order() }
 }
 
 pub type CountedEntries { book: read CountingBook, order: List<Size>, done: Size = 0 }
+  claim every at in @order { at < @book.tallies.size }
 
 pub CountedEntries is Iterator {
   fn next(edit self) -> CountedEntry? {
+    claim never panics
+
     at = try @order.get(@done)
     @done += 1
 
     board = @book.board
     key = @book.tallies.key_at(at).bytes()
     stabilizer = board.stabilizer(board.unpack(key) catch _ { never })
-    plays = plays_of(@book.tallies.value_at(at), board.transforms, stabilizer, identity())
+    plays = @book.tallies.value_at(at).plays(stabilizer, identity())
     CountedEntry { key, plays }
   }
 }
 
 // Returns each key's place in the Map, whose own order depends on how the book was built.
 fn CountingBook.key_order(self) -> List<Size> {
+  claim every at in result { at < @tallies.size }
+
   List<Size>.filled_by(@tallies.size, at => at).sorted_by(at => @tallies.key_at(at).bytes())
 }

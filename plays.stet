@@ -2,6 +2,7 @@
 // together under the lowest of them.
 
 import ./position { Kind, Square }
+import ./search { Stabilizer }
 import ./transform { Move, Transform }
 
 pub const max_total = 4_294_967_295
@@ -12,7 +13,9 @@ pub data Play { twins: List<Move>, total: Int } where twins.size > 0
 
 // From the lowest byte up, it has `piece + 1` or 0, `from + 1` or 0, and `to`. So codes are in the
 // order of twins. Saved books hold them, so this must never change.
-pub type MoveCode = u32
+pub type MoveCode = u32 where it < code_limit
+
+const code_limit = 1 << 22
 
 pub inline fn code_of(move: Move) -> MoveCode {
   u32((move.to << 16) + (((move.from else -1) + 1) << 8) + (move.piece else -1) + 1)
@@ -29,29 +32,61 @@ pub inline fn move_of(code: MoveCode) -> Move {
 // A play as it's stored. `code` is its lowest twin in the standard position.
 pub data Tally { code: MoveCode, total: u32 }
 
-// `stabilizer` has the ids of the transforms that leave the move's position as it is.
-pub fn lowest_twin(move: Move, transforms: [Transform], stabilizer: [Size]) -> MoveCode {
+pub fn lowest_twin(move: Move, stabilizer: Stabilizer) -> MoveCode {
   var lowest = code_of(move)
-  for id in stabilizer {
-    lowest = min(lowest, code_of(transforms[id].apply_move(move)))
-  }
-
+  for transform in stabilizer { lowest = min(lowest, code_of(transform.apply_move(move))) }
   lowest
 }
 
+pub type Tallies { pub readonly list: List<Tally> }
+  claim every j in 0..@list.size {
+    every i in 0..j { @list[i].code < @list[j].code }
+  }
+
+pub fn Tallies.new() -> Tallies { Tallies { list: [] } }
+
+// Returns 0 if the play isn't there.
+pub fn Tallies.total(self, code: MoveCode) -> u32 {
+  at = @list.partition_point(tally => tally.code < code)
+  if @list.get(at) is some(tally) and tally.code == code { tally.total } else { 0 }
+}
+
+pub fn Tallies.put(edit self, tally: Tally) {
+  at = @list.partition_point(each => each.code < tally.code)
+  if at < @list.size and @list[at].code == tally.code {
+    @list[at] = tally
+  } else {
+    // Most positions only ever have one play.
+    if @list.is_empty() { @list.reserve_exact(1) }
+    @list.insert(at, tally)
+  }
+}
+
+pub fn Tallies.trim(edit self, min_total: Int) { @list.retain(tally => tally.total >= min_total) }
+
+pub fn Tallies.size(self) -> Size {
+  claim result <= code_limit
+
+  proof if @list.size > 0 { codes_rise(self, @list.size - 1) }
+  @list.size
+}
+
+proof fn codes_rise(tallies: Tallies, at: Size) {
+  require at < tallies.list.size
+  decreases at
+  claim tallies.list[at].code >= at
+
+  if at > 0 { codes_rise(tallies, at - 1) }
+}
+
 // Returns the plays of a position that `to_standard` takes to the one that has these tallies.
-pub fn plays_of(
-  tallies: [Tally],
-  transforms: [Transform],
-  stabilizer: [Size],
-  to_standard: Transform,
-) -> List<Play> {
+pub fn Tallies.plays(self, stabilizer: Stabilizer, to_standard: Transform) -> List<Play> {
   var plays = List<Play>()
-  for tally in tallies {
+  for tally in @list {
     stored = move_of(tally.code)
     var twins: List<Move> = [to_standard.undo_move(stored)]
-    for id in stabilizer {
-      twins.push(to_standard.undo_move(transforms[id].apply_move(stored)))
+    for transform in stabilizer {
+      twins.push(to_standard.undo_move(transform.apply_move(stored)))
     }
 
     twins.sort_by_int(twin => Int(code_of(twin)))
@@ -61,21 +96,4 @@ pub fn plays_of(
 
   plays.sort_by(play => (-play.total, code_of(play.twins[0])))
   plays
-}
-
-// Returns 0 if the play isn't there. A position's tallies are kept in the order of their codes.
-pub fn total_in(tallies: [Tally], code: MoveCode) -> u32 {
-  at = tallies.partition_point(tally => tally.code < code)
-  if tallies.get(at) is some(tally) and tally.code == code { tally.total } else { 0 }
-}
-
-pub fn set_total(edit tallies: List<Tally>, code: MoveCode, total: u32) {
-  at = tallies.partition_point(tally => tally.code < code)
-  if at < tallies.size and tallies[at].code == code {
-    tallies[at].total = total
-  } else {
-    // Most positions only ever have one play.
-    if tallies.is_empty() { tallies.reserve_exact(1) }
-    tallies.insert(at, Tally { code, total })
-  }
 }

@@ -29,12 +29,14 @@ pub BadBook is Shown {
 
 // Returns bytes for `load`, which depend only on the board and the totals.
 pub fn CountingBook.save(self) -> List<u8> {
+  claim never panics
+
   var bytes = copy magic.bytes
   bytes.put_le64(0)
   bytes.extend(@board.fingerprint())
   for at in @key_order() {
     bytes.extend(@tallies.key_at(at).bytes())
-    tallies = @tallies.value_at(at)
+    tallies = @tallies.value_at(at).list
     for number, tally in tallies {
       bytes.put_le32(if number + 1 == tallies.size { tally.code | last_bit } else { tally.code })
       bytes.put_le32(tally.total)
@@ -48,6 +50,8 @@ pub fn CountingBook.save(self) -> List<u8> {
 
 // Accepts only bytes that `save` could have returned for this board.
 pub fn CountingBook.load(take board: Board, bytes: [u8]) -> CountingBook fails BadBook {
+  claim never panics
+
   // Damage is looked for first, since a changed fingerprint would pass for another board's.
   if not is_intact(bytes) { fail :damaged }
   if bytes[fingerprint_at..header_size] != board.fingerprint()[..] { fail :other_board }
@@ -80,19 +84,18 @@ fn CountingBook.load_position(edit self, key: [u8], rest: [u8]) -> Size fails Ba
   if packed.key.bytes() != key { fail :damaged }
 
   stabilizer = @board.stabilizer(position)
-  var tallies = List<Tally>()
+  var tallies = Tallies.new()
   for at in 0..=rest.size - tally_size by tally_size {
     marked = rest.load_le32(at)
-    tally = Tally { code: marked & ~last_bit, total: rest.load_le32(at + 4) }
+    code = MoveCode.of(marked & ~last_bit) else fail :damaged
+    tally = Tally { code, total: rest.load_le32(at + 4) }
     if tally.total == 0 { fail :damaged }
-    if tallies.last() is some(last) and tally.code <= last.code { fail :damaged }
+    if tallies.list.last() is some(last) and code <= last.code { fail :damaged }
 
     // This also refuses a code that no move has.
-    if tally.code != lowest_twin(move_of(tally.code), @board.transforms, stabilizer) {
-      fail :damaged
-    }
+    if code != lowest_twin(move_of(code), stabilizer) { fail :damaged }
 
-    set_total(edit tallies, tally.code, tally.total)
+    tallies.put(tally)
     if marked & last_bit != 0 {
       @tallies[packed.key] = tallies
       return at + tally_size

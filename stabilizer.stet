@@ -5,17 +5,20 @@
 
 part of search
 
-// Returns the ids of those that are allowed on the position, including the identity. An id repeats
-// if its transform is allowed in several ways.
+pub type Stabilizer = List<read Transform>
+
+// Returns those that are allowed on the position, including the identity. One that's allowed in
+// several ways is repeated.
 internal simd fn Search.stabilizer(
   self,
   transforms: [Transform],
   standard: Position,
-) -> List<Size> {
+) -> Stabilizer {
+  from transforms
   proved require transforms == transforms_of(@implied), standard.turn < @players
 
   present = if @has_blockers { standard.kinds_present() } else { 0 }
-  var ids = List<Size>()
+  var found = Stabilizer()
   for tier in @tiers[standard.turn] {
     if tier.turn != standard.turn { continue }
 
@@ -24,7 +27,9 @@ internal simd fn Search.stabilizer(
         moved = moved_masks(@mask_tables[few.table_at], standard.occupied)
         for lane, candidate in tier.candidates {
           if moved[lane] == standard.occupied and candidate.blockers & present == 0 {
-            if transforms[candidate.id].apply(standard) == standard { ids.push(candidate.id) }
+            if transforms[candidate.id].apply(standard) == standard {
+              found.push(transforms[candidate.id])
+            }
           }
         }
       }
@@ -32,11 +37,20 @@ internal simd fn Search.stabilizer(
         top = u8(max(standard.occupied.bit_width() - 1, 0))
         for at, block in blocks {
           tops = top_squares(block, @square_tables[block.table_at], standard.occupied, present)
+          proof lanes_have_tops(
+            tops, block, tier, at, transforms, @square_tables, standard, present,
+          )
           for word in 0..4 {
             var left = masks.bitmask_x64(k => tops[word][k] == top)
             while left != 0 {
-              id = tier.candidates[at * block_size + 64 * word + masks.first_set_bit(left)].id
-              if transforms[id].apply(standard) == standard { ids.push(id) }
+              invariant every k in 0..64 {
+                if has_bit(left, k) { tops[word][k] == top }
+              }
+
+              lane = 64 * word + masks.first_set_bit(left)
+              proof lane_is_open(tops, lane, tier, at, transforms, standard, present)
+              id = tier.candidates[at * block_size + lane].id
+              if transforms[id].apply(standard) == standard { found.push(transforms[id]) }
               left = masks.clear_first_set_bit(left)
             }
           }
@@ -45,5 +59,5 @@ internal simd fn Search.stabilizer(
     }
   }
 
-  ids
+  found
 }
