@@ -12,7 +12,7 @@ cd "$folder/engine"
 stet add "$package" games/boardpack
 
 cat > src/main.stet <<'END'
-import games/boardpack { Board, Book, Move, Position, Shape, Symmetry }
+import games/boardpack { Board, Book, CountingBook, Move, Position, Shape, Symmetry }
 import games/boardpack/grid
 
 data Line { name: Text, square: Int }
@@ -31,6 +31,14 @@ fn look_up(book: Book, position: Position) -> Move? {
   book.get(position)
 }
 
+fn recount(edit counts: CountingBook) {
+  // claim never panics
+
+  counts.add(Position.new(), Move { to: 4 })
+  counts.merge(CountingBook.load(counts.board, counts.save()))
+  counts.trim(2)
+}
+
 fn main() {
   board = Board.new(Shape { squares: 9, kinds: 2 }, [Symmetry { squares: grid.mirror(3, 3) }])
   lines: List<Line> = [Line { name: "corner", square: 0 }]
@@ -42,6 +50,11 @@ fn main() {
   for entry in book.entries() {
     Console.print("{board.pack(board.unpack(entry.key)).transform_id}")
   }
+
+  var counts = CountingBook.new(board)
+  recount(edit counts)
+  Console.print("{counts.get(Position.new()).size} {counts.size()} {counts.play_count()}")
+  for entry in counts.entries() { Console.print("{entry.plays[0].twins[0].to}") }
 }
 END
 
