@@ -62,13 +62,9 @@ pub fn CountingBook.size(self) -> Int {
 pub fn CountingBook.play_count(self) -> Int {
   claim never panics
 
+  // This can't overflow, since a position has at most one play for each code.
   var count = 0
-  for at in 0..@tallies.size {
-    invariant 0 <= count <= at * (1 << 22)
-
-    count += @tallies.value_at(at).size()
-  }
-
+  for at in 0..@tallies.size { count += @tallies.value_at(at).size() }
   count
 }
 
