@@ -1,7 +1,7 @@
 # Notes
 
 ## Open questions
-None.
+- **Does "five million positions in seconds" cover games with thousands of transforms?** It's read as covering games like the ticket's, which have up to 384. Adding and loading have to pack each position, and with Quarto's 12,288 that alone takes over a minute for five million. Doing better would take a new search in `pack`.
 
 ## Rules that must always hold
 1. Unpacking a key and undoing its transform gives back my exact position, including whose turn it is.

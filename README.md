@@ -78,10 +78,88 @@ if book.get(position) is some(move) { play(move) }
 
 The first four fail on a position that doesn't fit the board, as `pack` does, but a move isn't checked against the board. `put_all` and `get_all` ask for up to 64 positions at a time, so don't have their closures take turns reading one stream. A Book's hash is fixed, so someone who chooses your positions could make it slow. Use a Map for those, or to keep anything but a move.
 
+## Counting moves
+A `CountingBook` keeps a total for every move, and can be trimmed, merged and saved. Two positions with their moves are the same *play* when a chain of your symmetries takes one position and its move to the other, piece included. Each play has one total. Different moves that are the same play in one position are *twins*, like the four corners of an empty board.
+
+```stet
+import games/boardpack { Board, CountingBook, Move, Position, Shape, Symmetry }
+import games/boardpack/grid
+import io
+
+fn main() {
+  board = Board.new(Shape { squares: 9, kinds: 2 }, [
+    Symmetry { squares: grid.mirror(3, 3) },
+    Symmetry { squares: grid.quarter_turn(3) },
+    Symmetry { kinds: [1, 0], players: [1, 0] },
+  ])
+
+  // Each game of tic-tac-toe is the squares that were played, in order.
+  games: List<List<Int>> = [[0, 4, 8], [8, 4, 1], [2, 1], [4, 0], [4, 6], [1, 4]]
+  var book = CountingBook.new(board)
+  for game in games {
+    var position = Position.new(turn: 0)
+    for square in game {
+      book.add(position, Move { to: square })
+      position.put(square, kind: position.turn)
+      position.turn = 1 - position.turn
+    }
+  }
+
+  book.trim(2)
+  io.save("openings.book", book.save())
+
+  // The engine loads it, and asks for a first move.
+  loaded = CountingBook.load(board, io.read("openings.book"))
+  for play in loaded.get(Position.new()) {
+    Console.print("{play.twins.map(move => move.to)} {play.total}")  // [0, 2, 6, 8] 3, then [4] 2
+  }
+}
+```
+
+| Call | What it does |
+|-|-|
+| `book.add(position, move, count)` | Adds to a play's total. `count` is 1 by default. It fails with a `Misfit` if the position doesn't fit, or a `BadCount` if the count is below 1 or the total would pass 4,294,967,295. |
+| `book.get(position)` | Returns each `Play` once, with its `total` and all its `twins` on your board, even those that you never added. It fails if the position doesn't fit. |
+| `book.trim(min_total)` | Drops each play whose total is lower, and each position that's left with none. |
+| `book.merge(other)` | Adds another book's totals. It fails with a `BadMerge` if the boards differ, or a total would pass the limit. |
+| `book.save()` | Returns bytes that depend only on the board and the totals. |
+| `CountingBook.load(board, bytes)` | Accepts only what `save` could have returned. It fails with a `BadBook`, which is `:damaged` or `:other_board`. |
+| `book.entries()` | For a `for` loop, in the order of the keys' bytes. Each has a `key`, and the `plays` of the position that it holds. |
+| `book.size()`, `book.play_count()`, `book.board` | The number of positions, the number of plays, and the board. `play_count` visits every position. |
+
+Twins are ordered by `to`, then `from` and then `piece`, with none lowest. Plays are ordered by highest total, and then by first twin. A call that fails leaves the book as it was. As in a Book, a move isn't checked against the board.
+
+Two boards are the same when they have the same shape, and their symmetries combine into the same transforms, switched off by the same kinds. So you can reorder your symmetries, or add some that follow from the others, and still load your books.
+
 ## The key
 First comes the occupancy mask, in as few bytes as the board needs, with square 0 in the lowest bit. Then come four-bit codes, low half of a byte first: each piece's kind in the order of the squares, the turn, and a 0 if half a byte is left.
 
 Of the positions that the symmetries connect, the key holds the one with the lowest turn, then the lowest mask, and then the lowest kind on the highest square where they differ.
+
+## A saved counting book
+Numbers have their lowest byte first.
+
+| Bytes | What they hold |
+|-|-|
+| 8 | `bpcount1`, in ASCII |
+| 8 | The size of the whole saved book |
+| 32 | The board's fingerprint |
+| Any number | Each position's key and then its plays, in the order of the keys' bytes |
+| 4 | The CRC-32 of all the bytes before it, as gzip has it |
+
+A play takes eight bytes, and is written as its first twin in the position that the key holds. A position's plays are in the order of those twins.
+
+| Bytes | What they hold |
+|-|-|
+| 1 | `piece + 1`, or 0 for none |
+| 1 | `from + 1`, or 0 for none |
+| 1 | `to` |
+| 1 | 1 for the position's last play, and otherwise 0 |
+| 4 | The total |
+
+The fingerprint is the SHA-256 of a byte each for the number of squares, kinds and players, and then a row for each transform and each smallest set of kinds whose absence allows it. A row has a byte for what each of 64 squares, 16 kinds and 16 players becomes, and then the set as a two-byte number, with kind 0 in the lowest bit. Rows are ordered by those 96 bytes, and then by that number.
+
+The checksum catches accidents. Someone who edits a book on purpose can work out a new one.
 
 ## Speed
 These were measured on one core of an AMD EPYC (Zen 5), whose shared cache moves the times of single lookups by a quarter.
@@ -105,6 +183,19 @@ bench/main.stet times packing alone, on two million random positions of each gam
 
 `Board.new` takes under a tenth of a second for 40,320 transforms, even if you list them all. But its time and memory also grow with the number of ways that `unless` lists combine, which `max_transforms` doesn't limit. Sixteen different lists, among that many transforms, can take minutes and gigabytes.
 
+bench/counting.stet takes a CountingBook of five million random positions through each job, with five to six million moves added. It was measured on one core of a shared Intel Xeon with AVX-512, where a time can double from one run to the next.
+
+| Game | Add all | Look up all | Merge in as many | Trim | Save | Load | Entries | Saved size |
+|-|-:|-:|-:|-:|-:|-:|-:|-:|
+| Chess | 2.2 s | 1.7 s | 1.3 s | 0.3 s | 1.3 s | 1.6 s | 2.7 s | 135 MB |
+| Othello | 1.0 s | 1.7 s | 0.8 s | 0.2 s | 1.0 s | 1.6 s | 2.7 s | 168 MB |
+| Connect Four | 1.7 s | 2.9 s | 1.0 s | 0.2 s | 1.6 s | 1.5 s | 2.8 s | 139 MB |
+| 4x4x4 tic-tac-toe | 3.0 s | 5.1 s | 1.6 s | 0.3 s | 1.6 s | 2.8 s | 3.2 s | 122 MB |
+
+Filling one of those books peaks at about 555 MB, or 111 bytes a position, and saving it at about 835 MB. A merge needs at least 16 more bytes for each of the other book's plays while it runs.
+
+Adding, looking up and loading each pack a position, so they're slower in a game with thousands of transforms. With Quarto's 12,288, `Book.put` took 16 µs and `add` took 26 µs, so five million would take about two minutes.
+
 ## What's proved
 These hold for every game, position and move. Two positions are *connected* if a chain of your symmetries leads from one to the other, each used forward or backward. A symmetry links a position to its image only if the position has none of its `unless` kinds. The laws about several calls are in proved.stet, and the lemmas in proofs/.
 
@@ -124,6 +215,11 @@ These hold for every game, position and move. Two positions are *connected* if a
 - `put_all` files each item in order, up to the first that doesn't fit. If every item fits, `get_all` gives each in order what `get` would. These are proved for the plain closures in proved.stet, and not for every closure.
 - Each entry has the key and the move of something that was put and hasn't been replaced, and a transform that leads there.
 
+**Counting books**
+- An `add` or a `merge` that's refused leaves the book as it was.
+- `get` refuses just the positions that don't fit the board.
+- No call panics, whatever bytes `load` is given. What the calls answer is only tested.
+
 **Refusals and crashes**
 - `pack`, `put` and `get` refuse just the positions that don't fit the board, and `pack`'s reason is true. `unpack` refuses just the bytes that aren't the key of a position that fits. `Board.new` refuses every symmetry that doesn't suit the shape, and otherwise fails only for too many transforms.
 - No index or sum in the package can panic. The only panic that can be reached is a Book's, at about three billion keys of one size. Your own closures can still panic, and so can passing a number that's outside its type, such as square 64, which is checked at run time.
@@ -140,5 +236,7 @@ If your program has claims that rest on these, its `stet prove` proves the packa
 - What `get_all` has answered when it meets a position that doesn't fit.
 - Which reason `Board.new`, `unpack` and a Book give for a refusal.
 - The lists that `grid` makes.
+- A CountingBook's totals, twins and orders, its trimming and merging, and which additions and merges it refuses.
+- Which boards count as the same, the saved layout, that a saved book loads with the same answers, and what `load` refuses. That a CountingBook's calls end is only tested too, and their memory is only measured.
 
-The tests also compare keys with a plain packer on made-up games, and with the known counts for tic-tac-toe and for two chess kings. They compare a Book with a Map, and keys and transform ids with a checksum from the package's first version. test/optimized.sh repeats those comparisons on x86-64's real vector instructions, restores eight million positions, and checks the engine's results. Other processors haven't been tried. test/importer.sh adds the package to a new program, and slow/importer_claims.sh proves claims there.
+The tests also compare keys with a plain packer on made-up games, and with the known counts for tic-tac-toe and for two chess kings. They compare a Book with a Map, a CountingBook with a plain one that follows each symmetry in turn, and keys and transform ids with a checksum from the package's first version. test/optimized.sh repeats those comparisons on x86-64's real vector instructions, restores eight million positions, and checks the engine's results. Other processors haven't been tried. test/five_million.sh takes a counting book of that size through every job. test/importer.sh adds the package to a new program, and slow/importer_claims.sh proves claims there.
