@@ -84,7 +84,6 @@ A `CountingBook` keeps a total for every move, and can be trimmed, merged and sa
 ```stet
 import games/boardpack { Board, CountingBook, Move, Position, Shape, Symmetry }
 import games/boardpack/grid
-import io
 
 fn main() {
   board = Board.new(Shape { squares: 9, kinds: 2 }, [
@@ -106,10 +105,10 @@ fn main() {
   }
 
   book.trim(2)
-  io.save("openings.book", book.save())
+  saved = book.save()  // These are the bytes to keep in a file.
 
   // The engine loads it, and asks for a first move.
-  loaded = CountingBook.load(board, io.read("openings.book"))
+  loaded = CountingBook.load(board, saved)
   for play in loaded.get(Position.new()) {
     Console.print("{play.twins.map(move => move.to)} {play.total}")  // [0, 2, 6, 8] 3, then [4] 2
   }
