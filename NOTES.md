@@ -1,7 +1,7 @@
 # Notes
 
 ## Open questions
-- **Does "five million positions in seconds" cover games with thousands of transforms?** It's read as covering games like the ticket's, which have up to 384. Adding and loading have to pack each position, and with Quarto's 12,288 that alone takes over a minute for five million. Doing better would take a new search in `pack`.
+- **What should merging do with a play that's several plays on my board?** That happens when the other book has a symmetry that mine lacks. It counts the four corners as one play, say, and has lost which of them was played. The ticket's cases all go the other way. Giving the total to one corner would credit a move that may never have been made, against rule 8, and giving it to each would break rule 11. So such a merge is refused, but only if the other book really has such a play.
 
 ## Rules that must always hold
 1. Unpacking a key and undoing its transform gives back my exact position, including whose turn it is.
@@ -14,6 +14,8 @@
 8. In a CountingBook, a play's total is exactly what was added or merged for it since it was last dropped, whichever connected position I ask from.
 9. A saved CountingBook loads with exactly the same answers, and only on the same board.
 10. Anything that a CountingBook refuses leaves it as it was.
+11. A merge that's accepted raises the sum of my totals by exactly the sum of the other book's.
+12. A merge between books of the same board just adds their totals, play by play, and isn't slowed by what other boards need.
 
 ## Other rules
 **Games and keys**
@@ -37,7 +39,8 @@
 - A lookup gives each play once, with all its twins. Twins are ordered by target square, starting square and piece, with none before any. Plays are ordered by highest total, and then by first twin.
 - Entries come in the order of their keys' bytes, so a loaded book lists them as the saved one did.
 - Trimming drops each play whose total is below the number given, and each position that's left with none.
-- Merging is refused if the boards differ, or else if any total would pass the limit.
+- Merging takes a book whose board has my numbers of squares, kinds and players, whatever its symmetries. Each of its plays is added as a play on my board, so several may share one total. My book keeps its board, and the other book doesn't change.
+- Merging is refused if the shapes differ, or else if one of the other book's plays is several plays on my board, or else if any total would pass the limit.
 - Two boards are the same when they have the same shape, and their symmetries combine into the same changes, switched off by the same pieces. That goes by kinds, even if the board has too few squares to hold them all at once.
 - Saved bytes depend only on the board and the totals, and take at most each key once, 8 bytes a play and 100 more.
 - Loading accepts only bytes that saving could have written, and never crashes or takes memory out of proportion to their size. Bytes that are cut short, lengthened or have one byte changed are refused as damaged, whichever board they're from.
@@ -46,4 +49,4 @@
 - `Board.new` limits only the number of transforms, and not the ways that `unless` lists combine. Sixteen swaps among eight squares, each blocked by a different kind, take over a gigabyte and many minutes.
 - A Book isn't for a stranger's positions. Its hash is fixed, and 100,000 positions that were chosen for it took 16 s to file, where others took 0.02 s.
 - A Book numbers its entries with 32 bits, so it panics beyond about three billion keys of one size.
-- Filling, merging, trimming, saving and loading a CountingBook of five million positions should each take seconds at most.
+- Filling, merging, trimming, saving and loading a CountingBook of five million positions should each take seconds at most, in games with up to 384 transforms. That includes merging a book that has other symmetries.
