@@ -211,8 +211,7 @@ fn all_sixteen() -> Board {
 }
 
 fn are_the_same(a: Board, b: Board) -> Bool {
-  var book = CountingBook.new(a)
-  book.merge(CountingBook.new(b)) catch :other_board { return false }
+  _ = CountingBook.load(a, CountingBook.new(b).save()) catch :other_board { return false }
   true
 }
 
