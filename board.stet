@@ -6,7 +6,7 @@ import ./nibbles { Words }
 import ./position { Cells, Position }
 import ./search { Search, Stabilizer, Standard, comes_first, transforms_of }
 import ./shape { Misfit, Shape }
-import ./symmetry { BadSymmetry, Implied, KindSet, Symmetry, are_implied, connects }
+import ./symmetry { BadSymmetry, Implied, KindSet, Route, Symmetry, are_implied, connects }
 import ./transform as transforms { Transform }
 
 part proofs/board
@@ -81,6 +81,10 @@ fn conditions_of(implied: [Implied]) -> List<(Size, KindSet)> {
   }
 
   conditions.sorted()
+}
+
+internal fn Board.routes(self) -> List<Route> {
+  @conditions.map(((id, blockers)) => Route { transform: @transforms[id], blockers })
 }
 
 // Two boards share this when they have the same shape, and their symmetries combine into the same

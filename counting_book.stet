@@ -6,6 +6,7 @@ import ./key { Key, is_key_of }
 import ./plays { MoveCode, Play, Tallies, Tally, lowest_twin, max_total, move_of }
 import ./position { Position }
 import ./shape { Misfit, Shape }
+import ./symmetry { routes_beyond }
 import ./transform { Move, identity }
 
 part saving
@@ -107,18 +108,48 @@ pub fn CountingBook.trim(edit self, min_total: Int) {
   @tallies.shrink_to_fit()
 }
 
-// Adds another book's totals to this one's. Every sum is checked before any is stored.
+// Adds another book's plays to this one's, as plays on this board. The boards need the same shape,
+// but their symmetries can differ.
 pub fn CountingBook.merge(edit self, other: CountingBook) fails BadMerge {
   claim if fails { identical(self, old self) }
   claim never panics
 
-  // The fingerprint covers the shape too, but a proof can't rest on a hash.
-  if @board.shape != other.board.shape or @board.fingerprint() != other.board.fingerprint() {
-    fail :other_board
+  if @board.shape != other.board.shape { fail :other_board }
+  if @board.fingerprint() == other.board.fingerprint() { return @add_totals(other.tallies) }
+  if not routes_beyond(@board.routes(), other.board.routes()).is_empty() { fail :other_board }
+  @add_totals(other.tallies_on(@board))
+}
+
+// Returns this book's totals as they'd be filed on another board of its shape.
+fn CountingBook.tallies_on(self, board: Board) -> Map<Key, Tallies> fails BadMerge {
+  proved require board.shape == @board.shape
+  claim if succeeds {
+    every key, _ in result { is_key_for(board.shape, key) }
   }
 
+  var filed = Map<Key, Tallies>()
+  for key, own in @tallies {
+    position = board.unpack(key.bytes()) catch _ { never }
+    packed = board.pack(position) catch _ { never }
+    stabilizer = board.stabilizer(packed.transform.apply(position))
+    edit tallies = filed.get_or_insert(packed.key, Tallies.new())
+    for tally in own.list {
+      code = lowest_twin(packed.transform.apply_move(move_of(tally.code)), stabilizer)
+      total = tallies.total(code).checked_add(tally.total) else fail :total_too_high
+      tallies.put(Tally { code, total })
+    }
+  }
+
+  filed
+}
+
+// Adds totals that are filed as this board files them. Every sum is checked before any is stored.
+fn CountingBook.add_totals(edit self, added: Map<Key, Tallies>) fails BadMerge {
+  proved require every key, _ in added { is_key_for(@board.shape, key) }
+  claim if fails { identical(self, old self) }
+
   var sums = List<(read Key, Tally)>()
-  for key, theirs in other.tallies {
+  for key, theirs in added {
     invariant every sum in sums { is_key_for(@board.shape, sum.0) }
 
     ours: read Tallies? = @tallies.get(key)

@@ -101,7 +101,7 @@ pub spec fn is_clear(position: Position, blockers: KindSet) -> Bool {
 }
 
 // A way to get from one position to another, if the first has none of the kinds in `blockers`.
-data Route { transform: Transform, blockers: KindSet }
+pub data Route { transform: Transform, blockers: KindSet }
 
 // The blockers of the routes to each transform.
 type Found = Map<Transform, List<KindSet>>
@@ -197,6 +197,13 @@ fn checked_routes(shape: Shape, symmetries: [Symmetry]) -> List<Route> fails Bad
   var routes = List<Route>()
   for at, symmetry in symmetries { routes.push(checked_route(shape, symmetry, at)) }
   routes
+}
+
+// Returns those of `theirs` that `ours` lacks, or has only with other blockers.
+pub fn routes_beyond(ours: [Route], theirs: [Route]) -> List<Route> {
+  var found = Found()
+  for route in ours { _ = add_route(edit found, route) }
+  theirs.filter(route => not is_covered(found, route))
 }
 
 // Takes each step from each route, and returns the routes that are new.

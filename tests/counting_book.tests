@@ -251,15 +251,96 @@ test "boards differ by any part of their shapes or their symmetries" {
   }
 }
 
-test "a merge from another board changes nothing" {
-  var book = replies(), other = CountingBook.new(nine_squares(square_symmetries()))
+test "a book of another shape is refused, even if it's empty" {
+  shape = each(
+    Shape { squares: 16, kinds: 2 },
+    Shape { squares: 9, kinds: 3 },
+    Shape { squares: 9, kinds: 2, players: 3 },
+  )
+
+  var book = replies(), other = CountingBook.new(Board.new(shape, []))
+  expect book.merge(other) fails :other_board
   other.add(Position.new(), Move { to: 4 })
   expect book.merge(other) fails :other_board
   expect contents(book) == contents(replies())
 }
 
-fn connect_four_openings() -> CountingBook {
-  symmetries: List<Symmetry> = [Symmetry { squares: grid.mirror(7, 6) }, colors]
+test "plays from a book with no symmetries share totals on my board" {
+  var other = CountingBook.new(nine_squares([]))
+  for (turn, square, count) in [(x, 0, 2), (x, 8, 3), (x, 4, 1), (o, 2, 4), (o, 1, 1)] {
+    other.add(Position.new(turn), Move { to: square }, count)
+  }
+
+  book = merged(CountingBook.new(tic_tac_toe()), other)
+  expect book.get(Position.new(each(x, o)))
+    == [drops([0, 2, 6, 8], 9), drops([1, 3, 5, 7], 1), drops([4], 1)]
+  expect book.size() == 1 and book.play_count() == 3
+  expect other.size() == 2 and other.play_count() == 5
+}
+
+test "plays from a book with only the mirror join those that I have" {
+  var other = CountingBook.new(nine_squares([Symmetry { squares: grid.mirror(3, 3) }]))
+  other.add(one_mark(x, 0, turn: o), Move { to: 1 }, 2)
+  other.add(one_mark(x, 0, turn: o), Move { to: 3 })
+  other.add(one_mark(o, 8, turn: x), Move { to: 5 }, 4)
+  other.add(one_mark(o, 8, turn: x), Move { to: 0 })
+
+  var book = CountingBook.new(tic_tac_toe())
+  book.add(one_mark(x, 6, turn: o), Move { to: 4 }, 3)
+  book.merge(other)
+  expect book.get(one_mark(o, 2, turn: x)) == [drops([1, 5], 7), drops([4], 3), drops([6], 1)]
+  book.merge(other)
+  expect book.get(one_mark(o, 2, turn: x)) == [drops([1, 5], 14), drops([4], 3), drops([6], 2)]
+}
+
+test "a promotion from a book without the color swap changes color with its position" {
+  var other = CountingBook.new(Board.new(chess.shape, chess.symmetries()[1..]))
+  other.add(chess.position("Ke1 Pb7 kh6", white), chess.move("b7b8Q"), 2)
+  other.add(chess.position("Ke1 Pb7 kh6", white), chess.move("b7b8N"))
+  other.add(chess.position("ke8 pb2 Kh3", black), chess.move("b2b1q"), 3)
+  expect merged(CountingBook.new(chess.board()), other).get(chess.position("Ke1 Pb7 kh6", white))
+    == [chess_play("b7b8Q", 5), chess_play("b7b8N", 1)]
+}
+
+// Every pawn switches the mirror off too, as it does the quarter turn.
+fn cautious_chess() -> Board {
+  var symmetries = chess.symmetries()
+  symmetries[1].unless = symmetries[2].unless
+  Board.new(chess.shape, symmetries)
+}
+
+test "positions that the other book's `unless` kept apart are joined" {
+  var other = CountingBook.new(cautious_chess())
+  other.add(chess.position("Ke1 Pb2 ke8", white), chess.move("b2b4"), 2)
+  other.add(chess.position("Kd1 Pg2 kd8", white), chess.move("g2g4"), 3)
+  expect other.size() == 2
+
+  book = merged(CountingBook.new(chess.board()), other)
+  expect book.size() == 1
+  expect book.get(chess.position("Kd1 Pg2 kd8", white)) == [chess_play("g2g4", 5)]
+}
+
+test "plays that join can reach the limit, but not pass it" {
+  var other = CountingBook.new(nine_squares([]))
+  other.add(Position.new(x), Move { to: 0 }, max_total - 1)
+  other.add(Position.new(x), Move { to: 8 })
+  expect merged(CountingBook.new(tic_tac_toe()), other).get(Position.new())
+    == [drops([0, 2, 6, 8], max_total)]
+
+  // What I already have counts too.
+  var book = first_moves()
+  expect book.merge(other) fails :total_too_high
+  expect book.save() == first_moves().save()
+
+  other.add(Position.new(each(x, o)), Move { to: 2 })
+  book = CountingBook.new(tic_tac_toe())
+  expect book.merge(other) fails :total_too_high
+  expect book.size() == 0
+}
+
+const connect_four: List<Symmetry> = [Symmetry { squares: grid.mirror(7, 6) }, colors]
+
+fn connect_four_openings(symmetries: [Symmetry]) -> CountingBook {
   var book = CountingBook.new(Board.new(Shape { squares: 42, kinds: 2 }, symmetries))
   for game in 0..7.pow(6) {
     var position = Position.new(), heights = [0; 7]
@@ -278,7 +359,7 @@ fn connect_four_openings() -> CountingBook {
 
 test "every Connect Four opening is counted" {
   set_time_limit(120s)
-  var book = connect_four_openings()
+  var book = connect_four_openings(connect_four)
   expect book.size() == 2863 and book.play_count() == 19_897
   expect book.get(Position.new())
     == [drops([0, 6], 33_614), drops([1, 5], 33_614), drops([2, 4], 33_614), drops([3], 16_807)]
@@ -288,6 +369,17 @@ test "every Connect Four opening is counted" {
 
   loaded = CountingBook.load(book.board, book.save())
   expect loaded.size() == 84 and loaded.play_count() == 567 and contents(loaded) == contents(book)
+}
+
+test "a saved Connect Four book is carried over as if its moves had been added again" {
+  set_time_limit(120s)
+  other = connect_four_openings([])
+  expect other.size() == 5678 and other.play_count() == 39_746
+
+  direct = connect_four_openings(connect_four)
+  book = merged(CountingBook.new(direct.board), CountingBook.load(other.board, other.save()))
+  expect book.size() == 2863 and book.play_count() == 19_897
+  expect book.save() == direct.save()
 }
 
 // These were worked out apart from the package, from the layout in README.md.
