@@ -5,11 +5,12 @@ import ./board { Board }
 import ./key { Key, is_key_of }
 import ./plays { MoveCode, Play, Tallies, Tally, lowest_twin, max_total, move_of }
 import ./position { Position }
+import ./search { Stabilizer }
 import ./shape { Misfit, Shape }
-import ./symmetry { routes_beyond }
-import ./transform { Move, identity }
+import ./symmetry { KindSet, Route, has_all_routes, routes_to_try }
+import ./transform { Move, Transform, identity }
 
-part saving
+part merging, saving
 
 pub type CountingBook {
   pub readonly board: Board,
@@ -31,17 +32,6 @@ pub BadCount is Shown {
     match self {
       :count_too_low(count) => "a count has to be at least 1, and not {count}"
       :total_too_high => "a play's total would be more than {max_total}"
-    }
-  }
-}
-
-pub type BadMerge = other_board | total_too_high
-
-pub BadMerge is Shown {
-  fn text(self) -> Text {
-    match self {
-      :other_board => "the books are for different boards"
-      :total_too_high => "{BadCount.total_too_high}"
     }
   }
 }
@@ -106,67 +96,6 @@ pub fn CountingBook.trim(edit self, min_total: Int) {
   for _, edit tallies in @tallies { tallies.trim(min_total) }
   @tallies.retain((_, tallies) => tallies.size() > 0)
   @tallies.shrink_to_fit()
-}
-
-// Adds another book's plays to this one's, as plays on this board. The boards need the same shape,
-// but their symmetries can differ.
-pub fn CountingBook.merge(edit self, other: CountingBook) fails BadMerge {
-  claim if fails { identical(self, old self) }
-  claim never panics
-
-  if @board.shape != other.board.shape { fail :other_board }
-  if @board.fingerprint() == other.board.fingerprint() { return @add_totals(other.tallies) }
-  if not routes_beyond(@board.routes(), other.board.routes()).is_empty() { fail :other_board }
-  @add_totals(other.tallies_on(@board))
-}
-
-// Returns this book's totals as they'd be filed on another board of its shape.
-fn CountingBook.tallies_on(self, board: Board) -> Map<Key, Tallies> fails BadMerge {
-  proved require board.shape == @board.shape
-  claim if succeeds {
-    every key, _ in result { is_key_for(board.shape, key) }
-  }
-
-  var filed = Map<Key, Tallies>()
-  for key, own in @tallies {
-    position = board.unpack(key.bytes()) catch _ { never }
-    packed = board.pack(position) catch _ { never }
-    stabilizer = board.stabilizer(packed.transform.apply(position))
-    edit tallies = filed.get_or_insert(packed.key, Tallies.new())
-    for tally in own.list {
-      code = lowest_twin(packed.transform.apply_move(move_of(tally.code)), stabilizer)
-      total = tallies.total(code).checked_add(tally.total) else fail :total_too_high
-      tallies.put(Tally { code, total })
-    }
-  }
-
-  filed
-}
-
-// Adds totals that are filed as this board files them. Every sum is checked before any is stored.
-fn CountingBook.add_totals(edit self, added: Map<Key, Tallies>) fails BadMerge {
-  proved require every key, _ in added { is_key_for(@board.shape, key) }
-  claim if fails { identical(self, old self) }
-
-  var sums = List<(read Key, Tally)>()
-  for key, theirs in added {
-    invariant every sum in sums { is_key_for(@board.shape, sum.0) }
-
-    ours: read Tallies? = @tallies.get(key)
-    for tally in theirs.list {
-      invariant every sum in sums { is_key_for(@board.shape, sum.0) }
-
-      own_total = if ours is some(tallies) { tallies.total(tally.code) } else { 0 }
-      total = tally.total.checked_add(own_total) else fail :total_too_high
-      sums.push((key, Tally { ..tally, total }))
-    }
-  }
-
-  for (key, tally) in sums {
-    invariant every each, _ in @tallies { is_key_for(@board.shape, each) }
-
-    @tallies.get_or_insert(key, Tallies.new()).put(tally)
-  }
 }
 
 // `key` is for `Board.unpack`, and `plays` are those of the position that it holds.

@@ -338,6 +338,56 @@ test "plays that join can reach the limit, but not pass it" {
   expect book.size() == 0
 }
 
+test "a play that's several on my board is refused, since its total can't be shared out" {
+  // Without the quarter turn, the edges are two plays. Without the color swap, so is the center.
+  mirrors = [grid.mirror(3, 3), grid.flip(3, 3)]
+  (board, square) = each(
+    (nine_squares(mirrors.map(squares => Symmetry { squares }) + [colors]), 7),
+    (nine_squares(square_symmetries()), 4),
+  )
+
+  var book = CountingBook.new(board), other = CountingBook.new(tic_tac_toe())
+  book.add(Position.new(x), Move { to: 4 }, max_total)
+  before = book.save()
+
+  // The center's total would be too high as well, but that reason comes last.
+  other.add(Position.new(x), Move { to: 4 })
+  other.add(Position.new(o), Move { to: square })
+  expect book.merge(other) fails :ambiguous_play
+  expect book.save() == before
+}
+
+test "a symmetry that I lack is no obstacle to an empty book, or a play that it leaves alone" {
+  var book = CountingBook.new(nine_squares([]))
+  var other = CountingBook.new(nine_squares(square_symmetries()))
+  book.merge(other)
+  other.add(Position.new(o), Move { to: 4 }, 2)
+  book.merge(other)
+  expect book.get(Position.new(o)) == [drops([4], 2)] and book.size() == 1
+}
+
+test "nor to a play that another of my symmetries takes to the same place" {
+  var other = CountingBook.new(nine_squares([Symmetry { squares: grid.mirror(3, 3) }]))
+  other.add(one_mark(x, 5, turn: o), Move { to: 3 })
+  board = nine_squares([Symmetry { squares: [8, 7, 6, 5, 4, 3, 2, 1, 0] }])
+  expect merged(CountingBook.new(board), other).get(one_mark(x, 3, turn: o)) == [drops([5], 1)]
+
+  other.add(one_mark(x, 5, turn: o), Move { to: 0 })
+  expect merged(CountingBook.new(board), other) fails :ambiguous_play
+}
+
+test "a longer `unless` of mine matters only where the other book used that symmetry" {
+  var other = CountingBook.new(chess.board())
+  other.add(chess.position("Ka1 kh7", white), chess.move("a1a2"))
+  other.add(chess.position("Ke1 Ch1 Pb2 ke8", white), chess.move("b2b4"), 2)
+  book = merged(CountingBook.new(cautious_chess()), other)
+  expect book.get(chess.position("Kh1 ka7", white)) == [chess_play("h1h2", 1)]
+  expect book.get(chess.position("Ke1 Ch1 Pb2 ke8", white)) == [chess_play("b2b4", 2)]
+
+  other.add(chess.position("Ke1 Pb2 ke8", white), chess.move("b2b4"))
+  expect merged(book, other) fails :ambiguous_play
+}
+
 const connect_four: List<Symmetry> = [Symmetry { squares: grid.mirror(7, 6) }, colors]
 
 fn connect_four_openings(symmetries: [Symmetry]) -> CountingBook {
@@ -516,6 +566,8 @@ test "each of a counting book's refusals has its own words" {
   expect "{BadCount.total_too_high}" == "a play's total would be more than 4294967295"
   expect "{BadMerge.total_too_high}" == "a play's total would be more than 4294967295"
   expect "{BadMerge.other_board}" == "the books are for different boards"
+  expect "{BadMerge.ambiguous_play}"
+    == "one of the other book's plays is several plays on this board"
   expect "{BadBook.damaged}" == "the saved book is damaged"
   expect "{BadBook.other_board}" == "the saved book is for another board"
 }
