@@ -34,7 +34,7 @@ pub fn try_symmetries(shape: Shape, symmetries: [Symmetry], steps: Int, edit rng
 
     if rng.chance(0.1) {
       book.merge(other)
-      model.merge(other_model)
+      if not model.merge(other_model) { return :wrong_refusal }
     }
 
     if rng.chance(0.1) {
@@ -57,6 +57,65 @@ pub fn try_symmetries(shape: Shape, symmetries: [Symmetry], steps: Int, edit rng
   }
 
   none
+}
+
+// Merges between two descriptions of one game, each of which may have what the other lacks.
+pub fn try_merges(shape: Shape, symmetries: [Symmetry], steps: Int, edit rng: Rng) -> Broken? {
+  mine = redescribed(shape, symmetries, edit rng)
+  theirs = redescribed(shape, symmetries, edit rng)
+  var book = CountingBook.new(Board.new(shape, mine)), model = Counter { shape, symmetries: mine }
+  var other = CountingBook.new(Board.new(shape, theirs))
+  var other_model = Counter { shape, symmetries: theirs }
+
+  board = Board.new(shape, symmetries)
+  positions = List.filled_by(3, _ => trials.random_position(shape, edit rng))
+  moves = List.filled_by(3, _ => random_move(shape, edit rng))
+  for _ in 0..steps {
+    position = some_image(board, positions, edit rng)
+    move = board.transforms[rng.below(board.transforms.size)].apply_move(moves[rng.below(3)])
+    count = 1 + rng.below(3)
+    earlier = (other, other_model)
+    other.add(position, move, count)
+    other_model.add(position, move, count)
+
+    sum = sum_of_totals(book)
+    is_accepted = {
+      book.merge(other)
+      true
+    } catch :ambiguous_play {
+      false
+    }
+
+    if is_accepted != model.merge(other_model) { return :wrong_refusal }
+    if sum_of_totals(book) != sum + if is_accepted { sum_of_totals(other) } else { 0 } {
+      return :wrong_sum
+    }
+
+    if book.get(position) != model.get(position) { return :wrong_plays }
+
+    // Otherwise every later merge would be refused for the same play.
+    if not is_accepted { (other, other_model) = earlier }
+  }
+
+  if not lists_the_same(book, model) { return :wrong_entry }
+  none
+}
+
+// Each symmetry is kept, or loses a part, or is switched off by other kinds, or is left out.
+fn redescribed(shape: Shape, symmetries: [Symmetry], edit rng: Rng) -> List<Symmetry> {
+  symmetries.filter_map(symmetry => match rng.below(10) {
+    0 => none
+    1 => Symmetry { ..symmetry, squares: [] }
+    2 => Symmetry { ..symmetry, kinds: [] }
+    3 => Symmetry { ..symmetry, players: [] }
+    4 => Symmetry { ..symmetry, unless: [] }
+    5 | 6 => Symmetry { ..symmetry, unless: [rng.below(shape.kinds)] }
+    else => symmetry
+  })
+}
+
+fn sum_of_totals(book: CountingBook) -> Int {
+  book.entries().map(entry => entry.plays.sum(play => play.total)).sum()
 }
 
 fn lists_the_same(book: CountingBook, model: Counter) -> Bool {

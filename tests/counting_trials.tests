@@ -14,3 +14,11 @@ test "a CountingBook agrees with a plain one in a game with 1,440 transforms" {
   var rng = random.new(each(0..8))
   expect try_symmetries(Shape { squares: 7, kinds: 4 }, symmetries, 20, edit rng) is none
 }
+
+test "a merge between two descriptions of any game agrees with a plain one" (
+  shape: Shape,
+  seed: Int,
+) {
+  var rng = random.new(seed)
+  expect try_merges(shape, trials.random_symmetries(shape, edit rng), 8, edit rng) is none
+}

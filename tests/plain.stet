@@ -111,8 +111,20 @@ pub fn Counter.get(self, position: Position) -> List<Play> {
 
 pub fn Counter.trim(edit self, min_total: Int) { @totals.retain((_, total) => total >= min_total) }
 
-pub fn Counter.merge(edit self, other: Counter) {
-  for played, total in other.totals { @totals.get_or_insert(played, 0) += total }
+// Adds each of the other's plays once, as a play of mine. Returns false, and adds none, if any of
+// them is several of mine.
+pub fn Counter.merge(edit self, other: Counter) -> Bool {
+  var totals = copy @totals, seen = Set<Played>()
+  for played, total in other.totals {
+    if seen.has(played) { continue }
+    (theirs, mine) = (same_play(other.symmetries, played), same_play(@symmetries, played))
+    if not Set.of(mine).has_all(Set.of(theirs)) { return false }
+    seen.extend(theirs)
+    for each in mine { totals.get_or_insert(each, 0) += total }
+  }
+
+  @totals = totals
+  true
 }
 
 // Returns each key once, in order.

@@ -14,6 +14,8 @@ pub type Broken =
   | wrong_entry
   | wrong_plays
   | wrong_bytes
+  | wrong_refusal
+  | wrong_sum
 
 // Returns the first rule that's broken, if any is.
 pub fn try_game(shape: Shape, positions: Int, edit rng: Rng) -> Broken? {
