@@ -22,11 +22,7 @@ fn time_game<n>(game: Game<n>) {
   var book = CountingBook.new(board), added = 0
   timed("add", () => {
     while book.size() < positions {
-      line = game.lines[added]
-
-      // A game with one type of piece only drops them.
-      move = if n == 1 { Move { to: Int(line.to) } } else { line.move() }
-      book.add(line.boards.position(), move, 1 + added % 2)
+      add_line(edit book, game, added)
       added += 1
     }
   })
@@ -52,9 +48,24 @@ fn time_game<n>(game: Game<n>) {
   book.trim(2)
   check(other.size() == book.size() and other.play_count() == book.play_count())
 
+  // The same moves, from a book that had no symmetries.
+  other = CountingBook.new(Board.new(game.shape, []))
+  for at in 0..added { add_line(edit other, game, at) }
+  book = CountingBook.new(board)
+  timed("merge, carried over", () => book.merge(other))
+  check(book.save() == saved)
+
   Console.print("{added} moves were added, and saved as {saved.size / 1_000_000} MB")
   Console.print("{(filled - before) / 1_000_000} MB at the peak of adding")
   Console.print("{(while_saving - before) / 1_000_000} MB at the peak of saving")
+}
+
+fn add_line<n>(edit book: CountingBook, game: Game<n>, at: Size) {
+  line = game.lines[at]
+
+  // A game with one type of piece only drops them.
+  move = if n == 1 { Move { to: Int(line.to) } } else { line.move() }
+  book.add(line.boards.position(), move, 1 + at % 2)
 }
 
 fn sum_of_totals(book: CountingBook) -> Int {
