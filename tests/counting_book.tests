@@ -388,6 +388,19 @@ test "a longer `unless` of mine matters only where the other book used that symm
   expect merged(book, other) fails :ambiguous_play
 }
 
+// My symmetries take X on 3 to X on 5 and to O on 3. Only the other book's take it to O on 5.
+test "my `unless` goes by the kinds that the other book's symmetry leaves" {
+  mirror = Symmetry { squares: grid.mirror(3, 3) }
+  var other = CountingBook.new(nine_squares([mirror, colors]))
+  other.add(one_mark(x, 3, turn: x), Move { to: 4 })
+
+  var book = CountingBook.new(nine_squares([
+    Symmetry { ..mirror, unless: [o] },
+    Symmetry { ..colors, squares: [0, 1, 2, 3, 4, 8, 6, 7, 5] },
+  ]))
+  expect book.merge(other) fails :ambiguous_play
+}
+
 const connect_four: List<Symmetry> = [Symmetry { squares: grid.mirror(7, 6) }, colors]
 
 fn connect_four_openings(symmetries: [Symmetry]) -> CountingBook {
