@@ -84,6 +84,8 @@ fn conditions_of(implied: [Implied]) -> List<(Size, KindSet)> {
 }
 
 internal fn Board.routes(self) -> List<Route> {
+  claim every route in result { route.transform.stays_on(@shape) }
+
   @conditions.map(((id, blockers)) => Route { transform: @transforms[id], blockers })
 }
 

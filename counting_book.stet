@@ -8,7 +8,7 @@ import ./position { Position }
 import ./search { Stabilizer }
 import ./shape { Misfit, Shape }
 import ./symmetry { KindSet, Route, has_all_routes, routes_to_try }
-import ./transform { Move, Transform, identity }
+import ./transform { Move, Transform, identity, still_fits }
 
 part merging, saving
 

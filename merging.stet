@@ -53,11 +53,16 @@ fn CountingBook.is_ambiguous_on(self, board: Board) -> Bool {
 
   var routes_by_kinds = Map<KindSet, List<Route>>()
   for key, tallies in @tallies {
+    invariant every _, known in routes_by_kinds {
+      every route in known { theirs.has(route) }
+    }
+
     position = board.unpack(key.bytes()) catch _ { never }
     present = position.kinds_present()
     routes = routes_by_kinds.get_or_insert_by(present, () => routes_to_try(ours, theirs, present))
     own = filing_on(board, position)
     for route in routes {
+      proof still_fits(route.transform, position, board.shape)
       image = filing_on(board, route.transform.apply(position))
       if image.key != own.key { return true }
       for tally in tallies.list {

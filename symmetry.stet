@@ -209,6 +209,8 @@ pub fn has_all_routes(ours: [Route], theirs: [Route]) -> Bool {
 // Returns a few of `theirs` that are open for a position with these kinds. Wherever any other leads
 // from it, `ours` can get there from the position itself, or from the end of one of those few.
 pub fn routes_to_try(ours: [Route], theirs: [Route], present: KindSet) -> List<Route> {
+  claim every route in result { theirs.has(route) }
+
   open = theirs.filter(route => route.blockers & present == 0)
   var left = Set.of(open.map(route => route.transform)), chosen = List<Route>()
   steps = ours.filter(step => left.has(step.transform))
