@@ -25,6 +25,11 @@ spec fn is_key_for(shape: Shape, key: Key) -> Bool {
   any position: Position { is_key_of(key.bytes(), shape, position) }
 }
 
+// The sum of every play's total, for claims.
+pub spec fn CountingBook.sum_of_totals(self) -> Int { sum_of(@tallies) }
+
+spec fn sum_of(filed: Map<Key, Tallies>) -> Int { filed.values().sum(tallies => tallies.sum()) }
+
 pub type BadCount = count_too_low(Int) | total_too_high
 
 pub BadCount is Shown {

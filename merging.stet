@@ -18,6 +18,12 @@ pub BadMerge is Shown {
 // but their symmetries can differ.
 pub fn CountingBook.merge(edit self, other: CountingBook) fails BadMerge {
   claim if fails { identical(self, old self) }
+  claim if succeeds {
+    @sum_of_totals() == (old self).sum_of_totals() + other.sum_of_totals()
+  }
+
+  claim (fails :other_board) == (@board.shape != other.board.shape)
+  claim identical(@board, old @board)
   claim never panics
 
   if @board.shape != other.board.shape { fail :other_board }
@@ -82,6 +88,9 @@ fn CountingBook.tallies_on(self, board: Board) -> Map<Key, Tallies> fails BadMer
     every key, _ in result { is_key_for(board.shape, key) }
   }
 
+  claim if succeeds { sum_of(result) == sum_of(@tallies) }
+  claim succeeds or fails :total_too_high
+
   var filed = Map<Key, Tallies>()
   for key, own in @tallies {
     filing = filing_on(board, board.unpack(key.bytes()) catch _ { never })
@@ -100,14 +109,31 @@ fn CountingBook.tallies_on(self, board: Board) -> Map<Key, Tallies> fails BadMer
 fn CountingBook.add_totals(edit self, added: Map<Key, Tallies>) fails BadMerge {
   proved require every key, _ in added { is_key_for(@board.shape, key) }
   claim if fails { identical(self, old self) }
+  claim if succeeds { sum_of(@tallies) == sum_of(old @tallies) + sum_of(added) }
+  claim succeeds or fails :total_too_high
 
   var sums = List<(read Key, Tally)>()
   for key, theirs in added {
-    invariant every sum in sums { is_key_for(@board.shape, sum.0) }
+    // No play has two sums, and together they gain just what the finished keys had.
+    invariant every sum in sums { is_key_for(@board.shape, sum.0) and not _rest.has(sum.0) }
+    invariant are_distinct(sums)
+      and gain(@tallies, sums) == sum_of(added) - _rest.entry_list().sum(each => each.value.sum())
 
+    spec earlier = sums
     ours: read Tallies? = @tallies.get(key)
-    for tally in theirs.list {
+    for at, tally in theirs.list {
       invariant every sum in sums { is_key_for(@board.shape, sum.0) }
+      invariant every sum in sums {
+        if sum.0 == key {
+          every later in theirs.list[at..] { sum.1.code < later.code }
+        } else {
+          earlier.has(sum)
+        }
+      }
+
+      invariant are_distinct(sums)
+      invariant gain(@tallies, sums)
+        == gain(@tallies, earlier) + theirs.list[..at].sum(each => Int(each.total))
 
       own_total = if ours is some(tallies) { tallies.total(tally.code) } else { 0 }
       total = tally.total.checked_add(own_total) else fail :total_too_high
@@ -115,9 +141,30 @@ fn CountingBook.add_totals(edit self, added: Map<Key, Tallies>) fails BadMerge {
     }
   }
 
-  for (key, tally) in sums {
+  for at, (key, tally) in sums {
+    // A play that's still to come has its old total.
     invariant every each, _ in @tallies { is_key_for(@board.shape, each) }
+    invariant sum_of(@tallies) == sum_of(old @tallies) + gain(old @tallies, sums[..at])
+    invariant every k in at..sums.size {
+      total_in(@tallies, sums[k].0, sums[k].1.code)
+        == total_in(old @tallies, sums[k].0, sums[k].1.code)
+    }
 
     @tallies.get_or_insert(key, Tallies.new()).put(tally)
+  }
+}
+
+spec fn total_in(filed: Map<Key, Tallies>, key: Key, code: MoveCode) -> Int {
+  if filed.get(key) is some(tallies) { Int(tallies.total(code)) } else { 0 }
+}
+
+// How much the totals would rise if these were stored in their place.
+spec fn gain(filed: Map<Key, Tallies>, sums: [(read Key, Tally)]) -> Int {
+  sums.sum(sum => Int(sum.1.total) - total_in(filed, sum.0, sum.1.code))
+}
+
+spec fn are_distinct(sums: [(read Key, Tally)]) -> Bool {
+  every j in 0..sums.size {
+    every i in 0..j { sums[i].0 != sums[j].0 or sums[i].1.code != sums[j].1.code }
   }
 }

@@ -45,6 +45,8 @@ pub type Tallies { pub readonly list: List<Tally> }
 
 pub fn Tallies.new() -> Tallies { Tallies { list: [] } }
 
+pub spec fn Tallies.sum(self) -> Int { @list.sum(tally => Int(tally.total)) }
+
 // Returns 0 if the play isn't there.
 pub fn Tallies.total(self, code: MoveCode) -> u32 {
   at = @list.partition_point(tally => tally.code < code)
@@ -52,6 +54,9 @@ pub fn Tallies.total(self, code: MoveCode) -> u32 {
 }
 
 pub fn Tallies.put(edit self, tally: Tally) {
+  claim @sum() == (old self).sum() - (old self).total(tally.code) + tally.total
+  claim every code: MoveCode { code == tally.code or @total(code) == (old self).total(code) }
+
   at = @list.partition_point(each => each.code < tally.code)
   if at < @list.size and @list[at].code == tally.code {
     @list[at] = tally
