@@ -66,19 +66,29 @@ fn CountingBook.is_ambiguous_on(self, board: Board) -> Bool {
     position = board.unpack(key.bytes()) catch _ { never }
     present = position.kinds_present()
     routes = routes_by_kinds.get_or_insert_by(present, () => routes_to_try(ours, theirs, present))
-    own = filing_on(board, position)
+    if routes.is_empty() { continue }
+
+    moves = tallies.list.map(tally => move_of(tally.code))
     for route in routes {
-      proof still_fits(route.transform, position, board.shape)
-      image = filing_on(board, route.transform.apply(position))
-      if image.key != own.key { return true }
-      for tally in tallies.list {
-        move = move_of(tally.code)
-        if image.code_of(route.transform.apply_move(move)) != own.code_of(move) { return true }
-      }
+      if not keeps_plays(board, route.transform, position, moves) { return true }
     }
   }
 
   false
+}
+
+// The transform takes the position and each of these moves to what's the same play on this board.
+fn keeps_plays(board: Board, transform: Transform, position: Position, moves: [Move]) -> Bool {
+  proved require transform.stays_on(board.shape), board.shape.fits(position)
+
+  // A symmetry of squares or kinds that aren't in use moves nothing, so there's no need to pack.
+  image = transform.apply(position)
+  if image == position and moves.all(move => transform.apply_move(move) == move) { return true }
+
+  proof still_fits(transform, position, board.shape)
+  (own, other) = (filing_on(board, position), filing_on(board, image))
+  own.key == other.key
+    and moves.all(move => own.code_of(move) == other.code_of(transform.apply_move(move)))
 }
 
 // Returns this book's totals as they'd be filed on another board of its shape.
