@@ -120,7 +120,7 @@ fn main() {
 | `book.add(position, move, count)` | Adds to a play's total. `count` is 1 by default. It fails with a `Misfit` if the position doesn't fit, or a `BadCount` if the count is below 1 or the total would pass 4,294,967,295. |
 | `book.get(position)` | Returns each `Play` once, with its `total` and all its `twins` on your board, even those that you never added. It fails if the position doesn't fit. |
 | `book.trim(min_total)` | Drops each play whose total is lower, and each position that's left with none. |
-| `book.merge(other)` | Adds another book's totals. It fails with a `BadMerge` if the boards differ, or a total would pass the limit. |
+| `book.merge(other)` | Adds another book's plays, as plays on your board. Its symmetries can differ from yours. It fails with a `BadMerge`, which is the first that applies of `:other_board` for another shape, `:ambiguous_play` (see below) and `:total_too_high`. |
 | `book.save()` | Returns bytes that depend only on the board and the totals. |
 | `CountingBook.load(board, bytes)` | Accepts only what `save` could have returned. It fails with a `BadBook`, which is `:damaged` or `:other_board`. |
 | `book.entries()` | For a `for` loop, in the order of the keys' bytes. Each has a `key`, and the `plays` of the position that it holds. |
@@ -129,6 +129,39 @@ fn main() {
 Twins are ordered by `to`, then `from` and then `piece`, with none lowest. Plays are ordered by highest total, and then by first twin. A call that fails leaves the book as it was. As in a Book, a move isn't checked against the board.
 
 Two boards are the same when they have the same shape, and their symmetries combine into the same transforms, switched off by the same kinds. So you can reorder your symmetries, or add some that follow from the others, and still load your books.
+
+## Carrying a book over to new symmetries
+A saved book loads only on the board that saved it. If you improve your description, load the book with the old one, and merge it into a new book. The two need the same numbers of squares, kinds and players.
+
+```stet
+import games/boardpack { Board, CountingBook, Move, Position, Shape, Symmetry }
+import games/boardpack/grid
+
+fn main() {
+  // Connect Four was described with only its mirror, and a book was saved.
+  shape = Shape { squares: 42, kinds: 2 }
+  mirror = Symmetry { squares: grid.mirror(7, 6) }
+  var first = CountingBook.new(Board.new(shape, [mirror]))
+  first.add(Position.new(turn: 0), Move { to: 2 }, 3)
+  first.add(Position.new(turn: 1), Move { to: 4 }, 2)
+  saved = first.save()
+
+  // Load it with that description, and merge it into a book that has the color swap too.
+  loaded = CountingBook.load(Board.new(shape, [mirror]), saved)
+  color_swap = Symmetry { kinds: [1, 0], players: [1, 0] }
+  var book = CountingBook.new(Board.new(shape, [mirror, color_swap]))
+  book.merge(loaded)
+
+  Console.print("{loaded.size()} positions became {book.size()}")  // 2 positions became 1
+  for play in book.get(Position.new(turn: 1)) {
+    Console.print("{play.twins.map(move => move.to)} {play.total}")  // [2, 4] 5
+  }
+}
+```
+
+Plays that are the same on your board share one total. Your book keeps its own board, so from then on, what it saves loads with the new description.
+
+Adding a symmetry or shortening an `unless` never makes a play ambiguous, but the reverse can. A book with the mirror counts squares 2 and 4 as one play, and doesn't know how often each was played. So a book without the mirror refuses it with `:ambiguous_play`. That depends on the plays and not just on the boards, so the merge is accepted if each of the other book's plays is a single play on your board.
 
 ## The key
 First comes the occupancy mask, in as few bytes as the board needs, with square 0 in the lowest bit. Then come four-bit codes, low half of a byte first: each piece's kind in the order of the squares, the turn, and a 0 if half a byte is left.
@@ -193,7 +226,9 @@ bench/counting.stet takes a CountingBook of five million random positions throug
 
 Filling one of those books peaks at about 555 MB, or 111 bytes a position, and saving it at about 835 MB. A merge needs at least 16 more bytes for each of the other book's plays while it runs.
 
-Adding, looking up and loading each pack a position, so they're slower in a game with thousands of transforms. With Quarto's 12,288, `Book.put` took 16 µs and `add` took 26 µs, so five million would take about two minutes.
+Carrying the same moves over from a book with no symmetries took 2.5 to 3.6 s in those games. Such a merge first files the other book on your board, so it needs room for one more book, and the whole program peaked at about 1.75 GB. If the other book has symmetries that yours lacks, each position is tried against those as well. Five million then took 3 to 8 s, in games with 120 to 384 transforms.
+
+Adding, looking up, loading and merging from other symmetries each pack a position, so they're slower in a game with thousands of transforms. With Quarto's 12,288, `Book.put` took 16 µs and `add` took 26 µs, so five million would take about two minutes.
 
 ## What's proved
 These hold for every game, position and move. Two positions are *connected* if a chain of your symmetries leads from one to the other, each used forward or backward. A symmetry links a position to its image only if the position has none of its `unless` kinds. The laws about several calls are in proved.stet, and the lemmas in proofs/.
@@ -216,8 +251,9 @@ These hold for every game, position and move. Two positions are *connected* if a
 
 **Counting books**
 - An `add` or a `merge` that's refused leaves the book as it was.
-- `get` refuses just the positions that don't fit the board.
-- No call panics, whatever bytes `load` is given. What the calls answer is only tested.
+- A `merge` that's accepted raises the sum of your stored totals by exactly the sum of the other book's, and your book keeps its board. Which play gets each total is only tested.
+- `merge` fails with `:other_board` exactly when the shapes differ, and `get` refuses just the positions that don't fit the board.
+- No call panics, whatever bytes `load` is given. The rest of what the calls answer is only tested.
 
 **Refusals and crashes**
 - `pack`, `put` and `get` refuse just the positions that don't fit the board, and `pack`'s reason is true. `unpack` refuses just the bytes that aren't the key of a position that fits. `Board.new` refuses every symmetry that doesn't suit the shape, and otherwise fails only for too many transforms.
@@ -235,7 +271,7 @@ If your program has claims that rest on these, its `stet prove` proves the packa
 - What `get_all` has answered when it meets a position that doesn't fit.
 - Which reason `Board.new`, `unpack` and a Book give for a refusal.
 - The lists that `grid` makes.
-- A CountingBook's totals, twins and orders, its trimming and merging, and which additions and merges it refuses.
+- A CountingBook's totals, twins and orders, its trimming, which plays a merge adds to, which additions it refuses, and which merges it refuses as ambiguous or too high.
 - Which boards count as the same, the saved layout, that a saved book loads with the same answers, and what `load` refuses. That a CountingBook's calls end is only tested too, and their memory is only measured.
 
-The tests also compare keys with a plain packer on made-up games, and with the known counts for tic-tac-toe and for two chess kings. They compare a Book with a Map, a CountingBook with a plain one that follows each symmetry in turn, and keys and transform ids with a checksum from the package's first version. test/optimized.sh repeats those comparisons on x86-64's real vector instructions, restores eight million positions, and checks the engine's results. Other processors haven't been tried. test/five_million.sh takes a counting book of that size through every job. test/importer.sh adds the package to a new program, and slow/importer_claims.sh proves claims there.
+The tests also compare keys with a plain packer on made-up games, and with the known counts for tic-tac-toe and for two chess kings. They compare a Book with a Map, a CountingBook with a plain one that follows each symmetry in turn, and keys and transform ids with a checksum from the package's first version. test/optimized.sh repeats those comparisons on x86-64's real vector instructions, restores eight million positions, and checks the engine's results. Other processors haven't been tried. test/merges.sh compares 60,000 merges between different descriptions with the plain counting book's. test/five_million.sh takes a counting book of five million positions through every job, and test/carry_over.sh runs the example of carrying one over. test/importer.sh adds the package to a new program, and slow/importer_claims.sh proves claims there.
