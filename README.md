@@ -244,30 +244,37 @@ These hold for every game, position and move. Two positions are *connected* if a
 - Playing a translated move on the transformed board leaves the same pieces as playing yours and then transforming. That includes drops and promotions.
 
 **Books**
-- `get` returns the last move that was put for a connected position, or none if there's no such move. It's translated by the transforms that take that position to yours. For the same position, it comes back unchanged.
+- `get` returns the last move that was put for a connected position, or none if there's no such move. It's translated in a way that takes that position to yours. For the same position, it comes back unchanged.
 - `put` changes the answer for no position that isn't connected, and a `put` that's refused changes none.
-- `put_all` files each item in order, up to the first that doesn't fit. If every item fits, `get_all` gives each in order what `get` would. These are proved for the plain closures in proved.stet, and not for every closure.
-- Each entry has the key and the move of something that was put and hasn't been replaced, and a transform that leads there.
+- `put_all` files each item in order, up to the first that doesn't fit. If every item fits, `get_all` gives each in order what `get` would. These two are proved for simple closures, such as one that reads a field, and not for every closure.
+- Undoing an entry's transform gives a position and a move that were put, and haven't been replaced.
+
+In a symmetric position, several transforms can lead to the same key, and they translate a move differently. That `pack` and both books use one that your symmetries allow there, and not one that an `unless` switches off, is only tested.
 
 **Counting books**
 - An `add` or a `merge` that's refused leaves the book as it was.
 - A `merge` that's accepted raises the sum of your stored totals by exactly the sum of the other book's, and your book keeps its board. Which play gets each total is only tested.
-- `merge` fails with `:other_board` exactly when the shapes differ, and `get` refuses just the positions that don't fit the board.
-- No call panics, whatever bytes `load` is given. The rest of what the calls answer is only tested.
+- `merge` fails with `:other_board` exactly when the shapes differ. Which books of your shape it accepts is only tested.
+- `get` refuses just the positions that don't fit the board.
+- No call panics, whatever bytes `load` is given.
+
+The rest is only tested, including the totals that `get` returns, and that a saved book loads as it was.
 
 **Refusals and crashes**
-- `pack`, `put` and `get` refuse just the positions that don't fit the board, and `pack`'s reason is true. `unpack` refuses just the bytes that aren't the key of a position that fits. `Board.new` refuses every symmetry that doesn't suit the shape, and otherwise fails only for too many transforms.
+- `pack`, and a Book's `put` and `get`, refuse just the positions that don't fit the board. `pack`'s reason is true.
+- `unpack` refuses just the bytes that aren't the key of a position that fits.
+- `Board.new` refuses every symmetry that doesn't suit the shape. If they all suit it, the only reason that it can give is too many transforms.
 - No index or sum in the package can panic. The only panic that can be reached is a Book's, at about three billion keys of one size. Your own closures can still panic, and so can passing a number that's outside its type, such as square 64, which is checked at run time.
-- `pack`, `put` and `get` always end. `pack`, `unpack` and `get` don't allocate.
+- `pack`, and a Book's `put` and `get`, always end. `pack`, `unpack` and a Book's `get` don't allocate.
 
-The proofs assume the claims of Stet's own library, and that memory doesn't run out. They're about the source, and not the machine code. They can't tell whether your symmetries really preserve play. Some indexes are still checked as the code runs, though they're proved never to fail.
+The proofs assume that Stet's own library does what it claims, some of which isn't proved, and that memory doesn't run out. They're about the source, and not the machine code. They can't tell whether your symmetries really preserve play. Some indexes are still checked as the code runs, though they're proved never to fail.
 
 If your program has claims that rest on these, its `stet prove` proves the package's again, which takes a minute or so the first time. `claim never panics` on your own function can rest on them, but a file that says `must not panic` can't, so a release rejects its calls of `pack` and `Board.new`.
 
 ## What's only tested
 - Which transform `pack` picks when several lead to the key, and so what a saved `transform_id` means. That includes the identity being first, and ids not depending on the order of the symmetries.
 - That `Board.new` ends, that extra symmetries which follow from the others cost it little, and that it refuses for too many transforms only when there are.
-- That `entries` lists every key once and in order, and that `size` counts them.
+- That a Book's `entries` lists every standard key once and in order, and that `size` counts them.
 - What `get_all` has answered when it meets a position that doesn't fit.
 - Which reason `Board.new`, `unpack` and a Book give for a refusal.
 - The lists that `grid` makes.
