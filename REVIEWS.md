@@ -39,3 +39,23 @@ Each is in NOTES.md or follows from it, and was seen again.
 - **A key doesn't record its board.** One from a board of 9 squares unpacked on a board of 16, with no refusal.
 - **Chosen positions make a Book slow.** 100,000 took 7 s to file.
 - **`Board.new` has no limit on how `unless` lists combine.** Sixteen swaps among seven squares, each blocked by a different kind, took 44 s for 5,040 transforms.
+
+## 2027-01-09, a second review, at 4abe111
+No new bug was found. The code hasn't changed since the review above, so its two bugs are still open. They weren't run again.
+
+### What was tried
+- **Known answers.** Both books were grown a piece at a time, and gave the known numbers of graphs on up to 8 vertices (12,346, with 40,320 transforms), three-state graphs on up to 6 (25,506), 5x5 grids (4,211,744) and bracelets of 24 beads (352,698). Every play's total was its number of twins.
+- **Other builds.** tests/soak.stet, with its checksum of keys and ids, passed as Wasm, as JavaScript and with `--min`. The demo builds for ARM and RISC-V Linux, but wasn't run there. README.md's three programs print what it says in a new project, and the last passes `stet release`.
+- **Large books.** A Book of 419 million keys gave every move back. A CountingBook of 546 million plays saved as 4.4 GB and loaded, and was refused once a byte near its end was changed.
+- **Regular positions.** A Book agreed with a Map, entries included, on every placing of two kings, a queen and a rook, and on nine sets of four million keys that differ in only a few bits. None was slow in either book.
+- **`put_all` and `get_all`,** with a position that doesn't fit at each place in lists of up to 199.
+- **Merging.** Quarto books from all 128 subsets of seven symmetries were carried over to its 12,288 transforms, and saved as if filled directly. Merging back was refused for all but the full set, and changed nothing. Sixteen books filled on several threads merged into the same bytes as one.
+- **The ticket's "no slower".** Merging nearly five million chess positions on the same board took 1.2 to 1.8 s both before the ticket (e6a63f6) and now, and saved the same bytes.
+
+### More gaps, for the owner to decide
+None breaks a stated rule.
+- **An answer from `get` can hold a hundred times the memory that its moves need.** The game is made up: 64 squares, 10 kinds, the mirror, and all 120 orders of kinds 5 to 9. A million positions of 6 to 20 pieces of kinds 0 to 4 each had one play, with one twin. Keeping all the answers peaked at 4.4 GB, and at 0.3 GB with only the mirror. NOTES.md warns only of the time that such positions take.
+- **`unless` doesn't look at the piece that a move drops.** On the demo's chess board, put a pawn drop on a2 for kings on e1 and e8. For kings on a5 and h5, a Book answers with a pawn drop on b1. A game with drops has to leave that symmetry out, and README.md doesn't say so.
+- **A board of 64 squares has no spare square for a pass,** and Othello needs one. Written as a move from 0 to 0, a pass in a position and one in its mirror image are counted as two plays, and one comes back as a move to square 7.
+- **A saved `transform_id` restores the wrong position, with no refusal, once a symmetry is added.** Pack X on square 2, O to move, with only tic-tac-toe's mirror. After adding the color swap, that key and id give O on square 0, X to move. README.md says to pack again, but only a CountingBook notices the change.
+- **A single `unless` can make `Board.new` slow,** where README.md speaks of sixteen. With 16 kinds, a cycle of the first eight and a swap of 0 and 1, it takes 0.07 s. With `unless: [2]` on the swap, it takes 4 to 5 s and 170 MB.
