@@ -2,19 +2,13 @@
 // Name one game: chess, othello, connect-four or cube.
 
 import boardpack { Board, CountingBook, Move }
-import unix
 import ./games { Game }
+import ./measure { check, peak_memory, timed }
 
 const positions = 5_000_000
 
 // Some of the random positions repeat.
 const lines = 6_500_000
-
-fn timed<E>(job: Str, work: fn() fails E) {
-  start = Clock.monotonic()
-  work()
-  Console.print("{job.pad_end(20)}{(Clock.monotonic() - start).float_seconds().to_fixed(2)} s")
-}
 
 fn time_game<n>(game: Game<n>) {
   board = Board.new(game.shape, game.symmetries)
@@ -74,10 +68,6 @@ fn sum_of_totals(book: CountingBook) -> Int {
   sum
 }
 
-fn check(is_right: Bool) {
-  if not is_right { panic("the book gave a wrong answer") }
-}
-
 fn main() -> u8 {
   name = Env.args().first() else return 2
   if name == "chess" {
@@ -93,9 +83,4 @@ fn main() -> u8 {
   }
 
   0
-}
-
-fn peak_memory() -> Int {
-  :ok(_, _, bytes) = Process.resource_usage() else panic("the system doesn't report memory")
-  bytes
 }

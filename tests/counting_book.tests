@@ -6,6 +6,7 @@ import crc
 import boardpack/grid
 import ../bench/games
 import ../demo/chess { black, white }
+import ./quarto
 
 const max_total = 4_294_967_295
 const x = 0
@@ -106,6 +107,33 @@ test "4x4x4 tic-tac-toe has two first moves" {
   strong: List<Int> = [0, 3, 12, 15, 21, 22, 25, 26, 37, 38, 41, 42, 48, 51, 60, 63]
   weak = List.filled_by(64, n => n).filter(square => not strong.has(square))
   expect book.get(Position.new()) == [drops(weak, 48), drops(strong, 16)]
+}
+
+fn two_pieces(first: Int, second: Int) -> Position {
+  var position = one_mark(first, 0, turn: 0)
+  position.put(5, second)
+  position
+}
+
+fn piece_drops(kinds: [Int], square: Int, total: Int) -> Play {
+  Play { twins: kinds.map(piece => Move { to: square, piece }), total }
+}
+
+test "Quarto's plays are counted together whatever their pieces are called" {
+  unless: List<Int> = each([], [0])
+  board = Board.new(quarto.shape, quarto.symmetries().map(each => Symmetry { ..each, unless }))
+  (first, second) = (two_pieces(5, 6), two_pieces(0, 12))
+  var book = CountingBook.new(board)
+  book.add(first, Move { to: 10, piece: 7 }, 2)
+  book.add(second, Move { to: 10, piece: 8 }, 3)
+
+  expect book.size() == 1 and book.play_count() == 1
+  expect book.get(first) == [piece_drops([4, 7], 10, 5)]
+  expect book.get(second) == [piece_drops([4, 8], 10, 5)]
+  for (position, id) in [(first, 134), (second, 88)] {
+    packed = board.pack(position)
+    expect codec.hex(packed.key.bytes()) == "21000300" and packed.transform_id == id
+  }
 }
 
 test "moves can be twins by their pieces alone, and none comes first" {
