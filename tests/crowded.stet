@@ -1,0 +1,43 @@
+// Makes up games with hundreds of transforms, many of which tie on a position's highest square.
+
+import boardpack { Position, Shape, Symmetry }
+import random { Rng }
+import ./quarto
+
+// These make at most 384 transforms. Some squares and kinds are dealt into hands, and each hand is
+// shuffled as Quarto's kinds are, or as four pairs. The rest stay as they are.
+pub fn random_symmetries(shape: Shape, edit rng: Rng) -> List<Symmetry> {
+  (squares, kinds) = (random_orders(shape.squares, edit rng), random_orders(shape.kinds, edit rng))
+  List.filled_by(3, at => Symmetry { squares: squares[at], kinds: kinds[at] })
+}
+
+// What those three orders of Quarto's kinds do to its four attributes, each of which has two sides.
+const pair_orders: List<List<Int>> = [
+  [1, 0, 2, 3, 4, 5, 6, 7],
+  [2, 3, 4, 5, 6, 7, 0, 1],
+  [2, 3, 0, 1, 4, 5, 6, 7],
+]
+
+fn random_orders(count: Size, edit rng: Rng) -> List<List<Int>> {
+  var deck = List.filled_by(count, n => n), orders = List.filled(3, deck)
+  rng.shuffle(edit deck)
+  while deck.size >= 8 and rng.chance(0.7) {
+    shuffles = if deck.size >= 16 and rng.chance(0.5) { quarto.kind_orders() } else { pair_orders }
+    hand = deck.split_off(deck.size - shuffles[0].size)
+    for at, shuffle in shuffles {
+      for place, card in hand { orders[at][card] = hand[shuffle[place]] }
+    }
+  }
+
+  orders
+}
+
+// Returns a position with this many pieces, of any kinds.
+pub fn random_position(shape: Shape, pieces: Size, edit rng: Rng) -> Position {
+  var position = Position.new(rng.below(shape.players))
+  for square in rng.sample(List.filled_by(shape.squares, n => n), pieces) {
+    position.put(square, rng.below(shape.kinds))
+  }
+
+  position
+}
