@@ -1,3 +1,5 @@
+import ./crowded
+
 test "any game's CountingBook agrees with a plain one" (shape: Shape, seed: Int) {
   var rng = random.new(seed)
   expect try_game(shape, 12, edit rng) is none
@@ -13,6 +15,12 @@ test "a CountingBook agrees with a plain one in a game with 1,440 transforms" {
 
   var rng = random.new(each(0..8))
   expect try_symmetries(Shape { squares: 7, kinds: 4 }, symmetries, 20, edit rng) is none
+}
+
+test "a CountingBook agrees with a plain one where hundreds of transforms tie" {
+  var rng = random.new(each(0..6))
+  shape = Shape { squares: rng.between(8, 20), kinds: 16 }
+  expect try_symmetries(shape, crowded.varied_symmetries(shape, edit rng), 6, edit rng) is none
 }
 
 test "a merge between two descriptions of any game agrees with a plain one" (

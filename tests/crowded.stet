@@ -11,7 +11,18 @@ pub fn random_symmetries(shape: Shape, edit rng: Rng) -> List<Symmetry> {
   List.filled_by(3, at => Symmetry { squares: squares[at], kinds: kinds[at] })
 }
 
-// What those three orders of Quarto's kinds do to its four attributes, each of which has two sides.
+// Sometimes the first of those swaps two players as well, or a kind switches one of them off.
+pub fn varied_symmetries(shape: Shape, edit rng: Rng) -> List<Symmetry> {
+  var symmetries = random_symmetries(shape, edit rng)
+  if shape.players > 1 and rng.chance(0.3) {
+    symmetries[0].players = List.filled_by(shape.players, n => if n < 2 { 1 - n } else { n })
+  }
+
+  if rng.chance(0.3) { symmetries[rng.below(3)].unless = [rng.below(shape.kinds)] }
+  symmetries
+}
+
+// What the three orders of Quarto's kinds do to its four attributes, each of which has two sides.
 const pair_orders: List<List<Int>> = [
   [1, 0, 2, 3, 4, 5, 6, 7],
   [2, 3, 4, 5, 6, 7, 0, 1],

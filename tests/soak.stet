@@ -4,12 +4,16 @@
 import boardpack { Shape }
 import random
 import ./counting_trials
+import ./crowded
 import ./trials
 
 const games = 2000
 const positions_each = 25
 const counting_steps = 30
 const first_fingerprint: u64 = 0x5e41_f83a_5913_a310
+const crowded_games = 150
+const crowded_steps = 8
+const crowded_fingerprint: u64 = 0xc566_84bf_5b4b_8e10
 
 fn main() -> u8 {
   for seed in 0..games {
@@ -25,11 +29,24 @@ fn main() -> u8 {
     }
   }
 
-  if trials.fingerprint(5000) != first_fingerprint {
-    Log.line("keys or transform ids differ from those of the package's first version")
+  for seed in 0..crowded_games {
+    var rng = random.new(seed)
+    shape = trials.random_shape(edit rng)
+    symmetries = crowded.varied_symmetries(shape, edit rng)
+    broken_rule = trials.try_symmetries(shape, symmetries, positions_each, edit rng)
+      else counting_trials.try_symmetries(shape, symmetries, crowded_steps, edit rng)
+    if broken_rule is some(broken) {
+      Log.line("crowded game {seed}: {broken}")
+      return 1
+    }
+  }
+
+  if trials.fingerprint(5000, trials.random_symmetries) != first_fingerprint
+      or trials.fingerprint(2000, crowded.varied_symmetries) != crowded_fingerprint {
+    Log.line("keys or transform ids differ from those of an earlier version")
     return 1
   }
 
-  Console.print("{games * positions_each} positions agree with the plain packer")
+  Console.print("{(games + crowded_games) * positions_each} positions agree with the plain packer")
   0
 }

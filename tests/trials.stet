@@ -119,12 +119,12 @@ pub fn random_move(edit rng: Rng) -> Move {
 }
 
 // Returns a checksum of the keys and transform ids in some made-up games. Callers save both.
-pub fn fingerprint(games: Int) -> u64 {
+pub fn fingerprint(games: Int, symmetries_for: fn(Shape, edit Rng) -> List<Symmetry>) -> u64 {
   var sum: u64 = 0
   for seed in 0..games {
     var rng = random.new(seed)
     shape = random_shape(edit rng)
-    board = Board.new(shape, random_symmetries(shape, edit rng))
+    board = Board.new(shape, symmetries_for(shape, edit rng))
     for _ in 0..25 {
       packed = board.pack(random_position(shape, edit rng))
       sum = sum *% 1_000_003 +% u64(packed.transform_id)
