@@ -128,12 +128,13 @@ internal inline fn Position.kinds(self) -> Cells {
 }
 
 // This is the top bit, since vector instructions can collect those into a mask in one step.
-const piece_bit: u8 = 0x80
+pub const piece_bit: u8 = 0x80
 
 // Returns `piece_bit | kind` for each square that has a piece, so that one shuffle moves both.
 internal inline fn Position.cells(self) -> Cells {
   claim every k in 0..64 { result[k] & 15 == @kind_at(k) }
   claim every k in 0..64 { (result[k] >= piece_bit) == has_square(@occupied, k) }
+  claim every k in 0..64 { result[k] & ~piece_bit < 16 }
 
   var cells = @kinds()
   for k in 0..64 {

@@ -4,17 +4,19 @@
 // the highest square where they differ. Saved keys depend on that order, so it must never change.
 //
 // The turn is settled first, and then a vector with a lane for each transform rules out nearly all
-// of the rest. Only if several are left are they applied and compared.
+// of the rest. If a few are left, they're applied and compared, and a Crowd narrows down any more.
 
+import hint
 import masks
 import ./position {
-  Cells, Player, Position, has_square, same_bits, same_pieces_are_equal, width_is_past_top_bit,
+  Cells, Player, Position, Square, has_square, occupancy, piece_bit, same_bits,
+  same_pieces_are_equal, width_is_past_top_bit,
 }
 import ./shape { PlayerCount }
 import ./symmetry { Implied, KindSet, is_clear, is_clear_by_mask }
-import ./transform { Transform, shortcuts_agree }
+import ./transform { Transform, shortcuts_agree, shuffle }
 
-part stabilizer, tiers, proofs/search, proofs/tiers
+part crowd, stabilizer, tiers, proofs/crowd, proofs/search, proofs/tiers
 
 // That order, for claims. It's true of equal positions too.
 pub spec fn comes_first(a: Position, b: Position) -> Bool {
@@ -82,8 +84,14 @@ type MaskTable = [[u64; 16 * 8]; 16]
 const block_size = 256
 const ruled_out: u8 = 0xff
 
-// `unused` is `ruled_out` in the lanes that are left over, and 0 in the others.
-data Block { unused: [u8; block_size], blockers: [KindSet; block_size], table_at: Size }
+// `unused` is `ruled_out` in the lanes that are left over, and 0 in the others. There's a Crowd for
+// each 64 of those.
+data Block {
+  unused: [u8; block_size],
+  blockers: [KindSet; block_size],
+  table_at: Size,
+  crowds: List<Crowd>,
+}
 
 // For each square, where each lane's transform takes it.
 type SquareTable = [[u8; block_size]; 64]
@@ -282,6 +290,7 @@ simd fn Search.among_many(
 
     best_top = top
     best.offer_lanes(
+      block.crowds,
       tops,
       top,
       tier,
@@ -414,6 +423,7 @@ type Best {
 // Offers each candidate in block `at` whose lane has this top square.
 inline fn Best.offer_lanes(
   edit self,
+  crowds: [Crowd],
   tops: Tops,
   top: u8,
   tier: Tier,
@@ -425,6 +435,7 @@ inline fn Best.offer_lanes(
 ) {
   proved require tier.is_within(transforms), cells == position.cells(), top < 64
   proved require are_tops(tops, tier, at, transforms, position, present)
+  proved require are_crowds(crowds, tier.candidates, at, transforms)
   proved require @offers <= min(at * block_size, tier.candidates.size),
     @is_from(tier, transforms, position, present)
   claim @offers <= min((at + 1) * block_size, tier.candidates.size)
@@ -454,6 +465,33 @@ inline fn Best.offer_lanes(
     word = masks.first_set_bit(words)
 
     var left = lanes[word]
+    if is_crowded(left, top) {
+      proof word_has_crowd(crowds, tops, top, word, left, tier, at, transforms, position, present)
+      spec before = self
+      lane = crowds[word].lowest(left, Int(top), cells, position)
+      id = tier.candidates[at * block_size + 64 * word + lane].id
+      @offer(id, transforms[id], cells, position)
+      proof word_is_tried(
+        old self,
+        before,
+        self,
+        tops,
+        top,
+        tried,
+        word,
+        lane,
+        tier,
+        at,
+        transforms,
+        position,
+        present,
+      )
+      spec tried = 64 * word + 64
+      spec from_word = word + 1
+      words = masks.clear_first_set_bit(words)
+      continue
+    }
+
     spec var from = 0
     while left != 0 {
       invariant 0 <= from <= 64 and 0 <= tried <= 64 * word + from

@@ -42,6 +42,15 @@ internal simd fn Search.stabilizer(
           )
           for word in 0..4 {
             var left = masks.bitmask_x64(k => tops[word][k] == top)
+            var are_checked = false
+            if is_crowded(left, top) {
+              proof word_has_crowd(
+                block.crowds, tops, top, word, left, tier, at, transforms, standard, present,
+              )
+              left = block.crowds[word].keeping(left, standard)
+              are_checked = has_several(left)
+            }
+
             while left != 0 {
               invariant every k in 0..64 {
                 if has_bit(left, k) { tops[word][k] == top }
@@ -50,7 +59,10 @@ internal simd fn Search.stabilizer(
               lane = 64 * word + masks.first_set_bit(left)
               proof lane_is_open(tops, lane, tier, at, transforms, standard, present)
               id = tier.candidates[at * block_size + lane].id
-              if transforms[id].apply(standard) == standard { found.push(transforms[id]) }
+              if are_checked or transforms[id].apply(standard) == standard {
+                found.push(transforms[id])
+              }
+
               left = masks.clear_first_set_bit(left)
             }
           }

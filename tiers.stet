@@ -109,7 +109,8 @@ fn lanes_of(candidates: [Candidate], implied: [Implied], edit tables: Tables) ->
 
     spec before = tables
     members = candidates[at * block_size..min((at + 1) * block_size, candidates.size)]
-    block = block_of(members, tables.square_table_at(images_of(members, implied)))
+    table_at = tables.square_table_at(images_of(members, implied))
+    block = block_of(members, table_at, crowds_of(members, implied))
     prove every k in 0..at {
       blocks[k].is_for(candidates, k, transforms_of(implied), tables.squares)
     } by {
@@ -124,6 +125,7 @@ fn lanes_of(candidates: [Candidate], implied: [Implied], edit tables: Tables) ->
     }
 
     prove block.is_for(candidates, at, transforms_of(implied), tables.squares) by {
+      unfold are_crowds(block.crowds, candidates, at, transforms_of(implied))
       unfold block.is_for(candidates, at, transforms_of(implied), tables.squares)
     }
 
@@ -238,16 +240,32 @@ fn rows_of(four: Int, lanes: [Images]) -> [u64; 16 * 8] {
   rows
 }
 
-fn block_of(members: [Candidate], table_at: Size) -> Block {
+fn crowds_of(members: [Candidate], implied: [Implied]) -> List<Crowd> {
+  proved require every member in members { member.id < implied.size }
+  claim result.size == members.size.ceil_div(64)
+  claim every word in 0..result.size {
+    result[word].members.size == min(64, members.size - 64 * word)
+      and every lane in 0..result[word].members.size {
+        result[word].members[lane] == implied[members[64 * word + lane].id].transform
+      }
+  }
+
+  List.filled_by(members.size.ceil_div(64), word => {
+    own = members[64 * word..min(64 * word + 64, members.size)]
+    Crowd.new(own.map(member => implied[member.id].transform))
+  })
+}
+
+fn block_of(members: [Candidate], table_at: Size, take crowds: List<Crowd>) -> Block {
   require members.size <= block_size
-  claim result.table_at == table_at
+  claim result.table_at == table_at and identical(result.crowds, old crowds)
   claim every lane in 0..block_size {
     result.unused[lane] == if lane < members.size { 0 } else { ruled_out }
   }
 
   claim every lane in 0..members.size { result.blockers[lane] == members[lane].blockers }
 
-  var block = Block { unused: [ruled_out; block_size], blockers: [0; block_size], table_at }
+  var block = Block { unused: [ruled_out; block_size], blockers: [0; block_size], table_at, crowds }
   for lane, member in members {
     block.unused[lane] = 0
     block.blockers[lane] = member.blockers

@@ -131,7 +131,7 @@ inline fn rearrange(
 
 // One instruction with AVX-512, and a few with AVX2. Each source is below 64 already, but the mask
 // is what lets the compiler see a shuffle.
-inline fn shuffle(cells: Cells, sources: [u8; 64]) -> Cells {
+pub inline fn shuffle(cells: Cells, sources: [u8; 64]) -> Cells {
   claim every k in 0..64 {
     if sources[k] < 64 { result[k] == cells[sources[k]] }
   }

@@ -158,16 +158,18 @@ spec fn Block.is_for(
 
   require 0 <= at, every each in candidates { each.id < transforms.size }
 
-  @table_at < tables.size and every lane in 0..block_size {
-    if at * block_size + lane < candidates.size {
-      member = candidates[at * block_size + lane]
-      @unused[lane] == 0 and @blockers[lane] == member.blockers and every square in 0..64 {
-        tables[@table_at][square][lane] == transforms[member.id].squares.forward[square]
+  @table_at < tables.size
+    and are_crowds(@crowds, candidates, at, transforms)
+    and every lane in 0..block_size {
+      if at * block_size + lane < candidates.size {
+        member = candidates[at * block_size + lane]
+        @unused[lane] == 0 and @blockers[lane] == member.blockers and every square in 0..64 {
+          tables[@table_at][square][lane] == transforms[member.id].squares.forward[square]
+        }
+      } else {
+        @unused[lane] == ruled_out
       }
-    } else {
-      @unused[lane] == ruled_out
     }
-  }
 }
 
 spec fn Lanes.are_for(
