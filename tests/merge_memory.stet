@@ -1,0 +1,68 @@
+// Merges books whose symmetries move only squares that no position uses, and fails if the program
+// takes too much memory. A peak never falls, so each case needs a run of its own.
+
+import boardpack { Board, CountingBook, Move, Position, Shape, Symmetry }
+import random
+import ../bench/measure { check, peak_memory }
+
+const shape = Shape { squares: 64, kinds: 16 }
+const used_squares = 56
+const megabyte = 1_000_000
+
+// These make 384 transforms of the four pairs of spare squares.
+fn spare_pairs() -> List<Symmetry> {
+  orders: List<List<Int>> = [
+    [57, 56, 58, 59, 60, 61, 62, 63],
+    [58, 59, 56, 57, 60, 61, 62, 63],
+    [58, 59, 60, 61, 62, 63, 56, 57],
+  ]
+
+  orders.map(order => Symmetry { squares: List.filled_by(used_squares, n => n) + order })
+}
+
+// The plays are the same for any symmetries.
+fn random_book(symmetries: [Symmetry], positions: Int) -> CountingBook {
+  var rng = random.new(1), book = CountingBook.new(Board.new(shape, symmetries))
+  squares = List.filled_by(used_squares, n => n)
+  for _ in 0..positions {
+    var position = Position.new(rng.below(2))
+    for square in rng.sample(squares, rng.between(4, 30)) { position.put(square, rng.below(16)) }
+    book.add(position, Move { to: rng.below(used_squares) })
+  }
+
+  book
+}
+
+fn merge_accepted(mine: [Symmetry], theirs: [Symmetry], positions: Int) {
+  var book = CountingBook.new(Board.new(shape, mine))
+  book.merge(random_book(theirs, positions))
+  check(book.save() == random_book(mine, positions).save())
+}
+
+// Only the last play is ambiguous.
+fn merge_refused(positions: Int) {
+  var other = random_book(spare_pairs(), positions), position = Position.new()
+  for n in 0..4 { position.put(n, n) }
+  other.add(position, Move { to: used_squares })
+
+  var book = CountingBook.new(Board.new(shape, []))
+  book.merge(other) catch :ambiguous_play { return check(book.size() == 0) }
+  check(false)
+}
+
+fn main() -> u8 {
+  [name, number] = Env.args() else return 2
+  count = number.to_int() else return 2
+  if name == "accepted" {
+    merge_accepted([], spare_pairs(), count)
+  } else if name == "refused" {
+    merge_refused(count)
+  } else {
+    return 2
+  }
+
+  // Each book takes about 110 bytes a position, and a merge may need room for one more.
+  limit = max(50 * megabyte, 500 * count)
+  Console.print("{name} {count}: {peak_memory() / megabyte} MB, of at most {limit / megabyte}")
+  if peak_memory() < limit { 0 } else { 1 }
+}
