@@ -2,7 +2,7 @@
 // takes too much memory. A peak never falls, so each case needs a run of its own.
 
 import boardpack { Board, CountingBook, Move, Position, Shape, Symmetry }
-import random
+import random { Rng }
 import ../bench/measure { check, peak_memory }
 
 const shape = Shape { squares: 64, kinds: 16 }
@@ -18,6 +18,15 @@ fn spare_pairs() -> List<Symmetry> {
   ]
 
   orders.map(order => Symmetry { squares: List.filled_by(used_squares, n => n) + order })
+}
+
+// Any of those symmetries may be missing, or be switched off by any kinds.
+fn some_spare_pairs(share_kept: F64, share_with_unless: F64, edit rng: Rng) -> List<Symmetry> {
+  spare_pairs().filter_map(symmetry => {
+    if not rng.chance(share_kept) { return none }
+    blockers = if rng.chance(share_with_unless) { rng.between(1, 16) } else { 0 }
+    Symmetry { ..symmetry, unless: rng.sample(List.filled_by(16, kind => kind), blockers) }
+  })
 }
 
 // The plays are the same for any symmetries.
@@ -50,6 +59,16 @@ fn merge_refused(positions: Int) {
   check(false)
 }
 
+// Either board may lack what the other has.
+fn merge_drawn(pairs: Int, positions: Int) {
+  for seed in 0..pairs {
+    var rng = random.new(seed)
+    (few, many) = (some_spare_pairs(0.6, 0.7, edit rng), some_spare_pairs(0.9, 0.2, edit rng))
+    merge_accepted(few, many, positions)
+    merge_accepted(many, few, positions)
+  }
+}
+
 fn main() -> u8 {
   [name, number] = Env.args() else return 2
   count = number.to_int() else return 2
@@ -57,6 +76,8 @@ fn main() -> u8 {
     merge_accepted([], spare_pairs(), count)
   } else if name == "refused" {
     merge_refused(count)
+  } else if name == "drawn" {
+    merge_drawn(pairs: 20, positions: count)
   } else {
     return 2
   }
