@@ -226,13 +226,13 @@ bench/counting.stet takes a CountingBook of five million random positions throug
 
 Filling one of those books peaks at about 555 MB, or 111 bytes a position, and saving it at about 835 MB. A merge needs at least 16 more bytes for each of the other book's plays while it runs.
 
-Carrying the same moves over from a book with no symmetries took 2.5 to 3.6 s in those games. Such a merge first files the other book on your board, so it needs room for one more book, and the whole program peaked at about 1.75 GB. If the other book has symmetries that yours lacks, each position is tried against those as well. Five million then took 3 to 8 s, in games with 120 to 384 transforms.
+Carrying the same moves over from a book with no symmetries took 2.5 to 3.6 s in those games. Such a merge first files the other book on your board, so it needs room for one more book, and the whole program peaked at about 1.75 GB. If the other book has symmetries that yours lacks, each position is tried against those as well, which takes no more room. Five million then took 3 to 8 s, in games with 120 to 384 transforms.
 
 Adding, looking up, loading and merging from other symmetries each pack a position. bench/quarto.stet adds, loads and carries over five million positions of Quarto, with the 384 transforms that rename its pieces. Each job took 4 to 6 s on that Xeon, and 6 to 9 s without AVX-512. These take longer than ten seconds, or can:
 - **Thousands of transforms.** With all of Quarto's 12,288, packing took 5 µs and `add` took 7 µs, so five million would take over half a minute.
 - **An `unless` on a kind that hundreds of transforms rename,** or many different `unless` lists. A transform is tried once for each smallest set of kinds whose absence allows it. With `unless: [0]` on Quarto's three symmetries, 384 transforms make 16,511 of those, and each job took 31 to 35 s, or about 50 s without AVX-512.
 - **Hundreds of transforms that give a position the same mask, and move dozens of its pieces.** Adding five million full boards of 4x4x4 tic-tac-toe took 8 s, or 16 s without AVX-512.
-- **Hundreds of transforms that leave a position as it is,** since each is tried on its move. With 384 that only move unused squares, `add` took 2 to 3 µs.
+- **Hundreds of transforms that leave a position as it is,** since each is tried on its move. With 384 that only move unused squares, `add` took 2 to 3 µs, and merging five million into a book without them took about 20 s.
 
 ## What's proved
 These hold for every game, position and move. Two positions are *connected* if a chain of your symmetries leads from one to the other, each used forward or backward. A symmetry links a position to its image only if the position has none of its `unless` kinds. The laws about several calls are in proved.stet, and the lemmas in proofs/.
@@ -285,4 +285,4 @@ If your program has claims that rest on these, its `stet prove` proves the packa
 - A CountingBook's totals, twins and orders, its trimming, which plays a merge adds to, which additions it refuses, and which merges it refuses as ambiguous or too high.
 - Which boards count as the same, the saved layout, that a saved book loads with the same answers, and what `load` refuses. That a CountingBook's calls end is only tested too, and their memory is only measured.
 
-The tests also compare keys with a plain packer on made-up games, and with the known counts for tic-tac-toe and for two chess kings. They compare a Book with a Map, a CountingBook with a plain one that follows each symmetry in turn, and keys and transform ids with checksums from earlier versions. test/optimized.sh repeats those comparisons on x86-64's real vector instructions, restores eight million positions, and checks the engine's results. Other processors haven't been tried. test/tie_costs.sh times counting in made-up games whose transforms tie, and slow/quarto.sh times Quarto at full size. test/merges.sh compares 60,000 merges between different descriptions with the plain counting book's. test/five_million.sh takes a counting book of five million positions through every job, and test/carry_over.sh runs the example of carrying one over. test/importer.sh adds the package to a new program, and slow/importer_claims.sh proves claims there.
+The tests also compare keys with a plain packer on made-up games, and with the known counts for tic-tac-toe and for two chess kings. They compare a Book with a Map, a CountingBook with a plain one that follows each symmetry in turn, and keys and transform ids with checksums from earlier versions. test/optimized.sh repeats those comparisons on x86-64's real vector instructions, restores eight million positions, and checks the engine's results. Other processors haven't been tried. test/tie_costs.sh times counting in made-up games whose transforms tie, and slow/quarto.sh times Quarto at full size. test/merges.sh compares 60,000 merges between different descriptions with the plain counting book's. test/merge_memory.sh measures a merge's memory, as slow/merge_memory.sh does at full size. test/five_million.sh takes a counting book of five million positions through every job, and test/carry_over.sh runs the example of carrying one over. test/importer.sh adds the package to a new program, and slow/importer_claims.sh proves claims there.

@@ -7,7 +7,7 @@ import ./plays { MoveCode, Play, Tallies, Tally, lowest_twin, max_total, move_of
 import ./position { Position }
 import ./search { Stabilizer }
 import ./shape { Misfit, Shape }
-import ./symmetry { KindSet, Route, has_all_routes, routes_to_try }
+import ./symmetry { KindSet, blocking_kinds, has_all_routes, routes_to_try }
 import ./transform { Move, Transform, identity, still_fits }
 
 part merging, saving

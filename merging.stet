@@ -57,24 +57,44 @@ fn CountingBook.is_ambiguous_on(self, board: Board) -> Bool {
   (ours, theirs) = (board.routes(), @board.routes())
   if has_all_routes(ours, theirs) { return false }
 
-  var routes_by_kinds = Map<KindSet, List<Route>>()
-  for key, tallies in @tallies {
-    invariant every _, known in routes_by_kinds {
-      every route in known { theirs.has(route) }
-    }
-
-    position = board.unpack(key.bytes()) catch _ { never }
-    present = position.kinds_present()
-    routes = routes_by_kinds.get_or_insert_by(present, () => routes_to_try(ours, theirs, present))
+  // Each set of kinds has its own routes to try. Only one set's are held at a time, since all of
+  // them could take hundreds of times the room that the books do.
+  for present, places in @places_by_kinds(blocking_kinds(ours, theirs)) {
+    routes = routes_to_try(ours, theirs, present)
     if routes.is_empty() { continue }
 
-    moves = tallies.list.map(tally => move_of(tally.code))
-    for route in routes {
-      if not keeps_plays(board, route.transform, position, moves) { return true }
+    for at in places {
+      position = @position_at(at)
+      moves = @tallies.value_at(at).list.map(tally => move_of(tally.code))
+      for route in routes {
+        if not keeps_plays(board, route.transform, position, moves) { return true }
+      }
     }
   }
 
   false
+}
+
+// Groups the places in the Map by which of these kinds their positions have.
+fn CountingBook.places_by_kinds(self, kinds: KindSet) -> Map<KindSet, List<Size>> {
+  claim every _, places in result {
+    every at in places { at < @tallies.size }
+  }
+
+  var groups = Map<KindSet, List<Size>>()
+  for at in 0..@tallies.size {
+    present = if kinds == 0 { 0 } else { @position_at(at).kinds_present() & kinds }
+    groups.get_or_insert(present, []).push(at)
+  }
+
+  groups
+}
+
+fn CountingBook.position_at(self, at: Size) -> Position {
+  require at < @tallies.size
+  claim @board.shape.fits(result)
+
+  @board.unpack(@tallies.key_at(at).bytes()) catch _ { never }
 }
 
 // The transform takes the position and each of these moves to what's the same play on this board.

@@ -229,6 +229,17 @@ pub fn routes_to_try(ours: [Route], theirs: [Route], present: KindSet) -> List<R
   chosen
 }
 
+// Returns the only kinds whose presence can change what `routes_to_try` returns.
+pub fn blocking_kinds(ours: [Route], theirs: [Route]) -> KindSet {
+  var our_blockers: KindSet = 0, kinds: KindSet = 0
+  for step in ours { our_blockers |= step.blockers }
+  for route in theirs {
+    kinds |= route.blockers | renamed(our_blockers, route.transform.kinds.inverse())
+  }
+
+  kinds
+}
+
 // Takes each step from each route, and returns the routes that are new.
 fn take_steps(
   edit found: Found,
