@@ -136,6 +136,18 @@ test "Quarto's plays are counted together whatever their pieces are called" {
   }
 }
 
+test "symmetries of unused kinds make twins only of the moves that name them" {
+  var book = CountingBook.new(Board.new(Shape { squares: 64, kinds: 10 }, [
+    Symmetry { squares: grid.mirror(8, 8) },
+    Symmetry { kinds: [0, 1, 2, 3, 4, 6, 5, 7, 8, 9] },
+    Symmetry { kinds: [0, 1, 2, 3, 4, 6, 7, 8, 9, 5] },
+  ]))
+
+  book.add(one_mark(0, 0, turn: 0), Move { to: 1 }, 2)
+  book.add(one_mark(0, 0, turn: 0), Move { to: 9, piece: 7 })
+  expect book.get(one_mark(0, 7, turn: 0)) == [drops([6], 2), piece_drops([5, 6, 7, 8, 9], 14, 1)]
+}
+
 test "moves can be twins by their pieces alone, and none comes first" {
   var book = CountingBook.new(nine_squares([Symmetry { kinds: [1, 0] }]))
   (plain, slide) = (Move { to: 3 }, Move { from: 0, to: 3 })

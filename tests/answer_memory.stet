@@ -1,0 +1,44 @@
+// Keeps a counting book's answers, to see how much memory they hold. A peak never falls, so each
+// case needs a run of its own.
+
+import boardpack { Board, CountingBook, Move, Position, Shape, Symmetry }
+import random
+import boardpack/grid
+import ../bench/measure { check, peak_memory }
+
+const shape = Shape { squares: 64, kinds: 10 }
+const mirror = Symmetry { squares: grid.mirror(8, 8) }
+
+// These make all 120 orders of kinds 5 to 9.
+const renamings: List<Symmetry> = [
+  Symmetry { kinds: [0, 1, 2, 3, 4, 6, 5, 7, 8, 9] },
+  Symmetry { kinds: [0, 1, 2, 3, 4, 6, 7, 8, 9, 5] },
+]
+
+// Returns the peak of looking up a million positions of kinds 0 to 4, and keeping every answer.
+fn peak_with(symmetries: [Symmetry]) -> Int {
+  var rng = random.new(1), book = CountingBook.new(Board.new(shape, symmetries))
+  squares = List.filled_by(64, n => n)
+  answers = List.filled_by(1_000_000, _ => {
+    var position = Position.new(rng.below(2))
+    for square in rng.sample(squares, rng.between(6, 20)) { position.put(square, rng.below(5)) }
+    book.add(position, Move { to: rng.below(64) })
+    book.get(position)
+  })
+
+  check(answers.all(plays => plays.size == 1))
+  peak_memory()
+}
+
+fn main() -> u8 {
+  [name] = Env.args() else return 2
+  if name == "mirror" {
+    Console.print("{peak_with([mirror])}")
+  } else if name == "renamed" {
+    Console.print("{peak_with([mirror] + renamings)}")
+  } else {
+    return 2
+  }
+
+  0
+}
