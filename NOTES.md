@@ -50,4 +50,5 @@
 - A Book isn't for a stranger's positions. Its hash is fixed, and 100,000 positions that were chosen for it took 16 s to file, where others took 0.02 s.
 - A Book numbers its entries with 32 bits, so it panics beyond about three billion keys of one size.
 - A merge's memory is in proportion to the two books and their boards, whichever symmetries either lacks.
+- An answer from a CountingBook's `get` or `entries` holds memory in proportion to its plays and twins.
 - Filling, merging, trimming, saving and loading a CountingBook of five million positions should each take about ten seconds at most, with or without AVX-512, in games with up to 384 transforms. That includes merging a book that has other symmetries, and games whose symmetries only rename kinds. README.md's "Speed" lists the descriptions and positions that miss this limit.

@@ -224,7 +224,7 @@ bench/counting.stet takes a CountingBook of five million random positions throug
 | Connect Four | 1.7 s | 2.9 s | 1.0 s | 0.2 s | 1.6 s | 1.5 s | 2.8 s | 139 MB |
 | 4x4x4 tic-tac-toe | 3.0 s | 5.1 s | 1.6 s | 0.3 s | 1.6 s | 2.8 s | 3.2 s | 122 MB |
 
-Filling one of those books peaks at about 555 MB, or 111 bytes a position, and saving it at about 835 MB. A merge needs at least 16 more bytes for each of the other book's plays while it runs.
+Filling one of those books peaks at about 555 MB, or 111 bytes a position, and saving it at about 835 MB. An answer that you keep holds about 40 bytes for each play and each twin. A merge needs at least 16 more bytes for each of the other book's plays while it runs.
 
 Carrying the same moves over from a book with no symmetries took 2.5 to 3.6 s in those games. Such a merge first files the other book on your board, so it needs room for one more book, and the whole program peaked at about 1.75 GB. If the other book has symmetries that yours lacks, each position is tried against those as well, which takes no more room. Five million then took 3 to 8 s, in games with 120 to 384 transforms.
 
@@ -285,4 +285,4 @@ If your program has claims that rest on these, its `stet prove` proves the packa
 - A CountingBook's totals, twins and orders, its trimming, which plays a merge adds to, which additions it refuses, and which merges it refuses as ambiguous or too high.
 - Which boards count as the same, the saved layout, that a saved book loads with the same answers, and what `load` refuses. That a CountingBook's calls end is only tested too, and their memory is only measured.
 
-The tests also compare keys with a plain packer on made-up games, and with the known counts for tic-tac-toe and for two chess kings. They compare a Book with a Map, a CountingBook with a plain one that follows each symmetry in turn, and keys and transform ids with checksums from earlier versions. test/optimized.sh repeats those comparisons on x86-64's real vector instructions, restores eight million positions, and checks the engine's results. Other processors haven't been tried. test/tie_costs.sh times counting in made-up games whose transforms tie, and slow/quarto.sh times Quarto at full size. test/merges.sh compares 60,000 merges between different descriptions with the plain counting book's. test/merge_memory.sh measures a merge's memory, as slow/merge_memory.sh does at full size. test/five_million.sh takes a counting book of five million positions through every job, and test/carry_over.sh runs the example of carrying one over. test/importer.sh adds the package to a new program, and slow/importer_claims.sh proves claims there.
+The tests also compare keys with a plain packer on made-up games, and with the known counts for tic-tac-toe and for two chess kings. They compare a Book with a Map, a CountingBook with a plain one that follows each symmetry in turn, and keys and transform ids with checksums from earlier versions. test/optimized.sh repeats those comparisons on x86-64's real vector instructions, restores eight million positions, and checks the engine's results. Other processors haven't been tried. test/tie_costs.sh times counting in made-up games whose transforms tie, and slow/quarto.sh times Quarto at full size. test/merges.sh compares 60,000 merges between different descriptions with the plain counting book's. test/merge_memory.sh measures a merge's memory, as slow/merge_memory.sh does at full size, and test/answer_memory.sh measures kept answers'. test/five_million.sh takes a counting book of five million positions through every job, and test/carry_over.sh runs the example of carrying one over. test/importer.sh adds the package to a new program, and slow/importer_claims.sh proves claims there.

@@ -86,19 +86,26 @@ proof fn codes_rise(tallies: Tallies, at: Size) {
 
 // Returns the plays of a position that `to_standard` takes to the one that has these tallies.
 pub fn Tallies.plays(self, stabilizer: Stabilizer, to_standard: Transform) -> List<Play> {
-  var plays = List<Play>()
-  for tally in @list {
-    stored = move_of(tally.code)
-    var twins: List<Move> = [to_standard.undo_move(stored)]
-    for transform in stabilizer {
-      twins.push(to_standard.undo_move(transform.apply_move(stored)))
-    }
-
-    twins.sort_by_int(twin => Int(code_of(twin)))
-    twins.dedup()
-    plays.push(Play { twins, total: Int(tally.total) })
-  }
+  var plays = @list.map(tally => Play {
+    twins: twins_of(move_of(tally.code), stabilizer, to_standard),
+    total: Int(tally.total),
+  })
 
   plays.sort_by(play => (-play.total, code_of(play.twins[0])))
   plays
+}
+
+// Returns a stored move's twins on the caller's board, in order.
+fn twins_of(stored: Move, stabilizer: Stabilizer, to_standard: Transform) -> List<Move> {
+  claim result.size > 0
+
+  // Most positions are only left as they are by the identity.
+  if stabilizer.size <= 1 { return [to_standard.undo_move(stored)] }
+
+  // Hundreds of transforms can give the same twin. A list keeps the room that its repeats took, so
+  // the caller is given a new one.
+  var codes = stabilizer.map(each => code_of(to_standard.undo_move(each.apply_move(stored))))
+  codes.sort()
+  codes.dedup()
+  codes.map(code => move_of(code))
 }
