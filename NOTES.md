@@ -20,6 +20,7 @@
 ## Other rules
 **Games and keys**
 - Only declared symmetries are used, and `unless` is the only kind of condition on one.
+- `unless` looks at the pieces on the board, and never at a piece that a move drops or promotes to. A game with such moves has to leave out a symmetry that they'd break.
 - `unless` blocks a symmetry from one side only. So a color swap that names only White's pawn gives one key to a position with a white pawn and its image with a black one.
 - A position is only its pieces and its turn, among 1 to 16 players. A right such as castling is a piece kind of its own, and counters and pieces in hand aren't in the key.
 - A key doesn't record its board, so a key from another description can unpack as a different position, with no refusal.

@@ -40,6 +40,8 @@ Squares, kinds and players are numbered from 0, and each color's pieces are sepa
 
 A `Symmetry` lists what each square, kind and player becomes. A list that's left out changes nothing. `unless` names kinds that switch the symmetry off while they're on the board, as a pawn does for turning a chess board. Symmetries are combined, and work in both directions, so you can list them all or just enough to generate the rest. The package trusts you that they preserve play.
 
+`unless` looks only at the pieces on the board, and never at a piece that a move drops or promotes to. **If such a move would break a symmetry, your game has to leave that symmetry out.** Say that you add drops to demo/chess.stet, and file a pawn drop on a2 for kings on e1 and e8. No pawn is on the board, so the quarter turn applies, and for kings on a5 and h5 either book answers with a pawn drop on b1. So chess with drops can't have the quarter turn.
+
 If a symmetry changes a kind that's in its `unless`, you usually want to list what that kind becomes as well. A color swap that names only White's pawn still links a position with a white pawn to one with a black pawn, since it's allowed from that side.
 
 Anything else that affects play has to be a kind, such as "rook that may castle".

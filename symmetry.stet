@@ -10,6 +10,9 @@ part proofs/symmetry
 // A change that preserves play. Item n of a list says what square, kind or player n becomes, and an
 // empty list changes nothing. It links a position to its image, in both directions, unless that
 // position has a piece of any kind in `unless`.
+//
+// `unless` looks at the pieces on the board, and never at a piece that a move drops or promotes to.
+// A game with such moves has to leave out a symmetry that they'd break.
 pub data Symmetry {
   squares: List<Int> = [],
   kinds: List<Int> = [],

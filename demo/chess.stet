@@ -19,7 +19,8 @@ pub fn symmetries() -> List<Symmetry> {
   other_color = List.filled_by(16, kind => (kind + 8) % 16)
   [
     Symmetry { squares: grid.flip(8, 8), kinds: other_color, players: [black, white] },
-    // Castling tells left from right, and pawns tell up from down.
+    // Castling tells left from right, and pawns tell up from down. `unless` doesn't see a pawn
+    // that a move drops, so a variant with drops has to leave out the quarter turn.
     Symmetry { squares: grid.mirror(8, 8), unless: kinds("Cc") },
     Symmetry { squares: grid.quarter_turn(8), unless: kinds("CcPpEe") },
   ]

@@ -1,5 +1,5 @@
 import boardpack {
-  BadBook, BadCount, BadMerge, Board, CountingBook, Move, Play, Position, Shape, Symmetry,
+  BadBook, BadCount, BadMerge, Board, Book, CountingBook, Move, Play, Position, Shape, Symmetry,
 }
 import codec
 import crc
@@ -88,6 +88,28 @@ test "a symmetry that's switched off makes no twins" {
   expect book.get(chess.position("Ka1 kh8", white)) == [chess_play("a1b1 a1a2", 2)]
   expect book.get(chess.position("Ka1 kh8 Pd4", white))
     == [chess_play("a1b1", 1), chess_play("a1a2", 1)]
+}
+
+// Files White's pawn drop on a2 in both kinds of book, and returns their answer for these kings.
+fn answer_to_pawn_drop(symmetries: [Symmetry], kings: Str) -> Move? {
+  board = Board.new(chess.shape, symmetries)
+  var book = Book.new(board), counts = CountingBook.new(board)
+  book.put(chess.position("Ke1 ke8", white), Move { to: 8, piece: 0 })
+  counts.add(chess.position("Ke1 ke8", white), Move { to: 8, piece: 0 })
+
+  answer = book.get(chess.position(kings, white))
+  expect counts.get(chess.position(kings, white))
+    == if answer is some(move) { [Play { twins: [move], total: 1 }] } else { [] }
+  answer
+}
+
+test "`unless` doesn't look at the piece that a move drops" {
+  (b1, h2, pawn) = (1, 15, 0)
+  expect answer_to_pawn_drop(chess.symmetries(), "Ka5 kh5") == Move { to: b1, piece: pawn }
+
+  without_quarter_turn = chess.symmetries()[..2]
+  expect answer_to_pawn_drop(without_quarter_turn, "Ka5 kh5") is none
+  expect answer_to_pawn_drop(without_quarter_turn, "Kd1 kd8") == Move { to: h2, piece: pawn }
 }
 
 test "each promotion is a play of its own, and changes color with the position" {
