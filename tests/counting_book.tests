@@ -313,6 +313,14 @@ test "boards differ by any part of their shapes or their symmetries" {
   }
 }
 
+const different_shapes = "the books have different numbers of squares, kinds or players"
+
+// Returns the reason that a merge is refused for, as the caller would print it.
+fn refusal(take book: CountingBook, other: CountingBook) -> Text? {
+  book.merge(other) catch reason { return "{reason}" }
+  none
+}
+
 test "a book of another shape is refused, even if it's empty" {
   shape = each(
     Shape { squares: 16, kinds: 2 },
@@ -324,6 +332,7 @@ test "a book of another shape is refused, even if it's empty" {
   expect book.merge(other) fails :other_board
   other.add(Position.new(), Move { to: 4 })
   expect book.merge(other) fails :other_board
+  expect refusal(book, other) == different_shapes
   expect contents(book) == contents(replies())
 }
 
@@ -640,7 +649,7 @@ test "each of a counting book's refusals has its own words" {
   expect "{BadCount.count_too_low(0)}" == "a count has to be at least 1, and not 0"
   expect "{BadCount.total_too_high}" == "a play's total would be more than 4294967295"
   expect "{BadMerge.total_too_high}" == "a play's total would be more than 4294967295"
-  expect "{BadMerge.other_board}" == "the books are for different boards"
+  expect "{BadMerge.other_board}" == different_shapes
   expect "{BadMerge.ambiguous_play}"
     == "one of the other book's plays is several plays on this board"
   expect "{BadBook.damaged}" == "the saved book is damaged"
