@@ -3,10 +3,12 @@ import boardpack {
 }
 import codec
 import crc
+import random
 import boardpack/grid
 import ../bench/games
 import ../demo/chess { black, white }
 import ./quarto
+import ./trials
 
 const max_total = 4_294_967_295
 const x = 0
@@ -334,6 +336,25 @@ test "a book of another shape is refused, even if it's empty" {
   expect book.merge(other) fails :other_board
   expect refusal(book, other) == different_shapes
   expect contents(book) == contents(replies())
+}
+
+test "the reason that a merge gives is true of the two books" (
+  shape: Shape,
+  other_shape: Shape,
+  seed: Int,
+) {
+  var rng = random.new(seed)
+  theirs = if rng.chance(0.5) { shape } else { other_shape }
+  book = CountingBook.new(Board.new(shape, trials.random_symmetries(shape, edit rng)))
+  var other = CountingBook.new(Board.new(theirs, trials.random_symmetries(theirs, edit rng)))
+  other.add(trials.random_position(theirs, edit rng), trials.random_move(edit rng))
+
+  reason = refusal(book, other)
+  if theirs != shape {
+    expect reason == different_shapes
+  } else {
+    expect reason is none or reason == "{BadMerge.ambiguous_play}"
+  }
 }
 
 test "plays from a book with no symmetries share totals on my board" {
