@@ -7,7 +7,7 @@ pub type BadMerge = other_board | ambiguous_play | total_too_high
 pub BadMerge is Shown {
   fn text(self) -> Text {
     match self {
-      :other_board => "the books are for different boards"
+      :other_board => "the books have different numbers of squares, kinds or players"
       :ambiguous_play => "one of the other book's plays is several plays on this board"
       :total_too_high => "{BadCount.total_too_high}"
     }
