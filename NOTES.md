@@ -1,7 +1,7 @@
 # Notes
 
 ## Open questions
-- **What should merging do with a play that's several plays on my board?** That happens when the other book has a symmetry that mine lacks. It counts the four corners as one play, say, and has lost which of them was played. The ticket's cases all go the other way. Giving the total to one corner would credit a move that may never have been made, against rule 8, and giving it to each would break rule 11. So such a merge is refused, but only if the other book really has such a play.
+None.
 
 ## Rules that must always hold
 1. Unpacking a key and undoing its transform gives back my exact position, including whose turn it is.
@@ -42,6 +42,7 @@
 - Trimming drops each play whose total is below the number given, and each position that's left with none.
 - Merging takes a book whose board has my numbers of squares, kinds and players, whatever its symmetries. Each of its plays is added as a play on my board, so several may share one total. My book keeps its board, and the other book doesn't change.
 - Merging is refused if the shapes differ, or else if one of the other book's plays is several plays on my board, or else if any total would pass the limit.
+- A merge is refused as ambiguous just when one of the other book's plays is several plays on my board, and never merely because it has a symmetry that mine lacks. That book has lost which of them was played, so giving the total to one would break rule 8, and giving it to each would break rule 11.
 - Two boards are the same when they have the same shape, and their symmetries combine into the same changes, switched off by the same pieces. That goes by kinds, even if the board has too few squares to hold them all at once.
 - Saved bytes depend only on the board and the totals, and take at most each key once, 8 bytes a play and 100 more.
 - Loading accepts only bytes that saving could have written, and never crashes or takes memory out of proportion to their size. Bytes that are cut short, lengthened or have one byte changed are refused as damaged, whichever board they're from.
