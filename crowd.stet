@@ -124,6 +124,7 @@ inline fn Crowd.lowest_masks(
   var occupied = occupancy(shuffle(cells, @first_sources)) & ~@varied
   proof masks_start(self, lanes, top, squares, occupied, position)
   while squares != 0 and has_several(left) {
+    // The lanes that are left give `occupied` on each square so far, and beat the others.
     invariant squares & ~@varied == 0 and squares & occupied == 0
     invariant @lead(left, lanes, position) and @masks_agree(left, squares, occupied, position)
     decreases squares
@@ -154,7 +155,7 @@ inline fn Crowd.lowest_kinds(
 
   var left = lanes, squares = occupied
   while squares != 0 and has_several(left) {
-    invariant squares & ~occupied == 0
+    // The lanes that are left have the same kind on each square so far, and beat the others.
     invariant @lead(left, lanes, position) and @kinds_agree(left, squares, position)
     decreases squares
 
@@ -180,6 +181,7 @@ inline fn with_lowest_kind(lanes: u64, row: Row) -> u64 {
 
   var left = lanes
   for bit in reverse 0..4 {
+    // The lanes that are left have the lowest kind, as far as the higher bits go.
     invariant are_lowest(left, lanes, row, bit)
 
     set = masks.bitmask_x64(k => row[k] & (u8(1) << bit) != 0)

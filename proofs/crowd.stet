@@ -92,10 +92,6 @@ proof fn masks_start(
   require occupied == occupancy(shuffle(position.cells(), crowd.first_sources)) & ~crowd.varied
   claim crowd.masks_agree(lanes, squares, occupied, position)
 
-  prove every k in 0..64 {
-    has_bit(squares, k) == (has_bit(crowd.varied, k) and k <= top)
-  }
-
   prove every lane in 0..64 {
     if has_bit(lanes, lane) {
       crowd.applied(lane, position).occupied & ~squares == occupied
@@ -256,11 +252,7 @@ proof fn highest_kind_decides(a: Position, b: Position, square: Square, from: In
   decreases square - from
   claim digits(a, from) < digits(b, from)
 
-  if from == square {
-    digits_match(a, b, square + 1)
-  } else {
-    highest_kind_decides(a, b, square, from + 1)
-  }
+  if from < square { highest_kind_decides(a, b, square, from + 1) }
 }
 
 proof fn kinds_step(
@@ -289,10 +281,6 @@ proof fn kinds_step(
   claim crowd.kinds_agree(kept, squares ^ (u64(1) << square), position)
 
   width_is_past_top_bit(squares)
-  prove has_bit(occupied, square)
-  prove every k in 0..64 {
-    has_bit(squares ^ (u64(1) << square), k) == (has_bit(squares, k) and k != square)
-  }
 
   prove every k in 0..64 {
     if has_bit(kept, k) { has_bit(left, k) }
@@ -330,7 +318,6 @@ proof fn kinds_end(
       if has_bit(left, a) and has_bit(left, b) { crowd.is_ahead(a, b, position) }
     }
   } by {
-    prove has_bit(lanes, a) and has_bit(lanes, b)
     if squares == 0 {
       digits_match(crowd.applied(a, position), crowd.applied(b, position), 0)
     } else {
@@ -390,7 +377,6 @@ proof fn word_has_crowd(
     }
   }
 
-  unfold are_crowds(crowds, tier.candidates, at, transforms)
   prove every k in 0..64 {
     number = at * block_size + 64 * word + k
     if has_bit(lanes, k) {
@@ -408,8 +394,6 @@ proof fn word_has_crowd(
       tier.candidates[at * block_size + 64 * word + k].applied(transforms, position).occupied
     )
   }
-
-  prove has_bit(lanes, masks.first_set_bit(lanes))
 }
 
 proof fn word_is_tried(
@@ -451,6 +435,4 @@ proof fn word_is_tried(
   require best.took(before, id, transforms[id].apply(position))
 
   claim best.has_tried(start, tops, top, 64 * word + 64, tier, at, transforms, position, present)
-
-  unfold before.has_tried(start, tops, top, tried, tier, at, transforms, position, present)
 }
