@@ -90,7 +90,7 @@ inline fn row_of(members: [Transform], byte_of: fn(Transform) -> u8) -> Row {
 inline fn is_crowded(lanes: u64, top: u8) -> Bool { lanes.count_ones() > 4 + Int(top) / 2 }
 
 // Returns the first of these lanes that give the lowest pieces. None has a piece above `top`.
-simd fn Crowd.lowest(
+inline fn Crowd.lowest(
   self,
   lanes: u64,
   top: Square,
@@ -102,7 +102,6 @@ simd fn Crowd.lowest(
     if has_bit(lanes, lane) { @is_ahead(result, lane, position) }
   }
 
-  hint.no_inline()  // Otherwise every game would pay for setting this up.
   (left, occupied) = @lowest_masks(lanes, top, cells, position)
   if not has_several(left) { return masks.first_set_bit(left) }
   masks.first_set_bit(@lowest_kinds(left, occupied, cells, position))
@@ -194,12 +193,11 @@ inline fn with_lowest_kind(lanes: u64, row: Row) -> u64 {
 
 // Returns those of the lanes that leave the position's pieces as they are. It stops early if only
 // one is left, which is quicker to try by itself.
-simd fn Crowd.keeping(self, lanes: u64, position: Position) -> u64 {
+inline fn Crowd.keeping(self, lanes: u64, position: Position) -> u64 {
   claim every k in 0..64 {
     if has_bit(result, k) { has_bit(lanes, k) }
   }
 
-  hint.no_inline()  // Otherwise every game would pay for setting this up.
   cells = position.cells()
   var left = lanes, squares = position.occupied
   while squares != 0 and has_several(left) {

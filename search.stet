@@ -6,7 +6,6 @@
 // The turn is settled first, and then a vector with a lane for each transform rules out nearly all
 // of the rest. If a few are left, they're applied and compared, and a Crowd narrows down any more.
 
-import hint
 import masks
 import ./position {
   Cells, Player, Position, Square, has_square, occupancy, piece_bit, same_bits,

@@ -27,7 +27,7 @@ internal simd fn Search.stabilizer(
         moved = moved_masks(@mask_tables[few.table_at], standard.occupied)
         for lane, candidate in tier.candidates {
           if moved[lane] == standard.occupied and candidate.blockers & present == 0 {
-            if transforms[candidate.id].apply(standard) == standard {
+            if leaves_alone(transforms, candidate.id, standard) {
               found.push(transforms[candidate.id])
             }
           }
@@ -59,7 +59,7 @@ internal simd fn Search.stabilizer(
               lane = 64 * word + masks.first_set_bit(left)
               proof lane_is_open(tops, lane, tier, at, transforms, standard, present)
               id = tier.candidates[at * block_size + lane].id
-              if are_checked or transforms[id].apply(standard) == standard {
+              if are_checked or leaves_alone(transforms, id, standard) {
                 found.push(transforms[id])
               }
 
@@ -72,4 +72,11 @@ internal simd fn Search.stabilizer(
   }
 
   found
+}
+
+// The identity is first, and is usually the only one that gets this far.
+inline fn leaves_alone(transforms: [Transform], id: Size, position: Position) -> Bool {
+  require id < transforms.size
+
+  id == 0 or transforms[id].apply(position) == position
 }
