@@ -230,11 +230,11 @@ Filling one of those books peaks at about 555 MB, or 111 bytes a position, and s
 
 Carrying the same moves over from a book with no symmetries took 2.5 to 3.6 s in those games. Such a merge first files the other book on your board, so it needs room for one more book, and the whole program peaked at about 1.75 GB. If the other book has symmetries that yours lacks, each position is tried against those as well, which takes no more room. Five million then took 3 to 8 s, in games with 120 to 384 transforms.
 
-Adding, looking up, loading and merging from other symmetries each pack a position. bench/quarto.stet adds, loads and carries over five million positions of Quarto, with the 384 transforms that rename its pieces. Each job took 4 to 6 s on that Xeon, and 6 to 9 s without AVX-512. These take longer than ten seconds, or can:
+Adding, looking up, loading and merging from other symmetries each pack a position. bench/quarto.stet adds, loads and carries over five million positions of Quarto, with the 384 transforms that rename its pieces. Each job usually took 4 to 6 s on that Xeon, and 6 to 9 s without AVX-512. These take longer than ten seconds, or can:
 - **Thousands of transforms.** With all of Quarto's 12,288, packing took 5 µs and `add` took 7 µs, so five million would take over half a minute.
 - **An `unless` on a kind that hundreds of transforms rename,** or many different `unless` lists. A transform is tried once for each smallest set of kinds whose absence allows it. With `unless: [0]` on Quarto's three symmetries, 384 transforms make 16,511 of those, and each job took 31 to 35 s, or about 50 s without AVX-512.
-- **Hundreds of transforms that give a position the same mask, and move dozens of its pieces.** Adding five million full boards of 4x4x4 tic-tac-toe took 8 s, or 16 s without AVX-512.
-- **Hundreds of transforms that leave a position as it is,** since each is tried on its move. With 384 that only move unused squares, `add` took 2 to 3 µs, and merging five million into a book without them took about 20 s.
+- **Hundreds of transforms that give the same mask to a position with dozens of pieces.** Adding five million full boards of 4x4x4 tic-tac-toe took 8 s, or 16 s without AVX-512.
+- **Hundreds of transforms that leave a position as it is,** since each is tried on its move. With 384 that only move unused squares, `add` took 2 to 3 µs, and merging five million into a book without them took about 30 s.
 
 ## What's proved
 These hold for every game, position and move. Two positions are *connected* if a chain of your symmetries leads from one to the other, each used forward or backward. A symmetry links a position to its image only if the position has none of its `unless` kinds. The laws about several calls are in proved.stet, and the lemmas in proofs/.

@@ -83,8 +83,8 @@ type MaskTable = [[u64; 16 * 8]; 16]
 const block_size = 256
 const ruled_out: u8 = 0xff
 
-// `unused` is `ruled_out` in the lanes that are left over, and 0 in the others. There's a Crowd for
-// each 64 of those.
+// `unused` is `ruled_out` in the lanes that are left over, and 0 in the others. Each 64 lanes that
+// are in use have a Crowd.
 data Block {
   unused: [u8; block_size],
   blockers: [KindSet; block_size],
