@@ -25,7 +25,7 @@ pub proof fn keys_come_back(board: Board, position: Position) {
   positions_come_back(packed.transform, position)
 }
 
-// Rules 2 and 3.
+// Rule 2.
 pub proof fn keys_are_shared_when_connected(board: Board, a: Position, b: Position) {
   require board.shape.fits(a), board.shape.fits(b)
   claim (board.pack(a).key == board.pack(b).key) == connects(board.symmetries, a, b)
@@ -42,7 +42,7 @@ pub proof fn keys_are_shared_when_connected(board: Board, a: Position, b: Positi
   }
 }
 
-// Rule 5. What a key means to `unpack` depends only on the shape.
+// Rule 4. What a key means to `unpack` depends only on the shape.
 pub proof fn keys_ignore_the_order_of_symmetries(board: Board, other: Board, position: Position) {
   require board.shape == other.shape, board.shape.fits(position)
   require every each in board.symmetries { other.symmetries.has(each) }
@@ -56,6 +56,7 @@ pub proof fn keys_ignore_the_order_of_symmetries(board: Board, other: Board, pos
   key.position_has_one_key(first.key.bytes(), second.key.bytes(), board.shape, x)
 }
 
+// Rule 3.
 pub proof fn moves_come_back(transform: Transform, move: Move) {
   claim transform.undo_move(transform.apply_move(move)) == move
   claim transform.apply_move(transform.undo_move(move)) == move
@@ -108,7 +109,7 @@ pub proof fn moves_play_alike(transform: Transform, before: Position, move: Move
   }
 }
 
-// Rule 6, without the words that the Book's own claims use. The move just put comes back as it was,
+// Rule 5, without the words that the Book's own claims use. The move just put comes back as it was,
 // a connected position gets one too, and no other position's answer changes.
 pub fn puts_come_back(take book: Book, position: Position, move: Move, other: Position) -> Bool {
   proved require book.board.shape.fits(position), book.board.shape.fits(other)
