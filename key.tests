@@ -1,7 +1,6 @@
 import random
 import ./position { Kind, Player }
-
-const tic_tac_toe = Shape { squares: 9, kinds: 2 }
+import ./tests/tic_tac_toe
 
 fn random_position(shape: Shape, pieces: Int, seed: Int) -> Position {
   var rng = random.new(seed)
@@ -20,11 +19,11 @@ fn encoded(shape: Shape, position: Position) -> Key {
 
 test "the format of a key" {
   var position = Position.new(1)
-  expect encoded(tic_tac_toe, position).bytes() == [0, 0, 0x01]
+  expect encoded(tic_tac_toe.shape, position).bytes() == [0, 0, 0x01]
   position.put(8, 1)
-  expect encoded(tic_tac_toe, position).bytes() == [0, 1, 0x11]
+  expect encoded(tic_tac_toe.shape, position).bytes() == [0, 1, 0x11]
   position.put(2, 0)
-  expect encoded(tic_tac_toe, position).bytes() == [4, 1, 0x10, 0x01]
+  expect encoded(tic_tac_toe.shape, position).bytes() == [4, 1, 0x10, 0x01]
 }
 
 test "the longest key" {
@@ -56,8 +55,8 @@ test "a damaged key is refused, or is another position's" (shape: Shape, pieces:
 }
 
 test "each fault in a key has its own reason" {
-  expect decode(tic_tac_toe, [0, 0, 0x10]) fails :nonzero_padding
-  expect decode(tic_tac_toe, [0, 2, 0x00]) fails :misfit(:no_such_square(9))
-  expect decode(tic_tac_toe, [1, 0, 0x02]) fails :misfit(:no_such_kind(2))
-  expect decode(tic_tac_toe, [1, 0, 0x20]) fails :misfit(:no_such_player(2))
+  expect decode(tic_tac_toe.shape, [0, 0, 0x10]) fails :nonzero_padding
+  expect decode(tic_tac_toe.shape, [0, 2, 0x00]) fails :misfit(:no_such_square(9))
+  expect decode(tic_tac_toe.shape, [1, 0, 0x02]) fails :misfit(:no_such_kind(2))
+  expect decode(tic_tac_toe.shape, [1, 0, 0x20]) fails :misfit(:no_such_player(2))
 }

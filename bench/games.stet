@@ -4,6 +4,7 @@ import boardpack { Move, Player, Position, Shape, Symmetry }
 import random { Rng }
 import boardpack/grid
 import ../demo/chess
+import ../tests/descriptions { Description }
 
 // There's a bitboard for each of n types of piece, and one for the second player's pieces.
 pub data Bitboards<n> { types: [u64; n], second: u64, turn: u8 }
@@ -31,8 +32,6 @@ pub inline fn Bitboards.position<n>(self) -> Position {
 }
 
 pub inline fn Line.move<n>(self) -> Move { Move { from: Int(@from), to: Int(@to) } }
-
-const color_swap = Symmetry { kinds: [1, 0], players: [1, 0] }
 
 // These are demo/chess.stet's kinds. A type is White's kind.
 const pawn = 0
@@ -82,66 +81,34 @@ fn chess_position(edit rng: Rng) -> Bitboards<7> {
 }
 
 pub fn othello(count: Size) -> Game<1> {
-  symmetries: List<Symmetry> = [
-    Symmetry { squares: grid.mirror(8, 8) },
-    Symmetry { squares: grid.quarter_turn(8) },
-    color_swap,
-  ]
-
-  two_colors(64, symmetries, count, (edit rng) => scattered(4 + rng.below(61), edit rng))
+  two_colors(descriptions.othello, count, (edit rng) => scattered(4 + rng.below(61), edit rng))
 }
 
 pub fn connect_four(count: Size) -> Game<1> {
-  symmetries: List<Symmetry> = [Symmetry { squares: grid.mirror(7, 6) }, color_swap]
-  two_colors(42, symmetries, count, (edit rng) => dropped(1 + rng.below(42), edit rng))
+  two_colors(descriptions.connect_four, count, (edit rng) => dropped(1 + rng.below(42), edit rng))
 }
 
-// Tic-tac-toe on a 4 by 4 by 4 board. Its lines survive the cube's 48 symmetries, and two more
-// that reorder the layers along every axis at once.
 pub fn cube(count: Size) -> Game<1> {
-  symmetries: List<Symmetry> = [
-    cube_symmetry((x, y, z) => (3 - x, y, z)),
-    cube_symmetry((x, y, z) => (y, x, z)),
-    cube_symmetry((x, y, z) => (y, z, x)),
-    cube_symmetry((x, y, z) => (x ^ 1, y ^ 1, z ^ 1)),
-    cube_symmetry((x, y, z) => ([0, 2, 1, 3][x], [0, 2, 1, 3][y], [0, 2, 1, 3][z])),
-    color_swap,
-  ]
-
-  two_colors(64, symmetries, count, (edit rng) => scattered(2 + rng.below(23), edit rng))
-}
-
-fn cube_symmetry(image: fn(Int, Int, Int) -> (Int, Int, Int)) -> Symmetry {
-  Symmetry {
-    squares: List.filled_by(64, square => {
-      (x, y, z) = image(square % 4, square / 4 % 4, square / 16)
-      x + 4 * y + 16 * z
-    }),
-  }
+  two_colors(descriptions.cube, count, (edit rng) => scattered(2 + rng.below(23), edit rng))
 }
 
 // A game with one type of piece, whose first symmetry is its mirror.
-fn two_colors(
-  squares: Size,
-  symmetries: [Symmetry],
-  count: Size,
-  random_squares: fn(edit Rng) -> u64,
-) -> Game<1> {
+fn two_colors(game: Description, count: Size, random_squares: fn(edit Rng) -> u64) -> Game<1> {
   var rng = random.new(2)
   lines = List.filled_by(count, _ => {
     occupied = random_squares(edit rng)
     boards = Bitboards { types: [occupied], second: occupied & rng.next(), turn: u8(rng.below(2)) }
-    line_of(boards, squares, edit rng)
+    line_of(boards, game.shape.squares, edit rng)
   })
 
-  mirror = symmetries[0].squares
+  mirror = game.symmetries[0].squares
   twins = lines.map(line => if rng.chance(0.5) {
     line.boards.moved(mirror)
   } else {
     line.boards.color_swapped()
   })
 
-  Game { shape: Shape { squares, kinds: 2 }, symmetries, lines, twins }
+  Game { shape: game.shape, symmetries: game.symmetries, lines, twins }
 }
 
 fn scattered(pieces: Int, edit rng: Rng) -> u64 {

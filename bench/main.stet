@@ -2,8 +2,8 @@
 
 import boardpack { Board, Key, Position, Shape, Symmetry }
 import random { Rng }
-import boardpack/grid
 import ../demo/chess
+import ../tests/descriptions
 import ../tests/plain
 
 const count = 2_000_000
@@ -31,12 +31,8 @@ fn games() -> List<Game> {
 
   othello = Game {
     name: "Othello",
-    shape: Shape { squares: 64, kinds: 2 },
-    symmetries: [
-      Symmetry { squares: grid.mirror(8, 8) },
-      Symmetry { squares: grid.quarter_turn(8) },
-      Symmetry { kinds: [1, 0], players: [1, 0] },
-    ],
+    shape: descriptions.othello.shape,
+    symmetries: descriptions.othello.symmetries,
     kinds: [0, 1],
     fewest: 4,
     most: 60,

@@ -3,23 +3,14 @@
 
 import boardpack { Board, CountingBook, Move, Play, Position, Shape, Symmetry }
 import random
-import boardpack/grid
 import ../bench/measure { check, peak_memory }
 import ./crowded
+import ./descriptions { spare_kinds }
 import ./trials
-
-const shape = Shape { squares: 64, kinds: 10 }
-const mirror = Symmetry { squares: grid.mirror(8, 8) }
-
-// These make all 120 orders of kinds 5 to 9.
-const renamings: List<Symmetry> = [
-  Symmetry { kinds: [0, 1, 2, 3, 4, 6, 5, 7, 8, 9] },
-  Symmetry { kinds: [0, 1, 2, 3, 4, 6, 7, 8, 9, 5] },
-]
 
 // Returns the peak of looking up a million positions of kinds 0 to 4, and keeping every answer.
 fn peak_with(symmetries: [Symmetry]) -> Int {
-  var rng = random.new(1), book = CountingBook.new(Board.new(shape, symmetries))
+  var rng = random.new(1), book = CountingBook.new(Board.new(spare_kinds.shape, symmetries))
   squares = List.filled_by(64, n => n)
   answers = List.filled_by(1_000_000, _ => {
     var position = Position.new(rng.below(2))
@@ -59,9 +50,9 @@ fn looked_up(book: CountingBook) -> List<List<Play>> {
 fn main() -> u8 {
   [name] = Env.args() else return 2
   if name == "mirror" {
-    Console.print("{peak_with([mirror])}")
+    Console.print("{peak_with(spare_kinds.symmetries[..1])}")
   } else if name == "renamed" {
-    Console.print("{peak_with([mirror] + renamings)}")
+    Console.print("{peak_with(spare_kinds.symmetries)}")
   } else if name == "lookups" {
     Console.print("{bytes_each(book => looked_up(book))}")
   } else if name == "entries" {

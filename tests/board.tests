@@ -1,24 +1,8 @@
 import boardpack { BadKey, BadSymmetry, Board, Key, Move, Position, Shape, Symmetry }
-
-const mirror = Symmetry { squares: [2, 1, 0, 5, 4, 3, 8, 7, 6] }
-const quarter_turn = Symmetry { squares: [2, 5, 8, 1, 4, 7, 0, 3, 6] }
-const colors = Symmetry { kinds: [1, 0], players: [1, 0] }
-
-fn tic_tac_toe(symmetries: [Symmetry]) -> Board {
-  Board.new(Shape { squares: 9, kinds: 2 }, symmetries)
-}
-
-fn drawn(picture: Str, turn: Int = 0) -> Position {
-  var position = Position.new(turn)
-  for square, letter in picture.replace(" ", "").bytes {
-    if "xo".find(letter) is some(kind) { position.put(square, kind) }
-  }
-
-  position
-}
+import ./tic_tac_toe { drawn, mirror, nine_squares, quarter_turn }
 
 test "a move that's stored for one position is played in its mirror image" {
-  board = tic_tac_toe([mirror, quarter_turn, colors])
+  board = tic_tac_toe.board()
   mine = board.pack(drawn("... ..x o.x", turn: 0))
   yours = board.pack(drawn("... o.. o.x", turn: 1))
   expect mine.key == yours.key
@@ -28,25 +12,25 @@ test "a move that's stored for one position is played in its mirror image" {
 }
 
 test "the turn and the colors are part of the key" {
-  board = tic_tac_toe([mirror, quarter_turn])
+  board = nine_squares([mirror, quarter_turn])
   key = board.pack(drawn("x.. ... ...")).key
   expect key != board.pack(drawn("x.. ... ...", turn: 1)).key
   expect key != board.pack(drawn("o.. ... ...", turn: 1)).key
 }
 
 test "a symmetry isn't used while a piece that blocks it is on the board" {
-  board = tic_tac_toe([Symmetry { ..mirror, unless: [1] }])
+  board = nine_squares([Symmetry { ..mirror, unless: [1] }])
   expect board.pack(drawn("x.. ... ...")).key == board.pack(drawn("..x ... ...")).key
   expect board.pack(drawn("x.. .o. ...")).key != board.pack(drawn("..x .o. ...")).key
 }
 
 test "a standard position is left as it is, even if it's symmetric" {
-  expect tic_tac_toe([mirror, quarter_turn]).pack(drawn("x.x .o. x.x")).transform_id == 0
+  expect nine_squares([mirror, quarter_turn]).pack(drawn("x.x .o. x.x")).transform_id == 0
 }
 
 // Burnside's lemma says that 8 symmetries leave 2,862 of the 3^9 ways to fill the board.
 test "every tic-tac-toe board comes back, and they have the known number of keys" {
-  board = tic_tac_toe([mirror, quarter_turn])
+  board = nine_squares([mirror, quarter_turn])
   var keys = Set<Key>()
   for digits in 0..3.pow(9) {
     var position = Position.new()
@@ -64,14 +48,14 @@ test "every tic-tac-toe board comes back, and they have the known number of keys
 }
 
 test "keys that are stored end to end can be told apart" {
-  board = tic_tac_toe([])
+  board = nine_squares([])
   file = concat([board.pack(drawn("xox oxo ...")).key.bytes(), board.pack(drawn("")).key.bytes()])
   expect board.key_size(file) == 6 and board.key_size(file[6..]) == 3
   expect board.key_size(file[..5]) is none and board.key_size(file[9..]) is none
 }
 
 test "a position that doesn't fit the board is refused" {
-  board = tic_tac_toe([mirror])
+  board = nine_squares([mirror])
   expect board.pack(drawn("... ... ... x")) fails :no_such_square(9)
   expect board.pack(drawn("", turn: 2)) fails :no_such_player(2)
 

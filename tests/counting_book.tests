@@ -5,25 +5,13 @@ import codec
 import crc
 import random
 import boardpack/grid
-import ../bench/games
 import ../demo/chess { black, white }
+import ./descriptions { color_swap, connect_four }
 import ./quarto
+import ./tic_tac_toe { mirror, nine_squares, o, quarter_turn, x }
 import ./trials
 
 const max_total = 4_294_967_295
-const x = 0
-const o = 1
-const colors = Symmetry { kinds: [1, 0], players: [1, 0] }
-
-fn square_symmetries() -> List<Symmetry> {
-  [Symmetry { squares: grid.mirror(3, 3) }, Symmetry { squares: grid.quarter_turn(3) }]
-}
-
-fn nine_squares(symmetries: [Symmetry]) -> Board {
-  Board.new(Shape { squares: 9, kinds: 2 }, symmetries)
-}
-
-fn tic_tac_toe() -> Board { nine_squares(square_symmetries() + [colors]) }
 
 fn one_mark(kind: Int, square: Int, turn: Int) -> Position {
   var position = Position.new(turn)
@@ -40,7 +28,7 @@ fn chess_play(moves: Str, total: Int) -> Play {
 }
 
 fn first_moves() -> CountingBook {
-  var book = CountingBook.new(tic_tac_toe())
+  var book = CountingBook.new(tic_tac_toe.board())
   for corner in [0, 2, 6, 8] { book.add(Position.new(x), Move { to: corner }, 3) }
   book.add(Position.new(x), Move { to: 4 }, 5)
   book.add(Position.new(o), Move { to: 7 }, 5)
@@ -48,7 +36,7 @@ fn first_moves() -> CountingBook {
 }
 
 fn replies() -> CountingBook {
-  var book = CountingBook.new(tic_tac_toe())
+  var book = CountingBook.new(tic_tac_toe.board())
   book.add(one_mark(x, 0, turn: o), Move { to: 1 }, 2)
   book.add(one_mark(x, 0, turn: o), Move { to: 4 })
   book.add(one_mark(x, 8, turn: o), Move { to: 5 })
@@ -66,7 +54,7 @@ fn king_moves() -> CountingBook {
 }
 
 fn at_the_limit() -> CountingBook {
-  var book = CountingBook.new(tic_tac_toe())
+  var book = CountingBook.new(tic_tac_toe.board())
   book.add(Position.new(x), Move { to: 0 }, max_total)
   book
 }
@@ -124,8 +112,7 @@ test "each promotion is a play of its own, and changes color with the position" 
 }
 
 test "4x4x4 tic-tac-toe has two first moves" {
-  cube = games.cube(0)
-  var book = CountingBook.new(Board.new(cube.shape, cube.symmetries))
+  var book = CountingBook.new(descriptions.cube.board())
   for square in 0..64 { book.add(Position.new(), Move { to: square }) }
 
   strong: List<Int> = [0, 3, 12, 15, 21, 22, 25, 26, 37, 38, 41, 42, 48, 51, 60, 63]
@@ -161,12 +148,7 @@ test "Quarto's plays are counted together whatever their pieces are called" {
 }
 
 test "symmetries of unused kinds make twins only of the moves that name them" {
-  var book = CountingBook.new(Board.new(Shape { squares: 64, kinds: 10 }, [
-    Symmetry { squares: grid.mirror(8, 8) },
-    Symmetry { kinds: [0, 1, 2, 3, 4, 6, 5, 7, 8, 9] },
-    Symmetry { kinds: [0, 1, 2, 3, 4, 6, 7, 8, 9, 5] },
-  ]))
-
+  var book = CountingBook.new(descriptions.spare_kinds.board())
   book.add(one_mark(0, 0, turn: 0), Move { to: 1 }, 2)
   book.add(one_mark(0, 0, turn: 0), Move { to: 9, piece: 7 })
   expect book.get(one_mark(0, 7, turn: 0)) == [drops([6], 2), piece_drops([5, 6, 7, 8, 9], 14, 1)]
@@ -215,7 +197,7 @@ test "trimming drops plays below a total, and positions with none left" {
 
   book.trim(each(4, max_total + 1, Int.max_value()))
   expect book.size() == 0 and book.play_count() == 0 and book.entries().count() == 0
-  expect book.save() == CountingBook.new(tic_tac_toe()).save()
+  expect book.save() == CountingBook.new(tic_tac_toe.board()).save()
 
   book.add(one_mark(o, 2, turn: x), Move { to: 6 })
   expect book.get(one_mark(o, 2, turn: x)) == [drops([6], 1)]
@@ -249,14 +231,14 @@ test "merging adds the other book's totals" {
 }
 
 test "a total can be merged up to the limit" {
-  var book = CountingBook.new(tic_tac_toe())
+  var book = CountingBook.new(tic_tac_toe.board())
   book.add(Position.new(o), Move { to: 6 }, max_total - 12)
   book.merge(first_moves())
   expect book.get(Position.new())[0] == drops([0, 2, 6, 8], max_total)
 }
 
 test "a merge that would pass the limit changes nothing" {
-  var book = at_the_limit(), other = each(CountingBook.new(tic_tac_toe()), replies())
+  var book = at_the_limit(), other = each(CountingBook.new(tic_tac_toe.board()), replies())
   for square in [4, 2] { other.add(Position.new(x), Move { to: square }) }
   expect book.merge(other) fails :total_too_high
   expect contents(book) == contents(at_the_limit())
@@ -267,7 +249,7 @@ test "a merge that would pass the limit changes nothing" {
 }
 
 fn all_sixteen() -> Board {
-  nine_squares(tic_tac_toe().transforms.reversed().map(transform => {
+  nine_squares(tic_tac_toe.board().transforms.reversed().map(transform => {
     swap: List<Int> = if transform.apply(Position.new(x)).turn == o { [1, 0] } else { [] }
     squares = List.filled_by(9, square => Int(transform.apply_square(square)))
     Symmetry { squares, kinds: swap, players: swap }
@@ -280,34 +262,32 @@ fn are_the_same(a: Board, b: Board) -> Bool {
 }
 
 test "boards are the same however their symmetries are listed" {
-  expect are_the_same(tic_tac_toe(), all_sixteen())
+  expect are_the_same(tic_tac_toe.board(), all_sixteen())
   expect are_the_same(chess.board(), Board.new(chess.shape, chess.symmetries().reversed()))
 
-  mirror = grid.mirror(3, 3)
-  unless_x = Symmetry { squares: mirror, unless: [x] }
-  unless_o = Symmetry { squares: mirror, unless: [o] }
-  unless_either = Symmetry { squares: mirror, unless: [o, x] }
+  unless_x = Symmetry { ..mirror, unless: [x] }
+  unless_o = Symmetry { ..mirror, unless: [o] }
+  unless_either = Symmetry { ..mirror, unless: [o, x] }
   expect are_the_same(nine_squares([unless_x, unless_o]), nine_squares([unless_o, unless_x]))
   expect are_the_same(nine_squares([unless_x]), nine_squares([unless_either, unless_x]))
-  expect are_the_same(nine_squares([unless_x, colors]), nine_squares([colors, unless_o]))
+  expect are_the_same(nine_squares([unless_x, color_swap]), nine_squares([color_swap, unless_o]))
   expect are_the_same(nine_squares([]), nine_squares([Symmetry { unless: [x] }]))
 }
 
 test "boards differ by any part of their shapes or their symmetries" {
-  mirror = grid.mirror(3, 3)
   boards: List<Board> = [
     nine_squares([]),
     Board.new(Shape { squares: 10, kinds: 2 }, []),
     Board.new(Shape { squares: 9, kinds: 3 }, []),
     Board.new(Shape { squares: 9, kinds: 2, players: 3 }, []),
-    nine_squares([Symmetry { squares: mirror }]),
+    nine_squares([mirror]),
     nine_squares([Symmetry { squares: grid.flip(3, 3) }]),
-    nine_squares([Symmetry { squares: mirror, kinds: [1, 0] }]),
-    nine_squares([Symmetry { squares: mirror, players: [1, 0] }]),
-    nine_squares([Symmetry { squares: mirror, unless: [x] }]),
-    nine_squares([Symmetry { squares: mirror, unless: [o] }]),
-    nine_squares([Symmetry { squares: mirror, unless: [x, o] }]),
-    nine_squares([x, o].map(kind => Symmetry { squares: mirror, unless: [kind] })),
+    nine_squares([Symmetry { ..mirror, kinds: [1, 0] }]),
+    nine_squares([Symmetry { ..mirror, players: [1, 0] }]),
+    nine_squares([Symmetry { ..mirror, unless: [x] }]),
+    nine_squares([Symmetry { ..mirror, unless: [o] }]),
+    nine_squares([Symmetry { ..mirror, unless: [x, o] }]),
+    nine_squares([x, o].map(kind => Symmetry { ..mirror, unless: [kind] })),
   ]
 
   for i, a in boards {
@@ -363,7 +343,7 @@ test "plays from a book with no symmetries share totals on my board" {
     other.add(Position.new(turn), Move { to: square }, count)
   }
 
-  book = merged(CountingBook.new(tic_tac_toe()), other)
+  book = merged(CountingBook.new(tic_tac_toe.board()), other)
   expect book.get(Position.new(each(x, o)))
     == [drops([0, 2, 6, 8], 9), drops([1, 3, 5, 7], 1), drops([4], 1)]
   expect book.size() == 1 and book.play_count() == 3
@@ -371,13 +351,13 @@ test "plays from a book with no symmetries share totals on my board" {
 }
 
 test "plays from a book with only the mirror join those that I have" {
-  var other = CountingBook.new(nine_squares([Symmetry { squares: grid.mirror(3, 3) }]))
+  var other = CountingBook.new(nine_squares([mirror]))
   other.add(one_mark(x, 0, turn: o), Move { to: 1 }, 2)
   other.add(one_mark(x, 0, turn: o), Move { to: 3 })
   other.add(one_mark(o, 8, turn: x), Move { to: 5 }, 4)
   other.add(one_mark(o, 8, turn: x), Move { to: 0 })
 
-  var book = CountingBook.new(tic_tac_toe())
+  var book = CountingBook.new(tic_tac_toe.board())
   book.add(one_mark(x, 6, turn: o), Move { to: 4 }, 3)
   book.merge(other)
   expect book.get(one_mark(o, 2, turn: x)) == [drops([1, 5], 7), drops([4], 3), drops([6], 1)]
@@ -416,7 +396,7 @@ test "plays that join can reach the limit, but not pass it" {
   var other = CountingBook.new(nine_squares([]))
   other.add(Position.new(x), Move { to: 0 }, max_total - 1)
   other.add(Position.new(x), Move { to: 8 })
-  expect merged(CountingBook.new(tic_tac_toe()), other).get(Position.new())
+  expect merged(CountingBook.new(tic_tac_toe.board()), other).get(Position.new())
     == [drops([0, 2, 6, 8], max_total)]
 
   // What I already have counts too.
@@ -425,7 +405,7 @@ test "plays that join can reach the limit, but not pass it" {
   expect book.save() == first_moves().save()
 
   other.add(Position.new(each(x, o)), Move { to: 2 })
-  book = CountingBook.new(tic_tac_toe())
+  book = CountingBook.new(tic_tac_toe.board())
   expect book.merge(other) fails :total_too_high
   expect book.size() == 0
 }
@@ -434,11 +414,11 @@ test "a play that's several on my board is refused, since its total can't be sha
   // Without the quarter turn, the edges are two plays. Without the color swap, so is the center.
   mirrors = [grid.mirror(3, 3), grid.flip(3, 3)]
   (board, square) = each(
-    (nine_squares(mirrors.map(squares => Symmetry { squares }) + [colors]), 7),
-    (nine_squares(square_symmetries()), 4),
+    (nine_squares(mirrors.map(squares => Symmetry { squares }) + [color_swap]), 7),
+    (nine_squares([mirror, quarter_turn]), 4),
   )
 
-  var book = CountingBook.new(board), other = CountingBook.new(tic_tac_toe())
+  var book = CountingBook.new(board), other = CountingBook.new(tic_tac_toe.board())
   book.add(Position.new(x), Move { to: 4 }, max_total)
   before = book.save()
 
@@ -451,7 +431,7 @@ test "a play that's several on my board is refused, since its total can't be sha
 
 test "a symmetry that I lack is no obstacle to an empty book, or a play that it leaves alone" {
   var book = CountingBook.new(nine_squares([]))
-  var other = CountingBook.new(nine_squares(square_symmetries()))
+  var other = CountingBook.new(nine_squares([mirror, quarter_turn]))
   book.merge(other)
   other.add(Position.new(o), Move { to: 4 }, 2)
   book.merge(other)
@@ -459,7 +439,7 @@ test "a symmetry that I lack is no obstacle to an empty book, or a play that it 
 }
 
 test "nor to a play that another of my symmetries takes to the same place" {
-  var other = CountingBook.new(nine_squares([Symmetry { squares: grid.mirror(3, 3) }]))
+  var other = CountingBook.new(nine_squares([mirror]))
   other.add(one_mark(x, 5, turn: o), Move { to: 3 })
   board = nine_squares([Symmetry { squares: [8, 7, 6, 5, 4, 3, 2, 1, 0] }])
   expect merged(CountingBook.new(board), other).get(one_mark(x, 3, turn: o)) == [drops([5], 1)]
@@ -482,21 +462,18 @@ test "a longer `unless` of mine matters only where the other book used that symm
 
 // My symmetries take X on 3 to X on 5 and to O on 3. Only the other book's take it to O on 5.
 test "my `unless` goes by the kinds that the other book's symmetry leaves" {
-  mirror = Symmetry { squares: grid.mirror(3, 3) }
-  var other = CountingBook.new(nine_squares([mirror, colors]))
+  var other = CountingBook.new(nine_squares([mirror, color_swap]))
   other.add(one_mark(x, 3, turn: x), Move { to: 4 })
 
   var book = CountingBook.new(nine_squares([
     Symmetry { ..mirror, unless: [o] },
-    Symmetry { ..colors, squares: [0, 1, 2, 3, 4, 8, 6, 7, 5] },
+    Symmetry { ..color_swap, squares: [0, 1, 2, 3, 4, 8, 6, 7, 5] },
   ]))
   expect book.merge(other) fails :ambiguous_play
 }
 
-const connect_four: List<Symmetry> = [Symmetry { squares: grid.mirror(7, 6) }, colors]
-
 fn connect_four_openings(symmetries: [Symmetry]) -> CountingBook {
-  var book = CountingBook.new(Board.new(Shape { squares: 42, kinds: 2 }, symmetries))
+  var book = CountingBook.new(Board.new(connect_four.shape, symmetries))
   for game in 0..7.pow(6) {
     var position = Position.new(), heights = [0; 7]
     for ply in 0..6 {
@@ -514,7 +491,7 @@ fn connect_four_openings(symmetries: [Symmetry]) -> CountingBook {
 
 test "every Connect Four opening is counted" {
   set_time_limit(120s)
-  var book = connect_four_openings(connect_four)
+  var book = connect_four_openings(connect_four.symmetries)
   expect book.size() == 2863 and book.play_count() == 19_897
   expect book.get(Position.new())
     == [drops([0, 6], 33_614), drops([1, 5], 33_614), drops([2, 4], 33_614), drops([3], 16_807)]
@@ -531,7 +508,7 @@ test "a saved Connect Four book is carried over as if its moves had been added a
   other = connect_four_openings([])
   expect other.size() == 5678 and other.play_count() == 39_746
 
-  direct = connect_four_openings(connect_four)
+  direct = connect_four_openings(connect_four.symmetries)
   book = merged(CountingBook.new(direct.board), CountingBook.load(other.board, other.save()))
   expect book.size() == 2863 and book.play_count() == 19_897
   expect book.save() == direct.save()
@@ -561,7 +538,7 @@ test "the bytes don't depend on the order or the side that plays came from" {
 }
 
 test "a book loads with the same answers, on any description of its board" {
-  book = each(first_moves(), replies(), at_the_limit(), CountingBook.new(tic_tac_toe()))
+  book = each(first_moves(), replies(), at_the_limit(), CountingBook.new(tic_tac_toe.board()))
   loaded = CountingBook.load(all_sixteen(), book.save())
   expect contents(loaded) == contents(book)
   for position in [Position.new(x), Position.new(o), one_mark(o, 2, turn: x)] {
@@ -571,7 +548,7 @@ test "a book loads with the same answers, on any description of its board" {
 
 test "another board's book is refused" {
   expect CountingBook.load(
-    nine_squares(square_symmetries()),
+    nine_squares([mirror, quarter_turn]),
     first_moves().save(),
   ) fails :other_board
 
@@ -584,7 +561,7 @@ test "another board's book is refused" {
 }
 
 test "bytes that are cut short, lengthened or changed are refused as damaged" {
-  board = each(tic_tac_toe(), nine_squares([]))
+  board = each(tic_tac_toe.board(), nine_squares([]))
   saved = first_moves().save()
   for size in 0..saved.size {
     expect CountingBook.load(board, saved[..size]) fails :damaged
@@ -612,7 +589,7 @@ fn forged(body: [u8]) -> List<u8> {
 }
 
 fn load_forged(hex: Str) -> CountingBook {
-  CountingBook.load(tic_tac_toe(), forged(codec.from_hex(hex.replace(" ", "")) else never))
+  CountingBook.load(tic_tac_toe.board(), forged(codec.from_hex(hex.replace(" ", "")) else never))
 }
 
 test "a right checksum doesn't get in what saving couldn't have written" {
@@ -647,7 +624,7 @@ test "nor does it get in another layout's name, or a wrong size" {
   var bytes = first_moves().save()
   bytes[each(0..16)] ^= 2
   bytes.store_le32(bytes.size - 4, crc.crc32(0, bytes[..bytes.size - 4]))
-  expect CountingBook.load(tic_tac_toe(), bytes) fails :damaged
+  expect CountingBook.load(tic_tac_toe.board(), bytes) fails :damaged
 }
 
 test "whatever loads is what adding its plays would save" (changes: [(u8, u8)]) {
@@ -655,8 +632,8 @@ test "whatever loads is what adding its plays would save" (changes: [(u8, u8)]) 
   var body = copy saved[48..saved.size - 4]
   for (at, byte) in changes.first_items(2) { body[Int(at) % body.size] = byte }
 
-  loaded = CountingBook.load(tic_tac_toe(), forged(body)) catch :damaged { return }
-  var rebuilt = CountingBook.new(tic_tac_toe())
+  loaded = CountingBook.load(tic_tac_toe.board(), forged(body)) catch :damaged { return }
+  var rebuilt = CountingBook.new(tic_tac_toe.board())
   for entry in loaded.entries() {
     for play in entry.plays {
       rebuilt.add(loaded.board.unpack(entry.key), play.twins[play.twins.size - 1], play.total)

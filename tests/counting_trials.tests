@@ -1,4 +1,5 @@
 import ./crowded
+import ./descriptions
 
 test "any game's CountingBook agrees with a plain one" (shape: Shape, seed: Int) {
   var rng = random.new(seed)
@@ -7,14 +8,9 @@ test "any game's CountingBook agrees with a plain one" (shape: Shape, seed: Int)
 
 // A position is often its own image on a board this small.
 test "a CountingBook agrees with a plain one in a game with 1,440 transforms" {
-  symmetries: List<Symmetry> = [
-    Symmetry { squares: [1, 2, 3, 4, 5, 0, 6] },
-    Symmetry { squares: [1, 0, 2, 3, 4, 5, 6], unless: [2] },
-    Symmetry { kinds: [1, 0, 2, 3], players: [1, 0], unless: [3] },
-  ]
-
+  game = descriptions.six_in_any_order
   var rng = random.new(each(0..8))
-  expect try_symmetries(Shape { squares: 7, kinds: 4 }, symmetries, 20, edit rng) is none
+  expect try_symmetries(game.shape, game.symmetries, 20, edit rng) is none
 }
 
 test "a CountingBook agrees with a plain one where hundreds of transforms tie" {

@@ -1,4 +1,5 @@
 import ./crowded
+import ./descriptions
 
 test "any game agrees with the plain packer" (shape: Shape, seed: Int) {
   var rng = random.new(seed)
@@ -15,14 +16,9 @@ test "boards of every size agree with the plain packer" {
 
 // The search takes 256 transforms at a time, and made-up games seldom have more.
 test "a game with 1,440 transforms agrees with the plain packer" {
-  symmetries: List<Symmetry> = [
-    Symmetry { squares: [1, 2, 3, 4, 5, 0, 6] },
-    Symmetry { squares: [1, 0, 2, 3, 4, 5, 6], unless: [2] },
-    Symmetry { kinds: [1, 0, 2, 3], players: [1, 0], unless: [3] },
-  ]
-
+  game = descriptions.six_in_any_order
   var rng = random.new(1)
-  expect try_symmetries(Shape { squares: 7, kinds: 4 }, symmetries, 150, edit rng) is none
+  expect try_symmetries(game.shape, game.symmetries, 150, edit rng) is none
 }
 
 test "any game's Book agrees with a Map" (shape: Shape, positions: u8, seed: Int) {
