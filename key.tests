@@ -1,16 +1,7 @@
 import random
 import ./position { Kind, Player }
+import ./tests/draw
 import ./tests/tic_tac_toe
-
-fn random_position(shape: Shape, pieces: Int, seed: Int) -> Position {
-  var rng = random.new(seed)
-  var position = Position.new(rng.below(shape.players))
-  for square in rng.sample(List.filled_by(shape.squares, n => n), min(pieces, shape.squares)) {
-    position.put(square, rng.below(shape.kinds))
-  }
-
-  position
-}
 
 fn encoded(shape: Shape, position: Position) -> Key {
   words = encode(shape, position.occupied, position.kinds(), position.turn)
@@ -36,7 +27,8 @@ test "the longest key" {
 }
 
 test "a key reads back, and only at its own size" (shape: Shape, pieces: u8, seed: Int) {
-  position = random_position(shape, pieces % 65, seed)
+  var rng = random.new(seed)
+  position = draw.scattered(shape, pieces % 65, edit rng)
   bytes = copy encoded(shape, position).bytes()
   expect decode(shape, bytes) == position
   expect size_of_first(shape, bytes + bytes) == bytes.size
@@ -45,7 +37,8 @@ test "a key reads back, and only at its own size" (shape: Shape, pieces: u8, see
 }
 
 test "a damaged key is refused, or is another position's" (shape: Shape, pieces: u8, seed: Int) {
-  key = encoded(shape, random_position(shape, pieces % 65, seed))
+  var rng = random.new(seed)
+  key = encoded(shape, draw.scattered(shape, pieces % 65, edit rng))
   for bit in 0..8 * key.bytes().size {
     var bytes = copy key.bytes()
     bytes[bit / 8] ^= u8(1) << (bit % 8)

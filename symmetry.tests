@@ -1,4 +1,5 @@
 import random
+import ./tests/draw { shuffled }
 
 const four_squares = Shape { squares: 4, kinds: 2 }
 const turn = Symmetry { squares: [1, 2, 3, 0] }
@@ -62,12 +63,6 @@ test "many careless symmetries are refused before they fill memory" {
 
   shape = Shape { squares: 64, kinds: 2 }
   expect implied_by(shape, careless, 65_536) fails :too_many_transforms(65_536)
-}
-
-fn shuffled(count: Size, edit rng: random.Rng) -> List<Int> {
-  var numbers = List.filled_by(count, n => n)
-  rng.shuffle(edit numbers)
-  numbers
 }
 
 // Returns a symmetry for each transform, and each set of kinds that blocks it.

@@ -1,10 +1,5 @@
 import random
-
-fn shuffled(count: Size, edit rng: random.Rng) -> List<Int> {
-  var numbers = List.filled_by(count, n => n)
-  rng.shuffle(edit numbers)
-  numbers
-}
+import ./tests/draw { shuffled }
 
 fn transform_of(squares: [Int], kinds: [Int], players: [Int]) -> Transform? {
   Transform {

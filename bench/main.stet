@@ -1,9 +1,10 @@
 // Times the package on two million positions of each of a few games.
 
-import boardpack { Board, Key, Position, Shape, Symmetry }
-import random { Rng }
+import boardpack { Board, Key, Shape, Symmetry }
+import random
 import ../demo/chess
 import ../tests/descriptions
+import ../tests/draw
 import ../tests/plain
 
 const count = 2_000_000
@@ -46,16 +47,6 @@ fn games() -> List<Game> {
   ]
 }
 
-fn random_position(game: Game, edit squares: [Int], edit rng: Rng) -> Position {
-  rng.shuffle(edit squares)
-  var position = Position.new(rng.below(2))
-  for square in squares[..game.fewest + rng.below(game.most - game.fewest + 1)] {
-    position.put(square, game.kinds[rng.below(game.kinds.size)])
-  }
-
-  position
-}
-
 fn nanoseconds_each<E>(calls: Int, work: fn() fails E) -> Text fails E {
   start = Clock.monotonic()
   work()
@@ -64,8 +55,10 @@ fn nanoseconds_each<E>(calls: Int, work: fn() fails E) -> Text fails E {
 
 fn time_game(game: Game) {
   board = Board.new(game.shape, game.symmetries)
-  var rng = random.new(1), squares = List.filled_by(game.shape.squares, n => n)
-  positions = List.filled_by(count, _ => random_position(game, edit squares, edit rng))
+  var rng = random.new(1)
+  positions = List.filled_by(count, _ => {
+    draw.scattered_kinds(game.shape, game.kinds, rng.between(game.fewest, game.most), edit rng)
+  })
 
   // These are filled first, so that the times leave out page faults.
   var keys = List.filled(count, board.pack(positions[0]).key), ids = List.filled(count, 1)

@@ -1,20 +1,19 @@
 // Keeps a counting book's answers, to see how much memory they hold. A peak never falls, so each
 // case needs a run of its own.
 
-import boardpack { Board, CountingBook, Move, Play, Position, Shape, Symmetry }
+import boardpack { Board, CountingBook, Move, Play, Shape, Symmetry }
 import random
 import ../bench/measure { check, peak_memory }
 import ./crowded
 import ./descriptions { spare_kinds }
-import ./trials
+import ./draw
 
 // Returns the peak of looking up a million positions of kinds 0 to 4, and keeping every answer.
 fn peak_with(symmetries: [Symmetry]) -> Int {
   var rng = random.new(1), book = CountingBook.new(Board.new(spare_kinds.shape, symmetries))
-  squares = List.filled_by(64, n => n)
+  used = Shape { ..spare_kinds.shape, kinds: 5 }
   answers = List.filled_by(1_000_000, _ => {
-    var position = Position.new(rng.below(2))
-    for square in rng.sample(squares, rng.between(6, 20)) { position.put(square, rng.below(5)) }
+    position = draw.scattered(used, rng.between(6, 20), edit rng)
     book.add(position, Move { to: rng.below(64) })
     book.get(position)
   })
@@ -29,7 +28,7 @@ fn drawn_book(seed: Int) -> CountingBook {
   game = Shape { squares: rng.between(8, 64), kinds: rng.between(1, 16) }
   var book = CountingBook.new(Board.new(game, crowded.random_symmetries(game, edit rng)))
   for _ in 0..1000 {
-    book.add(crowded.random_position(game, rng.below(4), edit rng), trials.random_move(edit rng))
+    book.add(draw.scattered(game, rng.below(4), edit rng), draw.any_move(edit rng))
   }
 
   book

@@ -7,6 +7,7 @@ import random
 import boardpack/grid
 import ../demo/chess { black, white }
 import ./descriptions { color_swap, connect_four }
+import ./draw
 import ./quarto
 import ./tic_tac_toe { mirror, nine_squares, o, quarter_turn, x }
 import ./trials
@@ -327,7 +328,7 @@ test "the reason that a merge gives is true of the two books" (
   theirs = if rng.chance(0.5) { shape } else { other_shape }
   book = CountingBook.new(Board.new(shape, trials.random_symmetries(shape, edit rng)))
   var other = CountingBook.new(Board.new(theirs, trials.random_symmetries(theirs, edit rng)))
-  other.add(trials.random_position(theirs, edit rng), trials.random_move(edit rng))
+  other.add(draw.any_position(theirs, edit rng), draw.any_move(edit rng))
 
   reason = refusal(book, other)
   if theirs != shape {

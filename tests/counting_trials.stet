@@ -2,6 +2,7 @@
 
 import boardpack { Board, CountingBook, Move, Position, Shape, Symmetry }
 import random { Rng }
+import ./draw
 import ./plain { Counter }
 import ./trials { Broken }
 
@@ -18,8 +19,8 @@ pub fn try_symmetries(shape: Shape, symmetries: [Symmetry], steps: Int, edit rng
   var other_model = Counter { shape, symmetries }
 
   // There are few positions and moves, so that plays come up again, from other sides.
-  positions = List.filled_by(3, _ => trials.random_position(shape, edit rng))
-  moves = List.filled_by(3, _ => random_move(shape, edit rng))
+  positions = List.filled_by(3, _ => draw.any_position(shape, edit rng))
+  moves = List.filled_by(3, _ => move_mostly_on(shape, edit rng))
   for _ in 0..steps {
     position = some_image(board, positions, edit rng)
     move = board.transforms[rng.below(board.transforms.size)].apply_move(moves[rng.below(3)])
@@ -68,8 +69,8 @@ pub fn try_merges(shape: Shape, symmetries: [Symmetry], steps: Int, edit rng: Rn
   var other_model = Counter { shape, symmetries: theirs }
 
   board = Board.new(shape, symmetries)
-  positions = List.filled_by(3, _ => trials.random_position(shape, edit rng))
-  moves = List.filled_by(3, _ => random_move(shape, edit rng))
+  positions = List.filled_by(3, _ => draw.any_position(shape, edit rng))
+  moves = List.filled_by(3, _ => move_mostly_on(shape, edit rng))
   for _ in 0..steps {
     position = some_image(board, positions, edit rng)
     move = board.transforms[rng.below(board.transforms.size)].apply_move(moves[rng.below(3)])
@@ -132,8 +133,8 @@ fn some_image(board: Board, positions: [Position], edit rng: Rng) -> Position {
   board.transforms[rng.below(board.transforms.size)].apply(positions[rng.below(positions.size)])
 }
 
-fn random_move(shape: Shape, edit rng: Rng) -> Move {
-  if rng.chance(0.2) { return trials.random_move(edit rng) }
+fn move_mostly_on(shape: Shape, edit rng: Rng) -> Move {
+  if rng.chance(0.2) { return draw.any_move(edit rng) }
   Move {
     from: if rng.chance(0.5) { rng.below(shape.squares) } else { none },
     to: rng.below(shape.squares),

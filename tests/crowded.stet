@@ -1,7 +1,8 @@
 // Makes up games with hundreds of transforms, many of which tie on a position's highest square.
 
-import boardpack { Position, Shape, Symmetry }
+import boardpack { Shape, Symmetry }
 import random { Rng }
+import ./draw
 import ./quarto
 
 // These make at most 384 transforms. Some squares and kinds are dealt into hands, and each hand is
@@ -30,8 +31,7 @@ const pair_orders: List<List<Int>> = [
 ]
 
 fn random_orders(count: Size, edit rng: Rng) -> List<List<Int>> {
-  var deck = List.filled_by(count, n => n), orders = List.filled(3, deck)
-  rng.shuffle(edit deck)
+  var deck = draw.shuffled(count, edit rng), orders = List.filled(3, draw.numbers_below(count))
   while deck.size >= 8 and rng.chance(0.7) {
     shuffles = if deck.size >= 16 and rng.chance(0.5) { quarto.kind_orders() } else { pair_orders }
     hand = deck.split_off(deck.size - shuffles[0].size)
@@ -41,14 +41,4 @@ fn random_orders(count: Size, edit rng: Rng) -> List<List<Int>> {
   }
 
   orders
-}
-
-// Returns a position with this many pieces, of any kinds.
-pub fn random_position(shape: Shape, pieces: Size, edit rng: Rng) -> Position {
-  var position = Position.new(rng.below(shape.players))
-  for square in rng.sample(List.filled_by(shape.squares, n => n), pieces) {
-    position.put(square, rng.below(shape.kinds))
-  }
-
-  position
 }

@@ -4,6 +4,7 @@
 import boardpack { Board, CountingBook, Move, Position, Shape, Symmetry }
 import random { Rng }
 import ../bench/measure { check, peak_memory }
+import ./draw
 
 const shape = Shape { squares: 64, kinds: 16 }
 const used_squares = 56
@@ -32,10 +33,9 @@ fn some_spare_pairs(share_kept: F64, share_with_unless: F64, edit rng: Rng) -> L
 // The plays are the same for any symmetries.
 fn random_book(symmetries: [Symmetry], positions: Int) -> CountingBook {
   var rng = random.new(1), book = CountingBook.new(Board.new(shape, symmetries))
-  squares = List.filled_by(used_squares, n => n)
+  used = Shape { ..shape, squares: used_squares }
   for _ in 0..positions {
-    var position = Position.new(rng.below(2))
-    for square in rng.sample(squares, rng.between(4, 30)) { position.put(square, rng.below(16)) }
+    position = draw.scattered(used, rng.between(4, 30), edit rng)
     book.add(position, Move { to: rng.below(used_squares) })
   }
 

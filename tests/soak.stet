@@ -5,6 +5,7 @@ import boardpack { Shape }
 import random
 import ./counting_trials
 import ./crowded
+import ./draw
 import ./trials
 
 const games = 2000
@@ -31,7 +32,7 @@ fn main() -> u8 {
 
   for seed in 0..crowded_games {
     var rng = random.new(seed)
-    shape = trials.random_shape(edit rng)
+    shape = draw.any_shape(edit rng)
     symmetries = crowded.varied_symmetries(shape, edit rng)
     broken_rule = trials.try_symmetries(shape, symmetries, positions_each, edit rng)
       else counting_trials.try_symmetries(shape, symmetries, crowded_steps, edit rng)

@@ -6,6 +6,7 @@ import boardpack { Board, CountingBook, Move, Position, Shape }
 import random { Rng }
 import ../bench/measure { check, seconds_for }
 import ./crowded
+import ./draw
 
 const games = 60
 const positions_each = 200
@@ -48,7 +49,7 @@ fn cost_of_game(seed: Int) -> F64 {
   // Some boards are full, so that every mask ties.
   pieces = min(rng.between(6, 72), board.shape.squares)
   relative_cost(board, List.filled_by(positions_each, _ => {
-    crowded.random_position(board.shape, pieces, edit rng)
+    draw.scattered(board.shape, pieces, edit rng)
   }))
 }
 

@@ -2,6 +2,7 @@
 
 import boardpack { Board, Book, Key, Move, Position, Shape, Symmetry }
 import random { Rng }
+import ./draw { shuffled }
 import ./plain
 
 pub type Broken =
@@ -31,7 +32,7 @@ pub fn try_symmetries(
   board = Board.new(shape, symmetries)
   reordered = Board.new(shape, symmetries.reversed())
   for _ in 0..positions {
-    position = random_position(shape, edit rng)
+    position = draw.any_position(shape, edit rng)
     packed = board.pack(position)
     if packed.key.bytes() != plain.key(shape, symmetries, position) { return :wrong_key }
 
@@ -67,8 +68,8 @@ data Line { position: Position, move: Move }
 pub fn try_book(shape: Shape, positions: Size, edit rng: Rng) -> Broken? {
   board = Board.new(shape, random_symmetries(shape, edit rng))
   lines = List.filled_by(positions, _ => Line {
-    position: random_position(shape, edit rng),
-    move: random_move(edit rng),
+    position: draw.any_position(shape, edit rng),
+    move: draw.any_move(edit rng),
   })
 
   var singly = Book.new(board), in_bulk = Book.new(board), model = Map<Key, Line>()
@@ -110,34 +111,21 @@ fn lines_in(book: Book) -> List<Line> {
   })
 }
 
-pub fn random_move(edit rng: Rng) -> Move {
-  Move {
-    from: if rng.chance(0.8) { rng.below(64) } else { none },
-    to: rng.below(64),
-    piece: if rng.chance(0.5) { rng.below(16) } else { none },
-  }
-}
-
 // Returns a checksum of the keys and transform ids in some made-up games. Callers save both.
 pub fn fingerprint(games: Int, symmetries_for: fn(Shape, edit Rng) -> List<Symmetry>) -> u64 {
   var sum: u64 = 0
   for seed in 0..games {
     var rng = random.new(seed)
-    shape = random_shape(edit rng)
+    shape = draw.any_shape(edit rng)
     board = Board.new(shape, symmetries_for(shape, edit rng))
     for _ in 0..25 {
-      packed = board.pack(random_position(shape, edit rng))
+      packed = board.pack(draw.any_position(shape, edit rng))
       sum = sum *% 1_000_003 +% u64(packed.transform_id)
       for byte in packed.key.bytes() { sum = sum *% 1_000_003 +% u64(byte) }
     }
   }
 
   sum
-}
-
-pub fn random_shape(edit rng: Rng) -> Shape {
-  squares = if rng.chance(0.5) { 64 } else { 1 + rng.below(64) }
-  Shape { squares, kinds: 1 + rng.below(16), players: 1 + rng.below(16) }
 }
 
 fn by_bitboards(position: Position) -> Position {
@@ -171,29 +159,11 @@ fn shuffle_hands(deck: [Int], hand_size: Size, edit rng: Rng) -> List<Int> {
   if rng.chance(0.3) { return [] }
   size = min(hand_size, deck.size)
   order = shuffled(size, edit rng)
-  var images = List.filled_by(deck.size, n => n)
+  var images = draw.numbers_below(deck.size)
   for hand in deck.chunks(size) {
     if hand.size < size { break }
     for at, card in hand { images[card] = hand[order[at]] }
   }
 
   images
-}
-
-// Empty and full boards make the masks tie, and using few kinds leaves some symmetries unblocked.
-pub fn random_position(shape: Shape, edit rng: Rng) -> Position {
-  density = [0.03, 0.1, 0.5, 0.97, 1.0][rng.below(5)]
-  palette = rng.sample(shuffled(shape.kinds, edit rng), 1 + rng.below(shape.kinds))
-  var position = Position.new(rng.below(shape.players))
-  for square in 0..shape.squares {
-    if rng.chance(density) { position.put(square, palette[rng.below(palette.size)]) }
-  }
-
-  position
-}
-
-fn shuffled(count: Size, edit rng: Rng) -> List<Int> {
-  var numbers = List.filled_by(count, n => n)
-  rng.shuffle(edit numbers)
-  numbers
 }
