@@ -3,7 +3,7 @@
 
 import boardpack { Board, CountingBook, Move }
 import ./games { Game }
-import ./measure { check, peak_memory, timed }
+import ../tests/measure { check, peak_memory, timed }
 
 const positions = 5_000_000
 

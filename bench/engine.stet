@@ -2,8 +2,8 @@
 // It hands a Book whole lists, or with --singly one position at a time. With --map it uses a Map.
 
 import boardpack { Board, Book, Key, Move, Position }
-import unix
 import ./games { Game }
+import ../tests/measure { peak_memory }
 
 const rounds = 5
 
@@ -126,9 +126,4 @@ fn main() {
   Console.print(
     "{rounds} rounds: {total.ms()} ms, and {megabytes} MB more than the engine's positions"
   )
-}
-
-fn peak_memory() -> Int {
-  :ok(_, _, bytes) = Process.resource_usage() else panic("the system doesn't report memory")
-  bytes
 }

@@ -3,7 +3,7 @@
 
 import boardpack { Board, CountingBook, Symmetry }
 import random
-import ./measure { check, timed }
+import ../tests/measure { check, timed }
 import ../tests/quarto
 
 const positions = 5_000_000

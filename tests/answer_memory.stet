@@ -3,10 +3,10 @@
 
 import boardpack { Board, CountingBook, Move, Play, Shape, Symmetry }
 import random
-import ../bench/measure { check, peak_memory }
 import ./crowded
 import ./descriptions { spare_kinds }
 import ./draw
+import ./measure { check, peak_memory }
 
 // Returns the peak of looking up a million positions of kinds 0 to 4, and keeping every answer.
 fn peak_with(symmetries: [Symmetry]) -> Int {

@@ -3,8 +3,8 @@
 
 import boardpack { Board, CountingBook, Move, Position, Shape, Symmetry }
 import random { Rng }
-import ../bench/measure { check, peak_memory }
 import ./draw
+import ./measure { check, peak_memory }
 
 const shape = Shape { squares: 64, kinds: 16 }
 const used_squares = 56

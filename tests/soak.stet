@@ -11,10 +11,10 @@ import ./trials
 const games = 2000
 const positions_each = 25
 const counting_steps = 30
-const first_fingerprint: u64 = 0x5e41_f83a_5913_a310
+const first_checksum: u64 = 0x5e41_f83a_5913_a310
 const crowded_games = 150
 const crowded_steps = 8
-const crowded_fingerprint: u64 = 0xc566_84bf_5b4b_8e10
+const crowded_checksum: u64 = 0xc566_84bf_5b4b_8e10
 
 fn main() -> u8 {
   for seed in 0..games {
@@ -42,8 +42,8 @@ fn main() -> u8 {
     }
   }
 
-  if trials.fingerprint(5000, trials.random_symmetries) != first_fingerprint
-      or trials.fingerprint(2000, crowded.varied_symmetries) != crowded_fingerprint {
+  if trials.checksum_of_keys(5000, trials.random_symmetries) != first_checksum
+      or trials.checksum_of_keys(2000, crowded.varied_symmetries) != crowded_checksum {
     Log.line("keys or transform ids differ from those of an earlier version")
     return 1
   }

@@ -4,9 +4,9 @@
 
 import boardpack { Board, CountingBook, Move, Position, Shape }
 import random { Rng }
-import ../bench/measure { check, seconds_for }
 import ./crowded
 import ./draw
+import ./measure { check, seconds_for }
 
 const games = 60
 const positions_each = 200

@@ -112,7 +112,7 @@ fn lines_in(book: Book) -> List<Line> {
 }
 
 // Returns a checksum of the keys and transform ids in some made-up games. Callers save both.
-pub fn fingerprint(games: Int, symmetries_for: fn(Shape, edit Rng) -> List<Symmetry>) -> u64 {
+pub fn checksum_of_keys(games: Int, symmetries_for: fn(Shape, edit Rng) -> List<Symmetry>) -> u64 {
   var sum: u64 = 0
   for seed in 0..games {
     var rng = random.new(seed)

@@ -29,12 +29,12 @@ test "any game's Book agrees with a Map" (shape: Shape, positions: u8, seed: Int
 // Where transforms tie, the plain packer can't say which one to expect. This sum is from the first
 // version of the package, which tried them one at a time.
 test "saved keys and transform ids keep their meaning" {
-  expect fingerprint(50, random_symmetries) == 0x4af1_7604_14a7_9e6c
+  expect checksum_of_keys(50, random_symmetries) == 0x4af1_7604_14a7_9e6c
 }
 
 // This sum is from when every transform that tied on the highest square was tried in turn.
 test "they keep it in games where hundreds of transforms tie" {
-  expect fingerprint(12, crowded.varied_symmetries) == 0x1069_0fb4_e51c_f852
+  expect checksum_of_keys(12, crowded.varied_symmetries) == 0x1069_0fb4_e51c_f852
 }
 
 test "a game where hundreds of transforms tie agrees with the plain packer" {
