@@ -3,16 +3,11 @@
 import boardpack { Board, Book, CountingBook, Move, Play, Position, Shape, Symmetry }
 import codec
 import boardpack/grid
+import ./counting_helpers { one_mark }
 import ./descriptions { color_swap, othello }
 import ./tic_tac_toe { drawn, mirror, nine_squares, o, x }
 
 fn hex_key(board: Board, position: Position) -> Text { codec.hex(board.pack(position).key.bytes()) }
-
-fn one_piece(kind: Int, square: Int, turn: Int) -> Position {
-  var position = Position.new(turn)
-  position.put(square, kind)
-  position
-}
 
 test "once a symmetry is added, a saved key and id can restore another position" {
   (before, after) = (nine_squares([mirror]), nine_squares([mirror, color_swap]))
@@ -33,11 +28,11 @@ test "a move to a spare square is one play from either side" {
 test "on 64 squares, a pass that's written as a move is translated like any other" {
   var book = CountingBook.new(othello.board())
   for square in [1, 6] {
-    book.add(one_piece(0, square, turn: 1), Move { from: 0, to: 0 })
+    book.add(one_mark(0, square, turn: 1), Move { from: 0, to: 0 })
   }
 
   expect book.size() == 1 and book.play_count() == 2
-  expect book.get(one_piece(0, 1, turn: 1)) == [
+  expect book.get(one_mark(0, 1, turn: 1)) == [
     Play { twins: [Move { from: 0, to: 0 }], total: 1 },
     Play { twins: [Move { from: 7, to: 7 }], total: 1 },
   ]
@@ -89,11 +84,9 @@ test "a Book's entries come shortest first, and otherwise as they were first put
 test "a drop follows a symmetry that cycles three squares, kinds and players" {
   cycle = Symmetry { squares: [1, 2, 0], kinds: [1, 2, 0], players: [1, 2, 0] }
   var book = CountingBook.new(Board.new(Shape { squares: 3, kinds: 3, players: 3 }, [cycle]))
-  book.add(one_piece(0, 0, turn: 1), Move { to: 1, piece: 1 }, 4)
-  expect hex_key(book.board, one_piece(0, 0, turn: 1)) == "0402"
-  expect book.get(one_piece(1, 1, turn: 2))
-    == [Play { twins: [Move { to: 2, piece: 2 }], total: 4 }]
-  expect book.get(one_piece(2, 2, turn: 0))
-    == [Play { twins: [Move { to: 0, piece: 0 }], total: 4 }]
-  expect book.get(one_piece(0, 0, turn: 2)) == []
+  book.add(one_mark(0, 0, turn: 1), Move { to: 1, piece: 1 }, 4)
+  expect hex_key(book.board, one_mark(0, 0, turn: 1)) == "0402"
+  expect book.get(one_mark(1, 1, turn: 2)) == [Play { twins: [Move { to: 2, piece: 2 }], total: 4 }]
+  expect book.get(one_mark(2, 2, turn: 0)) == [Play { twins: [Move { to: 0, piece: 0 }], total: 4 }]
+  expect book.get(one_mark(0, 0, turn: 2)) == []
 }
