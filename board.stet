@@ -4,9 +4,10 @@ import sha256
 import ./key { BadKey, Key, KeySize }
 import ./nibbles { Words }
 import ./position { Cells, Position }
+import ./route { Candidate, Implied, Route, add_candidates }
 import ./search { Search, Stabilizer, Standard, comes_first, transforms_of }
 import ./shape { Misfit, Shape }
-import ./symmetry { BadSymmetry, Implied, KindSet, Route, Symmetry, are_implied, connects }
+import ./symmetry { BadSymmetry, Symmetry, are_implied, connects }
 import ./transform as transforms { Transform }
 
 part proofs/board
@@ -20,14 +21,14 @@ pub type Board {
   // Every transform that `pack` can return. The identity is first.
   pub readonly transforms: List<Transform>,
   search: Search,
-  // Each transform's id, with each smallest set of kinds whose absence allows it, in order.
-  conditions: List<(Size, KindSet)>,
+  // Every route, in order. A Search leaves out those that can never win, so it can't supply these.
+  candidates: List<Candidate>,
   // The symmetries as they were declared, for claims.
   pub readonly symmetries: ProofOnly<List<Symmetry>>,
 }
   claim @search.players == @shape.players and @transforms == transforms_of(@search.implied)
   claim are_implied(@search.implied, @shape, @symmetries) and 1 <= @transforms.size <= 1 << 32
-  claim every condition in @conditions { condition.0 < @transforms.size }
+  claim every each in @candidates { each.id < @transforms.size }
 
 // It's the lowest of the positions that the symmetries connect to `position`.
 pub spec fn Board.is_standard_for(self, standard: Position, position: Position) -> Bool {
@@ -67,26 +68,24 @@ pub fn Board.new(
     shape,
     transforms: implied.map(each => each.transform),
     search: Search.new(shape.players, implied),
-    conditions: conditions_of(implied),
+    candidates: candidates_of(implied),
     symmetries: proof_only(symmetries),
   }
 }
 
-fn conditions_of(implied: [Implied]) -> List<(Size, KindSet)> {
-  claim every condition in result { condition.0 < implied.size }
+fn candidates_of(implied: [Implied]) -> List<Candidate> {
+  claim every each in result { each.id < implied.size }
 
-  var conditions = List<(Size, KindSet)>()
-  for id, each in implied {
-    for blockers in each.blocker_sets { conditions.push((id, blockers)) }
-  }
-
-  conditions.sorted()
+  var candidates = List<Candidate>()
+  for id, each in implied { add_candidates(edit candidates, id, each.blocker_sets) }
+  candidates.sorted()
 }
 
+// An id means nothing on another board, so a merge compares the two boards' transforms themselves.
 internal fn Board.routes(self) -> List<Route> {
   claim every route in result { route.transform.stays_on(@shape) }
 
-  @conditions.map(((id, blockers)) => Route { transform: @transforms[id], blockers })
+  @candidates.map(each => Route { transform: @transforms[each.id], blockers: each.blockers })
 }
 
 // Two boards share this when they have the same shape, and their symmetries combine into the same
@@ -94,11 +93,12 @@ internal fn Board.routes(self) -> List<Route> {
 internal fn Board.fingerprint(self) -> [u8; 32] {
   var hash = sha256.Sha256.new()
   hash.add([u8(@shape.squares), u8(@shape.kinds), u8(@shape.players)])
-  for (id, blockers) in @conditions {
-    hash.add(@transforms[id].squares.forward)
-    hash.add(@transforms[id].kinds.forward)
-    hash.add(@transforms[id].players.forward)
-    hash.add(blockers.le_bytes())
+  for candidate in @candidates {
+    transform = @transforms[candidate.id]
+    hash.add(transform.squares.forward)
+    hash.add(transform.kinds.forward)
+    hash.add(transform.players.forward)
+    hash.add(candidate.blockers.le_bytes())
   }
 
   hash.digest()

@@ -5,9 +5,10 @@ import ./board { Board }
 import ./key { Key, is_key_of }
 import ./plays { MoveCode, Play, Tallies, Tally, lowest_twin, max_total, move_of }
 import ./position { Position }
+import ./route { KindSet }
 import ./search { Stabilizer }
 import ./shape { Misfit, Shape }
-import ./symmetry { KindSet, blocking_kinds, has_all_routes, routes_to_try }
+import ./symmetry { blocking_kinds, has_all_routes, routes_to_try }
 import ./transform { Move, Transform, identity, still_fits }
 
 part merging, saving

@@ -11,8 +11,8 @@ import ./position {
   Cells, Player, Position, Square, has_square, occupancy, piece_bit, same_bits,
   same_pieces_are_equal, width_is_past_top_bit,
 }
+import ./route { Candidate, Implied, KindSet, add_candidates, is_clear }
 import ./shape { PlayerCount }
-import ./symmetry { Implied, KindSet, is_clear, is_clear_by_mask }
 import ./transform { Transform, shortcuts_agree, shuffle }
 
 part crowd, stabilizer, tiers, proofs/crowd, proofs/search, proofs/tiers
@@ -63,9 +63,6 @@ pub spec fn transforms_of(implied: [Implied]) -> [Transform] {
 
   implied.map(each => each.transform)
 }
-
-// A transform that can be used if the position has none of these kinds.
-data Candidate { id: Size, blockers: KindSet }
 
 // The candidates that give one turn. Where several give the standard position, the first is chosen.
 data Tier { turn: Player, candidates: List<Candidate>, lanes: Lanes }

@@ -2,6 +2,10 @@
 
 import ./permutation { Permutation, image_of, is_rearrangement }
 import ./position { Position }
+import ./route {
+  Found, Implied, KindSet, Route, add_route, is_added, is_clear, is_covered, is_in, renamed,
+  routes_in,
+}
 import ./shape { Shape }
 import ./transform as transforms { Transform, identity }
 
@@ -91,32 +95,6 @@ pub BadSymmetry is Shown {
   }
 }
 
-// Bit n stands for kind n.
-pub type KindSet = u16
-
-// The position has none of these kinds.
-pub spec fn is_clear(position: Position, blockers: KindSet) -> Bool {
-  opaque
-
-  every square in 0..64 {
-    if position.piece_at(square) is some(kind) { not has_bit(blockers, kind) }
-  }
-}
-
-// A way to get from one position to another, if the first has none of the kinds in `blockers`.
-pub data Route { transform: Transform, blockers: KindSet }
-
-// The blockers of the routes to each transform.
-type Found = Map<Transform, List<KindSet>>
-
-// A transform that some chain of symmetries adds up to. Different chains can be blocked by
-// different kinds, so it may be used on a position if any one of these sets is absent from it.
-pub data Implied { transform: Transform, blocker_sets: List<KindSet> }
-
-pub spec fn Implied.is_allowed(self, position: Position) -> Bool {
-  any blockers in @blocker_sets { is_clear(position, blockers) }
-}
-
 // The transforms that are allowed on a position lead to just those that it's connected to.
 pub spec fn are_implied(implied: [Implied], shape: Shape, symmetries: [Symmetry]) -> Bool {
   opaque
@@ -154,7 +132,7 @@ pub fn implied_by(shape: Shape, symmetries: [Symmetry], max_transforms: Int) -> 
   for at, route in declared {
     // What's found is just what the symmetries in `used` connect, and has each route so far.
     invariant is_on_track(found, [], [], shape, used) and are_steps(steps, shape, used)
-    invariant every each in declared[..at] { each.is_sound(shape, used) }
+    invariant every each in declared[..at] { is_sound(each, shape, used) }
 
     // Each step is taken from every route, so a symmetry that others add up to is left out.
     if is_covered(found, route) {
@@ -288,57 +266,6 @@ fn take_steps(
   fresh
 }
 
-fn routes_in(found: Found) -> List<Route> {
-  claim every route: Route { result.has(route) == is_in(found, route) }
-
-  var routes = List<Route>()
-  for transform, blocker_sets in found {
-    invariant every route: Route {
-      routes.has(route) == (is_in(found, route) and not _rest.has(route.transform))
-    }
-
-    spec earlier = routes
-    for at, blockers in blocker_sets {
-      invariant every route: Route {
-        routes.has(route)
-          == (earlier.has(route)
-            or (route.transform == transform and blocker_sets[..at].has(route.blockers)))
-      }
-
-      routes.push(Route { transform, blockers })
-    }
-  }
-
-  routes
-}
-
-// A route to the same transform has been found, and is open whenever this one is.
-fn is_covered(found: Found, route: Route) -> Bool {
-  found.get(route.transform) is some(sets) and sets.any(known => known & ~route.blockers == 0)
-}
-
-fn add_route(edit found: Found, route: Route) -> Bool {
-  claim is_added(old found, found, route, result)
-
-  add_if_new(edit found.get_or_insert(route.transform, []), route.blockers)
-}
-
-// Adds a set unless one of the others is part of it, and so already allows all that it would.
-fn add_if_new(edit blocker_sets: List<KindSet>, blockers: KindSet) -> Bool {
-  claim result == not any known in old blocker_sets { known & ~blockers == 0 }
-  claim blocker_sets
-    == if result {
-      (old blocker_sets).filter(known => blockers & ~known != 0) + [blockers]
-    } else {
-      old blocker_sets
-    }
-
-  if blocker_sets.any(known => known & ~blockers == 0) { return false }
-  blocker_sets.retain(known => blockers & ~known != 0)
-  blocker_sets.push(blockers)
-  true
-}
-
 fn sort_key(transform: Transform) -> List<u8> {
   concat([transform.squares.forward, transform.kinds.forward, transform.players.forward])
 }
@@ -375,34 +302,4 @@ fn permutation_of<n>(images: [Int], count: Size) -> Permutation<n>? {
   }
 
   if images.is_empty() or images.size == count { Permutation<n>.of(images) } else { none }
-}
-
-// The way back starts from a position whose kinds have been changed, so its blockers change too.
-fn Route.inverse(self) -> Route {
-  Route { transform: @transform.inverse(), blockers: renamed(@blockers, @transform.kinds) }
-}
-
-// `next` looks at the kinds that this route leaves, so its blockers are traced back to the start.
-fn Route.then(self, next: Route) -> Route {
-  Route {
-    transform: @transform.then(next.transform),
-    blockers: @blockers | renamed(next.blockers, @transform.kinds.inverse()),
-  }
-}
-
-fn renamed(kinds: KindSet, names: Permutation<16>) -> KindSet {
-  claim every kind in 0..16 {
-    has_bit(result, Int(names.forward[kind])) == has_bit(kinds, kind)
-  }
-
-  var changed: KindSet = 0
-  for kind in 0..16 {
-    invariant every k in 0..16 {
-      has_bit(changed, Int(names.forward[k])) == (k < kind and has_bit(kinds, k))
-    }
-
-    changed |= ((kinds >> kind) & 1) << Int(names.forward[kind])
-  }
-
-  changed
 }

@@ -82,15 +82,6 @@ fn candidates_by_turn(own_turn: Player, implied: [Implied]) -> List<List<Candida
   by_turn
 }
 
-fn add_candidates(edit candidates: List<Candidate>, id: Size, blocker_sets: [KindSet]) {
-  claim every each: Candidate {
-    candidates.has(each)
-      == ((old candidates).has(each) or (each.id == id and blocker_sets.has(each.blockers)))
-  }
-
-  for blockers in blocker_sets { candidates.push(Candidate { id, blockers }) }
-}
-
 fn lanes_of(candidates: [Candidate], implied: [Implied], edit tables: Tables) -> Lanes {
   proved require candidates.size > 0, every each in candidates { each.id < implied.size }
   claim result.are_for(candidates, transforms_of(implied), tables.masks, tables.squares)

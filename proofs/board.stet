@@ -3,7 +3,7 @@
 part of board
 
 proof fn some_transform_is_allowed(
-  implied: [symmetry.Implied],
+  implied: [Implied],
   shape: Shape,
   symmetries: [Symmetry],
   position: Position,

@@ -23,10 +23,6 @@ spec fn Tier.is_within(self, transforms: [Transform]) -> Bool {
   @candidates.size <= 1 << 48 and every each in @candidates { each.id < transforms.size }
 }
 
-spec fn Candidate.applied(self, transforms: [Transform], position: Position) -> Position {
-  if @id < transforms.size { transforms[@id].apply(position) } else { position }
-}
-
 // It's the lowest of this tier's candidates that aren't blocked.
 spec fn Tier.picks(
   self,

@@ -70,16 +70,6 @@ pub proof fn connects_in_any_order(
   claim connects(relisted, a, b)
 }
 
-pub proof fn is_clear_by_mask(position: Position, blockers: KindSet) {
-  claim is_clear(position, blockers) == (blockers & position.kinds_present() == 0)
-
-  unfold is_clear(position, blockers)
-}
-
-spec fn Route.takes(self, a: Position, b: Position) -> Bool {
-  is_clear(a, @blockers) and @transform.apply(a) == b
-}
-
 // The route does just what the symmetry says.
 spec fn is_step(route: Route, shape: Shape, symmetry: Symmetry) -> Bool {
   opaque
@@ -216,10 +206,6 @@ proof fn steps_go_both_ways(
   }
 }
 
-spec fn is_in(found: Found, route: Route) -> Bool {
-  found.get(route.transform) is some(sets) and sets.has(route.blockers)
-}
-
 spec fn has_route(found: Found, transform: Transform, a: Position) -> Bool {
   found.get(transform) is some(sets) and any blockers in sets { is_clear(a, blockers) }
 }
@@ -228,22 +214,6 @@ spec fn reaches(found: Found, a: Position, b: Position) -> Bool {
   opaque
 
   any transform: Transform { has_route(found, transform, a) and transform.apply(a) == b }
-}
-
-// What `add_route` does.
-spec fn is_added(before: Found, found: Found, route: Route, is_new: Bool) -> Bool {
-  known = before.get(route.transform) else []
-  is_new == not (any blockers in known { blockers & ~route.blockers == 0 })
-    and found.get(route.transform) is some(sets)
-    and sets
-      == (if is_new {
-        known.filter(blockers => route.blockers & ~blockers != 0) + [route.blockers]
-      } else {
-        known
-      })
-    and every other: Transform {
-      other == route.transform or found.get(other) == before.get(other)
-    }
 }
 
 proof fn route_is_reached(
@@ -262,11 +232,11 @@ proof fn route_is_reached(
     == (has_route(before, route.transform, a) or is_clear(a, route.blockers))
 }
 
-spec fn Route.is_sound(self, shape: Shape, symmetries: [Symmetry]) -> Bool {
+spec fn is_sound(route: Route, shape: Shape, symmetries: [Symmetry]) -> Bool {
   opaque
 
-  @transform.stays_on(shape) and every a: Position {
-    if is_clear(a, @blockers) { connects(symmetries, a, @transform.apply(a)) }
+  route.transform.stays_on(shape) and every a: Position {
+    if is_clear(a, route.blockers) { connects(symmetries, a, route.transform.apply(a)) }
   }
 }
 
@@ -344,7 +314,7 @@ spec fn is_on_track(
   (every transform: Transform {
     if found.has(transform) { transform.stays_on(shape) }
   })
-    and (every each in routes { each.is_sound(shape, symmetries) })
+    and (every each in routes { is_sound(each, shape, symmetries) })
     and (every a: Position { reaches(found, a, a) })
     and (every a: Position {
       every b: Position {
@@ -381,7 +351,7 @@ proof fn search_starts(empty: Found, found: Found, shape: Shape) {
 
 proof fn covered_is_sound(found: Found, route: Route, shape: Shape, used: [Symmetry]) {
   require is_on_track(found, [], [], shape, used), is_covered(found, route)
-  claim route.is_sound(shape, used)
+  claim is_sound(route, shape, used)
 
   prove every a: Position {
     if is_clear(a, route.blockers) { reaches(found, a, route.transform.apply(a)) }
@@ -404,9 +374,9 @@ proof fn symmetry_is_used(
   spec more = used + [symmetry]
   claim are_steps(steps + [route, route.inverse()], shape, more)
   claim is_on_track(found, routes, [route, route.inverse()], shape, more)
-  claim route.is_sound(shape, more)
+  claim is_sound(route, shape, more)
   claim every each: Route {
-    if each.is_sound(shape, used) { each.is_sound(shape, more) }
+    if is_sound(each, shape, used) { is_sound(each, shape, more) }
   }
 
   steps_go_both_ways(steps, route, symmetry, shape, used)
@@ -419,7 +389,7 @@ proof fn symmetry_is_used(
   }
 
   prove every each: Route {
-    if each.is_sound(shape, used) { each.is_sound(shape, more) }
+    if is_sound(each, shape, used) { is_sound(each, shape, more) }
   }
 
   prove every a: Position {
@@ -429,7 +399,7 @@ proof fn symmetry_is_used(
     connects_neighbors(more, a, a, route.transform.apply(a))
   }
 
-  prove every each in routes { each.is_sound(shape, used) } by {
+  prove every each in routes { is_sound(each, shape, used) } by {
     prove is_in(found, each)
     covered_is_sound(found, each, shape, used)
   }
@@ -465,10 +435,10 @@ proof fn next_is_sound(
   shape: Shape,
   symmetries: [Symmetry],
 ) {
-  require route.is_sound(shape, symmetries), are_steps(steps, shape, symmetries), steps.has(step)
+  require is_sound(route, shape, symmetries), are_steps(steps, shape, symmetries), steps.has(step)
 
   spec next = route.then(step)
-  claim next.is_sound(shape, symmetries)
+  claim is_sound(next, shape, symmetries)
 
   prove every a: Position {
     if is_clear(a, next.blockers) { connects(symmetries, a, next.transform.apply(a)) }
@@ -489,11 +459,11 @@ proof fn fresh_are_sound(
 ) {
   require follow(fresh, routes, left), are_steps(steps, shape, used)
   require every step in left { steps.has(step) }
-  require every route in routes { route.is_sound(shape, used) }
-  claim every each in fresh { each.is_sound(shape, used) }
+  require every route in routes { is_sound(route, shape, used) }
+  claim every each in fresh { is_sound(each, shape, used) }
 
   prove every route in routes {
-    every step in left { route.then(step).is_sound(shape, used) }
+    every step in left { is_sound(route.then(step), shape, used) }
   } by {
     next_is_sound(route, step, steps, shape, used)
   }
@@ -546,7 +516,7 @@ proof fn steps_are_taken(
 
   claim is_on_track(found, fresh, steps, shape, used)
 
-  prove every route in routes { route.is_sound(shape, used) } by {
+  prove every route in routes { is_sound(route, shape, used) } by {
     unfold is_on_track(before, routes, left, shape, used)
   }
 
@@ -575,7 +545,7 @@ proof fn fresh_are_next(
   used: [Symmetry],
 ) {
   require is_on_track(before, routes, left, shape, used), are_steps(steps, shape, used)
-  require has_grown(before, found, fresh), every each in fresh { each.is_sound(shape, used) }
+  require has_grown(before, found, fresh), every each in fresh { is_sound(each, shape, used) }
   require every a: Position {
     every b: Position {
       every c: Position {
@@ -662,7 +632,7 @@ proof fn used_are_enough(
   symmetries: [Symmetry],
 ) {
   require are_implied(implied, shape, used), are_routes_for(routes, shape, symmetries)
-  require every each in routes { each.is_sound(shape, used) }
+  require every each in routes { is_sound(each, shape, used) }
   require every each in used { symmetries.has(each) }
   claim are_implied(implied, shape, symmetries)
 

@@ -2,13 +2,6 @@
 
 part of search
 
-// It's a way to use a transform that takes `own_turn` to `turn`.
-spec fn Candidate.gives(self, turn: Int, own_turn: Player, implied: [Implied]) -> Bool {
-  @id < implied.size
-    and implied[@id].transform.apply_turn(own_turn) == turn
-    and implied[@id].blocker_sets.has(@blockers)
-}
-
 // The tiers are in order, and have all the candidates for each turn below `end`.
 spec fn lists_below(tiers: [Tier], end: Int, own_turn: Player, implied: [Implied]) -> Bool {
   opaque
