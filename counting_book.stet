@@ -5,13 +5,12 @@ import ./board { Board }
 import ./key { Key, is_key_of }
 import ./plays { MoveCode, Play, Tallies, Tally, lowest_twin, max_total, move_of }
 import ./position { Position }
-import ./route { KindSet }
+import ./route { Found, KindSet, Route, add_route, is_covered, renamed }
 import ./search { Stabilizer }
 import ./shape { Misfit, Shape }
-import ./symmetry { blocking_kinds, has_all_routes, routes_to_try }
 import ./transform { Move, Transform, identity, still_fits }
 
-part merging, saving
+part ambiguity, merging, saving
 
 pub type CountingBook {
   pub readonly board: Board,

@@ -28,7 +28,7 @@ pub fn CountingBook.merge(edit self, other: CountingBook) fails BadMerge {
 
   if @board.shape != other.board.shape { fail :other_board }
   if @board.fingerprint() == other.board.fingerprint() { return @add_totals(other.tallies) }
-  if other.is_ambiguous_on(@board) { fail :ambiguous_play }
+  if @would_split(other) { fail :ambiguous_play }
   @add_totals(other.tallies_on(@board))
 }
 
@@ -49,66 +49,11 @@ fn Filing.code_of(self, move: Move) -> MoveCode {
   lowest_twin(@transform.apply_move(move), @stabilizer)
 }
 
-// Some play of this book is several on another board of its shape, which lacks a symmetry that
-// joined them. The book doesn't know how much of the total belongs to each.
-fn CountingBook.is_ambiguous_on(self, board: Board) -> Bool {
-  proved require board.shape == @board.shape
-
-  (ours, theirs) = (board.routes(), @board.routes())
-  if has_all_routes(ours, theirs) { return false }
-
-  // Each set of kinds has its own routes to try. Only one set's are held at a time, since all of
-  // them could take hundreds of times the room that the books do.
-  for present, places in @places_by_kinds(blocking_kinds(ours, theirs)) {
-    routes = routes_to_try(ours, theirs, present)
-    if routes.is_empty() { continue }
-
-    for at in places {
-      position = @position_at(at)
-      moves = @tallies.value_at(at).list.map(tally => move_of(tally.code))
-      for route in routes {
-        if not keeps_plays(board, route.transform, position, moves) { return true }
-      }
-    }
-  }
-
-  false
-}
-
-// Groups the places in the Map by which of these kinds their positions have.
-fn CountingBook.places_by_kinds(self, kinds: KindSet) -> Map<KindSet, List<Size>> {
-  claim every _, places in result {
-    every at in places { at < @tallies.size }
-  }
-
-  var groups = Map<KindSet, List<Size>>()
-  for at in 0..@tallies.size {
-    present = if kinds == 0 { 0 } else { @position_at(at).kinds_present() & kinds }
-    groups.get_or_insert(present, []).push(at)
-  }
-
-  groups
-}
-
 fn CountingBook.position_at(self, at: Size) -> Position {
   require at < @tallies.size
   claim @board.shape.fits(result)
 
   @board.unpack(@tallies.key_at(at).bytes()) catch _ { never }
-}
-
-// The transform takes the position and each of these moves to what's the same play on this board.
-fn keeps_plays(board: Board, transform: Transform, position: Position, moves: [Move]) -> Bool {
-  proved require transform.stays_on(board.shape), board.shape.fits(position)
-
-  // A symmetry of squares or kinds that aren't in use moves nothing, so there's no need to pack.
-  image = transform.apply(position)
-  if image == position and moves.all(move => transform.apply_move(move) == move) { return true }
-
-  proof still_fits(transform, position, board.shape)
-  (own, other) = (filing_on(board, position), filing_on(board, image))
-  own.key == other.key
-    and moves.all(move => own.code_of(move) == other.code_of(transform.apply_move(move)))
 }
 
 // Returns this book's totals as they'd be filed on another board of its shape.

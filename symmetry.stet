@@ -180,47 +180,6 @@ fn checked_routes(shape: Shape, symmetries: [Symmetry]) -> List<Route> fails Bad
   routes
 }
 
-// Each of `theirs` is one of `ours` too, on every position that it's open for.
-pub fn has_all_routes(ours: [Route], theirs: [Route]) -> Bool {
-  var found = Found()
-  for route in ours { _ = add_route(edit found, route) }
-  theirs.all(route => is_covered(found, route))
-}
-
-// Returns a few of `theirs` that are open for a position with these kinds. Wherever any other leads
-// from it, `ours` can get there from the position itself, or from the end of one of those few.
-pub fn routes_to_try(ours: [Route], theirs: [Route], present: KindSet) -> List<Route> {
-  claim every route in result { theirs.has(route) }
-
-  open = theirs.filter(route => route.blockers & present == 0)
-  var left = Set.of(open.map(route => route.transform)), chosen = List<Route>()
-  steps = ours.filter(step => left.has(step.transform))
-  for route in open {
-    if not left.has(route.transform) { continue }
-
-    if route.transform != identity() { chosen.push(route) }
-    present_after = renamed(present, route.transform.kinds)
-    for step in steps {
-      if step.blockers & present_after == 0 {
-        left.swap_remove(route.transform.then(step.transform))
-      }
-    }
-  }
-
-  chosen
-}
-
-// Returns the only kinds whose presence can change what `routes_to_try` returns.
-pub fn blocking_kinds(ours: [Route], theirs: [Route]) -> KindSet {
-  var our_blockers: KindSet = 0, kinds: KindSet = 0
-  for step in ours { our_blockers |= step.blockers }
-  for route in theirs {
-    kinds |= route.blockers | renamed(our_blockers, route.transform.kinds.inverse())
-  }
-
-  kinds
-}
-
 // Takes each step from each route, and returns the routes that are new.
 fn take_steps(
   edit found: Found,
