@@ -95,7 +95,7 @@ fn keeps_plays(board: Board, transform: Transform, position: Position, moves: [M
   if image == position and moves.all(move => transform.apply_move(move) == move) { return true }
 
   proof still_fits(transform, position, board.shape)
-  (own, other) = (filing_on(board, position), filing_on(board, image))
+  (own, other) = (filing_on(board, position), filing_on(board, image)) catch _ { never }
   own.key == other.key
     and moves.all(move => own.code_of(move) == other.code_of(transform.apply_move(move)))
 }

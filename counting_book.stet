@@ -1,7 +1,7 @@
 // An opening book that counts every move, for all the positions that a symmetry connects.
 
 import crc
-import ./board { Board }
+import ./board { Board, Packed }
 import ./key { Key, is_key_of }
 import ./plays { MoveCode, Play, Tallies, Tally, lowest_twin, max_total, move_of }
 import ./position { Position }
@@ -29,6 +29,34 @@ spec fn is_key_for(shape: Shape, key: Key) -> Bool {
 pub spec fn CountingBook.sum_of_totals(self) -> Int { sum_of(@tallies) }
 
 spec fn sum_of(filed: Map<Key, Tallies>) -> Int { filed.values().sum(tallies => tallies.sum()) }
+
+// How a board files one position's plays. `transform` takes the position to the one in the key,
+// and `stabilizer` is that one's.
+data Filing { key: Key, transform: read Transform, stabilizer: Stabilizer }
+
+inline fn filing_on(board: Board, position: Position) -> Filing fails Misfit {
+  from board
+  claim succeeds == board.shape.fits(position)
+  claim if succeeds { is_key_for(board.shape, result.key) }
+
+  filing_of(board, position, board.pack(position))
+}
+
+// The same, for a position that's already packed. The stabilizer costs as much again as packing, so
+// a lookup that misses and a count that's refused stop before this.
+inline fn filing_of(board: Board, position: Position, take packed: Packed) -> Filing {
+  from board, packed
+  proved require board.shape.fits(position), board.shape.fits(packed.transform.apply(position))
+
+  // Every position that's loaded is standard already, and so gets the identity.
+  standard = if packed.transform_id == 0 { position } else { packed.transform.apply(position) }
+  Filing { key: packed.key, transform: packed.transform, stabilizer: board.stabilizer(standard) }
+}
+
+// Returns the code that a move's play is filed under.
+inline fn Filing.code_of(self, move: Move) -> MoveCode {
+  lowest_twin(@transform.apply_move(move), @stabilizer)
+}
 
 pub type BadCount = count_too_low(Int) | total_too_high
 
@@ -74,13 +102,10 @@ pub fn CountingBook.add(edit self, position: Position, move: Move, count: Int = 
   if count < 1 { fail BadCount.count_too_low(count) }
   if count > max_total { fail BadCount.total_too_high }
 
-  stabilizer = @board.stabilizer(packed.transform.apply(position))
-  code = lowest_twin(packed.transform.apply_move(move), stabilizer)
-
   // A new position's total can't be too high, so a refusal leaves no empty position behind.
-  edit tallies = @tallies.get_or_insert(packed.key, Tallies.new())
-  total = tallies.total(code).checked_add(u32(count)) else fail BadCount.total_too_high
-  tallies.put(Tally { code, total })
+  filing = filing_of(@board, position, packed)
+  edit tallies = @tallies.get_or_insert(filing.key, Tallies.new())
+  if not tallies.raise(filing.code_of(move), u32(count)) { fail BadCount.total_too_high }
 }
 
 // Returns a position's plays, translated to it, by highest total and then by first twin.
@@ -90,8 +115,8 @@ pub fn CountingBook.get(self, position: Position) -> List<Play> fails Misfit {
 
   packed = @board.pack(position)
   tallies = @tallies.get(packed.key) else return []
-  stabilizer = @board.stabilizer(packed.transform.apply(position))
-  tallies.plays(stabilizer, packed.transform)
+  filing = filing_of(@board, position, packed)
+  tallies.plays(filing.stabilizer, filing.transform)
 }
 
 // Drops each play whose total is below `min_total`, and each position that's left with none.
@@ -123,11 +148,9 @@ pub CountedEntries is Iterator {
     at = try @order.get(@done)
     @done += 1
 
-    board = @book.board
-    key = @book.tallies.key_at(at).bytes()
-    stabilizer = board.stabilizer(board.unpack(key) catch _ { never })
+    stabilizer = @book.board.stabilizer(@book.position_at(at))
     plays = @book.tallies.value_at(at).plays(stabilizer, identity())
-    CountedEntry { key, plays }
+    CountedEntry { key: @book.tallies.key_at(at).bytes(), plays }
   }
 }
 
@@ -136,4 +159,12 @@ fn CountingBook.key_order(self) -> List<Size> {
   claim every at in result { at < @tallies.size }
 
   List<Size>.filled_by(@tallies.size, at => at).sorted_by(at => @tallies.key_at(at).bytes())
+}
+
+// Returns the position that the key at this place in the Map holds.
+inline fn CountingBook.position_at(self, at: Size) -> Position {
+  require at < @tallies.size
+  claim @board.shape.fits(result)
+
+  @board.unpack(@tallies.key_at(at).bytes()) catch _ { never }
 }

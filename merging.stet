@@ -32,30 +32,6 @@ pub fn CountingBook.merge(edit self, other: CountingBook) fails BadMerge {
   @add_totals(other.tallies_on(@board))
 }
 
-// How a board files one position's plays.
-data Filing { key: Key, transform: read Transform, stabilizer: Stabilizer }
-
-fn filing_on(board: Board, position: Position) -> Filing {
-  from board
-  proved require board.shape.fits(position)
-  claim is_key_for(board.shape, result.key)
-
-  packed = board.pack(position) catch _ { never }
-  stabilizer = board.stabilizer(packed.transform.apply(position))
-  Filing { key: packed.key, transform: packed.transform, stabilizer }
-}
-
-fn Filing.code_of(self, move: Move) -> MoveCode {
-  lowest_twin(@transform.apply_move(move), @stabilizer)
-}
-
-fn CountingBook.position_at(self, at: Size) -> Position {
-  require at < @tallies.size
-  claim @board.shape.fits(result)
-
-  @board.unpack(@tallies.key_at(at).bytes()) catch _ { never }
-}
-
 // Returns this book's totals as they'd be filed on another board of its shape.
 fn CountingBook.tallies_on(self, board: Board) -> Map<Key, Tallies> fails BadMerge {
   proved require board.shape == @board.shape
@@ -67,13 +43,13 @@ fn CountingBook.tallies_on(self, board: Board) -> Map<Key, Tallies> fails BadMer
   claim succeeds or fails :total_too_high
 
   var filed = Map<Key, Tallies>()
-  for key, own in @tallies {
-    filing = filing_on(board, board.unpack(key.bytes()) catch _ { never })
+  for at in 0..@tallies.size {
+    filing = filing_on(board, @position_at(at)) catch _ { never }
     edit tallies = filed.get_or_insert(filing.key, Tallies.new())
-    for tally in own.list {
-      code = filing.code_of(move_of(tally.code))
-      total = tallies.total(code).checked_add(tally.total) else fail :total_too_high
-      tallies.put(Tally { code, total })
+    for tally in @tallies.value_at(at).list {
+      if not tallies.raise(filing.code_of(move_of(tally.code)), tally.total) {
+        fail :total_too_high
+      }
     }
   }
 

@@ -67,6 +67,16 @@ pub fn Tallies.put(edit self, tally: Tally) {
   }
 }
 
+// Adds to a play's total. Returns false, and changes nothing, if that would pass `max_total`.
+pub inline fn Tallies.raise(edit self, code: MoveCode, amount: u32) -> Bool {
+  claim result == ((old self).total(code) + amount <= max_total)
+  claim if result { @sum() == (old self).sum() + amount } else { identical(self, old self) }
+
+  total = @total(code).checked_add(amount) else return false
+  @put(Tally { code, total })
+  true
+}
+
 pub fn Tallies.trim(edit self, min_total: Int) { @list.retain(tally => tally.total >= min_total) }
 
 pub fn Tallies.size(self) -> Size {

@@ -79,11 +79,9 @@ fn is_intact(bytes: [u8]) -> Bool {
 
 // Files the tallies that `rest` starts with, and returns the number of bytes that they took.
 fn CountingBook.load_position(edit self, key: [u8], rest: [u8]) -> Size fails BadBook {
-  position = @board.unpack(key) catch _ { fail :damaged }
-  packed = @board.pack(position) catch _ { never }
-  if packed.key.bytes() != key { fail :damaged }
+  filing = filing_on(@board, @board.unpack(key)) catch _ { fail :damaged }
+  if filing.key.bytes() != key { fail :damaged }
 
-  stabilizer = @board.stabilizer(position)
   var tallies = Tallies.new()
   for at in 0..=rest.size - tally_size by tally_size {
     marked = rest.load_le32(at)
@@ -93,11 +91,11 @@ fn CountingBook.load_position(edit self, key: [u8], rest: [u8]) -> Size fails Ba
     if tallies.list.last() is some(last) and code <= last.code { fail :damaged }
 
     // This also refuses a code that no move has.
-    if code != lowest_twin(move_of(code), stabilizer) { fail :damaged }
+    if code != lowest_twin(move_of(code), filing.stabilizer) { fail :damaged }
 
     tallies.put(tally)
     if marked & last_bit != 0 {
-      @tallies[packed.key] = tallies
+      @tallies[filing.key] = tallies
       return at + tally_size
     }
   }
