@@ -20,7 +20,7 @@ fn CountingBook.would_split(self, other: CountingBook) -> Bool {
 
     for at in places {
       position = other.position_at(at)
-      moves = other.tallies.value_at(at).list.map(tally => move_of(tally.code))
+      moves = other.tallies.value_at(at).list.map(tally => from_ordered_code(tally.code))
       for route in routes {
         if not keeps_plays(@board, route.transform, position, moves) { return true }
       }

@@ -15,7 +15,7 @@ part proofs/book
 // It does the job of a `Map<Key, Move>`, but keeps only a key's own bytes and a few more.
 pub type Book {
   pub readonly board: Board,
-  // There's one for each size of key. A value is a stored move's code, and then its transform's id.
+  // There's one for each size of key. A value is a move's compact code, then its transform's id.
   shelves: List<Shelf>,
   // Everything that has been put, in order, for claims.
   pub readonly history: ProofOnly<List<Filed>>,
@@ -55,7 +55,7 @@ pub fn Book.new(take board: Board) -> Book {
 }
 
 fn value_size_for(board: Board) -> ValueSize {
-  (move_bits + (board.transforms.size - 1).bit_width()).ceil_div(8)
+  (compact_code_bits + (board.transforms.size - 1).bit_width()).ceil_div(8)
 }
 
 // Returns the number of keys.
@@ -254,18 +254,21 @@ pub Entries is Iterator {
     key = @shelves[0].key_at(@number)
     value = @shelves[0].value_at(@number)
     @number += 1
-    Entry { key, move: coded_move(value), transform_id: Int(value >> move_bits) }
+    Entry { key, move: from_compact_code(value), transform_id: Int(value >> compact_code_bits) }
   }
 }
 
+// A Book keeps a move in as few bits as it can, so that the move and its transform's id usually
+// share three bytes. This code is never saved or sorted, as plays.stet's longer one is.
+//
 // `to` has six bits, `from` seven and `piece` five. The top bit of the last two means none.
-const move_bits = 18
+const compact_code_bits = 18
 
-inline fn move_code(move: Move) -> u64 {
+inline fn to_compact_code(move: Move) -> u64 {
   u64(move.to) | (u64(move.from else 64) << 6) | (u64(move.piece else 16) << 13)
 }
 
-inline fn coded_move(code: u64) -> Move {
+inline fn from_compact_code(code: u64) -> Move {
   Move {
     from: Square.of(Int((code >> 6) & 127)),
     to: Int(code & 63),
@@ -275,16 +278,17 @@ inline fn coded_move(code: u64) -> Move {
 
 inline fn Book.value_for(self, move: Move, id: Size) -> u64 {
   proved require id < @board.transforms.size
-  claim coded_move(result) == @board.transforms[id].apply_move(move) and result >> move_bits == id
+  claim from_compact_code(result) == @board.transforms[id].apply_move(move)
+    and result >> compact_code_bits == id
 
   stored = @board.transforms[id].apply_move(move)
-  move_code(stored) | (u64(id) << move_bits)
+  to_compact_code(stored) | (u64(id) << compact_code_bits)
 }
 
 inline fn Book.move_for(self, value: u64, id: Size) -> Move {
   proved require id < @board.transforms.size
 
-  @board.transforms[id].undo_move(coded_move(value))
+  @board.transforms[id].undo_move(from_compact_code(value))
 }
 
 // Each step is done for a whole batch before the next. So its cache misses overlap, and its loop is

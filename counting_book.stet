@@ -3,7 +3,7 @@
 import crc
 import ./board { Board, Packed }
 import ./key { Key, is_key_of }
-import ./plays { MoveCode, Play, Tallies, Tally, lowest_twin, max_total, move_of }
+import ./plays { OrderedCode, Play, Tallies, Tally, from_ordered_code, lowest_twin, max_total }
 import ./position { Position }
 import ./route { Found, KindSet, Route, add_route, is_covered, renamed }
 import ./search { Stabilizer }
@@ -54,7 +54,7 @@ inline fn filing_of(board: Board, position: Position, take packed: Packed) -> Fi
 }
 
 // Returns the code that a move's play is filed under.
-inline fn Filing.code_of(self, move: Move) -> MoveCode {
+inline fn Filing.code_of(self, move: Move) -> OrderedCode {
   lowest_twin(@transform.apply_move(move), @stabilizer)
 }
 

@@ -47,7 +47,7 @@ fn CountingBook.tallies_on(self, board: Board) -> Map<Key, Tallies> fails BadMer
     filing = filing_on(board, @position_at(at)) catch _ { never }
     edit tallies = filed.get_or_insert(filing.key, Tallies.new())
     for tally in @tallies.value_at(at).list {
-      if not tallies.raise(filing.code_of(move_of(tally.code)), tally.total) {
+      if not tallies.raise(filing.code_of(from_ordered_code(tally.code)), tally.total) {
         fail :total_too_high
       }
     }
@@ -105,7 +105,7 @@ fn CountingBook.add_totals(edit self, added: Map<Key, Tallies>) fails BadMerge {
   }
 }
 
-spec fn total_in(filed: Map<Key, Tallies>, key: Key, code: MoveCode) -> Int {
+spec fn total_in(filed: Map<Key, Tallies>, key: Key, code: OrderedCode) -> Int {
   if filed.get(key) is some(tallies) { Int(tallies.total(code)) } else { 0 }
 }
 

@@ -11,17 +11,18 @@ pub const max_total = 4_294_967_295
 // lowest.
 pub data Play { twins: List<Move>, total: Int } where twins.size > 0
 
-// From the lowest byte up, it has `piece + 1` or 0, `from + 1` or 0, and `to`. So codes are in the
-// order of twins. Saved books hold them, so this must never change.
-pub type MoveCode = u32 where it < code_limit
+// A move as a number that sorts in the order of twins. From the lowest byte up, it has `piece + 1`
+// or 0, `from + 1` or 0, and `to`. Saved books hold these, so this must never change. A Book needs
+// neither the order nor a fixed layout, and has a compact code of its own to save memory.
+pub type OrderedCode = u32 where it < code_limit
 
 const code_limit = 1 << 22
 
-pub inline fn code_of(move: Move) -> MoveCode {
+pub inline fn to_ordered_code(move: Move) -> OrderedCode {
   u32((move.to << 16) + (((move.from else -1) + 1) << 8) + (move.piece else -1) + 1)
 }
 
-pub inline fn move_of(code: MoveCode) -> Move {
+pub inline fn from_ordered_code(code: OrderedCode) -> Move {
   Move {
     from: Square.of(Int((code >> 8) & 255) - 1),
     to: Int((code >> 16) & 63),
@@ -30,11 +31,14 @@ pub inline fn move_of(code: MoveCode) -> Move {
 }
 
 // A play as it's stored. `code` is its lowest twin in the standard position.
-pub data Tally { code: MoveCode, total: u32 }
+pub data Tally { code: OrderedCode, total: u32 }
 
-pub fn lowest_twin(move: Move, stabilizer: Stabilizer) -> MoveCode {
-  var lowest = code_of(move)
-  for transform in stabilizer { lowest = min(lowest, code_of(transform.apply_move(move))) }
+pub fn lowest_twin(move: Move, stabilizer: Stabilizer) -> OrderedCode {
+  var lowest = to_ordered_code(move)
+  for transform in stabilizer {
+    lowest = min(lowest, to_ordered_code(transform.apply_move(move)))
+  }
+
   lowest
 }
 
@@ -48,14 +52,14 @@ pub fn Tallies.new() -> Tallies { Tallies { list: [] } }
 pub spec fn Tallies.sum(self) -> Int { @list.sum(tally => Int(tally.total)) }
 
 // Returns 0 if the play isn't there.
-pub fn Tallies.total(self, code: MoveCode) -> u32 {
+pub fn Tallies.total(self, code: OrderedCode) -> u32 {
   at = @list.partition_point(tally => tally.code < code)
   if @list.get(at) is some(tally) and tally.code == code { tally.total } else { 0 }
 }
 
 pub fn Tallies.put(edit self, tally: Tally) {
   claim @sum() == (old self).sum() - (old self).total(tally.code) + tally.total
-  claim every code: MoveCode { code == tally.code or @total(code) == (old self).total(code) }
+  claim every code: OrderedCode { code == tally.code or @total(code) == (old self).total(code) }
 
   at = @list.partition_point(each => each.code < tally.code)
   if at < @list.size and @list[at].code == tally.code {
@@ -68,7 +72,7 @@ pub fn Tallies.put(edit self, tally: Tally) {
 }
 
 // Adds to a play's total. Returns false, and changes nothing, if that would pass `max_total`.
-pub inline fn Tallies.raise(edit self, code: MoveCode, amount: u32) -> Bool {
+pub inline fn Tallies.raise(edit self, code: OrderedCode, amount: u32) -> Bool {
   claim result == ((old self).total(code) + amount <= max_total)
   claim if result { @sum() == (old self).sum() + amount } else { identical(self, old self) }
 
@@ -97,11 +101,11 @@ proof fn codes_rise(tallies: Tallies, at: Size) {
 // Returns the plays of a position that `to_standard` takes to the one that has these tallies.
 pub fn Tallies.plays(self, stabilizer: Stabilizer, to_standard: Transform) -> List<Play> {
   var plays = @list.map(tally => Play {
-    twins: twins_of(move_of(tally.code), stabilizer, to_standard),
+    twins: twins_of(from_ordered_code(tally.code), stabilizer, to_standard),
     total: Int(tally.total),
   })
 
-  plays.sort_by(play => (-play.total, code_of(play.twins[0])))
+  plays.sort_by(play => (-play.total, to_ordered_code(play.twins[0])))
   plays
 }
 
@@ -114,8 +118,9 @@ fn twins_of(stored: Move, stabilizer: Stabilizer, to_standard: Transform) -> Lis
 
   // Hundreds of transforms can give the same twin. A list keeps the room that its repeats took, so
   // the caller is given a new one.
-  var codes = stabilizer.map(each => code_of(to_standard.undo_move(each.apply_move(stored))))
+  var codes =
+    stabilizer.map(each => to_ordered_code(to_standard.undo_move(each.apply_move(stored))))
   codes.sort()
   codes.dedup()
-  codes.map(code => move_of(code))
+  codes.map(code => from_ordered_code(code))
 }

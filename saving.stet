@@ -85,13 +85,13 @@ fn CountingBook.load_position(edit self, key: [u8], rest: [u8]) -> Size fails Ba
   var tallies = Tallies.new()
   for at in 0..=rest.size - tally_size by tally_size {
     marked = rest.load_le32(at)
-    code = MoveCode.of(marked & ~last_bit) else fail :damaged
+    code = OrderedCode.of(marked & ~last_bit) else fail :damaged
     tally = Tally { code, total: rest.load_le32(at + 4) }
     if tally.total == 0 { fail :damaged }
     if tallies.list.last() is some(last) and code <= last.code { fail :damaged }
 
     // This also refuses a code that no move has.
-    if code != lowest_twin(move_of(code), filing.stabilizer) { fail :damaged }
+    if code != lowest_twin(from_ordered_code(code), filing.stabilizer) { fail :damaged }
 
     tallies.put(tally)
     if marked & last_bit != 0 {

@@ -15,8 +15,8 @@ spec fn is_shelf(shelf: Shelf, key_size: Int, board: Board) -> Bool {
 
 spec fn is_value_of(value: u64, board: Board, filed: Filed) -> Bool {
   board.makes_standard(filed.transform_id, filed.position)
-    and coded_move(value) == board.transforms[filed.transform_id].apply_move(filed.move)
-    and value >> move_bits == filed.transform_id
+    and from_compact_code(value) == board.transforms[filed.transform_id].apply_move(filed.move)
+    and value >> compact_code_bits == filed.transform_id
 }
 
 spec fn is_last_value(value: u64?, board: Board, history: [Filed], position: Position) -> Bool {
@@ -81,9 +81,9 @@ proof fn value_fits(value: u64, board: Board, filed: Filed) {
 }
 
 proof fn id_fits(value: u64, last_id: Size, value_size: ValueSize) {
-  require value >> move_bits <= last_id,
+  require value >> compact_code_bits <= last_id,
     last_id < 1 << 32,
-    move_bits + last_id.bit_width() <= 8 * value_size
+    compact_code_bits + last_id.bit_width() <= 8 * value_size
   claim value & ~low_bytes(value_size) == 0
 }
 
@@ -167,8 +167,8 @@ proof fn entry_was_put(book: Book, key_size: KeySize, number: Size) {
   claim shelf.is_valid(key_size, value_size_for(book.board))
   claim book.has_entry(Entry {
     key: key.first_bytes(shelf.keys[number], key_size),
-    move: coded_move(shelf.values[number]),
-    transform_id: Int(shelf.values[number] >> move_bits),
+    move: from_compact_code(shelf.values[number]),
+    transform_id: Int(shelf.values[number] >> compact_code_bits),
   })
 
   board = book.board
@@ -177,8 +177,8 @@ proof fn entry_was_put(book: Book, key_size: KeySize, number: Size) {
   has_its_entries(shelf, words)
   entry = Entry {
     key: key.first_bytes(words, key_size),
-    move: coded_move(value),
-    transform_id: Int(value >> move_bits),
+    move: from_compact_code(value),
+    transform_id: Int(value >> compact_code_bits),
   }
 
   prove every position: Position {
