@@ -191,23 +191,27 @@ inline fn with_lowest_kind(lanes: u64, row: Row) -> u64 {
   left
 }
 
-// Returns those of the lanes that leave the position's pieces as they are. It stops early if only
-// one is left, which is quicker to try by itself.
-inline fn Crowd.keeping(self, lanes: u64, position: Position) -> u64 {
+// The lanes that leave a position's pieces as they are. Those that are `kept` all do, and those
+// that are `undecided` still have to be tried one at a time.
+type Keeping = kept(u64) | undecided(u64)
+
+// It stops once only one lane is left, which is quicker to try by itself.
+inline fn Crowd.keeping(self, lanes: u64, position: Position) -> Keeping {
   claim every k in 0..64 {
-    if has_bit(result, k) { has_bit(lanes, k) }
+    if has_bit(result.lanes(), k) { has_bit(lanes, k) }
   }
 
   cells = position.cells()
   var left = lanes, squares = position.occupied
-  while squares != 0 and has_several(left) {
+  while squares != 0 {
     square = masks.first_set_bit(squares)
     row = @cells_on(square, cells, proof_only(position))
     left &= masks.bitmask_x64(k => row[k] == cells[square])
+    if not has_several(left) { return :undecided(left) }
     squares = masks.clear_first_set_bit(squares)
   }
 
-  left
+  :kept(left)
 }
 
 // Returns the cell that each lane puts on a square.

@@ -15,7 +15,7 @@ import ./route { Candidate, Implied, KindSet, add_candidates, is_clear }
 import ./shape { PlayerCount }
 import ./transform { Transform, shortcuts_agree, shuffle }
 
-part crowd, stabilizer, tiers, proofs/crowd, proofs/search, proofs/tiers
+part crowd, scan, stabilizer, tiers, proofs/crowd, proofs/search, proofs/tiers
 
 // That order, for claims. It's true of equal positions too.
 pub spec fn comes_first(a: Position, b: Position) -> Bool {
@@ -267,139 +267,27 @@ simd fn Search.among_many(
   var best = Best {}, best_top: u8 = 63
   for at, block in blocks {
     // The best so far is an open candidate's, and no earlier block has a lower one.
-    invariant best.offers <= min(at * block_size, tier.candidates.size)
-      and best.is_from(tier, transforms, position, present)
+    invariant best.offers <= at * block_size and best.is_from(tier, transforms, position, present)
     invariant every k in 0..min(at * block_size, tier.candidates.size) {
       best.beats(tier.candidates[k], transforms, position, present)
     }
 
     invariant best_top == if best.offers == 0 { 63 } else { top_of(best.occupied) }
 
-    tops = top_squares(block, @square_tables[block.table_at], position.occupied, present)
-    proof lanes_have_tops(tops, block, tier, at, transforms, @square_tables, position, present)
-    top = lowest_top(tops)
+    scan = @scan(tier, at, block, transforms, position, present)
+    top = lowest_top(scan.tops)
     spec before = best
     if top > best_top {
-      proof block_is_beaten(best, tops, tier, at, transforms, position, present)
+      proof block_is_beaten(best, scan)
       continue
     }
 
     best_top = top
-    best.offer_lanes(
-      block.crowds,
-      tops,
-      top,
-      tier,
-      at,
-      transforms,
-      cells,
-      proof_only(position),
-      proof_only(present),
-    )
-    proof block_is_offered(before, best, tops, top, tier, at, transforms, position, present)
+    best.offer_ties(scan, top, cells)
+    proof block_is_offered(before, best, scan, top)
   }
 
   Standard { id: best.id, occupied: best.occupied, turn: tier.turn }
-}
-
-// A byte for each lane of a block.
-type Tops = [[u8; 64]; 4]
-
-// Returns the highest square that each lane's transform puts a piece on, or `ruled_out`.
-inline fn top_squares(block: Block, table: SquareTable, occupied: u64, present: KindSet) -> Tops {
-  claim every word in 0..4 {
-    every k in 0..64 {
-      is_top(result[word][k], block.floor(64 * word + k, present), table, 64 * word + k, occupied)
-    }
-  }
-
-  var tops = [[u8(0); 64]; 4]
-  for word in 0..4 {
-    for k in 0..64 { tops[word][k] = block.unused[64 * word + k] }
-  }
-
-  if present != 0 {
-    for word in 0..4 {
-      for k in 0..64 {
-        tops[word][k] |= if block.blockers[64 * word + k] & present != 0 { ruled_out } else { 0 }
-      }
-    }
-  }
-
-  prove every word in 0..4 {
-    every k in 0..64 { tops[word][k] == block.floor(64 * word + k, present) }
-  }
-
-  var left = occupied
-  proof no_squares_yet(block, table, occupied, present)
-  while left != 0 {
-    invariant left & ~occupied == 0
-    invariant every word in 0..4 {
-      every k in 0..64 {
-        is_top(
-          tops[word][k],
-          block.floor(64 * word + k, present),
-          table,
-          64 * word + k,
-          occupied & ~left,
-        )
-      }
-    }
-
-    spec before = tops
-    images = table[masks.first_set_bit(left)]
-    for word in 0..4 {
-      for k in 0..64 { tops[word][k] = max(tops[word][k], images[64 * word + k]) }
-    }
-
-    prove every word in 0..4 {
-      every k in 0..64 { tops[word][k] == max(before[word][k], images[64 * word + k]) }
-    }
-
-    prove every word in 0..4 {
-      every k in 0..64 {
-        is_top(
-          tops[word][k],
-          block.floor(64 * word + k, present),
-          table,
-          64 * word + k,
-          occupied & ~masks.clear_first_set_bit(left),
-        )
-      }
-    } by {
-      top_rises(
-        before[word][k],
-        block.floor(64 * word + k, present),
-        table,
-        64 * word + k,
-        occupied,
-        left,
-      )
-    }
-
-    left = masks.clear_first_set_bit(left)
-  }
-
-  tops
-}
-
-inline fn lowest_top(tops: Tops) -> u8 {
-  claim every word in 0..4 {
-    every k in 0..64 { result <= tops[word][k] }
-  }
-
-  claim result == ruled_out or any k in 0..64 {
-    any word in 0..4 { result == tops[word][k] }
-  }
-
-  var lowest = [u8(0); 64], top = ruled_out
-  for k in 0..64 {
-    lowest[k] = min(min(tops[0][k], tops[1][k]), min(tops[2][k], tops[3][k]))
-  }
-
-  for k in 0..64 { top = min(top, lowest[k]) }
-
-  top
 }
 
 // The lowest position so far. Any real one is lower than the defaults.
@@ -416,112 +304,63 @@ type Best {
     shows(@occupied, @kinds, @position)
   }
 
-// Offers each candidate in block `at` whose lane has this top square.
-inline fn Best.offer_lanes(
-  edit self,
-  crowds: [Crowd],
-  tops: Tops,
-  top: u8,
-  tier: Tier,
-  at: Size,
-  transforms: [Transform],
-  cells: Cells,
-  position: ProofOnly<Position>,
-  present: ProofOnly<KindSet>,
-) {
-  proved require tier.is_within(transforms), cells == position.cells(), top < 64
-  proved require are_tops(tops, tier, at, transforms, position, present)
-  proved require are_crowds(crowds, tier.candidates, at, transforms)
-  proved require @offers <= min(at * block_size, tier.candidates.size),
-    @is_from(tier, transforms, position, present)
-  claim @offers <= min((at + 1) * block_size, tier.candidates.size)
-  claim @has_tried(old self, tops, top, block_size, tier, at, transforms, position, present)
+// Offers the lanes that tie on this top square, in order, so the first of any equals wins.
+inline fn Best.offer_ties(edit self, scan: Scan, top: u8, cells: Cells) {
+  proved require cells == scan.position.cells(), top < 64
+  proved require @offers <= scan.at * block_size, @is_for(scan)
+  claim @offers <= (scan.at + 1) * block_size and @has_tried(old self, scan, top, 4)
 
-  // Only the words that have a lane left are visited, since testing each can't be predicted.
-  var lanes = [u64(0); 4], words: u64 = 0
-  for word in 0..4 {
-    invariant every done in 0..word {
-      every k in 0..64 { has_bit(lanes[done], k) == (tops[done][k] == top) }
-    }
-
-    invariant every k in 0..64 { has_bit(words, k) == (k < word and lanes[k] != 0) }
-
-    found = masks.bitmask_x64(k => tops[word][k] == top)
-    lanes[word] = found
-    words |= u64(found != 0) << word
-  }
-
-  spec var from_word = 0
-  spec var tried = 0
+  var (lanes, words) = scan.ties(top)
+  spec var done = 0
   while words != 0 {
-    invariant every k in 0..64 { has_bit(words, k) == (from_word <= k < 4 and lanes[k] != 0) }
-    invariant every lane in tried..64 * from_word { tops[lane / 64][lane % 64] != top }
-    invariant @offers <= min(at * block_size + tried, tier.candidates.size)
+    // Each word below `done` has been tried.
+    invariant 0 <= done <= 4 and @offers <= scan.at * block_size + 64 * done
+    invariant every k in 0..64 { has_bit(words, k) == (done <= k < 4 and lanes[k] != 0) }
+    invariant @has_tried(old self, scan, top, done)
 
     word = masks.first_set_bit(words)
-
-    var left = lanes[word]
-    if is_crowded(left, top) {
-      proof word_has_crowd(crowds, tops, top, word, left, tier, at, transforms, position, present)
-      spec before = self
-      lane = crowds[word].lowest(left, Int(top), cells, position)
-      id = tier.candidates[at * block_size + 64 * word + lane].id
-      @offer(id, transforms[id], cells, position)
-      proof word_is_tried(
-        old self,
-        before,
-        self,
-        tops,
-        top,
-        tried,
-        word,
-        lane,
-        tier,
-        at,
-        transforms,
-        position,
-        present,
-      )
-      spec tried = 64 * word + 64
-      spec from_word = word + 1
-      words = masks.clear_first_set_bit(words)
-      continue
-    }
-
-    spec var from = 0
-    while left != 0 {
-      invariant 0 <= from <= 64 and 0 <= tried <= 64 * word + from
-      invariant every k in 0..64 { has_bit(left, k) == (k >= from and tops[word][k] == top) }
-      invariant every lane in tried..64 * word + from { tops[lane / 64][lane % 64] != top }
-      invariant @offers <= min(at * block_size + tried, tier.candidates.size)
-
-      spec before = self
-      lane = 64 * word + masks.first_set_bit(left)
-
-      proof lane_is_open(tops, lane, tier, at, transforms, position, present)
-      id = tier.candidates[at * block_size + lane].id
-      @offer(id, transforms[id], cells, position)
-      proof lane_is_tried(
-        old self,
-        before,
-        self,
-        tops,
-        top,
-        tried,
-        lane,
-        tier,
-        at,
-        transforms,
-        position,
-        present,
-      )
-      spec from = masks.first_set_bit(left) + 1
-      spec tried = lane + 1
-      left = masks.clear_first_set_bit(left)
-    }
-
-    spec from_word = word + 1
+    contenders = scan.contenders(word, lanes[word], top, cells)
+    spec before = self
+    @offer_lanes(scan, word, contenders, proof_only(top), cells)
+    proof word_is_tried(old self, before, self, scan, top, done, word, contenders)
+    spec done = word + 1
     words = masks.clear_first_set_bit(words)
+  }
+}
+
+// Offers each of these lanes of one word, which all give `top`.
+inline fn Best.offer_lanes(
+  edit self,
+  scan: Scan,
+  word: Word,
+  lanes: u64,
+  top: ProofOnly<u8>,
+  cells: Cells,
+) {
+  proved require cells == scan.position.cells(), top < 64, scan.give_top(word, lanes, top)
+  proved require @offers <= scan.number(word, 0), @is_for(scan)
+  claim @offers <= scan.number(word, 64) and @follows(old self, scan, top)
+  claim every k in 0..64 {
+    if has_bit(lanes, k) { @beats_lane(scan, word, k) }
+  }
+
+  var left = lanes
+  spec var from = 0
+  while left != 0 {
+    // Each of the lanes below `from` has been offered.
+    invariant 0 <= from <= 64 and @offers <= scan.number(word, from)
+    invariant every k in 0..64 { has_bit(left, k) == (k >= from and has_bit(lanes, k)) }
+    invariant @follows(old self, scan, top) and every k in 0..from {
+      if has_bit(lanes, k) { @beats_lane(scan, word, k) }
+    }
+
+    lane = masks.first_set_bit(left)
+    id = scan.id_of(word, lane)
+    spec before = self
+    @offer(id, scan.transforms[id], cells, scan.position)
+    proof lane_is_tried(old self, before, self, scan, top, word, lane)
+    spec from = lane + 1
+    left = masks.clear_first_set_bit(left)
   }
 }
 

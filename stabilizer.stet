@@ -23,55 +23,91 @@ internal simd fn Search.stabilizer(
     if tier.turn != standard.turn { continue }
 
     match tier.lanes {
-      :few(few) => {
-        moved = moved_masks(@mask_tables[few.table_at], standard.occupied)
-        for lane, candidate in tier.candidates {
-          if moved[lane] == standard.occupied and candidate.blockers & present == 0 {
-            if leaves_alone(transforms, candidate.id, standard) {
-              found.push(transforms[candidate.id])
-            }
-          }
-        }
-      }
-      :many(blocks) => {
-        top = u8(max(standard.occupied.bit_width() - 1, 0))
-        for at, block in blocks {
-          tops = top_squares(block, @square_tables[block.table_at], standard.occupied, present)
-          proof lanes_have_tops(
-            tops, block, tier, at, transforms, @square_tables, standard, present,
-          )
-          for word in 0..4 {
-            var left = masks.bitmask_x64(k => tops[word][k] == top)
-            var are_checked = false
-            if is_crowded(left, top) {
-              proof word_has_crowd(
-                block.crowds, tops, top, word, left, tier, at, transforms, standard, present,
-              )
-              left = block.crowds[word].keeping(left, standard)
-              are_checked = has_several(left)
-            }
-
-            while left != 0 {
-              invariant every k in 0..64 {
-                if has_bit(left, k) { tops[word][k] == top }
-              }
-
-              lane = 64 * word + masks.first_set_bit(left)
-              proof lane_is_open(tops, lane, tier, at, transforms, standard, present)
-              id = tier.candidates[at * block_size + lane].id
-              if are_checked or leaves_alone(transforms, id, standard) {
-                found.push(transforms[id])
-              }
-
-              left = masks.clear_first_set_bit(left)
-            }
-          }
-        }
-      }
+      :few(few) => @keep_among_few(tier, few, transforms, standard, present, edit found)
+      :many(blocks) => @keep_among_many(tier, blocks, transforms, standard, present, edit found)
     }
   }
 
   found
+}
+
+// Only a transform that gives the position's own mask can leave it as it is.
+inline fn Search.keep_among_few(
+  self,
+  tier: Tier,
+  few: Few,
+  transforms: [Transform],
+  standard: Position,
+  present: KindSet,
+  edit found: Stabilizer,
+) {
+  from transforms
+
+  proved require tier.is_within(transforms), few.is_for(tier.candidates, transforms, @mask_tables)
+
+  moved = moved_masks(@mask_tables[few.table_at], standard.occupied)
+  for lane, candidate in tier.candidates {
+    if moved[lane] == standard.occupied
+        and candidate.blockers & present == 0
+        and leaves_alone(transforms, candidate.id, standard) {
+      found.push(transforms[candidate.id])
+    }
+  }
+}
+
+// Only one that gives the position's own top square can.
+inline fn Search.keep_among_many(
+  self,
+  tier: Tier,
+  blocks: [Block],
+  transforms: [Transform],
+  standard: Position,
+  present: KindSet,
+  edit found: Stabilizer,
+) {
+  from transforms
+  proved require tier.is_within(transforms),
+    every at in 0..blocks.size {
+      blocks[at].is_for(tier.candidates, at, transforms, @square_tables)
+    }
+
+  top = u8(max(standard.occupied.bit_width() - 1, 0))
+  for at, block in blocks {
+    scan = @scan(tier, at, block, transforms, standard, present)
+    for word in 0..4 {
+      match scan.keeping(word, top, standard) {
+        :kept(lanes) => scan.for_each_id(word, lanes, id => found.push(transforms[id]))
+        :undecided(lanes) => scan.for_each_id(word, lanes, id => {
+          if leaves_alone(transforms, id, standard) { found.push(transforms[id]) }
+        })
+      }
+    }
+  }
+}
+
+// Narrows down the lanes of one word that give this top square, if they're many.
+inline fn Scan.keeping(self, word: Word, top: u8, standard: Position) -> Keeping {
+  proved require top < 64
+  claim @are_open(word, result.lanes())
+
+  lanes = @lanes_with(word, top)
+
+  // Most words have no such lane, and it's quicker not to count them.
+  if lanes == 0 or not is_crowded(lanes, top) { return :undecided(lanes) }
+  proof word_has_crowd(self, word, lanes, top)
+  @crowds[word].keeping(lanes, standard)
+}
+
+inline fn Scan.for_each_id(self, word: Word, lanes: u64, visit: fn(Size)) {
+  proved require @are_open(word, lanes)
+
+  var left = lanes
+  while left != 0 {
+    invariant @are_open(word, left)
+
+    visit(@id_of(word, masks.first_set_bit(left)))
+    left = masks.clear_first_set_bit(left)
+  }
 }
 
 // The identity is first, and is usually the only one that gets this far.

@@ -38,6 +38,12 @@ spec fn Crowd.are_level(self, lanes: u64, position: Position) -> Bool {
   }
 }
 
+spec fn Keeping.lanes(self) -> u64 {
+  match self {
+    :kept(lanes) | :undecided(lanes) => lanes
+  }
+}
+
 proof fn lanes_take_pieces(crowd: Crowd, square: Square, position: Position) {
   claim every lane in 0..crowd.members.size {
     source = crowd.members[lane].undo_square(square)
@@ -352,87 +358,39 @@ spec fn are_crowds(
 }
 
 // These lanes of a word have this top square, and its Crowd has their transforms.
-proof fn word_has_crowd(
-  crowds: [Crowd],
-  tops: Tops,
-  top: u8,
-  word: Int,
-  lanes: u64,
-  tier: Tier,
-  at: Size,
-  transforms: [Transform],
-  position: Position,
-  present: KindSet,
-) {
-  require tier.is_within(transforms), are_crowds(crowds, tier.candidates, at, transforms)
-  require are_tops(tops, tier, at, transforms, position, present), top < 64, 0 <= word < 4
-  require lanes != 0, every k in 0..64 { has_bit(lanes, k) == (tops[word][k] == top) }
-  claim word < crowds.size and crowds[word].stay_below(lanes, Int(top), position)
+proof fn word_has_crowd(scan: Scan, word: Word, lanes: u64, top: u8) {
+  require top < 64, lanes != 0, scan.give_top(word, lanes, top)
+  claim word < scan.crowds.size and scan.crowds[word].stay_below(lanes, Int(top), scan.position)
   claim every k in 0..64 {
-    number = at * block_size + 64 * word + k
     if has_bit(lanes, k) {
-      top == lane_top(tier, number, transforms, position, present)
-        and crowds[word].applied(k, position)
-          == tier.candidates[number].applied(transforms, position)
+      scan.crowds[word].applied(k, scan.position) == scan.applied(word, k)
     }
   }
 
   prove every k in 0..64 {
-    number = at * block_size + 64 * word + k
     if has_bit(lanes, k) {
-      top == lane_top(tier, number, transforms, position, present)
-        and number < tier.candidates.size
-        and word < crowds.size
-        and k < crowds[word].members.size
-        and crowds[word].applied(k, position)
-          == tier.candidates[number].applied(transforms, position)
-        and crowds[word].applied(k, position).occupied.bit_width() <= top + 1
+      word < scan.crowds.size
+        and k < scan.crowds[word].members.size
+        and scan.crowds[word].applied(k, scan.position) == scan.applied(word, k)
+        and scan.applied(word, k).occupied.bit_width() <= top + 1
     }
   } by {
-    lane_is_open(tops, 64 * word + k, tier, at, transforms, position, present)
-    unfold top_of(
-      tier.candidates[at * block_size + 64 * word + k].applied(transforms, position).occupied
-    )
+    lane_has_top(scan, word, k)
+    unfold top_of(scan.applied(word, k).occupied)
   }
 }
 
-proof fn word_is_tried(
-  start: Best,
-  before: Best,
-  best: Best,
-  tops: Tops,
-  top: u8,
-  tried: Int,
-  word: Int,
-  lane: Int,
-  tier: Tier,
-  at: Size,
-  transforms: [Transform],
-  position: Position,
-  present: KindSet,
-) {
-  spec first = at * block_size + 64 * word
-
-  require 0 <= word < 4, 0 <= lane < 64, 0 <= tried <= 64 * word
-  require every k in tried..64 * word { tops[k / 64][k % 64] != top }
-  require tier.is_within(transforms),
-    top < 64,
-    top == lane_top(tier, first + lane, transforms, position, present)
-
-  spec id = tier.candidates[first + lane].id
-
-  require every k in 0..64 {
-    if tops[word][k] == top {
-      first + k < tier.candidates.size
-        and pieces_come_first(
-          transforms[id].apply(position),
-          tier.candidates[first + k].applied(transforms, position),
-        )
+proof fn lowest_stands_for_ties(scan: Scan, word: Word, lanes: u64, top: u8, lowest: Lane) {
+  require every k in 0..64 { has_bit(lanes, k) == (scan.tops[word][k] == top) }
+  require has_bit(lanes, lowest),
+    every k in 0..64 {
+      if has_bit(lanes, k) {
+        pieces_come_first(scan.applied(word, lowest), scan.applied(word, k))
+      }
     }
-  }
 
-  require before.has_tried(start, tops, top, tried, tier, at, transforms, position, present)
-  require best.took(before, id, transforms[id].apply(position))
+  spec alone = u64(1) << lowest
+  claim scan.give_top(word, alone, top) and scan.stand_for_ties(word, alone, top)
 
-  claim best.has_tried(start, tops, top, 64 * word + 64, tier, at, transforms, position, present)
+  prove every k in 0..64 { has_bit(alone, k) == (k == lowest) }
 }

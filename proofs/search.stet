@@ -708,173 +708,180 @@ proof fn lanes_have_tops(
   }
 }
 
-proof fn lane_is_open(
-  tops: Tops,
-  lane: Int,
-  tier: Tier,
-  at: Size,
-  transforms: [Transform],
-  position: Position,
-  present: KindSet,
-) {
-  require 0 <= lane < block_size, are_tops(tops, tier, at, transforms, position, present)
-  claim tops[lane / 64][lane % 64]
-    == lane_top(tier, at * block_size + lane, transforms, position, present)
+// The place of a lane's candidate in its tier.
+spec fn Scan.number(self, word: Int, lane: Int) -> Int { @at * block_size + 64 * word + lane }
+
+// The position that a lane's transform gives.
+spec fn Scan.applied(self, word: Int, lane: Int) -> Position {
+  if @tier.candidates.get(@number(word, lane)) is some(candidate) {
+    candidate.applied(@transforms, @position)
+  } else {
+    @position
+  }
 }
 
-// Since `start`, it has been offered just the lanes below `end` that have this top.
-spec fn Best.has_tried(
-  self,
-  start: Best,
-  tops: Tops,
-  top: u8,
-  end: Int,
-  tier: Tier,
-  at: Size,
-  transforms: [Transform],
-  position: Position,
-  present: KindSet,
-) -> Bool {
-  opaque
+// None of these lanes is ruled out.
+spec fn Scan.are_open(self, word: Word, lanes: u64) -> Bool {
+  every k in 0..64 {
+    if has_bit(lanes, k) { @tops[word][k] < 64 }
+  }
+}
 
-  require 0 <= end <= block_size
+spec fn Scan.give_top(self, word: Word, lanes: u64, top: u8) -> Bool {
+  every k in 0..64 {
+    if has_bit(lanes, k) { @tops[word][k] == top }
+  }
+}
 
-  @is_from(tier, transforms, position, present)
+// Each lane of the word that gives this top is one of these, or gives no lower position than one.
+spec fn Scan.stand_for_ties(self, word: Word, lanes: u64, top: u8) -> Bool {
+  every k in 0..64 {
+    @tops[word][k] != top or has_bit(lanes, k) or any other in 0..64 {
+      has_bit(lanes, other) and pieces_come_first(@applied(word, other), @applied(word, k))
+    }
+  }
+}
+
+proof fn lane_has_top(scan: Scan, word: Word, lane: Lane) {
+  claim scan.tops[word][lane]
+    == lane_top(scan.tier, scan.number(word, lane), scan.transforms, scan.position, scan.present)
+
+  unfold are_tops(scan.tops, scan.tier, scan.at, scan.transforms, scan.position, scan.present)
+}
+
+spec fn Best.is_for(self, scan: Scan) -> Bool {
+  @is_from(scan.tier, scan.transforms, scan.position, scan.present)
+}
+
+spec fn Best.beats_lane(self, scan: Scan, word: Int, lane: Int) -> Bool {
+  @offers > 0 and pieces_come_first(@position, scan.applied(word, lane))
+}
+
+// Since `start`, it has been offered only lanes that give this top.
+spec fn Best.follows(self, start: Best, scan: Scan, top: u8) -> Bool {
+  @is_for(scan)
     and @improves_on(start)
     and (@offers == 0
       or top_of(@occupied) == top
       or (start.offers > 0 and @occupied == start.occupied))
-    and every lane in 0..end {
-      if tops[lane / 64][lane % 64] == top {
-        at * block_size + lane < tier.candidates.size
-          and @beats(tier.candidates[at * block_size + lane], transforms, position, present)
-      }
+}
+
+// It also beats every lane that gives this top, in the words below `end`.
+spec fn Best.has_tried(self, start: Best, scan: Scan, top: u8, end: Int) -> Bool {
+  require 0 <= end <= 4
+
+  @follows(start, scan, top) and every word in 0..end {
+    every k in 0..64 {
+      if scan.tops[word][k] == top { @beats_lane(scan, word, k) }
     }
+  }
 }
 
 proof fn lane_is_tried(
   start: Best,
   before: Best,
   best: Best,
-  tops: Tops,
+  scan: Scan,
   top: u8,
-  tried: Int,
-  lane: Int,
-  tier: Tier,
-  at: Size,
-  transforms: [Transform],
-  position: Position,
-  present: KindSet,
+  word: Word,
+  lane: Lane,
 ) {
-  spec number = at * block_size + lane
+  spec number = scan.number(word, lane)
 
-  require 0 <= tried <= lane < block_size, every k in tried..lane { tops[k / 64][k % 64] != top }
-  require tier.is_within(transforms),
-    top < 64,
-    top == lane_top(tier, number, transforms, position, present)
-  require before.has_tried(start, tops, top, tried, tier, at, transforms, position, present)
-  require best.took(
-    before,
-    tier.candidates[number].id,
-    transforms[tier.candidates[number].id].apply(position),
-  )
+  require top < 64, scan.tops[word][lane] == top, number < scan.tier.candidates.size
+  require before.follows(start, scan, top)
+  require best.took(before, scan.tier.candidates[number].id, scan.applied(word, lane))
 
-  claim best.has_tried(start, tops, top, lane + 1, tier, at, transforms, position, present)
+  claim best.follows(start, scan, top)
+    and best.improves_on(before)
+    and best.beats_lane(scan, word, lane)
 
-  unfold before.has_tried(start, tops, top, tried, tier, at, transforms, position, present)
+  lane_has_top(scan, word, lane)
 }
 
-proof fn lower_top_beats(
+proof fn word_is_tried(
+  start: Best,
+  before: Best,
   best: Best,
-  tops: Tops,
-  number: Int,
-  tier: Tier,
-  at: Size,
-  transforms: [Transform],
-  position: Position,
-  present: KindSet,
+  scan: Scan,
+  top: u8,
+  done: Int,
+  word: Word,
+  offered: u64,
 ) {
-  spec lane = number - at * block_size
+  require 0 <= done <= word, before.has_tried(start, scan, top, done)
+  require every skipped in done..word {
+    every k in 0..64 { scan.tops[skipped][k] != top }
+  }
 
-  require 0 <= lane < block_size,
-    number < tier.candidates.size,
-    are_tops(tops, tier, at, transforms, position, present)
-  require tops[lane / 64][lane % 64] > if best.offers == 0 { 63 } else { top_of(best.occupied) }
+  require scan.stand_for_ties(word, offered, top), best.follows(before, scan, top)
+  require every k in 0..64 {
+    if has_bit(offered, k) { best.beats_lane(scan, word, k) }
+  }
 
-  claim best.beats(tier.candidates[number], transforms, position, present)
-
-  lane_is_open(tops, lane, tier, at, transforms, position, present)
+  claim best.has_tried(start, scan, top, word + 1)
 }
 
-proof fn block_is_beaten(
-  best: Best,
-  tops: Tops,
-  tier: Tier,
-  at: Size,
-  transforms: [Transform],
-  position: Position,
-  present: KindSet,
-) {
-  require are_tops(tops, tier, at, transforms, position, present)
+proof fn lower_top_beats(best: Best, scan: Scan, number: Int) {
+  spec lane = number - scan.at * block_size
+
+  require 0 <= lane < block_size, number < scan.tier.candidates.size
+  require scan.tops[lane / 64][lane % 64]
+    > if best.offers == 0 { 63 } else { top_of(best.occupied) }
+
+  claim best.beats(scan.tier.candidates[number], scan.transforms, scan.position, scan.present)
+
+  lane_has_top(scan, lane / 64, lane % 64)
+}
+
+proof fn block_is_beaten(best: Best, scan: Scan) {
   require every word in 0..4 {
     every k in 0..64 {
-      tops[word][k] > if best.offers == 0 { 63 } else { top_of(best.occupied) }
+      scan.tops[word][k] > if best.offers == 0 { 63 } else { top_of(best.occupied) }
     }
   }
 
-  claim every number in at * block_size..min((at + 1) * block_size, tier.candidates.size) {
-    best.beats(tier.candidates[number], transforms, position, present)
+  claim every number in scan.number(0, 0)..min(scan.number(4, 0), scan.tier.candidates.size) {
+    best.beats(scan.tier.candidates[number], scan.transforms, scan.position, scan.present)
+  } by {
+    lower_top_beats(best, scan, number)
   }
 }
 
-proof fn block_is_offered(
-  before: Best,
-  best: Best,
-  tops: Tops,
-  top: u8,
-  tier: Tier,
-  at: Size,
-  transforms: [Transform],
-  position: Position,
-  present: KindSet,
-) {
-  require are_tops(tops, tier, at, transforms, position, present), top < 64
+proof fn block_is_offered(before: Best, best: Best, scan: Scan, top: u8) {
+  spec candidates = scan.tier.candidates
+
+  require top < 64, before.offers == 0 or top <= top_of(before.occupied)
   require every word in 0..4 {
-    every k in 0..64 { top <= tops[word][k] }
+    every k in 0..64 { top <= scan.tops[word][k] }
   }
 
   require any k in 0..64 {
-    any word in 0..4 { top == tops[word][k] }
+    any word in 0..4 { top == scan.tops[word][k] }
   }
 
-  require before.offers == 0 or top <= top_of(before.occupied)
-  require best.has_tried(before, tops, top, block_size, tier, at, transforms, position, present)
-  require every k in 0..min(at * block_size, tier.candidates.size) {
-    before.beats(tier.candidates[k], transforms, position, present)
+  require best.has_tried(before, scan, top, 4)
+  require every k in 0..min(scan.number(0, 0), candidates.size) {
+    before.beats(candidates[k], scan.transforms, scan.position, scan.present)
   }
 
-  claim best.is_from(tier, transforms, position, present)
-    and best.offers > 0
-    and top_of(best.occupied) == top
-  claim every k in 0..min((at + 1) * block_size, tier.candidates.size) {
-    best.beats(tier.candidates[k], transforms, position, present)
+  claim best.is_for(scan) and best.offers > 0 and top_of(best.occupied) == top
+  claim every k in 0..min(scan.number(4, 0), candidates.size) {
+    best.beats(candidates[k], scan.transforms, scan.position, scan.present)
   }
 
   prove every word in 0..4 {
     every k in 0..64 {
-      if top == tops[word][k] { best.offers > 0 and top_of(best.occupied) <= top }
+      if top == scan.tops[word][k] { best.offers > 0 and top_of(best.occupied) <= top }
     }
   } by {
-    lane = 64 * word + k
-    lane_is_open(tops, lane, tier, at, transforms, position, present)
+    lane_has_top(scan, word, k)
   }
 
-  prove every number in at * block_size..min((at + 1) * block_size, tier.candidates.size) {
-    best.beats(tier.candidates[number], transforms, position, present)
+  prove every number in scan.number(0, 0)..min(scan.number(4, 0), candidates.size) {
+    best.beats(candidates[number], scan.transforms, scan.position, scan.present)
   } by {
-    lane = number - at * block_size
-    if tops[lane / 64][lane % 64] != top {
-      lower_top_beats(best, tops, number, tier, at, transforms, position, present)
-    }
+    lane = number - scan.at * block_size
+    if scan.tops[lane / 64][lane % 64] != top { lower_top_beats(best, scan, number) }
   }
 }
