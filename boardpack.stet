@@ -1,5 +1,6 @@
 // Stores board game positions as short keys, and gives positions that a symmetry connects the same
-// key. Describe the game once with `Board.new`, and then call `Board.pack` and `Board.unpack`.
+// key. Describe the game once with `Board.new`. Then keep one move for each position in a Book, or
+// count every move in a CountingBook, or call `Board.pack` and `Board.unpack` for the keys alone.
 
 pub module
 
@@ -15,8 +16,6 @@ import ./position
 import ./shape
 import ./symmetry
 import ./transform
-
-pub type Filed = book.Filed
 
 // Describing a game.
 pub type Board = board.Board
@@ -42,6 +41,9 @@ pub type Transform = transform.Transform
 pub type Book = book.Book
 pub type Entries = book.Entries
 pub type Entry = book.Entry
+
+// One `put` in a Book's `history`. It exists only for claims, such as those of an importer.
+pub type Filed = book.Filed
 
 // Counting moves under their keys.
 pub type CountingBook = counting_book.CountingBook
