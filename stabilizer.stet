@@ -42,7 +42,6 @@ inline fn Search.keep_among_few(
   edit found: Stabilizer,
 ) {
   from transforms
-
   proved require tier.is_within(transforms), few.is_for(tier.candidates, transforms, @mask_tables)
 
   moved = moved_masks(@mask_tables[few.table_at], standard.occupied)
@@ -55,7 +54,7 @@ inline fn Search.keep_among_few(
   }
 }
 
-// Only one that gives the position's own top square can.
+// Only a transform that gives the position's own top square can leave it as it is.
 inline fn Search.keep_among_many(
   self,
   tier: Tier,

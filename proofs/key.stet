@@ -246,9 +246,3 @@ pub proof fn position_has_one_key(a: [u8], b: [u8], shape: Shape, position: Posi
       and code_at(a, 2 * at + 1) == code_at(b, 2 * at + 1)
   }
 }
-
-// `==` on keys is `==` on their bytes.
-pub proof fn same_bytes_are_equal(a: Key, b: Key) {
-  require a.bytes() == b.bytes()
-  claim a == b
-}

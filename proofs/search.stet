@@ -85,8 +85,8 @@ proof fn is_listed(
     tiers[tiers.size - 1].turn + 1
   }
 
-  if turn >= end {} else if implied[id].blocker_sets.first_where(each => each & present == 0)
-      is some(blockers) {
+  open = implied[id].blocker_sets.first_where(each => each & present == 0)
+  if turn < end and open is some(blockers) {
     prove Candidate { id, blockers }.gives(turn, position.turn, implied)
   }
 }
@@ -451,8 +451,8 @@ proof fn masks_compare(best: Best, offered: Position, kinds: Cells, lower: u64, 
     (lower > higher) == (best.offers == 0 or digits(offered, 0) < digits(best.position, 0))
   }
 
-  if offered.occupied == best.occupied {
-    if best.offers == 0 {} else { digits_compare(offered, best.position, lower, higher, 0) }
+  if offered.occupied == best.occupied and best.offers > 0 {
+    digits_compare(offered, best.position, lower, higher, 0)
   }
 }
 
