@@ -326,9 +326,6 @@ simd fn Batch.find_standards<T>(
   @positions = proof_only([])
   for at in 0..@size {
     invariant @positions.size == at and @size == min(items.size, batch_size)
-    invariant every k in 0..at {
-      @has_standard(board, k) and @positions[k] == position_of(items[k])
-    }
 
     items.prefetch(at + batch_size)
     position = position_of(items[at])
@@ -359,11 +356,6 @@ simd fn Book.make_keys(self, edit batch: Batch) {
         @board.key_size_for(batch.positions[k].occupied),
         batch.keys[k],
       )
-    }
-
-    invariant every k in 0..at - hash_lag {
-      batch.key_sizes[k] == @board.key_size_for(batch.positions[k].occupied)
-        and batch.hashes[k] == hash_for(batch.keys[k])
     }
 
     if at < batch.size {

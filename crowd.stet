@@ -123,8 +123,9 @@ inline fn Crowd.lowest_masks(
   var occupied = occupancy(shuffle(cells, @first_sources)) & ~@varied
   proof masks_start(self, lanes, top, squares, occupied, position)
   while squares != 0 and has_several(left) {
-    // The lanes that are left give `occupied` on each square so far, and beat the others.
     invariant squares & ~@varied == 0 and squares & occupied == 0
+
+    // The lanes that are left give `occupied` on each square so far, and beat the others.
     invariant @lead(left, lanes, position) and @masks_agree(left, squares, occupied, position)
     decreases squares
 

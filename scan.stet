@@ -66,12 +66,6 @@ inline fn Scan.ties(self, top: u8) -> ([u64; 4], u64) {
 
   var lanes = [u64(0); 4], words: u64 = 0
   for word in 0..4 {
-    invariant every done in 0..word {
-      every k in 0..64 { has_bit(lanes[done], k) == (@tops[done][k] == top) }
-    }
-
-    invariant every k in 0..64 { has_bit(words, k) == (k < word and lanes[k] != 0) }
-
     found = @lanes_with(word, top)
     lanes[word] = found
     words |= u64(found != 0) << word
@@ -89,9 +83,7 @@ inline fn Scan.contenders(self, word: Word, lanes: u64, top: u8, cells: Cells) -
 
   if not is_crowded(lanes, top) { return lanes }
   proof word_has_crowd(self, word, lanes, top)
-  lowest = @crowds[word].lowest(lanes, Int(top), cells, @position)
-  proof lowest_stands_for_ties(self, word, lanes, top, lowest)
-  u64(1) << lowest
+  u64(1) << @crowds[word].lowest(lanes, Int(top), cells, @position)
 }
 
 // Returns the id of a lane's transform.

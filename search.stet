@@ -223,7 +223,6 @@ simd fn break_tie(
   spec var from = 0
   while left != 0 {
     invariant every k in 0..64 { has_bit(left, k) == (k >= from and has_bit(lanes, k)) }
-    invariant best.is_from(tier, transforms, position, present)
     invariant every k in 0..min(from, tier.candidates.size) {
       if has_bit(lanes, k) {
         best.beats(tier.candidates[k], transforms, position, present)
@@ -313,9 +312,10 @@ inline fn Best.offer_ties(edit self, scan: Scan, top: u8, cells: Cells) {
   var (lanes, words) = scan.ties(top)
   spec var done = 0
   while words != 0 {
-    // Each word below `done` has been tried.
     invariant 0 <= done <= 4 and @offers <= scan.at * block_size + 64 * done
     invariant every k in 0..64 { has_bit(words, k) == (done <= k < 4 and lanes[k] != 0) }
+
+    // Each word below `done` has been tried.
     invariant @has_tried(old self, scan, top, done)
 
     word = masks.first_set_bit(words)

@@ -199,8 +199,10 @@ inline fn Shelf.probe(self, key: Words, hash: u64) -> Probe {
   spec open = open_bucket(@buckets)
   proof index_has_room(@buckets, @number_mask, @keys)
   loop {
-    // The buckets that it has passed are full, and don't have the key.
+    // The buckets that it has passed are full.
     invariant 0 <= at < @buckets.size and is_way_to(@buckets, hash, at)
+
+    // None of them has the key.
     invariant every passed in 0..@buckets.size {
       if is_passed(home_of(hash, @buckets.size), at, passed) { @lacks(passed, key, hash) }
     }

@@ -94,32 +94,11 @@ fn lanes_of(candidates: [Candidate], implied: [Implied], edit tables: Tables) ->
   var blocks = List<Block>()
   for at in 0..candidates.size.ceil_div(block_size) {
     invariant blocks.size == at and tables.extends(old tables)
-    invariant every k in 0..at {
-      blocks[k].is_for(candidates, k, transforms_of(implied), tables.squares)
-    }
 
-    spec before = tables
     members = candidates[at * block_size..min((at + 1) * block_size, candidates.size)]
     table_at = tables.square_table_at(images_of(members, implied))
     block = block_of(members, table_at, crowds_of(members, implied))
-    prove every k in 0..at {
-      blocks[k].is_for(candidates, k, transforms_of(implied), tables.squares)
-    } by {
-      block_outlasts_growth(
-        blocks[k],
-        candidates,
-        k,
-        transforms_of(implied),
-        before.squares,
-        tables.squares,
-      )
-    }
-
-    prove block.is_for(candidates, at, transforms_of(implied), tables.squares) by {
-      unfold are_crowds(block.crowds, candidates, at, transforms_of(implied))
-      unfold block.is_for(candidates, at, transforms_of(implied), tables.squares)
-    }
-
+    prove block.is_for(candidates, at, transforms_of(implied), tables.squares)
     blocks.push(block)
   }
 

@@ -197,9 +197,7 @@ proof fn entry_was_put(book: Book, key_size: KeySize, number: Size) {
         keys_match(board, filed.position, size, own, position, key_size, words)
       }
 
-      unfold board.has_key(filed.position, key_size, words)
       own = board.transforms[filed.transform_id].apply(filed.position)
-      connects_itself(board.symmetries, filed.position)
       prove every standard: Position {
         if board.is_standard_for(standard, filed.position) { standard == own }
       } by {

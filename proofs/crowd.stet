@@ -379,18 +379,3 @@ proof fn word_has_crowd(scan: Scan, word: Word, lanes: u64, top: u8) {
     unfold top_of(scan.applied(word, k).occupied)
   }
 }
-
-proof fn lowest_stands_for_ties(scan: Scan, word: Word, lanes: u64, top: u8, lowest: Lane) {
-  require every k in 0..64 { has_bit(lanes, k) == (scan.tops[word][k] == top) }
-  require has_bit(lanes, lowest),
-    every k in 0..64 {
-      if has_bit(lanes, k) {
-        pieces_come_first(scan.applied(word, lowest), scan.applied(word, k))
-      }
-    }
-
-  spec alone = u64(1) << lowest
-  claim scan.give_top(word, alone, top) and scan.stand_for_ties(word, alone, top)
-
-  prove every k in 0..64 { has_bit(alone, k) == (k == lowest) }
-}

@@ -111,10 +111,7 @@ proof fn parts_make_key(
   code_is_added(masked, words, u64(position.turn), end)
 
   // The turn lands after the mask, so it leaves that alone.
-  prove every at in 0..mask_size(shape) { byte_at(words, at) == byte_at(masked, at) } by {
-    nibbles.halves_of_byte(masked, at)
-    nibbles.halves_of_byte(words, at)
-  }
+  prove every at in 0..mask_size(shape) { byte_at(words, at) == byte_at(masked, at) }
 
   prove every at in size..64 { byte_at(words, at) == 0 } by { nibbles.halves_of_byte(words, at) }
   prove every n in 0..128 { code_at(bytes, n) == nibble_at(words, n) } by {
@@ -123,8 +120,6 @@ proof fn parts_make_key(
 
   // The turn is last, and only zeros follow it.
   prove nibble_at(words, end) == position.turn and nibble_at(words, end + 1) == 0
-  prove code_at(bytes, end) == position.turn and code_at(bytes, end + 1) == 0
-  prove every at in 0..mask_size(shape) { bytes[at] == u8.wrap(position.occupied >> (8 * at)) }
   prove every k in 0..64 {
     if position.piece_at(k) is some(kind) {
       code_at(bytes, first + pieces_before(position.occupied, k)) == kind

@@ -745,8 +745,6 @@ spec fn Scan.stand_for_ties(self, word: Word, lanes: u64, top: u8) -> Bool {
 proof fn lane_has_top(scan: Scan, word: Word, lane: Lane) {
   claim scan.tops[word][lane]
     == lane_top(scan.tier, scan.number(word, lane), scan.transforms, scan.position, scan.present)
-
-  unfold are_tops(scan.tops, scan.tier, scan.at, scan.transforms, scan.position, scan.present)
 }
 
 spec fn Best.is_for(self, scan: Scan) -> Bool {

@@ -212,16 +212,7 @@ proof fn value_is_set(before: Shelf, shelf: Shelf, number: Size, value: u64) {
 
   prove has_room(shelf.pages, shelf.capacity, shelf.entry_size)
 
-  prove has_entry(
-    shelf.pages,
-    number,
-    shelf.key_size,
-    shelf.entry_size,
-    shelf.keys[number],
-    value,
-  ) by {
-    entry_is_there(before, number)
-  }
+  prove has_entry(shelf.pages, number, shelf.key_size, shelf.entry_size, shelf.keys[number], value)
 
   prove every n in 0..before.size {
     if n != number {

@@ -115,17 +115,10 @@ proof fn blockers_follow(
 
   claim is_clear(transform.apply(position), after) == is_clear(position, before)
 
-  unfold is_clear(transform.apply(position), after)
   prove every square in 0..64 {
     transform.apply(position).piece_at(square)
       == position.piece_at(transform.undo_square(square))
         .map(kind => Int(transform.kinds.forward[kind]))
-  }
-
-  prove if is_clear(transform.apply(position), after) {
-    every square in 0..64 {
-      if position.piece_at(square) is some(kind) { not has_bit(before, kind) }
-    }
   }
 }
 
@@ -197,12 +190,6 @@ proof fn steps_go_both_ways(
     }
   } by {
     inverse_takes_back(route, b, a)
-  }
-
-  prove every a: Position {
-    every b: Position {
-      any_takes(steps + [route, route.inverse()], a, b) == are_neighbors(used + [symmetry], a, b)
-    }
   }
 }
 
@@ -489,11 +476,10 @@ proof fn step_is_reached(
     }
   } by {
     then_takes_both(route, step, a, c)
-    unfold covers(found, route.then(step))
   }
 }
 
-// An importer proves this again without our saved proofs, so keep its parts small, and their steps.
+// An importer proves this again without our saved proofs, so keep its parts small.
 proof fn steps_are_taken(
   before: Found,
   found: Found,
@@ -515,10 +501,6 @@ proof fn steps_are_taken(
   }
 
   claim is_on_track(found, fresh, steps, shape, used)
-
-  prove every route in routes { is_sound(route, shape, used) } by {
-    unfold is_on_track(before, routes, left, shape, used)
-  }
 
   fresh_are_sound(fresh, routes, left, steps, shape, used)
   prove every a: Position {
@@ -561,13 +543,6 @@ proof fn fresh_are_next(
       if any_takes(fresh, a, b) { connects(used, a, b) }
     }
   }
-
-  prove every each in fresh { each.transform.stays_on(shape) }
-
-  unfold has_grown(before, found, fresh)
-  unfold are_steps(steps, shape, used)
-  unfold is_on_track(before, routes, left, shape, used)
-  unfold is_on_track(found, fresh, steps, shape, used)
 }
 
 proof fn all_is_reached(

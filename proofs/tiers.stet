@@ -200,20 +200,6 @@ spec fn Tables.extends(self, before: Tables) -> Bool {
     and (every at in 0..before.squares.size { @squares[at] == before.squares[at] })
 }
 
-proof fn block_outlasts_growth(
-  block: Block,
-  candidates: [Candidate],
-  at: Int,
-  transforms: [Transform],
-  before: [SquareTable],
-  tables: [SquareTable],
-) {
-  require 0 <= at, every each in candidates { each.id < transforms.size }
-  require block.is_for(candidates, at, transforms, before)
-  require before.size <= tables.size, every k in 0..before.size { tables[k] == before[k] }
-  claim block.is_for(candidates, at, transforms, tables)
-}
-
 proof fn lanes_outlast_growth(
   tiers: [Tier],
   transforms: [Transform],

@@ -128,7 +128,6 @@ proof fn clear_one(bits: u64, at: Square) {
   claim without_bit(bits, at).count_ones() == bits.count_ones() - Int(has_bit(bits, at))
 
   cleared = without_bit(bits, at)
-  prove every k in 0..64 { has_bit(cleared, k) == (has_bit(bits, k) and k != at) }
   prove every k in 0..=64 {
     pieces_before(cleared, k) == pieces_before(bits, k) - Int(at < k and has_bit(bits, at))
   }
