@@ -35,12 +35,4 @@ These are the ones that neither SPEC.md nor README.md gives.
 
 **Costs**
 - A merge's memory is in proportion to the two books and their boards, whichever symmetries either lacks. Loading's is in proportion to the bytes that it's given.
-- Filling, merging, trimming, saving and loading a CountingBook of five million positions should each take about ten seconds at most, with or without AVX-512, in games with up to 384 transforms. That includes merging a book that has other symmetries, and games whose symmetries only rename kinds. README.md lists the descriptions and positions that miss this limit.
-
-**Limits**
-- A number that no board has, such as square 64, kind 16 or a Shape of 81 squares, panics in the caller, who can test it first with `Square.of` and the like.
-- Counters and pieces in hand aren't in the key.
-- A key doesn't record its board, so a key from another description can unpack as a different position, with no refusal.
-- A move that's off the board, such as one to square 63 on a board of nine, is kept and comes back unchanged, so an engine can use a spare square for a pass.
-- Sixteen swaps among eight squares, each blocked by a different kind, take `Board.new` over a gigabyte and many minutes.
-- 100,000 positions that were chosen for a Book's hash took 16 s to file, where others took 0.02 s.
+- Filling, merging, trimming, saving and loading a CountingBook of five million positions should each take about ten seconds at most, with or without AVX-512, in games with up to 384 transforms. That includes merging a book that has other symmetries, and games whose symmetries only rename kinds. README.md's "Limits" lists the descriptions and positions that miss this limit.
