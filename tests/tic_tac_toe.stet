@@ -1,6 +1,6 @@
 // Tic-tac-toe, for the tests that describe it with all, some or none of its symmetries.
 
-import boardpack { Board, Position, Shape, Symmetry }
+import boardpack { Board, Player, Position, Shape, Symmetry }
 import boardpack/grid
 import ./descriptions { color_swap }
 
@@ -18,7 +18,9 @@ pub fn nine_squares(symmetries: [Symmetry]) -> Board { Board.new(shape, symmetri
 pub fn board() -> Board { nine_squares([mirror, quarter_turn, color_swap]) }
 
 // Reads a position such as "x.. .o. ...".
-pub fn drawn(picture: Str, turn: Int = x) -> Position {
+pub fn drawn(picture: Str, turn: Player = x) -> Position {
+  require picture.size <= 64
+
   var position = Position.new(turn)
   for square, letter in picture.replace(" ", "").bytes {
     if "xo".find(letter) is some(kind) { position.put(square, kind) }
